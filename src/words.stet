@@ -1,0 +1,24 @@
+// Reads the words of a line, and checks each number's range.
+import ./units { Height, Length }
+
+// A line that the server can't accept. `why` is sent to the client.
+pub data BadLine { why: Text }
+
+// Returns the words before any comment.
+pub fn split(line: [u8]) -> List<Str> {
+  text = line.cut('#').0.utf8() else fail BadLine { why: "a line has to be UTF-8" }
+  text.words().list()
+}
+
+fn micrometers(word: Str) -> Int {
+  units.read_mm(word) else fail BadLine { why: "expected millimeters, with at most 3 decimals" }
+}
+
+pub fn length(word: Str) -> Length {
+  Length.of(micrometers(word)) else fail BadLine { why: "a size has to be from 0.001 to 10000" }
+}
+
+expect split("block 1  2 # a comment") == ["block", "1", "2"]
+expect length("0.25") == 250
+expect length("0") fails BadLine { .. }
+expect length("10000.001") fails BadLine { .. }
