@@ -18,3 +18,49 @@ pub fn Grid.uncut_volume(self) -> Int { @cell_count() * Int(@top) }
 pub fn Grid.volume_text(self, volume: Int) -> Text {
   units.cubic_mm(i128(volume) * i128(@cell * @cell))
 }
+
+// A run of columns or rows, from `first` up to but not including `end`.
+pub data Span { first: Boundary, end: Boundary } where first <= end
+
+type Boundary = Int where 0 <= it <= max_cells_per_side
+
+pub fn Span.size(self) -> Int { @end - @first }
+
+pub fn Span.has(self, index: Int) -> Bool { @first <= index < @end }
+
+pub fn Span.overlap(self, other: Span) -> Span {
+  first = max(@first, other.first)
+  Span { first, end: max(first, min(@end, other.end)) }
+}
+
+pub data Area { columns: Span, rows: Span }
+
+pub fn Area.has(self, column: Int, row: Int) -> Bool { @columns.has(column) and @rows.has(row) }
+
+pub fn Area.cell_count(self) -> Int { @columns.size() * @rows.size() }
+
+pub fn Grid.area(self) -> Area {
+  Area { columns: Span { first: 0, end: @columns }, rows: Span { first: 0, end: @rows } }
+}
+
+// The x of a column's center, or the y of a row's.
+pub fn Grid.center(self, index: Int) -> F64 { (F64(index) + 0.5) * F64(@cell) }
+
+// The columns whose centers lie from x = `low` to x = `high`.
+pub fn Grid.columns_between(self, low: F64, high: F64) -> Span { @between(low, high, @columns) }
+
+pub fn Grid.rows_between(self, low: F64, high: F64) -> Span { @between(low, high, @rows) }
+
+fn Grid.between(self, low: F64, high: F64, count: CellCount) -> Span {
+  first = (low / F64(@cell) - 0.5).ceil().to_int_clamped(0, count)
+  end = (high / F64(@cell) + 0.5).floor().to_int_clamped(first, count)
+  Span { first, end }
+}
+
+test "a span holds the cells whose centers are in range, and stops at the block's edge" {
+  grid = Grid { columns: 10, rows: 4, cell: 1000, top: 1 }
+  expect grid.columns_between(1500.0, 3500.0) == Span { first: 1, end: 4 }
+  expect grid.columns_between(1501.0, 3499.0) == Span { first: 2, end: 3 }
+  expect grid.rows_between(-9000.0, 9000.0) == Span { first: 0, end: 4 }
+  expect grid.rows_between(-9000.0, -1.0).size() == 0
+}
