@@ -1,10 +1,20 @@
 // A job that is still arriving, one line at a time.
 import ./grid { CellCount, Grid, max_cells, max_cells_per_side }
 import ./job { Job }
+import ./move { Motion, Move, Point }
+import ./tool { PointAngle, Tip, Tool }
 import ./units { Height, Length }
 import ./words { BadLine }
 
-pub unique type Draft { job: Job }
+const max_moves = 1_000_000
+const max_tools = 1000
+
+pub unique type Draft {
+  job: Job,
+  tools: Map<Int, Tool> = Map(),
+  tool: Tool? = none,       // The tool in use.
+  position: Point? = none,  // Where the next move begins.
+}
 
 // Begins a job from the words that follow `block`.
 pub fn Draft.new(sizes: [Str]) -> Draft {
@@ -32,6 +42,84 @@ fn cells_along(side: Length, cell: Length) -> CellCount {
 
   CellCount.of(side / cell)
     else fail BadLine { why: "a side can have at most {max_cells_per_side} cells" }
+}
+
+pub fn Draft.add_line(edit self, line: [Str]) {
+  match line {
+    [] => {}
+    ["tool", number, "flat", diameter, length, holder] =>
+      @add_tool(number, read_tool(:flat, diameter, length, holder))
+    ["tool", number, "ball", diameter, length, holder] =>
+      @add_tool(number, read_tool(:ball, diameter, length, holder))
+    ["tool", number, "cone", diameter, length, holder, angle] =>
+      @add_tool(number, read_tool(read_cone(angle), diameter, length, holder))
+    ["use", number] => {
+      @tool = @tools.get(words.whole_number(number)) else fail BadLine { why: "no such tool" }
+    }
+    ["start", x, y, z] => {
+      // A second start would be a jump that nothing checks.
+      if @position is not none { fail BadLine { why: "a job has only one start" } }
+      @position = read_point(x, y, z)
+    }
+    ["rapid", x, y, z] => @add_move(:rapid, read_point(x, y, z))
+    ["line", x, y, z] => @add_move(:line, read_point(x, y, z))
+    else => fail BadLine { why: "not a line of a job, or the wrong number of words" }
+  }
+}
+
+fn read_point(x: Str, y: Str, z: Str) -> Point {
+  Point { x: words.coordinate(x), y: words.coordinate(y), z: words.coordinate(z) }
+}
+
+fn read_cone(angle: Str) -> Tip {
+  degrees = PointAngle.of(words.whole_number(angle))
+    else fail BadLine { why: "a cone's angle has to be from 1 to 179" }
+  :cone(degrees)
+}
+
+fn read_tool(tip: Tip, diameter: Str, length: Str, holder_diameter: Str) -> Tool {
+  tool = Tool {
+    tip,
+    diameter: words.length(diameter),
+    length: words.length(length),
+    holder_diameter: words.length(holder_diameter),
+  }
+
+  if tool.holder_diameter <= tool.diameter {
+    fail BadLine { why: "a holder has to be wider than its tool" }
+  }
+
+  if tool.tip_height().round() > F64(tool.length) {
+    fail BadLine { why: "a tool's whole tip has to stick out of its holder" }
+  }
+
+  tool
+}
+
+fn Draft.add_tool(edit self, number_word: Str, tool: Tool) {
+  number = words.whole_number(number_word)
+  if @tools.has(number) { fail BadLine { why: "that tool is already defined" } }
+  if @tools.size >= max_tools {
+    fail BadLine { why: "a job can have at most {max_tools} tools" }
+  }
+
+  // A thinner tool could pass between the cells' centers, and its crashes would be called clear.
+  if tool.diameter < 2 * @job.grid.cell {
+    fail BadLine { why: "a tool has to be at least two cells wide" }
+  }
+
+  @tools[number] = tool
+}
+
+fn Draft.add_move(edit self, motion: Motion, to: Point) {
+  tool = @tool else fail BadLine { why: "a move needs a `use` line before it" }
+  from = @position else fail BadLine { why: "a move needs a `start` line before it" }
+  if @job.moves.size >= max_moves {
+    fail BadLine { why: "a job can have at most {max_moves} moves" }
+  }
+
+  @job.moves.push(Move { tool, from, to, motion })
+  @position = to
 }
 
 pub fn Draft.finish(take self) -> Job { take @job }

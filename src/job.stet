@@ -1,4 +1,5 @@
 // All that a machinist sends for one dry run.
 import ./grid { Grid }
+import ./move { Move }
 
-pub data Job { grid: Grid }
+pub data Job { grid: Grid, moves: List<Move> = [] }

@@ -16,7 +16,8 @@ fn send(connection: Str, text: Str) -> Text {
 // Sends a job, and returns the id of its run.
 fn start(connection: Str, job: Str) -> Text {
   reply = send(connection, "{job}\nrun\n")
-  reply.trim().strip_prefix("run ") else panic("the job didn't start: {reply}")
+  ["run", id, "moves", _] = reply.words().list() else panic("the job didn't start: {reply}")
+  id
 }
 
 test "a run is found by its id, or as a connection's last" {
@@ -32,7 +33,7 @@ test "a run is found by its id, or as a connection's last" {
 test "a job with a bad line is never run" {
   with_server(() => {
     reply = write_bytes("ann", "block 10 4 5 1\nG1 X5\nrun\n", 1s)
-    expect reply.bytes() == "error line 2: not a line of a job\n"
+    expect reply.bytes() == "error line 2: not a line of a job, or the wrong number of words\n"
     expect reply.is_closed()
 
     expect send("bob", "block 10 4 5 1\n{"x".repeat(20_000)}\nrun\n")

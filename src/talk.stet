@@ -63,19 +63,17 @@ fn Session.start_run(edit self, edit connection: Connection, block: [Str]) {
   id = uuid.v4(Random.bytes(16))
   shared_state.change(Shared, (state, _) => state.add(id, job))
   @last_run = id
-  connection.send("run {id}\n")
+  connection.send("run {id} moves {job.moves.size}\n")
 }
 
 // Reads the lines that follow a `block` line, up to `run`.
 fn Session.receive_job(edit self, edit connection: Connection, block: [Str]) -> Job {
-  draft = Draft(block)
+  var draft = Draft(block)
   loop {
     line = @read_line(edit connection)
-    match words.split(line) {
-      [] => {}
-      ["run"] => return draft.finish()
-      else => fail BadLine { why: "not a line of a job" }
-    }
+    command = words.split(line)
+    if command is ["run"] { return draft.finish() }
+    draft.add_line(command)
   }
 }
 

@@ -28,6 +28,12 @@ pub fn Tool.cutter(self, skin: F64) -> Solid {
   }
 }
 
+// How far up the cutter its tip reaches its full diameter.
+pub fn Tool.tip_height(self) -> F64 {
+  cutter = @cutter(0.0)
+  cutter.underside(cutter.radius * cutter.radius)
+}
+
 // How far above the tool's tip the underside is, at a distance from the axis of at most `radius`.
 pub fn Solid.underside(self, distance_squared: F64) -> F64 {
   match @profile {

@@ -1,5 +1,5 @@
 // Reads the words of a line, and checks each number's range.
-import ./units { Height, Length }
+import ./units { Coordinate, Length }
 
 // A line that the server can't accept. `why` is sent to the client.
 pub data BadLine { why: Text }
@@ -18,7 +18,20 @@ pub fn length(word: Str) -> Length {
   Length.of(micrometers(word)) else fail BadLine { why: "a size has to be from 0.001 to 10000" }
 }
 
+pub fn coordinate(word: Str) -> Coordinate {
+  Coordinate.of(micrometers(word))
+    else fail BadLine { why: "a coordinate has to be from -10000 to 10000" }
+}
+
+pub fn whole_number(word: Str) -> Size {
+  number = word.to_int() else fail BadLine { why: "expected a whole number" }
+  Size.of(number) else fail BadLine { why: "a number is out of range" }
+}
+
 expect split("block 1  2 # a comment") == ["block", "1", "2"]
 expect length("0.25") == 250
 expect length("0") fails BadLine { .. }
 expect length("10000.001") fails BadLine { .. }
+expect coordinate("-10000") == -10_000_000
+expect coordinate("1e9") fails BadLine { .. }
+expect whole_number("-1") fails BadLine { .. }
