@@ -85,6 +85,11 @@ pub fn Sweep.floor(self, column: Int, row: Int) -> Height? {
   max(@underside(pass, @lowest_time(pass)), @lowest)
 }
 
+// The floor of a cell that a cut looks at. It doesn't depend on which other cells are being cut.
+pub fn Sweep.cut_at(self, column: Int, row: Int) -> Height? {
+  if @area.has(column, row) and @columns_in(row).has(column) { @floor(column, row) } else { none }
+}
+
 // The height of the solid's underside over a cell, at a time during its pass.
 pub fn Sweep.underside(self, pass: Pass, time: F64) -> Height {
   ahead = time * @travel - pass.along

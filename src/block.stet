@@ -1,0 +1,92 @@
+// A block, or a rectangle of it, as it is after some of its job's moves.
+import ./grid { Area }
+import ./job { Job }
+import ./move { Move }
+import ./surface { Surface, lowered }
+
+// A cell's height after a job's first `count` moves. It depends on nothing but the job.
+pub spec fn height_after(job: Job, count: Int, column: Int, row: Int) -> Int {
+  move = job.moves.get(count - 1) else return job.grid.top
+  before = height_after(job, count - 1, column, row)
+  height_after_strokes(before, job.grid, move, move.stroke_count(), column, row)
+}
+
+spec fn height_after_strokes(
+  before: Int,
+  grid: grid.Grid,
+  move: Move,
+  count: Int,
+  column: Int,
+  row: Int,
+) -> Int {
+  claim result <= before
+
+  if count <= 0 or count > move.stroke_count() { return before }
+  height = height_after_strokes(before, grid, move, count - 1, column, row)
+  lowered(height, move.sweep(grid, count - 1).cut_at(column, row))
+}
+
+// Says that a surface is just what the job's first `count` moves leave.
+pub spec fn shows(surface: Surface, job: Job, count: Int) -> Bool {
+  every column: Int, row: Int {
+    if surface.area.has(column, row) {
+      surface.at(column, row) == height_after(job, count, column, row)
+    }
+  }
+}
+
+pub type Block {
+  pub readonly job: Frozen<Job>,
+  pub readonly surface: Surface,
+  pub readonly moves_done: Size,
+}
+  claim @moves_done <= @job.moves.size
+  claim shows(@surface, @job.value, @moves_done)
+
+pub fn Block.uncut(take job: Frozen<Job>, area: Area) -> Block {
+  claim result.job == job and result.surface.area == area and result.moves_done == 0
+
+  surface = Surface.level(area, job.grid.top)
+  Block { job, surface, moves_done: 0 }
+}
+
+// Makes the next move, and returns the volume that it removed.
+pub fn Block.cut_next(edit self) -> Int {
+  require @moves_done < @job.moves.size
+
+  claim @job == old @job
+    and @surface.area == old @surface.area
+    and @moves_done == old @moves_done + 1
+
+  // Metal never grows back.
+  claim every column: Int, row: Int {
+    if @surface.area.has(column, row) { @surface.at(column, row) <= (old @surface).at(column, row) }
+  }
+
+  // The amount is exactly what the block lost.
+  claim result >= 0 and result == old @surface.volume() - @surface.volume()
+
+  move = @job.moves[@moves_done]
+  var removed = 0
+  for index in 0..move.stroke_count() {
+    invariant @surface.area == old @surface.area
+    invariant removed >= 0 and removed == old @surface.volume() - @surface.volume()
+    invariant every column: Int, row: Int {
+      if @surface.area.has(column, row) {
+        @surface.at(column, row) == height_after_strokes(
+          (old @surface).at(column, row),
+          @job.grid,
+          move,
+          index,
+          column,
+          row,
+        )
+      }
+    }
+
+    removed += @surface.cut(move.sweep(@job.grid, index))
+  }
+
+  @moves_done += 1
+  removed
+}
