@@ -1,4 +1,4 @@
-// dryrun --listen HOST:PORT
+// dryrun --listen HOST:PORT [--pace 100ms]
 //
 // Cuts a virtual block along a tool path, and reports collisions. README.md gives the protocol.
 
@@ -6,16 +6,18 @@ import cli
 import net
 import tasks
 import server/listener
+import ./runner
 import ./state { Shared }
 import ./talk
 
 data Options is cli.Cli {
   listen: net.Address,  // where clients connect
+  pace: Duration?,      // how long each move takes at least, to watch a run slowly
 }
 
 // The exit code is 2 for a bad option, and 1 for any other failure.
 fn main() {
-  Options { listen: address } = cli.read<Options>("dryrun")
+  Options { listen: address, pace } = cli.read<Options>("dryrun")
   with Shared = state.new() {
     has_listened = listener.serve(
       address.host,
@@ -24,6 +26,7 @@ fn main() {
       port => Console.line("listening on {address.line_with_port(port)}"),
       connection => talk.handle_connection(edit connection),
       talk.send_goodbye,
+      background: () => runner.work_through_runs(pace),
     )
     if not has_listened { tasks.quit(1) }
   }

@@ -1,6 +1,6 @@
 // These tests run the real main on a simulated network and clock, so a wait takes no time and a
 // race can be repeated.
-import server/scenarios { checkpoint, send_sigterm, write_bytes }
+import server/scenarios { checkpoint, send_sigterm, wait, write_bytes, write_bytes_until }
 
 with scenarios
 
@@ -8,10 +8,40 @@ fn with_server(scenario: fn()) {
   scenarios.run(main, settings: ["--listen", "127.0.0.1:8090"], scenario)
 }
 
+// Here each move takes ten seconds, so a test can act in the middle of a run.
+fn with_slow_server(scenario: fn()) {
+  scenarios.run(main, settings: ["--listen", "127.0.0.1:8090", "--pace", "10s"], scenario)
+}
+
 // Sends text on the named connection, which stays open, and returns what arrives within a second.
 fn send(connection: Str, text: Str) -> Text {
   write_bytes(connection, text, 1s).bytes().utf8_lossy()
 }
+
+// Sends text, and returns the lines up to one that begins with `last`, apart from progress lines.
+fn ask(connection: Str, text: Str, last: Str) -> List<Text> {
+  reply = write_bytes_until(connection, text, 100s, so_far => {
+    so_far.bytes().utf8_lossy().lines().any(line => line.starts_with(last))
+  })
+
+  reply.bytes()
+    .utf8_lossy()
+    .lines()
+    .filter(line => not line.starts_with("progress "))
+    .map(line => "{line}")
+}
+
+// Two passes through a block, and a step down between them. They remove 16, 0 and 32 cubic
+// millimeters.
+const slot = """
+  block 8 4 5 1
+  tool 1 flat 2 10 8
+  use 1
+  start -2 2 4
+  line 10 2 4
+  line 10 2 2
+  line -2 2 2
+  """
 
 // Sends a job, and returns the id of its run.
 fn start(connection: Str, job: Str) -> Text {
@@ -23,10 +53,44 @@ fn start(connection: Str, job: Str) -> Text {
 test "a run is found by its id, or as a connection's last" {
   with_server(() => {
     id = start("ann", "block 10 4 5 1\n\n# nothing to cut")
-    expect send("ann", "status last\n") == "status left 200\n"
+    status = "status finished verdict clear checked 0 of 0 removed 0 left 200\n"
+    expect send("ann", "status last\n") == status
     expect send("bob", "status last\n") == "refused no such run\n"
-    expect send("bob", "status {id}\n") == "status left 200\n"
+    expect send("bob", "status {id}\n") == status
     expect send("bob", "status 00000000-0000-4000-8000-000000000000\n") == "refused no such run\n"
+  })
+}
+
+test "the moves' amounts add up to what the block lost" {
+  with_server(() => {
+    _ = start("ann", slot)
+    expect ask("ann", "move last 1\nmove last 2\nmove last 3\nstatus last\n", "status") == [
+      "move 1 clear removed 16",
+      "move 2 clear removed 0",
+      "move 3 clear removed 32",
+      "status finished verdict clear checked 3 of 3 removed 48 left 112",
+    ]
+    expect send("ann", "move last 0\nmove last 4\n") == "refused no such move\n".repeat(2)
+  })
+}
+
+test "a question about a later move waits for the run" {
+  with_slow_server(() => {
+    id = start("ann", slot)
+    expect write_bytes("ann", "move last 2\n", 3s).bytes() == "progress 0 of 3\n"
+    wait(10s)
+    expect send("bob", "status {id}\n")
+      == "status running verdict unchecked checked 1 of 3 removed 16 left 144\n"
+    expect ask("ann", "", "move") == ["move 2 clear removed 0"]
+  })
+}
+
+test "a shutdown tells a waiting client, and gives it no verdict" {
+  with_slow_server(() => {
+    _ = start("ann", slot)
+    expect send("ann", "move last 3\n") == ""
+    send_sigterm()
+    expect ask("ann", "", "error") == ["error the server is stopping"]
   })
 }
 

@@ -30,3 +30,11 @@ pub fn Move.skin(self) -> F64 {
 pub fn Move.sweep(self, grid: Grid, index: Int) -> Sweep {
   Sweep(grid, @stroke(index), @tool.cutter(@skin()))
 }
+
+// Roughly how many cells it takes to simulate the move.
+pub fn Move.work(self, grid: Grid) -> Int {
+  Stroke { from, to } = @stroke(0)
+  width = F64(@tool.diameter) / F64(grid.cell)
+  length = width + (to.x - from.x).hypot(to.y - from.y) / F64(grid.cell)
+  @stroke_count() * (100 + (width * length).to_int_clamped(0, grid.cell_count()))
+}

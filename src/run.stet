@@ -1,6 +1,83 @@
-// What the server knows about one dry run.
+// What the server knows about one dry run, and what it may say of it.
+import ./batch { Batch, Report }
 import ./job { Job }
 
-pub type Run { pub readonly job: Frozen<Job> }
+pub type Phase = running | finished | failed
+pub type Verdict = clear | unchecked
 
-pub fn Run.new(take job: Frozen<Job>) -> Run { Run { job } }
+// Moves are numbered from 1, and the first `checked` of them have been simulated.
+pub type Run {
+  pub readonly job: Frozen<Job>,
+  pub readonly phase: Phase,
+  pub readonly checked: Size = 0,
+  pub readonly left: Int,  // The block's volume after those moves.
+  batches: List<Frozen<Batch>> = [],
+}
+  claim @checked == @reports().size and @checked <= @job.moves.size
+  claim (@phase is :finished) == (@checked == @job.moves.size)
+
+  // The moves' amounts and the metal that's left add up to the uncut block.
+  claim @reports().sum(report => report.removed) + @left == @job.grid.uncut_volume()
+  claim every batch in @batches {
+    batch.first + batch.reports.size <= @checked
+      and every i, report in batch.reports { report == @reports()[batch.first + i] }
+  }
+
+pub spec fn Run.reports(self) -> [Report] { @batches.flat_map(batch => batch.reports) }
+
+pub fn Run.new(take job: Frozen<Job>) -> Run {
+  phase: Phase = if job.moves.is_empty() { :finished } else { :running }
+  left = job.grid.uncut_volume()
+  Run { job, phase, left }
+}
+
+// Adds the next batch, unless the run was stopped while the batch was being worked out.
+pub fn Run.record(edit self, take batch: Frozen<Batch>) {
+  require batch.first == @checked, batch.end() <= @job.moves.size, batch.volume_before == @left
+
+  claim if old @phase is :running {
+    @reports() == old @reports() + (old batch).reports
+  } else {
+    self == old self
+  }
+
+  if @phase is not :running { return }
+  @checked = batch.end()
+  @left = batch.volume_after
+  @batches.push(batch)
+  if @checked == @job.moves.size { @phase = :finished }
+}
+
+pub fn Run.fail_if_running(edit self) {
+  if @phase is :running { @phase = :failed }
+}
+
+pub fn Run.removed(self) -> Int {
+  claim result == @reports().sum(report => report.removed)
+
+  @job.grid.uncut_volume() - @left
+}
+
+// Returns none for a move that hasn't been checked.
+pub fn Run.report(self, number: Int) -> Report? {
+  claim result == @reports().get(number - 1)
+
+  if not (1 <= number <= @checked) { return none }
+  batch = @batches[@batches.partition_point(earlier => earlier.end() < number)]
+  batch.reports[number - 1 - batch.first]
+}
+
+// Says that there's nothing more to wait for about a move.
+pub fn Run.is_settled(self, number: Int) -> Bool { number <= @checked or @phase is not :running }
+
+pub fn Run.move_verdict(self, number: Int) -> Verdict {
+  claim (result is :unchecked) == not (1 <= number <= @reports().size)
+
+  if @report(number) is none { :unchecked } else { :clear }
+}
+
+pub fn Run.verdict(self) -> Verdict {
+  claim (result is :clear) == (@reports().size == @job.moves.size)
+
+  if @phase is :finished { :clear } else { :unchecked }
+}

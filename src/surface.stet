@@ -25,6 +25,12 @@ pub fn Surface.at(self, column: Int, row: Int) -> Height {
 // The metal that's left, in grid units.
 pub spec fn Surface.volume(self) -> Int { @rows.sum(row => row.sum()) }
 
+pub fn Surface.measure(self) -> Int {
+  claim result == @volume()
+
+  @rows.sum(row => row.sum(height => Int(height)))
+}
+
 // What's left of a cell once a tool has been down to `floor` over it.
 pub spec fn lowered(height: Int, floor: Height?) -> Int { min(height, floor else height) }
 

@@ -5,14 +5,18 @@ import uuid { Uuid }
 import server/listener { Connection }
 import ./draft { Draft }
 import ./job { Job }
+import ./replies
+import ./run { Run }
 import ./state { Refusal, Shared }
 import ./words { BadLine }
 
 const max_line_size = 16 << 10
+const progress_interval = 2s
 
 pub const options: listener.Options = listener.Options {
   idle_timeout: 10m,
-  shutdown_timeout: 4s,
+  drain_timeout: 3s,  // A waiting client only notices a shutdown at its next progress line.
+  shutdown_timeout: 5s,
   memory_per_connection: 256 << 10,
 }
 
@@ -48,7 +52,8 @@ fn Session.handle_command(edit self, edit connection: Connection) {
   match command {
     [] => {}
     ["block", ..] => @start_run(edit connection, command[1..])
-    ["status", id] => connection.send(status(@run_named(id)))
+    ["status", id] => connection.send(state.look(@run_named(id), replies.status))
+    ["move", id, number] => send_move(edit connection, @run_named(id), words.whole_number(number))
     else => fail BadLine { why: "unknown command, or the wrong number of words" }
   }
 }
@@ -61,7 +66,7 @@ fn Session.run_named(self, word: Str) -> Uuid {
 fn Session.start_run(edit self, edit connection: Connection, block: [Str]) {
   job = Frozen.of(@receive_job(edit connection, block))
   id = uuid.v4(Random.bytes(16))
-  shared_state.change(Shared, (state, _) => state.add(id, job))
+  shared_state.change(Shared, (shared, tx) => shared.add(edit tx, id, job))
   @last_run = id
   connection.send("run {id} moves {job.moves.size}\n")
 }
@@ -77,9 +82,35 @@ fn Session.receive_job(edit self, edit connection: Connection, block: [Str]) -> 
   }
 }
 
-fn status(id: Uuid) -> Text {
-  grid = state.look(id, run => run.job.grid)
-  "status left {grid.volume_text(grid.uncut_volume())}\n"
+fn send_move(edit connection: Connection, id: Uuid, number: Size) {
+  if number == 0 { fail Refusal.no_such_move }
+  wait_for_move(edit connection, id, number)
+  connection.send(state.look(id, run => replies.move(run, number)))
+}
+
+// Waits until a move has been checked, or never will be.
+fn wait_for_move(edit connection: Connection, id: Uuid, number: Size) {
+  if number > state.look(id, run => run.job.moves.size) { fail Refusal.no_such_move }
+  wait_until(edit connection, id, run => run.is_settled(number))
+}
+
+// A client that has closed its sending side may still be reading. Only a write can tell that it has
+// gone, which is one reason for the progress lines.
+fn wait_until(edit connection: Connection, id: Uuid, is_ready: pure fn(Run) -> Bool) {
+  while not state.is_wait_over(id, is_ready) {
+    connection.flush()
+    if listener.is_draining() {
+      connection.mark_idle()  // Otherwise the connection is reset, and the client isn't told why.
+      fail listener.EndReason.draining
+    }
+
+    outcome = connection.wait_for(
+      state.run_changed(id),
+      progress_interval,
+      () => state.is_wait_over(id, is_ready),
+    )
+    if outcome is :timed_out { connection.send(state.look(id, replies.progress)) }
+  }
 }
 
 // The listener calls this whenever a connection ends, unless handle_connection returned normally.

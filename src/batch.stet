@@ -1,0 +1,41 @@
+// Checks a job's moves a few at a time, so that results reach clients while the run goes on.
+import ./block { Block }
+
+// About how many cells a batch looks at. Each batch also copies the block, so it can't be small.
+const work_per_batch = 30_000_000
+
+// What checking one move found.
+pub data Report { removed: Int }
+
+// The reports on some moves in a row, from index `first`, and the block's volume around them.
+pub type Batch {
+  pub readonly first: Size,
+  pub readonly reports: List<Report>,
+  pub readonly volume_before: Int,
+  pub readonly volume_after: Int,
+}
+  claim @reports.sum(report => report.removed) == @volume_before - @volume_after
+
+pub fn Batch.end(self) -> Int { @first + @reports.size }
+
+// Checks the block's next move, and more of them up to index `limit` while the work allows.
+pub fn check_moves(edit block: Block, limit: Size) -> Batch {
+  require block.moves_done < limit <= block.job.moves.size
+
+  claim result.first == old block.moves_done and result.end() == block.moves_done
+  claim old block.moves_done < block.moves_done <= limit
+  claim result.volume_before == old block.surface.volume()
+  claim result.volume_after == block.surface.volume()
+
+  first = block.moves_done
+  volume_before = block.surface.measure()
+  var reports = List<Report>(), work = 0
+  while block.moves_done < limit and work < work_per_batch {
+    invariant reports.sum(report => report.removed) == volume_before - block.surface.volume()
+
+    work += block.job.moves[block.moves_done].work(block.job.grid)
+    reports.push(Report { removed: block.cut_next() })
+  }
+
+  Batch { first, reports, volume_before, volume_after: block.surface.measure() }
+}

@@ -1,0 +1,46 @@
+// Simulates the runs in the background. They all go on at once, and share the machine's cores.
+import cores
+import shared_state
+import tasks
+import uuid { Uuid }
+import ./batch
+import ./block { Block }
+import ./job { Job }
+import ./state { Shared }
+
+// However its worker ends, even by a panic, a run doesn't stay `running` with clients waiting.
+unique type Working { id: Uuid } cleanup abandon(id)
+
+fn abandon(id: Uuid) { state.change_if_kept(id, run => run.fail_if_running()) }
+
+// With a `pace`, each move takes at least that long.
+pub fn work_through_runs(pace: Duration?) {
+  tasks.workers(
+    max_tasks: tasks.unlimited,
+    () => state.run_added.wait_for_item(
+      () => shared_state.change(Shared, (shared, _) => shared.next_to_start())
+    ),
+    ((id, job)) => {
+      working = Working { id }
+      simulate(working.id, job, pace)
+    },
+  )
+}
+
+// Returns early if this task is canceled.
+fn simulate(id: Uuid, job: Frozen<Job>, pace: Duration?) {
+  var block = cores.compute(() => Frozen.of(Block.uncut(job, job.grid.area()))) else return
+  while block.moves_done < job.moves.size {
+    if pace is some(delay) and tasks.sleep(delay) is not :woke { return }
+    limit: Size = if pace is none { job.moves.size } else { block.moves_done + 1 }
+    before = block
+    (after, checked) = cores.compute(() => {
+      var cutting = copy before.value
+      reports = batch.check_moves(edit cutting, limit)
+      (Frozen.of(cutting), Frozen.of(reports))
+    }) else return
+
+    block = after
+    state.change_if_kept(id, run => run.record(checked))
+  }
+}
