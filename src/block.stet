@@ -50,6 +50,14 @@ pub fn Block.uncut(take job: Frozen<Job>, area: Area) -> Block {
   Block { job, surface, moves_done: 0 }
 }
 
+pub fn Block.crop(self, area: Area) -> Block {
+  require @surface.area.contains(area)
+
+  claim result.job == @job and result.surface.area == area and result.moves_done == @moves_done
+
+  Block { job: @job, surface: @surface.crop(area), moves_done: @moves_done }
+}
+
 // Makes the next move, and returns the volume that it removed.
 pub fn Block.cut_next(edit self) -> Int {
   require @moves_done < @job.moves.size

@@ -28,6 +28,8 @@ pub fn Span.size(self) -> Int { @end - @first }
 
 pub fn Span.has(self, index: Int) -> Bool { @first <= index < @end }
 
+pub fn Span.contains(self, other: Span) -> Bool { @first <= other.first and other.end <= @end }
+
 pub fn Span.overlap(self, other: Span) -> Span {
   first = max(@first, other.first)
   Span { first, end: max(first, min(@end, other.end)) }
@@ -37,7 +39,9 @@ pub data Area { columns: Span, rows: Span }
 
 pub fn Area.has(self, column: Int, row: Int) -> Bool { @columns.has(column) and @rows.has(row) }
 
-pub fn Area.cell_count(self) -> Int { @columns.size() * @rows.size() }
+pub fn Area.contains(self, other: Area) -> Bool {
+  @columns.contains(other.columns) and @rows.contains(other.rows)
+}
 
 pub fn Grid.area(self) -> Area {
   Area { columns: Span { first: 0, end: @columns }, rows: Span { first: 0, end: @rows } }

@@ -2,4 +2,15 @@
 import ./grid { Grid }
 import ./move { Move }
 
+const max_checkpoints = 32
+const max_checkpoint_cells = 8 * grid.max_cells
+
 pub data Job { grid: Grid, moves: List<Move> = [] }
+
+// The most checkpoints that a run keeps. A larger block gets fewer.
+fn Job.checkpoint_count(self) -> Int {
+  min(max_checkpoints, max_checkpoint_cells / @grid.cell_count())
+}
+
+// A checkpoint is saved after every so many moves.
+pub fn Job.checkpoint_interval(self) -> Int { max(@moves.size.ceil_div(@checkpoint_count()), 1) }

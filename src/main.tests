@@ -1,5 +1,6 @@
 // These tests run the real main on a simulated network and clock, so a wait takes no time and a
 // race can be repeated.
+import tasks
 import server/scenarios { checkpoint, send_sigterm, wait, write_bytes, write_bytes_until }
 
 with scenarios
@@ -82,6 +83,45 @@ test "a question about a later move waits for the run" {
     expect send("bob", "status {id}\n")
       == "status running verdict unchecked checked 1 of 3 removed 16 left 144\n"
     expect ask("ann", "", "move") == ["move 2 clear removed 0"]
+  })
+}
+
+test "a section shows the block as it was after any move" {
+  with_server(() => {
+    _ = start("ann", slot)
+    expect send("ann", "section last 3 x 4\n") == "section 3 heights 5 2 2 5\n"
+    expect send("ann", "section last 1 x 4\n") == "section 1 heights 5 4 4 5\n"
+    expect send("ann", "section last 0 x 4\n") == "section 0 heights 5 5 5 5\n"
+    expect send("ann", "section last 1 y 1.5\n") == "section 1 heights 4 4 4 4 4 4 4 4\n"
+    expect send("ann", "section last 4 x 4\n") == "refused no such move\n"
+    expect send("ann", "section last 1 y 4.001\n") == "refused that is outside the block\n"
+  })
+}
+
+test "a long run has a section at each move between its checkpoints" {
+  with_server(() => {
+    plunges = List.filled_by(100, i => "line 1 1 {99 - i}").join("\n")
+    _ = start("ann", "block 3 2 100 1\ntool 1 flat 2 200 8\nuse 1\nstart 1 1 100\n{plunges}")
+    for number in 0..=100 {
+      expect send("ann", "section last {number} y 0\n")
+        == "section {number} heights {100 - number} {100 - number} 100\n"
+    }
+  })
+}
+
+test "clients that wait for sections at once each get their own" {
+  with_slow_server(() => {
+    id = start("ann", slot)
+    replies = simulate(only: [], () => tasks.map_index(4, number => {
+      ask("client-{number}", "section {id} {number} x 0\n", "section")
+    }))
+
+    expect replies.flatten() == [
+      "section 0 heights 5 5 5 5",
+      "section 1 heights 5 4 4 5",
+      "section 2 heights 5 4 4 5",
+      "section 3 heights 5 2 2 5",
+    ]
   })
 }
 

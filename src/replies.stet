@@ -1,5 +1,6 @@
 // The lines that describe a run to a client.
 import ./run { Run }
+import ./units { Height, mm }
 
 pub fn status(run: Run) -> Text {
   grid = run.job.grid
@@ -14,3 +15,7 @@ pub fn move(run: Run, number: Int) -> Text {
 }
 
 pub fn progress(run: Run) -> Text { "progress {run.checked} of {run.job.moves.size}\n" }
+
+pub fn section(number: Int, heights: [Height]) -> Text {
+  "section {number} heights {heights.map(height => mm(height)).join(" ")}\n"
+}

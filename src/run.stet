@@ -1,5 +1,6 @@
 // What the server knows about one dry run, and what it may say of it.
 import ./batch { Batch, Report }
+import ./block { Block }
 import ./job { Job }
 
 pub type Phase = running | finished | failed
@@ -12,6 +13,7 @@ pub type Run {
   pub readonly checked: Size = 0,
   pub readonly left: Int,  // The block's volume after those moves.
   batches: List<Frozen<Batch>> = [],
+  checkpoints: List<Frozen<Block>> = [],
 }
   claim @checked == @reports().size and @checked <= @job.moves.size
   claim (@phase is :finished) == (@checked == @job.moves.size)
@@ -22,6 +24,7 @@ pub type Run {
     batch.first + batch.reports.size <= @checked
       and every i, report in batch.reports { report == @reports()[batch.first + i] }
   }
+  claim every saved in @checkpoints { saved.job == @job }
 
 pub spec fn Run.reports(self) -> [Report] { @batches.flat_map(batch => batch.reports) }
 
@@ -46,6 +49,19 @@ pub fn Run.record(edit self, take batch: Frozen<Batch>) {
   @left = batch.volume_after
   @batches.push(batch)
   if @checked == @job.moves.size { @phase = :finished }
+}
+
+pub fn Run.save_checkpoint(edit self, take block: Frozen<Block>) {
+  require block.job == @job
+
+  @checkpoints.push(block)
+}
+
+// The latest checkpoint that has had no more than `count` moves.
+pub fn Run.checkpoint_for(self, count: Int) -> Frozen<Block>? {
+  claim if result is some(saved) { saved.job == @job and saved.moves_done <= count }
+
+  @checkpoints.last_where(saved => saved.moves_done <= count)
 }
 
 pub fn Run.fail_if_running(edit self) {

@@ -29,10 +29,12 @@ pub fn work_through_runs(pace: Duration?) {
 
 // Returns early if this task is canceled.
 fn simulate(id: Uuid, job: Frozen<Job>, pace: Duration?) {
+  interval = job.checkpoint_interval()
   var block = cores.compute(() => Frozen.of(Block.uncut(job, job.grid.area()))) else return
   while block.moves_done < job.moves.size {
     if pace is some(delay) and tasks.sleep(delay) is not :woke { return }
-    limit: Size = if pace is none { job.moves.size } else { block.moves_done + 1 }
+    next_checkpoint = min((block.moves_done + 1).round_up(interval), job.moves.size)
+    limit: Size = if pace is none { next_checkpoint } else { block.moves_done + 1 }
     before = block
     (after, checked) = cores.compute(() => {
       var cutting = copy before.value
@@ -41,6 +43,9 @@ fn simulate(id: Uuid, job: Frozen<Job>, pace: Duration?) {
     }) else return
 
     block = after
-    state.change_if_kept(id, run => run.record(checked))
+    state.change_if_kept(id, run => {
+      run.record(checked)
+      if after.moves_done == next_checkpoint { run.save_checkpoint(after) }
+    })
   }
 }

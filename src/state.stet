@@ -19,6 +19,7 @@ pub type State { runs: Table<Uuid, Run> = Table(), to_start: Queue<Uuid> = Queue
 pub table Refusal | why: Str {
   no_such_run     | "no such run"
   no_such_move    | "no such move"
+  outside_block   | "that is outside the block"
 }
 
 fn State.visit_tables(edit self, edit visitor: Visitor) {

@@ -22,6 +22,20 @@ pub fn Surface.at(self, column: Int, row: Int) -> Height {
   @rows[row - @area.rows.first][column - @area.columns.first]
 }
 
+pub fn Surface.crop(self, area: Area) -> Surface {
+  require @area.contains(area)
+
+  claim result.area == area
+  claim every column: Int, row: Int {
+    if area.has(column, row) { result.at(column, row) == @at(column, row) }
+  }
+
+  (left, front) = (area.columns.first - @area.columns.first, area.rows.first - @area.rows.first)
+  rows =
+    @rows[front..front + area.rows.size()].map(row => copy row[left..left + area.columns.size()])
+  Surface { area, rows }
+}
+
 // The metal that's left, in grid units.
 pub spec fn Surface.volume(self) -> Int { @rows.sum(row => row.sum()) }
 

@@ -1,4 +1,5 @@
 // Handles one connection: it reads each command, and sends the reply.
+import cores
 import net
 import shared_state
 import uuid { Uuid }
@@ -7,7 +8,9 @@ import ./draft { Draft }
 import ./job { Job }
 import ./replies
 import ./run { Run }
+import ./section { Axis }
 import ./state { Refusal, Shared }
+import ./units { Coordinate }
 import ./words { BadLine }
 
 const max_line_size = 16 << 10
@@ -54,6 +57,13 @@ fn Session.handle_command(edit self, edit connection: Connection) {
     ["block", ..] => @start_run(edit connection, command[1..])
     ["status", id] => connection.send(state.look(@run_named(id), replies.status))
     ["move", id, number] => send_move(edit connection, @run_named(id), words.whole_number(number))
+    ["section", id, number, axis, position] => send_section(
+      edit connection,
+      @run_named(id),
+      words.whole_number(number),
+      Axis.from_name(axis) else fail BadLine { why: "expected x or y" },
+      words.coordinate(position),
+    )
     else => fail BadLine { why: "unknown command, or the wrong number of words" }
   }
 }
@@ -86,6 +96,29 @@ fn send_move(edit connection: Connection, id: Uuid, number: Size) {
   if number == 0 { fail Refusal.no_such_move }
   wait_for_move(edit connection, id, number)
   connection.send(state.look(id, run => replies.move(run, number)))
+}
+
+// Move 0 stands for the uncut block.
+fn send_section(
+  edit connection: Connection,
+  id: Uuid,
+  number: Size,
+  axis: Axis,
+  position: Coordinate,
+) {
+  job = state.look(id, run => run.job)
+  line = section.line_at(job.grid, axis, position) else fail Refusal.outside_block
+  wait_for_move(edit connection, id, number)
+  (checked, checkpoint) = state.look(id, run => (run.checked, run.checkpoint_for(number)))
+  if number > checked {
+    return connection.send(state.look(id, run => replies.move(run, number)))
+  }
+
+  connection.flush()
+  reply = cores.compute(
+    () => replies.section(number, section.replay(job, checkpoint, line, number).flatten())
+  ) else fail listener.EndReason.aborted
+  connection.send(reply)
 }
 
 // Waits until a move has been checked, or never will be.
