@@ -63,6 +63,10 @@ pub fn Draft.add_line(edit self, line: [Str]) {
     }
     ["rapid", x, y, z] => @add_move(:rapid, read_point(x, y, z))
     ["line", x, y, z] => @add_move(:line, read_point(x, y, z))
+    ["cw" | "ccw", x, y, z, center_x, center_y] => @add_move(
+      :arc(words.coordinate(center_x), words.coordinate(center_y), line[0] == "cw"),
+      read_point(x, y, z),
+    )
     else => fail BadLine { why: "not a line of a job, or the wrong number of words" }
   }
 }
@@ -118,7 +122,14 @@ fn Draft.add_move(edit self, motion: Motion, to: Point) {
     fail BadLine { why: "a job can have at most {max_moves} moves" }
   }
 
-  @job.moves.push(Move { tool, from, to, motion })
+  added = Move { tool, from, to, motion }
+  if added.arc() is some(curve) and not curve.is_round() {
+    fail BadLine {
+      why: "an arc's ends have to be the same distance from its center, and not on it",
+    }
+  }
+
+  @job.moves.push(added)
   @position = to
 }
 

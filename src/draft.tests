@@ -54,3 +54,10 @@ test "a move needs a tool and a place to begin" {
   expect line_refusal("use 1\nline 1 1 1") == "a move needs a `start` line before it"
   expect line_refusal("start 0 0 9\nstart 1 1 1") == "a job has only one start"
 }
+
+test "an arc has to be round" {
+  lopsided = "an arc's ends have to be the same distance from its center, and not on it"
+  expect line_refusal("use 1\nstart 5 0 9\ncw 0 5.01 9 0 0") == "accepted"
+  expect line_refusal("use 1\nstart 5 0 9\ncw 0 5.011 9 0 0") == lopsided
+  expect line_refusal("use 1\nstart 5 0 9\nccw 5 0 9 5 0") == lopsided
+}

@@ -1,4 +1,5 @@
 // One move of the tool path, and the straight strokes that it's simulated as.
+import ./arc { Arc }
 import ./grid { Grid }
 import ./sweep { Position, Stroke, Sweep }
 import ./tool { Tool }
@@ -7,18 +8,29 @@ import ./units { Coordinate }
 // A tool has to get this many micrometers into something to count as cutting or hitting it.
 // Otherwise rounding would decide what happens to a wall that it only touches.
 const cutting_skin = 0.25
+
+// This exceeds cutting_skin by more than arc.chord_error, so a rapid can go wherever a cut has
+// been.
 pub const crash_skin = 0.5
 
 pub data Point { x: Coordinate, y: Coordinate, z: Coordinate }
-pub type Motion = rapid | line
+pub type Motion = rapid | line | arc(center_x: Coordinate, center_y: Coordinate, is_clockwise: Bool)
 pub data Move { tool: Tool, from: Point, to: Point, motion: Motion }
 
 fn Point.position(self) -> Position { Position { x: F64(@x), y: F64(@y), z: F64(@z) } }
 
-pub fn Move.stroke_count(self) -> Size { 1 }
+// Returns none for a straight move.
+pub fn Move.arc(self) -> Arc? {
+  :arc(center_x, center_y, is_clockwise) = @motion else return none
+  Arc(@from.position(), @to.position(), (F64(center_x), F64(center_y)), is_clockwise)
+}
 
-pub fn Move.stroke(self, _index: Int) -> Stroke {
-  Stroke { from: @from.position(), to: @to.position() }
+pub fn Move.stroke_count(self) -> Size { @arc()?.chord_count() else 1 }
+
+pub fn Move.stroke(self, index: Int) -> Stroke {
+  curve = @arc() else return Stroke { from: @from.position(), to: @to.position() }
+  count = F64(curve.chord_count())
+  Stroke { from: curve.at(F64(index) / count), to: curve.at((F64(index) + 1.0) / count) }
 }
 
 // The thickness that's taken off the cutter's sides on this move.

@@ -24,10 +24,23 @@ pub fn random_job(seed: Int) -> Job {
     tool 2 cone 3 2.5 4 90
     start 6 6 8
     """
+  var x = 6000, y = 6000
   for _ in 0..8 {
-    (x, y, z) = (rng.below(16_000) - 2000, rng.below(16_000) - 2000, rng.below(9000) - 500)
-    motion = if rng.below(3) == 0 { "rapid" } else { "line" }
-    text.add("\nuse {rng.below(3)}\n{motion} {mm(x)} {mm(y)} {mm(z)}")
+    text.add("\nuse {rng.below(3)}\n")
+    z = rng.below(9000) - 500
+    kind = rng.below(5)
+    if kind < 3 {
+      x = rng.below(16_000) - 2000
+      y = rng.below(16_000) - 2000
+      text.add("{if kind == 0 { "rapid" } else { "line" }} {mm(x)} {mm(y)} {mm(z)}")
+    } else {
+      // The end is a quarter turn counterclockwise from the start.
+      (dx, dy) = (rng.below(3000) + 1, rng.below(6000) - 3000)
+      center = "{mm(x - dx)} {mm(y - dy)}"
+      x += -dx - dy
+      y += dx - dy
+      text.add("{if kind == 3 { "cw" } else { "ccw" }} {mm(x)} {mm(y)} {mm(z)} {center}")
+    }
   }
 
   job_of(text)
