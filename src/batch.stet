@@ -1,11 +1,12 @@
 // Checks a job's moves a few at a time, so that results reach clients while the run goes on.
 import ./block { Block }
+import ./inspection { Findings, Warning }
 
 // About how many cells a batch looks at. Each batch also copies the block, so it can't be small.
 const work_per_batch = 30_000_000
 
 // What checking one move found.
-pub data Report { removed: Int }
+pub data Report { removed: Int, warnings: List<Warning> }
 
 // The reports on some moves in a row, from index `first`, and the block's volume around them.
 pub type Batch {
@@ -34,8 +35,27 @@ pub fn check_moves(edit block: Block, limit: Size) -> Batch {
     invariant reports.sum(report => report.removed) == volume_before - block.surface.volume()
 
     work += block.job.moves[block.moves_done].work(block.job.grid)
-    reports.push(Report { removed: block.cut_next() })
+    reports.push(check_next(edit block))
   }
 
   Batch { first, reports, volume_before, volume_after: block.surface.measure() }
+}
+
+// Makes the block's next move, and reports on it.
+pub fn check_next(edit block: Block) -> Report {
+  require block.moves_done < block.job.moves.size
+
+  claim result.removed == old block.surface.volume() - block.surface.volume()
+
+  // A rapid move that takes any metal at all gets a warning.
+  claim if block.job.moves[old block.moves_done].motion is :rapid
+      and block.surface.volume() != old block.surface.volume() {
+    result.warnings.any(warning => warning is :rapid(_))
+  }
+
+  job = block.job
+  move = job.moves[block.moves_done]
+  var findings = Findings {}
+  removed = block.cut_next((index, metal) => findings.inspect(job.value, move, index, metal))
+  Report { removed, warnings: findings.warnings(move, removed) }
 }

@@ -58,8 +58,9 @@ pub fn Block.crop(self, area: Area) -> Block {
   Block { job: @job, surface: @surface.crop(area), moves_done: @moves_done }
 }
 
-// Makes the next move, and returns the volume that it removed.
-pub fn Block.cut_next(edit self) -> Int {
+// Makes the next move, and returns the volume that it removed. `before_stroke` is shown each
+// stroke's index, and the metal that the stroke is about to meet.
+pub fn Block.cut_next(edit self, before_stroke: fn(Int, Surface) = ignore_stroke) -> Int {
   require @moves_done < @job.moves.size
 
   claim @job == old @job
@@ -92,9 +93,12 @@ pub fn Block.cut_next(edit self) -> Int {
       }
     }
 
+    before_stroke(index, @surface)
     removed += @surface.cut(move.sweep(@job.grid, index))
   }
 
   @moves_done += 1
   removed
 }
+
+pub fn ignore_stroke(_index: Int, _metal: Surface) {}

@@ -54,7 +54,7 @@ fn start(connection: Str, job: Str) -> Text {
 test "a run is found by its id, or as a connection's last" {
   with_server(() => {
     id = start("ann", "block 10 4 5 1\n\n# nothing to cut")
-    status = "status finished verdict clear checked 0 of 0 removed 0 left 200\n"
+    status = "status finished verdict clear checked 0 of 0 warnings 0 removed 0 left 200\n"
     expect send("ann", "status last\n") == status
     expect send("bob", "status last\n") == "refused no such run\n"
     expect send("bob", "status {id}\n") == status
@@ -69,9 +69,21 @@ test "the moves' amounts add up to what the block lost" {
       "move 1 clear removed 16",
       "move 2 clear removed 0",
       "move 3 clear removed 32",
-      "status finished verdict clear checked 3 of 3 removed 48 left 112",
+      "status finished verdict clear checked 3 of 3 warnings 0 removed 48 left 112",
     ]
     expect send("ann", "move last 0\nmove last 4\n") == "refused no such move\n".repeat(2)
+  })
+}
+
+test "a move that crashes is reported with its warnings" {
+  with_server(() => {
+    _ = start("ann", "{slot}\nrapid -2 2 1\nrapid 1 2 1")
+    expect ask("ann", "move last 4\nmove last 5\nstatus last\n", "status") == [
+      "move 4 clear removed 0",
+      "warning 5 rapid x 0.5 y 1.5 depth 1",
+      "move 5 warned removed 4",
+      "status finished verdict warned checked 5 of 5 warnings 1 removed 52 left 108",
+    ]
   })
 }
 
@@ -81,7 +93,7 @@ test "a question about a later move waits for the run" {
     expect write_bytes("ann", "move last 2\n", 3s).bytes() == "progress 0 of 3\n"
     wait(10s)
     expect send("bob", "status {id}\n")
-      == "status running verdict unchecked checked 1 of 3 removed 16 left 144\n"
+      == "status running verdict unchecked checked 1 of 3 warnings 0 removed 16 left 144\n"
     expect ask("ann", "", "move") == ["move 2 clear removed 0"]
   })
 }

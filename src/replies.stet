@@ -1,21 +1,45 @@
 // The lines that describe a run to a client.
+import ./grid { Grid }
+import ./inspection { Spot, Warning }
 import ./run { Run }
 import ./units { Height, mm }
 
 pub fn status(run: Run) -> Text {
   grid = run.job.grid
   "status {run.phase.name} verdict {run.verdict().name} checked {run.checked} of {run.job.moves.size}"
+    + " warnings {run.warning_count}"
     + " removed {grid.volume_text(run.removed())} left {grid.volume_text(run.left)}\n"
 }
 
+// A move's warnings, and then its verdict.
 pub fn move(run: Run, number: Int) -> Text {
   line = "move {number} {run.move_verdict(number).name}"
   report = run.report(number) else return "{line}\n"
-  "{line} removed {run.job.grid.volume_text(report.removed)}\n"
+  warnings(run, number).join("") + "{line} removed {run.job.grid.volume_text(report.removed)}\n"
 }
 
 pub fn progress(run: Run) -> Text { "progress {run.checked} of {run.job.moves.size}\n" }
 
 pub fn section(number: Int, heights: [Height]) -> Text {
   "section {number} heights {heights.map(height => mm(height)).join(" ")}\n"
+}
+
+// A line for each warning about a move.
+pub fn warnings(run: Run, number: Int) -> List<Text> {
+  report = run.report(number) else return []
+  report.warnings.map(found => warning(run.job.grid, number, found))
+}
+
+pub fn warning(grid: Grid, number: Int, found: Warning) -> Text {
+  what = match found {
+    :rapid(spot) => "rapid {place(grid, spot)}"
+    :holder(spot) => "holder {place(grid, spot)}"
+  }
+
+  "warning {number} {what}\n"
+}
+
+fn place(grid: Grid, spot: Spot) -> Text {
+  (x, y) = (spot.column * grid.cell + grid.cell / 2, spot.row * grid.cell + grid.cell / 2)
+  "x {mm(x)} y {mm(y)} depth {mm(spot.depth)}"
 }

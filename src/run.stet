@@ -4,7 +4,7 @@ import ./block { Block }
 import ./job { Job }
 
 pub type Phase = running | finished | failed
-pub type Verdict = clear | unchecked
+pub type Verdict = clear | warned | unchecked
 
 // Moves are numbered from 1, and the first `checked` of them have been simulated.
 pub type Run {
@@ -12,11 +12,13 @@ pub type Run {
   pub readonly phase: Phase,
   pub readonly checked: Size = 0,
   pub readonly left: Int,  // The block's volume after those moves.
+  pub readonly warning_count: Int = 0,
   batches: List<Frozen<Batch>> = [],
   checkpoints: List<Frozen<Block>> = [],
 }
   claim @checked == @reports().size and @checked <= @job.moves.size
   claim (@phase is :finished) == (@checked == @job.moves.size)
+  claim @warning_count == @reports().sum(report => report.warnings.size)
 
   // The moves' amounts and the metal that's left add up to the uncut block.
   claim @reports().sum(report => report.removed) + @left == @job.grid.uncut_volume()
@@ -47,6 +49,7 @@ pub fn Run.record(edit self, take batch: Frozen<Batch>) {
   if @phase is not :running { return }
   @checked = batch.end()
   @left = batch.volume_after
+  @warning_count += batch.reports.sum(report => report.warnings.size)
   @batches.push(batch)
   if @checked == @job.moves.size { @phase = :finished }
 }
@@ -88,12 +91,19 @@ pub fn Run.is_settled(self, number: Int) -> Bool { number <= @checked or @phase 
 
 pub fn Run.move_verdict(self, number: Int) -> Verdict {
   claim (result is :unchecked) == not (1 <= number <= @reports().size)
+  claim (result is :clear)
+    == (@reports().get(number - 1) is some(found) and found.warnings.is_empty())
 
-  if @report(number) is none { :unchecked } else { :clear }
+  report = @report(number) else return :unchecked
+  if report.warnings.is_empty() { :clear } else { :warned }
 }
 
 pub fn Run.verdict(self) -> Verdict {
-  claim (result is :clear) == (@reports().size == @job.moves.size)
+  claim (result is :clear)
+    == (@reports().size == @job.moves.size
+      and every report in @reports() { report.warnings.is_empty() })
+  claim (result is :warned) == any report in @reports() { not report.warnings.is_empty() }
 
+  if @warning_count > 0 { return :warned }
   if @phase is :finished { :clear } else { :unchecked }
 }

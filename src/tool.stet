@@ -28,6 +28,10 @@ pub fn Tool.cutter(self, skin: F64) -> Solid {
   }
 }
 
+pub fn Tool.holder(self, skin: F64) -> Solid {
+  Solid { profile: :flat, radius: F64(@holder_diameter) / 2.0 - skin, lift: F64(@length) }
+}
+
 // How far up the cutter its tip reaches its full diameter.
 pub fn Tool.tip_height(self) -> F64 {
   cutter = @cutter(0.0)

@@ -1,0 +1,82 @@
+// Looks for crashes. Each stroke is inspected just before it's cut, so that it meets the metal as
+// the strokes before it left it.
+import ./job { Job }
+import ./move { Move, crash_skin }
+import ./surface { Surface }
+import ./sweep { Sweep }
+import ./units { Height }
+
+// The cell where a crash is worst, and how many micrometers deep it is there.
+pub data Spot { column: Int, row: Int, depth: Int }
+
+pub type Warning =
+  | rapid(Spot)   // A rapid move went through metal.
+  | holder(Spot)  // The holder hit the block.
+
+// The worst of each kind of crash in the strokes of one move.
+pub data Findings { rapid: Spot? = none, holder: Spot? = none }
+
+pub fn Findings.inspect(edit self, job: Job, move: Move, index: Int, metal: Surface) {
+  cutter = move.sweep(job.grid, index)
+  if move.motion is :rapid {
+    keep_deepest(
+      edit @rapid,
+      cutter,
+      metal,
+      (column, row, height) => height - (try cutter.floor(column, row)),
+    )
+  }
+
+  holder = Sweep(job.grid, move.stroke(index), move.tool.holder(crash_skin))
+  if holder.lowest < job.grid.top {
+    keep_deepest(
+      edit @holder,
+      holder,
+      metal,
+      (column, row, height) => holder_depth(holder, cutter, column, row, height),
+    )
+  }
+}
+
+// `removed` is the volume that the move removed.
+pub fn Findings.warnings(self, move: Move, removed: Int) -> List<Warning> {
+  claim if move.motion is :rapid and removed > 0 { result.any(warning => warning is :rapid(_)) }
+
+  var warnings = List<Warning>()
+  if move.motion is :rapid and removed > 0 {
+    warnings.push(:rapid(@rapid else panic("a rapid removed metal that it wasn't seen to meet")))
+  }
+
+  if @holder is some(spot) { warnings.push(:holder(spot)) }
+  warnings
+}
+
+// Asks for the depth of a crash at each cell whose metal stands high enough for the sweep to reach.
+inline fn keep_deepest(
+  edit worst: Spot?,
+  sweep: Sweep,
+  metal: Surface,
+  depth_at: fn(Int, Int, Height) -> Int?,
+) {
+  for row in sweep.area.rows.first..sweep.area.rows.end {
+    columns = sweep.columns_in(row)
+    for column in columns.first..columns.end {
+      height = metal.at(column, row)
+      if height > sweep.lowest
+          and depth_at(column, row, height) is some(depth)
+          and depth > (worst?.depth else 0) {
+        worst = Spot { column, row, depth }
+      }
+    }
+  }
+}
+
+// The holder is wider than the cutter, so it gets to a cell first, and leaves it last. It meets the
+// cell's whole height until the cutter arrives, and after that only what the cutter leaves.
+fn holder_depth(holder: Sweep, cutter: Sweep, column: Int, row: Int, height: Height) -> Int? {
+  pass = try holder.pass(column, row)
+  (arriving, leaving) = (holder.underside(pass, pass.enter), holder.underside(pass, pass.leave))
+  cut = cutter.pass(column, row) else return height - min(arriving, leaving)
+  left = min(height, cutter.floor(column, row) else panic("the cutter passes over this cell"))
+  max(height - min(arriving, holder.underside(pass, cut.enter)), left - leaving)
+}

@@ -1,0 +1,116 @@
+import ./batch
+import ./block { Block }
+import ./replies
+import ./samples { job_of, random_job }
+
+// Returns the warnings for some moves in a block of 20 by 10 by 10, with a 2 mm tool that sticks
+// out 4 mm from a 6 mm holder.
+fn warnings_for(lines: Str) -> List<Text> {
+  job = job_of("block 20 10 10 1\ntool 1 flat 2 4 6\nuse 1\n{lines}")
+  var block = Block.uncut(Frozen.of(job), job.grid.area()), found = List<Text>()
+  for number in 1..=job.moves.size {
+    found.extend(
+      batch.check_next(edit block).warnings
+        .map(warning => replies.warning(job.grid, number, warning).trim())
+    )
+  }
+
+  found
+}
+
+test "a rapid may skim the block, but not dip into it" {
+  expect warnings_for("start -5 5 10\nrapid 25 5 10").is_empty()
+  expect warnings_for("start -5 5 9.999\nrapid 25 5 9.999")
+    == ["warning 1 rapid x 0.5 y 4.5 depth 0.001"]
+}
+
+test "a rapid may go back along a slot, but not beside it" {
+  slot = "start -5 5 8\nline 25 5 8"
+  expect warnings_for("{slot}\nrapid -5 5 8").is_empty()
+  expect warnings_for("{slot}\nrapid 25 6 8\nrapid -5 6 8")
+    == ["warning 3 rapid x 0.5 y 6.5 depth 2"]
+}
+
+test "a rapid may drop into any part of a curved groove" {
+  tip = each("flat 3 9 6", "ball 3 9 6", "cone 3 9 6 60")
+  point = each("13 14", "6 13", "8.6 5.2", "14.8 8.6")
+  job = job_of("""
+    block 20 20 10 0.025
+    tool 1 {tip}
+    use 1
+    start 15 10 6
+    cw 15 10 6 10 10
+    rapid 15 10 12
+    rapid {point} 12
+    rapid {point} 6
+    """)
+  var block = Block.uncut(Frozen.of(job), job.grid.area())
+  for _ in job.moves { expect batch.check_next(edit block).warnings.is_empty() }
+}
+
+test "a holder hits the block once the cut is deeper than the tool is long" {
+  expect warnings_for("start 10 5 12\nline 10 5 6").is_empty()
+  expect warnings_for("start 10 5 12\nline 10 5 5.5") == ["warning 1 holder x 8.5 y 2.5 depth 0.5"]
+}
+
+test "a holder hits metal that its own cutter is about to remove" {
+  job = job_of("block 4 1 10 1\ntool 1 flat 2 4 6\nuse 1\nstart -9 0.5 5\nline 13 0.5 5")
+  var block = Block.uncut(Frozen.of(job), job.grid.area())
+  expect batch.check_next(edit block).warnings == [:holder(Spot { column: 0, row: 0, depth: 1000 })]
+}
+
+test "a holder doesn't hit metal that its own cutter has removed" {
+  job = job_of("block 1 1 10 1\ntool 1 flat 2 4 6\nuse 1\nstart 0.5 0.5 12\nline 0.5 0.5 1")
+  var block = Block.uncut(Frozen.of(job), job.grid.area())
+  expect batch.check_next(edit block).warnings.is_empty()
+}
+
+// Steps the tool along a straight move over one cell, cutting as it goes, and returns how far the
+// holder gets into the cell. The holder is wider by `margin`, and the cutter is thinner by as much.
+fn stepped_holder_depth(move: Move, x: F64, y: F64, before: Height, margin: F64) -> F64 {
+  stroke = move.stroke(0)
+  radius = F64(move.tool.diameter) / 2.0 - margin
+  var height = F64(before), depth = 0.0
+  for step in 0..=1000 {
+    at = stroke.at(F64(step) / 1000.0)
+    distance = (at.x - x).hypot(at.y - y)
+    if distance < F64(move.tool.holder_diameter) / 2.0 + margin {
+      depth = max(depth, height - max(at.z + F64(move.tool.length), 0.0))
+    }
+
+    if distance >= radius { continue }
+    rise = match move.tool.tip {
+      :flat => 0.0
+      :ball => radius + margin - (radius * radius - distance * distance).sqrt()
+      :cone(_) => distance + margin  // The samples' cone has a right angle.
+    }
+
+    height = min(height, at.z + rise)
+  }
+
+  depth
+}
+
+// A step is at most 23 micrometers sideways, and 9 up or down.
+test "a holder's crashes agree with those of a tool that's stepped along" {
+  job = random_job(each(0..12))
+  var block = Block.uncut(Frozen.of(job), job.grid.area())
+  for move in job.moves {
+    before = block.surface
+    var found = 0.0, least = 0.0, most = 0.0
+    for warning in batch.check_next(edit block).warnings {
+      if warning is :holder(spot) { found = F64(spot.depth) }
+    }
+
+    if move.motion is :arc(..) { continue }
+    for row, heights in before.rows {
+      for column, height in heights {
+        (x, y) = (F64(column * 500 + 250), F64(row * 500 + 250))
+        least = max(least, stepped_holder_depth(move, x, y, height, -25.0))
+        most = max(most, stepped_holder_depth(move, x, y, height, 25.0))
+      }
+    }
+
+    expect least - 10.0 <= found <= most + 10.0
+  }
+}
