@@ -87,6 +87,32 @@ test "a move that crashes is reported with its warnings" {
   })
 }
 
+test "a watcher gets each warning as it's found, and a late one gets them all" {
+  with_slow_server(() => {
+    id = start("ann", "{slot}\nrapid -2 2 1\nrapid 1 2 1\nrapid 1 2 9\nrapid 5 2 9\nrapid 5 2 1.5")
+    first = ask("ann", "watch last\n", "warning")
+    expect first == ["warning 5 rapid x 0.5 y 1.5 depth 1"]
+    expect send("bob", "status {id}\n").starts_with("status running verdict warned checked 5 of 8")
+
+    rest = ask("ann", "", "status")
+    expect rest == [
+      "warning 8 rapid x 4.5 y 1.5 depth 0.5",
+      "status finished verdict warned checked 8 of 8 warnings 2 removed 54 left 106",
+    ]
+    expect ask("bob", "watch {id}\n", "status") == first + rest
+  })
+}
+
+test "a watcher gets more than a page of warnings, in order" {
+  with_server(() => {
+    plunges = List.filled_by(2100, i => "rapid 1 1 {2999 - i}").join("\n")
+    _ = start("ann", "block 2 2 3000 1\ntool 1 flat 2 9000 8\nuse 1\nstart 1 1 3000\n{plunges}")
+    lines = ask("ann", "watch last\n", "status")
+    expect lines.size == 2101
+    expect lines[..2100] == List.filled_by(2100, i => "warning {i + 1} rapid x 0.5 y 0.5 depth 1")
+  })
+}
+
 test "a question about a later move waits for the run" {
   with_slow_server(() => {
     id = start("ann", slot)

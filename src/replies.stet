@@ -15,7 +15,8 @@ pub fn status(run: Run) -> Text {
 pub fn move(run: Run, number: Int) -> Text {
   line = "move {number} {run.move_verdict(number).name}"
   report = run.report(number) else return "{line}\n"
-  warnings(run, number).join("") + "{line} removed {run.job.grid.volume_text(report.removed)}\n"
+  warnings(run, number, number).join("")
+    + "{line} removed {run.job.grid.volume_text(report.removed)}\n"
 }
 
 pub fn progress(run: Run) -> Text { "progress {run.checked} of {run.job.moves.size}\n" }
@@ -24,10 +25,15 @@ pub fn section(number: Int, heights: [Height]) -> Text {
   "section {number} heights {heights.map(height => mm(height)).join(" ")}\n"
 }
 
-// A line for each warning about a move.
-pub fn warnings(run: Run, number: Int) -> List<Text> {
-  report = run.report(number) else return []
-  report.warnings.map(found => warning(run.job.grid, number, found))
+// A line for each warning about the moves from `first` to `last`, which have been checked.
+pub fn warnings(run: Run, first: Int, last: Int) -> List<Text> {
+  var lines = List<Text>()
+  for number in first..=last {
+    report = run.report(number) else panic("move {number} has been checked")
+    for found in report.warnings { lines.push(warning(run.job.grid, number, found)) }
+  }
+
+  lines
 }
 
 pub fn warning(grid: Grid, number: Int, found: Warning) -> Text {

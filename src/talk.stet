@@ -2,6 +2,7 @@
 import cores
 import net
 import shared_state
+import tasks
 import uuid { Uuid }
 import server/listener { Connection }
 import ./draft { Draft }
@@ -15,6 +16,7 @@ import ./words { BadLine }
 
 const max_line_size = 16 << 10
 const progress_interval = 2s
+const moves_per_page = 1000
 
 pub const options: listener.Options = listener.Options {
   idle_timeout: 10m,
@@ -56,6 +58,7 @@ fn Session.handle_command(edit self, edit connection: Connection) {
     [] => {}
     ["block", ..] => @start_run(edit connection, command[1..])
     ["status", id] => connection.send(state.look(@run_named(id), replies.status))
+    ["watch", id] => stream_warnings(edit connection, @run_named(id))
     ["move", id, number] => send_move(edit connection, @run_named(id), words.whole_number(number))
     ["section", id, number, axis, position] => send_section(
       edit connection,
@@ -89,6 +92,30 @@ fn Session.receive_job(edit self, edit connection: Connection, block: [Str]) -> 
     command = words.split(line)
     if command is ["run"] { return draft.finish() }
     draft.add_line(command)
+  }
+}
+
+// Sends every warning of a run as it's found, and then the run's last status. Each watcher reads
+// the run's own reports at its own speed, so a slow one misses nothing and holds up nobody.
+fn stream_warnings(edit connection: Connection, id: Uuid) {
+  var moves_sent = 0, warnings_sent = 0
+  loop {
+    wait_until(
+      edit connection,
+      id,
+      run => run.warning_count > warnings_sent or run.phase is not :running,
+    )
+    (checked, phase) = state.look(id, run => (run.checked, run.phase))
+    while moves_sent < checked {
+      last = min(moves_sent + moves_per_page, checked)
+      lines = state.look(id, run => replies.warnings(run, moves_sent + 1, last))
+      connection.send(lines.join(""))
+      moves_sent = last
+      warnings_sent += lines.size
+      if not tasks.yield_now() { fail listener.EndReason.aborted }
+    }
+
+    if phase is not :running { return connection.send(state.look(id, replies.status)) }
   }
 }
 
