@@ -1,5 +1,6 @@
 // These tests run the real main on a simulated network and clock, so a wait takes no time and a
 // race can be repeated.
+import sim
 import tasks
 import server/scenarios { checkpoint, send_sigterm, wait, write_bytes, write_bytes_until }
 
@@ -160,6 +161,48 @@ test "clients that wait for sections at once each get their own" {
       "section 2 heights 5 4 4 5",
       "section 3 heights 5 2 2 5",
     ]
+  })
+}
+
+test "a canceled run keeps what it checked, and calls nothing else clear" {
+  with_slow_server(() => {
+    id = start("ann", slot)
+    expect send("watcher", "watch {id}\n") == "" and send("asker", "section {id} 3 x 4\n") == ""
+    expect ask("ann", "move last 1\n", "move") == ["move 1 clear removed 16"]
+
+    status = "status canceled verdict unchecked checked 1 of 3 warnings 0 removed 16 left 144"
+    expect ask("ann", "cancel last\n", "status") == [status]
+    expect ask("watcher", "", "status") == [status]
+    expect ask("asker", "", "move") == ["move 3 unchecked"]
+
+    wait(60s)
+    expect ask("ann", "move last 2\nsection last 1 x 4\nstatus last\n", "status")
+      == ["move 2 unchecked", "section 1 heights 5 4 4 5", status]
+  })
+}
+
+test "a run that has finished can't be canceled" {
+  with_server(() => {
+    _ = start("ann", slot)
+    expect send("ann", "cancel last\n").starts_with("status finished verdict clear checked 3 of 3")
+  })
+}
+
+// The cancel is sent as soon as some move has been checked, so it races with the next ones.
+test "whenever a cancel lands, every reply agrees on what was checked" {
+  with_server(() => {
+    lines = simulate(
+      only: [],
+      () => ask("ann", "{slot}\nrun\nmove last {Sim.below(3) + 1}\ncancel last\n", "status"),
+    )
+    status = lines[lines.size - 1]
+    checked = status.words().get(5)?.to_int() else panic("no count in {status}")
+    expect status.contains("verdict clear") == (checked == 3)
+    expect send("ann", "status last\n") == "{status}\n"
+    for number in 1..=3 {
+      expect (send("ann", "move last {number}\n") == "move {number} unchecked\n")
+        == (number > checked)
+    }
   })
 }
 

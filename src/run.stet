@@ -3,7 +3,7 @@ import ./batch { Batch, Report }
 import ./block { Block }
 import ./job { Job }
 
-pub type Phase = running | finished | failed
+pub type Phase = running | finished | canceled | failed
 pub type Verdict = clear | warned | unchecked
 
 // Moves are numbered from 1, and the first `checked` of them have been simulated.
@@ -28,6 +28,14 @@ pub type Run {
   }
   claim every saved in @checkpoints { saved.job == @job }
 
+  // What has been said of a move stands, and nothing more is checked once a run has ended.
+  claim every method {
+    (old @reports()).is_prefix_of(@reports()) and @job == old @job
+  }
+  claim every method {
+    if old @phase is not :running { @phase == old @phase and @checked == old @checked }
+  }
+
 pub spec fn Run.reports(self) -> [Report] { @batches.flat_map(batch => batch.reports) }
 
 pub fn Run.new(take job: Frozen<Job>) -> Run {
@@ -38,7 +46,8 @@ pub fn Run.new(take job: Frozen<Job>) -> Run {
 
 // Adds the next batch, unless the run was stopped while the batch was being worked out.
 pub fn Run.record(edit self, take batch: Frozen<Batch>) {
-  require batch.first == @checked, batch.end() <= @job.moves.size, batch.volume_before == @left
+  require batch.end() <= @job.moves.size
+  require if @phase is :running { batch.first == @checked and batch.volume_before == @left }
 
   claim if old @phase is :running {
     @reports() == old @reports() + (old batch).reports
@@ -65,6 +74,12 @@ pub fn Run.checkpoint_for(self, count: Int) -> Frozen<Block>? {
   claim if result is some(saved) { saved.job == @job and saved.moves_done <= count }
 
   @checkpoints.last_where(saved => saved.moves_done <= count)
+}
+
+pub fn Run.cancel(edit self) {
+  claim @reports() == old @reports() and @phase is not :running
+
+  if @phase is :running { @phase = :canceled }
 }
 
 pub fn Run.fail_if_running(edit self) {
@@ -106,4 +121,11 @@ pub fn Run.verdict(self) -> Verdict {
 
   if @warning_count > 0 { return :warned }
   if @phase is :finished { :clear } else { :unchecked }
+}
+
+pub proof fn a_canceled_run_calls_nothing_unchecked_clear(run: Run, number: Int) {
+  require run.phase is :canceled | :failed, number > run.checked
+
+  claim if run.move_verdict(number) returns verdict { verdict is :unchecked }
+  claim run.verdict() is not :clear
 }

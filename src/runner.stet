@@ -22,12 +22,17 @@ pub fn work_through_runs(pace: Duration?) {
     ),
     ((id, job)) => {
       working = Working { id }
-      simulate(working.id, job, pace)
+      tasks.cancel_when(() => simulate(working.id, job, pace), () => wait_for_end(id))
     },
   )
 }
 
-// Returns early if this task is canceled.
+fn wait_for_end(id: Uuid) {
+  _ = state.run_changed(id)
+    .wait_until(forever, () => state.is_wait_over(id, run => run.phase is not :running))
+}
+
+// Returns early if this task is canceled, even from the middle of a long move.
 fn simulate(id: Uuid, job: Frozen<Job>, pace: Duration?) {
   interval = job.checkpoint_interval()
   var block = cores.compute(() => Frozen.of(Block.uncut(job, job.grid.area()))) else return

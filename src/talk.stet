@@ -59,6 +59,7 @@ fn Session.handle_command(edit self, edit connection: Connection) {
     ["block", ..] => @start_run(edit connection, command[1..])
     ["status", id] => connection.send(state.look(@run_named(id), replies.status))
     ["watch", id] => stream_warnings(edit connection, @run_named(id))
+    ["cancel", id] => cancel(edit connection, @run_named(id))
     ["move", id, number] => send_move(edit connection, @run_named(id), words.whole_number(number))
     ["section", id, number, axis, position] => send_section(
       edit connection,
@@ -117,6 +118,11 @@ fn stream_warnings(edit connection: Connection, id: Uuid) {
 
     if phase is not :running { return connection.send(state.look(id, replies.status)) }
   }
+}
+
+fn cancel(edit connection: Connection, id: Uuid) {
+  state.change_if_kept(id, run => run.cancel())
+  connection.send(state.look(id, replies.status))
 }
 
 fn send_move(edit connection: Connection, id: Uuid, number: Size) {
