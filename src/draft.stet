@@ -2,10 +2,12 @@
 import ./grid { CellCount, Grid, max_cells, max_cells_per_side }
 import ./job { Job }
 import ./move { Motion, Move, Point }
+import ./shape { CoversNoCell, OutsideBlock, Rectangle, Shape }
 import ./tool { PointAngle, Tip, Tool }
 import ./units { Height, Length }
 import ./words { BadLine }
 
+const min_cell = 10  // The layer that a tool may touch without cutting has to be much thinner.
 const max_moves = 1_000_000
 const max_tools = 1000
 
@@ -21,6 +23,10 @@ pub fn Draft.new(sizes: [Str]) -> Draft {
   [width, length, height, cell_size] = sizes
     else fail BadLine { why: "expected block WIDTH LENGTH HEIGHT CELL" }
   cell = words.length(cell_size)
+  if cell < min_cell {
+    fail BadLine { why: "a cell has to be at least {units.mm(min_cell)} wide" }
+  }
+
   grid = Grid {
     columns: cells_along(words.length(width), cell),
     rows: cells_along(words.length(length), cell),
@@ -32,7 +38,7 @@ pub fn Draft.new(sizes: [Str]) -> Draft {
     fail BadLine { why: "a block can have at most {max_cells} cells" }
   }
 
-  Draft { job: Job { grid } }
+  Draft { job: Job { grid, intended: Shape(grid) } }
 }
 
 fn cells_along(side: Length, cell: Length) -> CellCount {
@@ -53,6 +59,14 @@ pub fn Draft.add_line(edit self, line: [Str]) {
       @add_tool(number, read_tool(:ball, diameter, length, holder))
     ["tool", number, "cone", diameter, length, holder, angle] =>
       @add_tool(number, read_tool(read_cone(angle), diameter, length, holder))
+    ["part", ..] => @add_region(line[1..]) catch e {
+      match e {
+        CoversNoCell(_) => fail BadLine { why: "that covers no cell's center" }
+        OutsideBlock(_) => fail BadLine { why: "that row doesn't fit in the block" }
+        BadLine(bad) => fail bad
+      }
+    }
+    ["tolerance", depth] => @job.tolerance = read_height(depth, @job.grid)
     ["use", number] => {
       @tool = @tools.get(words.whole_number(number)) else fail BadLine { why: "no such tool" }
     }
@@ -69,6 +83,46 @@ pub fn Draft.add_line(edit self, line: [Str]) {
     )
     else => fail BadLine { why: "not a line of a job, or the wrong number of words" }
   }
+}
+
+fn Draft.add_region(edit self, region: [Str]) {
+  grid = @job.grid
+  match region {
+    ["box", x1, y1, x2, y2, z] =>
+      @job.intended.set_box(read_rectangle(x1, y1, x2, y2), read_height(z, grid))
+    ["disc", x, y, diameter, z] => @job.intended.set_disc(
+      words.coordinate(x),
+      words.coordinate(y),
+      words.length(diameter),
+      read_height(z, grid),
+    )
+    ["row", x, y, _, ..] => @job.intended.set_row(
+      words.coordinate(x),
+      words.coordinate(y),
+      region[3..].map(z => read_height(z, grid)),
+    )
+    else => fail BadLine { why: "expected part box, disc or row, and its numbers" }
+  }
+}
+
+fn read_height(word: Str, grid: Grid) -> Height {
+  z = words.coordinate(word)
+  if not (0 <= z <= grid.top) {
+    fail BadLine { why: "that has to be from 0 to the block's height" }
+  }
+
+  Height(z)
+}
+
+// Any two opposite corners will do.
+fn read_rectangle(x1: Str, y1: Str, x2: Str, y2: Str) -> Rectangle {
+  (ax, ay) = (words.coordinate(x1), words.coordinate(y1))
+  (bx, by) = (words.coordinate(x2), words.coordinate(y2))
+  if ax == bx or ay == by {
+    fail BadLine { why: "a rectangle needs a width and a length" }
+  }
+
+  Rectangle { left: min(ax, bx), front: min(ay, by), right: max(ax, bx), back: max(ay, by) }
 }
 
 fn read_point(x: Str, y: Str, z: Str) -> Point {

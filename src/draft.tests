@@ -17,6 +17,7 @@ test "a block is divided into cells" {
 test "a block has to fit its grid" {
   expect refusal("block 10 10 5") == "expected block WIDTH LENGTH HEIGHT CELL"
   expect refusal("block 10 10 5 3") == "a side has to be a whole number of cells"
+  expect refusal("block 1 1 5 0.005") == "a cell has to be at least 0.01 wide"
   expect refusal("block 8192 512 5 1") == "accepted"
   expect refusal("block 8193 1 5 1") == "a side can have at most 8192 cells"
   expect refusal("block 8192 513 5 1") == "a block can have at most 4194304 cells"
@@ -60,4 +61,12 @@ test "an arc has to be round" {
   expect line_refusal("use 1\nstart 5 0 9\ncw 0 5.01 9 0 0") == "accepted"
   expect line_refusal("use 1\nstart 5 0 9\ncw 0 5.011 9 0 0") == lopsided
   expect line_refusal("use 1\nstart 5 0 9\nccw 5 0 9 5 0") == lopsided
+}
+
+test "the intended shape has to lie in the block" {
+  expect line_refusal("part box 9 9 1 1 5\npart disc 5 5 3 0\npart row 8 0 1 2") == "accepted"
+  expect line_refusal("part box 0 0 9 9 5.001") == "that has to be from 0 to the block's height"
+  expect line_refusal("part box 0.6 0 1.4 9 5") == "that covers no cell's center"
+  expect line_refusal("part box 1 0 1 9 5") == "a rectangle needs a width and a length"
+  expect line_refusal("part row 8 0 1 2 3") == "that row doesn't fit in the block"
 }

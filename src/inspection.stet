@@ -12,9 +12,10 @@ pub data Spot { column: Int, row: Int, depth: Int }
 pub type Warning =
   | rapid(Spot)   // A rapid move went through metal.
   | holder(Spot)  // The holder hit the block.
+  | gouge(Spot)   // The cutter went below the intended shape.
 
 // The worst of each kind of crash in the strokes of one move.
-pub data Findings { rapid: Spot? = none, holder: Spot? = none }
+pub data Findings { rapid: Spot? = none, holder: Spot? = none, gouge: Spot? = none }
 
 pub fn Findings.inspect(edit self, job: Job, move: Move, index: Int, metal: Surface) {
   cutter = move.sweep(job.grid, index)
@@ -26,6 +27,22 @@ pub fn Findings.inspect(edit self, job: Job, move: Move, index: Int, metal: Surf
       (column, row, height) => height - (try cutter.floor(column, row)),
     )
   }
+
+  // The tolerance also applies sideways, or a wall that's shaved by a micrometer would be a gouge
+  // of its whole height. That's kept to a part of a cell, so the core can't slip between cells.
+  sideways = min(F64(job.tolerance), F64(job.grid.cell) / 5.0)
+  core = Sweep(job.grid, move.stroke(index), move.tool.cutter(move.skin() + sideways))
+  keep_deepest(edit @gouge, cutter, metal, (column, row, height) => {
+    intended = job.intended.at(column, row)
+    allowed = min(height, intended - job.tolerance)
+    if cutter.lowest >= allowed { return none }
+    floor = try cutter.floor(column, row)
+    if floor < allowed and (try core.floor(column, row)) < intended {
+      intended - floor
+    } else {
+      none
+    }
+  })
 
   holder = Sweep(job.grid, move.stroke(index), move.tool.holder(crash_skin))
   if holder.lowest < job.grid.top {
@@ -48,6 +65,7 @@ pub fn Findings.warnings(self, move: Move, removed: Int) -> List<Warning> {
   }
 
   if @holder is some(spot) { warnings.push(:holder(spot)) }
+  if @gouge is some(spot) { warnings.push(:gouge(spot)) }
   warnings
 }
 

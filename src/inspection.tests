@@ -65,6 +65,44 @@ test "a holder doesn't hit metal that its own cutter has removed" {
   expect batch.check_next(edit block).warnings.is_empty()
 }
 
+test "a cut may reach the intended shape, but not go below it" {
+  pocket = "part box 0 0 20 10 10\npart box 4 4 16 6 8\nstart 5 5 12\nline 5 5 8"
+  expect warnings_for("{pocket}\nline 15 5 8").is_empty()
+  expect warnings_for("{pocket}\nline 16 5 8") == ["warning 2 gouge x 16.5 y 4.5 depth 2"]
+
+  // Leaving a gouge isn't another one.
+  expect warnings_for("{pocket}\nline 5 5 7.999\nrapid 5 5 12")
+    == ["warning 2 gouge x 4.5 y 4.5 depth 0.001"]
+}
+
+test "the tolerance applies downward and sideways" {
+  wall = "tolerance 0.01\npart box 0 0 20 10 8\npart box 0 6 20 10 10"
+  expect warnings_for("{wall}\nstart -5 5.51 7.99\nline 25 5.51 7.99").is_empty()
+  expect warnings_for("{wall}\nstart -5 5 7.989\nline 25 5 7.989")
+    == ["warning 1 gouge x 0.5 y 4.5 depth 0.011"]
+  expect warnings_for("{wall}\nstart -5 5.511 8\nline 25 5.511 8")
+    == ["warning 1 gouge x 0.5 y 6.5 depth 2"]
+}
+
+test "a move is called a gouge just when it takes metal that the part needs" {
+  job = random_job(each(0..30))
+  var block = Block.uncut(Frozen.of(job), job.grid.area())
+  for _ in job.moves {
+    before = block.surface
+    report = batch.check_next(edit block)
+    var has_gouged = false
+    for row, heights in block.surface.rows {
+      for column, height in heights {
+        if height < before.at(column, row) and height < job.intended.at(column, row) {
+          has_gouged = true
+        }
+      }
+    }
+
+    expect report.warnings.any(warning => warning is :gouge(_)) == has_gouged
+  }
+}
+
 // Steps the tool along a straight move over one cell, cutting as it goes, and returns how far the
 // holder gets into the cell. The holder is wider by `margin`, and the cutter is thinner by as much.
 fn stepped_holder_depth(move: Move, x: F64, y: F64, before: Height, margin: F64) -> F64 {

@@ -1,11 +1,18 @@
 // All that a machinist sends for one dry run.
 import ./grid { Grid }
 import ./move { Move }
+import ./shape { Shape }
+import ./units { Height }
 
 const max_checkpoints = 32
 const max_checkpoint_cells = 8 * grid.max_cells
 
-pub data Job { grid: Grid, moves: List<Move> = [] }
+pub data Job {
+  grid: Grid,
+  intended: Shape,
+  tolerance: Height = 0,  // How far a cut may go into the intended shape.
+  moves: List<Move> = [],
+}
 
 // The most checkpoints that a run keeps. A larger block gets fewer.
 fn Job.checkpoint_count(self) -> Int {

@@ -40,6 +40,7 @@ pub fn warning(grid: Grid, number: Int, found: Warning) -> Text {
   what = match found {
     :rapid(spot) => "rapid {place(grid, spot)}"
     :holder(spot) => "holder {place(grid, spot)}"
+    :gouge(spot) => "gouge {place(grid, spot)}"
   }
 
   "warning {number} {what}\n"

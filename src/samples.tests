@@ -22,6 +22,8 @@ pub fn random_job(seed: Int) -> Job {
     tool 0 flat 2 3 5
     tool 1 ball 3 4 6
     tool 2 cone 3 2.5 4 90
+    part box 0 0 12 12 1
+    part disc 4 4 6 4
     start 6 6 8
     """
   var x = 6000, y = 6000

@@ -93,6 +93,7 @@ fn Session.receive_job(edit self, edit connection: Connection, block: [Str]) -> 
     command = words.split(line)
     if command is ["run"] { return draft.finish() }
     draft.add_line(command)
+    if not tasks.yield_now() { fail listener.EndReason.aborted }  // One line can set every cell.
   }
 }
 
