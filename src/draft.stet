@@ -1,4 +1,5 @@
 // A job that is still arriving, one line at a time.
+import ./clamp { Clamp }
 import ./grid { CellCount, Grid, max_cells, max_cells_per_side }
 import ./job { Job }
 import ./move { Motion, Move, Point }
@@ -10,6 +11,7 @@ import ./words { BadLine }
 const min_cell = 10  // The layer that a tool may touch without cutting has to be much thinner.
 const max_moves = 1_000_000
 const max_tools = 1000
+const max_clamps = 256
 
 pub unique type Draft {
   job: Job,
@@ -66,6 +68,8 @@ pub fn Draft.add_line(edit self, line: [Str]) {
         BadLine(bad) => fail bad
       }
     }
+    ["clamp", x1, y1, x2, y2, top] =>
+      @add_clamp(Clamp { outline: read_rectangle(x1, y1, x2, y2), top: words.coordinate(top) })
     ["tolerance", depth] => @job.tolerance = read_height(depth, @job.grid)
     ["use", number] => {
       @tool = @tools.get(words.whole_number(number)) else fail BadLine { why: "no such tool" }
@@ -167,6 +171,14 @@ fn Draft.add_tool(edit self, number_word: Str, tool: Tool) {
   }
 
   @tools[number] = tool
+}
+
+fn Draft.add_clamp(edit self, added: Clamp) {
+  if @job.clamps.size >= max_clamps {
+    fail BadLine { why: "a job can have at most {max_clamps} clamps" }
+  }
+
+  @job.clamps.push(added)
 }
 
 fn Draft.add_move(edit self, motion: Motion, to: Point) {

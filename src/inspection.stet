@@ -3,7 +3,8 @@
 import ./job { Job }
 import ./move { Move, crash_skin }
 import ./surface { Surface }
-import ./sweep { Sweep }
+import ./sweep { Stroke, Sweep }
+import ./tool { Solid }
 import ./units { Height }
 
 // The cell where a crash is worst, and how many micrometers deep it is there.
@@ -13,46 +14,41 @@ pub type Warning =
   | rapid(Spot)   // A rapid move went through metal.
   | holder(Spot)  // The holder hit the block.
   | gouge(Spot)   // The cutter went below the intended shape.
+  | cutter_on_clamp(index: Int)
+  | holder_on_clamp(index: Int)
 
-// The worst of each kind of crash in the strokes of one move.
-pub data Findings { rapid: Spot? = none, holder: Spot? = none, gouge: Spot? = none }
+// The worst of each kind of crash in the strokes of one move, and a clamp that each part hit.
+pub data Findings {
+  rapid: Spot? = none,
+  holder: Spot? = none,
+  gouge: Spot? = none,
+  cutter_clamp: Int? = none,
+  holder_clamp: Int? = none,
+}
 
 pub fn Findings.inspect(edit self, job: Job, move: Move, index: Int, metal: Surface) {
+  stroke = move.stroke(index)
   cutter = move.sweep(job.grid, index)
   if move.motion is :rapid {
-    keep_deepest(
-      edit @rapid,
-      cutter,
-      metal,
-      (column, row, height) => height - (try cutter.floor(column, row)),
-    )
+    keep_deepest(edit @rapid, cutter, metal, (column, row, height) => {
+      height - (try cutter.floor(column, row))
+    })
   }
 
-  // The tolerance also applies sideways, or a wall that's shaved by a micrometer would be a gouge
-  // of its whole height. That's kept to a part of a cell, so the core can't slip between cells.
-  sideways = min(F64(job.tolerance), F64(job.grid.cell) / 5.0)
-  core = Sweep(job.grid, move.stroke(index), move.tool.cutter(move.skin() + sideways))
+  holder = Sweep(job.grid, stroke, move.tool.holder(crash_skin))
+  if holder.lowest < job.grid.top {
+    keep_deepest(edit @holder, holder, metal, (column, row, height) => {
+      holder_depth(holder, cutter, column, row, height)
+    })
+  }
+
+  core = Sweep(job.grid, stroke, move.tool.cutter(move.skin() + sideways_tolerance(job)))
   keep_deepest(edit @gouge, cutter, metal, (column, row, height) => {
-    intended = job.intended.at(column, row)
-    allowed = min(height, intended - job.tolerance)
-    if cutter.lowest >= allowed { return none }
-    floor = try cutter.floor(column, row)
-    if floor < allowed and (try core.floor(column, row)) < intended {
-      intended - floor
-    } else {
-      none
-    }
+    gouge_depth(job, cutter, core, column, row, height)
   })
 
-  holder = Sweep(job.grid, move.stroke(index), move.tool.holder(crash_skin))
-  if holder.lowest < job.grid.top {
-    keep_deepest(
-      edit @holder,
-      holder,
-      metal,
-      (column, row, height) => holder_depth(holder, cutter, column, row, height),
-    )
-  }
+  @cutter_clamp = @cutter_clamp else clamp_hit(job, move.tool.cutter(crash_skin), stroke)
+  @holder_clamp = @holder_clamp else clamp_hit(job, move.tool.holder(crash_skin), stroke)
 }
 
 // `removed` is the volume that the move removed.
@@ -66,6 +62,8 @@ pub fn Findings.warnings(self, move: Move, removed: Int) -> List<Warning> {
 
   if @holder is some(spot) { warnings.push(:holder(spot)) }
   if @gouge is some(spot) { warnings.push(:gouge(spot)) }
+  if @cutter_clamp is some(index) { warnings.push(:cutter_on_clamp(index)) }
+  if @holder_clamp is some(index) { warnings.push(:holder_on_clamp(index)) }
   warnings
 }
 
@@ -97,4 +95,29 @@ fn holder_depth(holder: Sweep, cutter: Sweep, column: Int, row: Int, height: Hei
   cut = cutter.pass(column, row) else return height - min(arriving, leaving)
   left = min(height, cutter.floor(column, row) else panic("the cutter passes over this cell"))
   max(height - min(arriving, holder.underside(pass, cut.enter)), left - leaving)
+}
+
+// The tolerance also applies sideways, or a wall that's shaved by a micrometer would be a gouge of
+// its whole height. It's kept to a part of a cell, so that the cutter's core can't slip between
+// cells.
+fn sideways_tolerance(job: Job) -> F64 { min(F64(job.tolerance), F64(job.grid.cell) / 5.0) }
+
+// `core` is the cutter with the sideways tolerance taken off.
+inline fn gouge_depth(
+  job: Job,
+  cutter: Sweep,
+  core: Sweep,
+  column: Int,
+  row: Int,
+  height: Height,
+) -> Int? {
+  intended = job.intended.at(column, row)
+  allowed = min(height, intended - job.tolerance)
+  if cutter.lowest >= allowed { return none }
+  floor = try cutter.floor(column, row)
+  if floor < allowed and (try core.floor(column, row)) < intended { intended - floor } else { none }
+}
+
+fn clamp_hit(job: Job, solid: Solid, stroke: Stroke) -> Int? {
+  job.clamps.find_where(clamp => clamp.is_hit_by(solid, stroke))
 }

@@ -65,6 +65,28 @@ test "a holder doesn't hit metal that its own cutter has removed" {
   expect batch.check_next(edit block).warnings.is_empty()
 }
 
+test "a tool may touch a clamp, but neither its cutter nor its holder may enter one" {
+  clamps = "clamp 90 90 99 99 50\nclamp 30 0 30.001 10 15"
+  expect warnings_for("{clamps}\nstart 25 5 15\nrapid 40 5 15").is_empty()
+  expect warnings_for("{clamps}\nstart 25 5 14.999\nrapid 40 5 14.999")
+    == ["warning 1 clamp 2 cutter"]
+  expect warnings_for("{clamps}\nstart 25 5 11\nline 29 5 11").is_empty()
+  expect warnings_for("{clamps}\nstart 25 5 10.999\nline 29 5 10.999")
+    == ["warning 1 clamp 2 holder"]
+}
+
+test "an arc hits a clamp that neither of its ends is near" {
+  clamp = "clamp 49 9 51 11 30\nstart 40 0 20"
+  expect warnings_for("{clamp}\nccw 60 0 20 50 0").is_empty()
+  expect warnings_for("{clamp}\ncw 60 0 20 50 0")
+    == ["warning 1 clamp 1 cutter", "warning 1 clamp 1 holder"]
+}
+
+test "a clamp at height 0 stands for the machine's table" {
+  bed = "clamp -999 -999 999 999 0\nstart -9 5 20"
+  expect warnings_for("{bed}\nline -9 5 0\nline -9 5 -0.001") == ["warning 2 clamp 1 cutter"]
+}
+
 test "a cut may reach the intended shape, but not go below it" {
   pocket = "part box 0 0 20 10 10\npart box 4 4 16 6 8\nstart 5 5 12\nline 5 5 8"
   expect warnings_for("{pocket}\nline 15 5 8").is_empty()

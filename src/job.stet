@@ -1,4 +1,5 @@
 // All that a machinist sends for one dry run.
+import ./clamp { Clamp }
 import ./grid { Grid }
 import ./move { Move }
 import ./shape { Shape }
@@ -11,6 +12,7 @@ pub data Job {
   grid: Grid,
   intended: Shape,
   tolerance: Height = 0,  // How far a cut may go into the intended shape.
+  clamps: List<Clamp> = [],
   moves: List<Move> = [],
 }
 

@@ -41,6 +41,8 @@ pub fn warning(grid: Grid, number: Int, found: Warning) -> Text {
     :rapid(spot) => "rapid {place(grid, spot)}"
     :holder(spot) => "holder {place(grid, spot)}"
     :gouge(spot) => "gouge {place(grid, spot)}"
+    :cutter_on_clamp(index) => "clamp {index + 1} cutter"
+    :holder_on_clamp(index) => "clamp {index + 1} holder"
   }
 
   "warning {number} {what}\n"

@@ -48,6 +48,16 @@ pub fn Solid.underside(self, distance_squared: F64) -> F64 {
   }
 }
 
+// The solid's radius at a height above its own lowest point.
+pub fn Solid.radius_at(self, height: F64) -> F64 {
+  if height <= 0.0 { return 0.0 }
+  match @profile {
+    :flat => @radius
+    :ball => if height < @radius { (height * (2.0 * @radius - height)).sqrt() } else { @radius }
+    :cone(slope) => min(height / slope, @radius)
+  }
+}
+
 test "a tip's underside rises toward its rim" {
   tool = Tool { tip: :flat, diameter: 10, length: 30, holder_diameter: 20 }
   expect tool.cutter(0.0).underside(9.0) == 0.0
