@@ -23,3 +23,10 @@ fn Job.checkpoint_count(self) -> Int {
 
 // A checkpoint is saved after every so many moves.
 pub fn Job.checkpoint_interval(self) -> Int { max(@moves.size.ceil_div(@checkpoint_count()), 1) }
+
+// A generous guess at the bytes that the job's run will hold. Besides its checkpoints, it has the
+// intended shape, and the block before and after the batch that's being cut.
+pub fn Job.footprint(self) -> Int {
+  grids = min(@checkpoint_count(), @moves.size) + 3
+  grids * (4 * @grid.cell_count() + 64 * @grid.rows) + 500 * @moves.size
+}

@@ -206,6 +206,40 @@ test "whenever a cancel lands, every reply agrees on what was checked" {
   })
 }
 
+test "dropping a run ends the waits for it" {
+  with_slow_server(() => {
+    id = start("ann", slot)
+    expect send("bob", "move {id} 3\n") == ""
+    expect send("ann", "drop last\ndrop last\n") == "dropped\nrefused no such run\n"
+    expect ask("bob", "", "refused") == ["refused no such run"]
+  })
+}
+
+test "a run is forgotten eight hours after it ends" {
+  with_server(() => {
+    id = start("ann", slot)
+    wait(8h - 1m)
+    expect send("bob", "status {id}\n").starts_with("status finished")
+    wait(2m)
+    expect send("bob", "status {id}\n") == "refused no such run\n"
+  })
+}
+
+test "a job that's refused doesn't take on the verdict of the one before" {
+  with_slow_server(() => {
+    expect ask("ann", "{slot}\nrun\n".repeat(64) + "status last\n", "status").size == 65
+    expect send("ann", "{slot}\nrun\nstatus last\n")
+      == "refused your address has too many runs going\nrefused no such run\n"
+  })
+}
+
+test "an address can send only a few jobs at once" {
+  with_server(() => {
+    replies = tasks.map_index(9, i => send("client-{i}", "block 1 1 1 1\n"))
+    expect replies.join("") == "error line 1: your address is sending too many jobs at once\n"
+  })
+}
+
 test "a shutdown tells a waiting client, and gives it no verdict" {
   with_slow_server(() => {
     _ = start("ann", slot)

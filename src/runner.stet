@@ -8,10 +8,7 @@ import ./block { Block }
 import ./job { Job }
 import ./state { Shared }
 
-// However its worker ends, even by a panic, a run doesn't stay `running` with clients waiting.
-unique type Working { id: Uuid } cleanup abandon(id)
-
-fn abandon(id: Uuid) { state.change_if_kept(id, run => run.fail_if_running()) }
+const keep_for = 8h  // How long a run can be asked about after it has ended.
 
 // With a `pace`, each move takes at least that long.
 pub fn work_through_runs(pace: Duration?) {
@@ -20,16 +17,31 @@ pub fn work_through_runs(pace: Duration?) {
     () => state.run_added.wait_for_item(
       () => shared_state.change(Shared, (shared, _) => shared.next_to_start())
     ),
-    ((id, job)) => {
-      working = Working { id }
-      tasks.cancel_when(() => simulate(working.id, job, pace), () => wait_for_end(id))
-    },
+    ((id, job)) => look_after(id, job, pace),
   )
 }
 
-fn wait_for_end(id: Uuid) {
-  _ = state.run_changed(id)
-    .wait_until(forever, () => state.is_wait_over(id, run => run.phase is not :running))
+// Sees one run through its life. However the simulation ends, even by a panic, the run doesn't stay
+// `running` with clients waiting for it.
+fn look_after(id: Uuid, job: Frozen<Job>, pace: Duration?) {
+  changed = state.run_changed(id)
+  tasks.isolated(
+    () => tasks.cancel_when(
+      () => simulate(id, job, pace),
+      () => {
+        _ = changed.wait_until(
+          forever,
+          () => state.is_wait_over(id, run => run.phase is not :running),
+        )
+      },
+    )
+  ) catch tasks.StopReport(report) {
+    Log.line("a run failed: {report}")
+  }
+
+  state.change_if_kept(id, run => run.fail_if_running())
+  _ = changed.wait_until(keep_for, () => not state.has(id))
+  _ = state.drop(id)
 }
 
 // Returns early if this task is canceled, even from the middle of a long move.

@@ -4,7 +4,9 @@ import net
 import shared_state
 import tasks
 import uuid { Uuid }
+import server/config
 import server/listener { Connection }
+import server/slots
 import ./draft { Draft }
 import ./job { Job }
 import ./replies
@@ -17,6 +19,9 @@ import ./words { BadLine }
 const max_line_size = 16 << 10
 const progress_interval = 2s
 const moves_per_page = 1000
+
+// A job takes memory while it arrives, before it's charged to anyone.
+const uploads_per_address = slots.Limit { name: "uploads", max_per_key: 8 }
 
 pub const options: listener.Options = listener.Options {
   idle_timeout: 10m,
@@ -60,6 +65,7 @@ fn Session.handle_command(edit self, edit connection: Connection) {
     ["status", id] => connection.send(state.look(@run_named(id), replies.status))
     ["watch", id] => stream_warnings(edit connection, @run_named(id))
     ["cancel", id] => cancel(edit connection, @run_named(id))
+    ["drop", id] => drop(edit connection, @run_named(id))
     ["move", id, number] => send_move(edit connection, @run_named(id), words.whole_number(number))
     ["section", id, number, axis, position] => send_section(
       edit connection,
@@ -78,9 +84,16 @@ fn Session.run_named(self, word: Str) -> Uuid {
 }
 
 fn Session.start_run(edit self, edit connection: Connection, block: [Str]) {
-  job = Frozen.of(@receive_job(edit connection, block))
+  @last_run = none  // If this job is refused, an earlier one's verdict mustn't pass for its own.
+  owner = connection.source()
+  job = slots.try_run(
+    uploads_per_address,
+    "{owner}",
+    () => Frozen.of(@receive_job(edit connection, block)),
+  ) else fail BadLine { why: "your address is sending too many jobs at once" }
+  if not config.has_memory_for_growth(job.footprint()) { fail Refusal.full }
   id = uuid.v4(Random.bytes(16))
-  shared_state.change(Shared, (shared, tx) => shared.add(edit tx, id, job))
+  shared_state.change(Shared, (shared, tx) => shared.add(edit tx, id, owner, job))
   @last_run = id
   connection.send("run {id} moves {job.moves.size}\n")
 }
@@ -124,6 +137,11 @@ fn stream_warnings(edit connection: Connection, id: Uuid) {
 fn cancel(edit connection: Connection, id: Uuid) {
   state.change_if_kept(id, run => run.cancel())
   connection.send(state.look(id, replies.status))
+}
+
+fn drop(edit connection: Connection, id: Uuid) {
+  if not state.drop(id) { fail Refusal.no_such_run }
+  connection.send("dropped\n")
 }
 
 fn send_move(edit connection: Connection, id: Uuid, number: Size) {
