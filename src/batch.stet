@@ -3,7 +3,7 @@ import ./block { Block }
 import ./inspection { Findings, Warning }
 
 // About how many cells a batch looks at. Each batch also copies the block, so it can't be small.
-const work_per_batch = 30_000_000
+const work_per_batch = 10_000_000
 
 // What checking one move found.
 pub data Report { removed: Int, warnings: List<Warning> }

@@ -25,8 +25,7 @@ const uploads_per_address = slots.Limit { name: "uploads", max_per_key: 8 }
 
 pub const options: listener.Options = listener.Options {
   idle_timeout: 10m,
-  drain_timeout: 3s,  // A waiting client only notices a shutdown at its next progress line.
-  shutdown_timeout: 5s,
+  shutdown_timeout: 5s,  // A waiting client only notices a shutdown at its next progress line.
   memory_per_connection: 256 << 10,
 }
 
