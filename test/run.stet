@@ -1,7 +1,103 @@
-// Tries the built server over real sockets. Tests of behavior and races are in src/main.tests.
+// Tries the built server over real sockets, at its largest sizes. Tests of behavior and races are
+// in src/main.tests.
+import decimal
 import exec
 import net
 import settings
+import tasks
+
+const largest_block = "block 204.8 204.8 50 0.1\n"
+
+unique type Client { socket: net.Conn, input: List<u8> = [] }
+
+fn Client.new(port: net.Port) -> Client { Client { socket: net.connect("127.0.0.1", port) } }
+
+// Returns the next line that isn't a progress line.
+fn Client.line(edit self) -> Text {
+  loop {
+    if @input.find('\n') is some(end) {
+      line = @input[..end].utf8_lossy()
+      @input.remove_range(0, end + 1)
+      if not line.starts_with("progress ") { return line }
+    } else {
+      @input.extend(@socket.next() else panic("the server hung up"))
+    }
+  }
+}
+
+fn Client.ask(edit self, text: Str) -> Text {
+  @socket.add("{text}\n".bytes)
+  @line()
+}
+
+fn Client.start(edit self, job: Str) -> Text {
+  reply = @ask("{job}run")
+  ["run", id, ..] = reply.words().list() else panic("the job didn't start: {reply}")
+  id
+}
+
+fn expect_line(got: Str, wanted: Str) {
+  if got != wanted {
+    panic("wanted {wanted.first_bytes(200)}, but got {got.first_bytes(200)}")
+  }
+}
+
+// A million rapids go back and forth 1 mm deep, a thousand to a row. Each takes four new cells.
+fn a_million_moves(port: net.Port) {
+  var job = "{largest_block}tool 1 flat 0.2 10 1\nuse 1\nstart -0.1 0.1 49\n"
+  for row in 0..1000 {
+    for step in 0..1000 {
+      column = if row % 2 == 0 { step } else { 999 - step }
+      job.add("rapid {decimal.text(2 * column + 1, 1)} {decimal.text(2 * row + 1, 1)} 49\n")
+    }
+  }
+
+  var client = Client(port)
+  id = client.start(job)
+
+  // Most of these wait for the run. Each asks for the row that its move has just completed.
+  tasks.each_index(50, i => {
+    var asker = Client(port)
+    number = (i + 1) * 19_000
+    reply = asker.ask("section {id} {number} y {decimal.text(number / 500 - 1, 1)}")
+    expect_line(reply, "section {number} heights{" 49".repeat(2000)}{" 50".repeat(48)}")
+  })
+
+  var line = client.ask("watch last")
+  for number in 1..=1_000_000 {
+    if not line.starts_with("warning {number} rapid ") { panic("move {number} got {line}") }
+    line = client.line()
+  }
+
+  expect_line(
+    line,
+    "status finished verdict warned checked 1000000 of 1000000 warnings 1000000"
+      + " removed 40000 left 2057152",
+  )
+  expect_line(client.ask("drop last"), "dropped")
+}
+
+// This one move would take minutes, since each of its chords passes over every cell.
+fn a_huge_move_holds_up_nobody(port: net.Port) {
+  var client = Client(port), other = Client(port)
+  _ = client.start(
+    "{largest_block}tool 1 ball 9000 9000 9999\nuse 1\nstart 1000 0 0\ncw 1000 0 0 0 0\n"
+  )
+  _ = tasks.sleep(500ms)
+  _ = other.start("block 2 2 5 1\ntool 1 flat 2 9 8\nuse 1\nstart 1 1 9\nline 1 1 4\n")
+  expect_line(other.ask("move last 1"), "move 1 clear removed 4")
+  expect_line(
+    client.ask("cancel last"),
+    "status canceled verdict unchecked checked 0 of 1 warnings 0 removed 0 left 2097152",
+  )
+}
+
+fn one_move_too_many(port: net.Port) {
+  var client = Client(port)
+  moves = "line 0 0 0\n".repeat(1_000_001)
+  reply = client.ask("block 1 1 1 1\ntool 1 flat 2 9 8\nuse 1\nstart 0 0 0\n{moves}run")
+  expect_line(reply, "error line 1000005: a job can have at most 1000000 moves")
+}
 
 fn main() {
   program = Env.get("PROGRAM") else panic("PROGRAM isn't set")
@@ -11,9 +107,8 @@ fn main() {
     else panic("the server didn't start")
   if Exec.stream(server, :output)?.next() is none { panic("the server didn't start") }
 
-  client = net.connect("127.0.0.1", port)
-  client.add("block 10 4 5 1\nrun\n".bytes)
-  if not (client.next() else []).starts_with("run ") { panic("the job didn't start") }
-
+  a_million_moves(port)
+  a_huge_move_holds_up_nobody(port)
+  one_move_too_many(port)
   if exec.stop(server, :term, 10s) is not :exited(0) { panic("the server didn't stop cleanly") }
 }
