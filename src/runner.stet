@@ -24,24 +24,20 @@ pub fn work_through_runs(pace: Duration?) {
 // Sees one run through its life. However the simulation ends, even by a panic, the run doesn't stay
 // `running` with clients waiting for it.
 fn look_after(id: Uuid, job: Frozen<Job>, pace: Duration?) {
-  changed = state.run_changed(id)
   tasks.isolated(
-    () => tasks.cancel_when(
-      () => simulate(id, job, pace),
-      () => {
-        _ = changed.wait_until(
-          forever,
-          () => state.is_wait_over(id, run => run.phase is not :running),
-        )
-      },
-    )
+    () => tasks.cancel_when(() => simulate(id, job, pace), () => wait_for_end(id))
   ) catch tasks.StopReport(report) {
     Log.line("a run failed: {report}")
   }
 
   state.change_if_kept(id, run => run.fail_if_running())
-  _ = changed.wait_until(keep_for, () => not state.has(id))
+  _ = state.run_changed(id).wait_until(keep_for, () => not state.has(id))
   _ = state.drop(id)
+}
+
+fn wait_for_end(id: Uuid) {
+  _ = state.run_changed(id)
+    .wait_until(forever, () => state.is_wait_over(id, run => run.phase is not :running))
 }
 
 // Returns early if this task is canceled, even from the middle of a long move.
