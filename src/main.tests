@@ -3,6 +3,7 @@
 import sim
 import tasks
 import server/scenarios { checkpoint, send_sigterm, wait, write_bytes, write_bytes_until }
+import ./units
 
 with scenarios
 
@@ -286,5 +287,88 @@ test "the README's example finds the bracket's mistakes" {
       "status finished verdict warned checked 7 of 7 warnings 6 removed 3775.0459375 left 44224.9540625",
       "move 2 clear removed 1440",
     ]
+  })
+}
+
+// Runs a job, and returns its warnings and its status.
+fn watch(job: Str) -> (List<Text>, Text) {
+  _ = start("ann", job)
+  var lines = ask("ann", "watch last\n", "status")
+  status = lines.pop() else panic("the run didn't end")
+  (lines, status)
+}
+
+fn is_gouge(warning: Str, depth: Str) -> Bool {
+  warning.contains(" gouge ") and warning.ends_with(" depth {depth}")
+}
+
+// A 10 mm tool has plunged into the middle of a 12 mm bore.
+const bore = """
+  block 40 40 20 0.25
+  tolerance 0.05
+  part box 0 0 40 40 20
+  part disc 20 20 12 15
+  tool 1 flat 10 30 20
+  use 1
+  start 20 20 25
+  line 20 20 15
+  """
+
+test "a bore that's cut a millimeter too wide is a gouge" {
+  with_server(() => {
+    (warnings, status) =
+      watch("{bore}\nccw 21.5 20 15 20.75 20\nccw 21.5 20 15 20 20\nccw 20 20 15 20.75 20")
+    expect status
+      == "status finished verdict warned checked 4 of 4 warnings 2 removed 665 left 31335"
+    expect warnings[0].starts_with("warning 2 ") and warnings[1].starts_with("warning 3 ")
+    expect warnings.all(warning => is_gouge(warning, "5"))
+  })
+}
+
+test "a bore whose wall is shaved within the tolerance is clear" {
+  with_server(() => {
+    (_, status) =
+      watch("{bore}\nccw 21.04 20 15 20.52 20\nccw 21.04 20 15 20 20\nccw 20 20 15 20.52 20")
+    expect status
+      == "status finished verdict clear checked 4 of 4 warnings 0 removed 576.25 left 31423.75"
+  })
+}
+
+test "a slot through the part is a gouge, however short its moves are" {
+  with_server(() => {
+    setup = "block 60 40 20 0.25\ntolerance 0.05\npart box 0 0 60 40 20\ntool 1 flat 6 30 20\nuse 1"
+    moves = List.filled_by(1360, i => "line {units.mm(50 * i - 3950)} 20 15").join("\n")
+    (warnings, status) = watch("{setup}\nstart -4 20 15\n{moves}")
+    expect status.starts_with("status finished verdict warned checked 1360 of 1360 ")
+    expect status.ends_with(" removed 1800 left 46200")
+    expect warnings.all(warning => is_gouge(warning, "5"))
+  })
+}
+
+// The one move shaves the wall at y 6.5 within the tolerance.
+const shaved_wall = """
+  block 20 10 10 1
+  tolerance 0.1
+  part box 0 0 20 10 8
+  part box 0 6.5 20 10 10
+  tool 1 flat 2 4 6
+  use 1
+  start -5 5.55 8
+  line 25 5.55 8
+  """
+
+test "a pass into a shaved wall is a gouge, though it removes nothing" {
+  with_server(() => {
+    (warnings, status) = watch("{shaved_wall}\nline 25 6.3 8\nline -5 6.3 8\nline 25 6.3 8")
+    expect status == "status finished verdict warned checked 4 of 4 warnings 1 removed 80 left 1920"
+    expect warnings == ["warning 3 gouge x 0.5 y 6.5 depth 2"]
+    expect ask("ann", "move last 3\n", "move") == warnings + ["move 3 warned removed 0"]
+  })
+}
+
+test "a wall that's shaved again and again is clear" {
+  with_server(() => {
+    (_, status) = watch("{shaved_wall}\nline -5 5.55 8\nline 25 5.55 8")
+    expect status == "status finished verdict clear checked 3 of 3 warnings 0 removed 80 left 1920"
   })
 }
