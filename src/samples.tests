@@ -1,5 +1,7 @@
 // Jobs for the other tests.
 import random
+import ./batch { Report }
+import ./block { Block }
 import ./draft { Draft }
 import ./job { Job }
 import ./units { mm }
@@ -12,6 +14,12 @@ pub fn job_of(text: Str) -> Job {
   for line in lines[1..] { draft.add_line(words.split(line)) }
 
   draft.finish()
+}
+
+// Checks all of a job's moves.
+pub fn reports_on(job: Job) -> List<Report> {
+  var block = Block.uncut(Frozen.of(job), job.grid.area())
+  job.moves.map(_ => batch.check_next(edit block))
 }
 
 // A job of eight wild moves, in and around a block of 24 by 24 cells.

@@ -1,0 +1,163 @@
+// Draws jobs whose cuts lie close to the tolerance, and says which of their moves are gouges.
+import random
+import ./batch { Report }
+import ./inspection { Spot }
+import ./job { Job }
+import ./move { Move, Point }
+import ./samples { job_of, reports_on }
+import ./sweep { Position }
+import ./tool { Tool }
+import ./units { mm }
+
+// A ledge that's 2 high, and behind it a wall that's 3.5 high. A tool at y 1.25 touches the wall.
+const ledge = """
+  block 3 3 4 0.5
+  part box 0 0 3 3 2
+  part box 0 2.25 3 3 3.5
+  tool 0 flat 2 9 5
+  tool 1 ball 2 9 5
+  tool 2 cone 2 9 5 90
+  """
+
+fn Point.text(self) -> Text { "{mm(@x)} {mm(@y)} {mm(@z)}" }
+
+fn gouge_in(report: Report) -> Spot? {
+  for warning in report.warnings {
+    if warning is :gouge(spot) { return spot }
+  }
+
+  none
+}
+
+// Here a tool is near the wall, and near the ledge, the wall's top or some height between them.
+fn near_the_wall(edit rng: random.Rng, tolerance: Int) -> Point {
+  spread = 3 * tolerance / 2 + 20
+  levels = [2000, 2000 + rng.below(1500), 3500]
+  Point {
+    x: rng.below(4000) - 500,
+    y: 1240 + rng.below(min(spread, 200)),
+    z: levels[rng.below(3)] + 10 - rng.below(spread),
+  }
+}
+
+// Five passes, each of which is one straight move, a shallow curve or many short moves.
+fn passes_along_the_wall(seed: Int, tolerance: Int) -> Job {
+  var rng = random.new(seed)
+  var from = near_the_wall(edit rng, tolerance)
+  var text = "{ledge}\ntolerance {mm(tolerance)}\nstart {from.text()}"
+  for _ in 0..5 {
+    text.add("\nuse {rng.below(4) % 3}")
+    var to = near_the_wall(edit rng, tolerance)
+    match rng.below(3) {
+      0 => text.add("\nline {to.text()}")
+      1 => {
+        half = if from.x < 1500 { 800 } else { -800 }
+        to = Point { x: from.x + 2 * half, y: from.y, z: to.z }
+        center = "{mm(from.x + half)} {mm(from.y - 1000 - rng.below(9000))}"
+        text.add("\n{if half > 0 { "cw" } else { "ccw" }} {to.text()} {center}")
+      }
+      else => for i in 1..=60 {
+        at = Point {
+          x: from.x + (to.x - from.x) * i / 60,
+          y: from.y + (to.y - from.y) * i / 60,
+          z: from.z + (to.z - from.z) * i / 60,
+        }
+
+        text.add("\nline {at.text()}")
+      }
+    }
+
+    from = to
+  }
+
+  job_of(text)
+}
+
+const step = 4.0  // The model moves a tool by at most this many micrometers at a time.
+
+fn steps_of(move: Move) -> List<Position> {
+  var steps = List<Position>()
+  for index in 0..move.stroke_count() {
+    stroke = move.stroke(index)
+    (from, to) = (stroke.from, stroke.to)
+    length = (to.x - from.x).hypot(to.y - from.y).hypot(to.z - from.z)
+    count = 1 + ((length / step).floor().to_int() else panic("a stroke's length is finite"))
+    for i in 0..=count { steps.push(stroke.at(F64(i) / F64(count))) }
+  }
+
+  steps
+}
+
+// How far above its tip a tool is at a distance from its axis, with a layer `trim` off its sides.
+fn rise(tool: Tool, distance: F64, trim: F64) -> F64 {
+  radius = F64(tool.diameter) / 2.0 - trim
+  if distance >= radius { return F64.infinity() }
+  match tool.tip {
+    :flat => 0.0
+    :ball => radius + trim - (radius * radius - distance * distance).sqrt()
+    :cone(_) => distance + trim  // The ledge's cone has a right angle.
+  }
+}
+
+// The depth of a gouge, as closely as stepping can tell it. It's 0 for no gouge.
+data Depth { least: F64 = 0.0, most: F64 = 0.0 }
+
+// This looks at the tool and the intended shape alone, and never at the metal.
+fn stepped_gouge(job: Job, tool: Tool, steps: [Position], column: Int, row: Int) -> Depth {
+  intended = F64(job.intended.at(column, row))
+  (downward, sideways) = (F64(job.tolerance), min(F64(job.tolerance), 100.0))
+  var least = 0.0, most = 0.0, may_be_inside = false
+  for at in steps {
+    distance = (at.x - F64(column * 500 + 250)).hypot(at.y - F64(row * 500 + 250))
+    dip = intended - at.z
+    deepest = dip - rise(tool, distance, -step) + step
+    if deepest <= 0.0 { continue }
+    most = max(most, deepest)
+    if dip - rise(tool, distance, sideways - step) > -step { may_be_inside = true }
+    if dip - rise(tool, distance, sideways + 1.0) > 1.0 {
+      least = max(least, dip - rise(tool, distance, 1.0) - 1.0)
+    }
+  }
+
+  Depth {
+    least: if least > downward { least } else { 0.0 },
+    most: if most > downward and may_be_inside { most } else { 0.0 },
+  }
+}
+
+test "a move is a gouge just when it's beyond the tolerance at a cell, and deeper than any before" {
+  job = passes_along_the_wall(each(0..25), each(0, 30, 100, 300))
+  var earlier = List.filled(job.grid.cell_count(), Depth {})
+  for index, report in reports_on(job) {
+    (move, found) = (job.moves[index], gouge_in(report))
+    steps = steps_of(move)
+    for cell, edit before in earlier {
+      (column, row) = (cell % job.grid.columns, cell / job.grid.columns)
+      now = stepped_gouge(job, move.tool, steps, column, row)
+      if now.least > before.most { expect F64(found?.depth else 0) >= now.least }
+      if found is some(spot) and spot.column == column and spot.row == row {
+        expect before.least < F64(spot.depth) <= now.most
+      }
+
+      before = Depth { least: max(before.least, now.least), most: max(before.most, now.most) }
+    }
+  }
+}
+
+test "going back along a ramp is no gouge, however each way is split into moves" {
+  var rng = random.new(each(0..60))
+  from = Point { x: rng.below(1000), y: 1000 + rng.below(1000), z: 3000 + rng.below(1000) }
+  (dx, dy, dz) = (rng.below(30), rng.below(30) - 15, -rng.below(30))
+  var points = List.filled_by(61, i => {
+    Point { x: from.x + i * dx, y: from.y + i * dy, z: from.z + i * dz }
+  })
+
+  if rng.below(2) == 0 { points.reverse() }
+  var text = "{ledge}\ntolerance {each("0.05", "0.3")}\nuse {each(0..3)}\nstart {points[0].text()}"
+  (there, back) = each((60, 1), (1, 60), (3, 2))
+  for i in 1..=there { text.add("\nline {points[i * 60 / there].text()}") }
+
+  for i in reverse 0..back { text.add("\nline {points[i * 60 / back].text()}") }
+
+  expect reports_on(job_of(text))[there..].filter_map(gouge_in) == []
+}
