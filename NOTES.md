@@ -1,12 +1,13 @@
 # Notes
 
 ## Open questions about the spec
-- **Who may see a run?** The spec has no accounts. Whoever knows a run's random id may read it,
-  cancel it or drop it, and nobody else can.
-- **Do checkpoints outlive the server?** "Saved" is taken to mean kept in memory. A restart forgets
-  every run, and the machinist sends his job again.
-- **What happens after a collision?** The run goes on, so that one run finds every mistake. A rapid
-  move through metal removes that metal. A holder removes none, and a clamp is never cut.
+- **Should a sharp point get the sideways tolerance on a flat floor?** The grid can't see where a
+  wall stands between centers, so every cell gets it. With `tolerance 0.05`, a 30° cone can then cut
+  a cell 0.18 deep, since the cell is less than 0.05 inside the cone's side.
+- **What of a ramp that's beyond each tolerance in turn, but never both at once?** At a wall's top
+  edge that's within the tolerance, and on a slope it isn't, and a cell can't tell which it is. To be
+  safe, it's a gouge if one straight move does it and takes metal. Split between moves it isn't, since
+  that's also how a wall's top and side are each shaved.
 
 ## Rules that must always hold
 1. Metal never grows back: no move raises any cell of the block.
@@ -14,8 +15,11 @@
 3. A cross section is the same whichever checkpoint produced it.
 4. A move that wasn't checked is never called clear, and nor is its run, however the run ended.
 5. A move that crashes is never called clear: a rapid through metal, a holder that hits the block,
-   a tool that hits a clamp, or a cut below the intended shape.
+   a tool that hits a clamp, or a cut into the intended shape by more than the tolerance.
 6. A job with a line that the server can't understand is never run.
+7. A job that cuts into the part by more than the tolerance is never called clear, whether by one
+   straight move, a curve, many short moves or several passes.
+8. A job that stays within the tolerance gets no gouge warning.
 
 ## Other rules
 - A cell is the point at its center. So the grid can't see what happens between centers, and it
@@ -25,9 +29,15 @@
   crash could fall between cells and be called clear.
 - Touching isn't hitting. A cut has to get 0.25 µm sideways into something, and a rapid, a holder or
   a tool at a clamp 0.5 µm. Heights are rounded to the nearest micrometer.
-- The tolerance also applies sideways, up to a fifth of a cell.
-- A gouge is reported for a move that takes the metal, and not for one that only passes through the
-  hole later. So mending one mistake can reveal the next.
+- The tolerance is measured from the intended shape, downward and sideways, and never adds up along
+  a curve or from move to move. Sideways it's at most a fifth of a cell.
+- A gouge is reported for the move that first takes the cutter beyond the tolerance at a cell, and
+  for each that gouges that cell deeper, even if it removes nothing. Its depth is the farthest below
+  the intended shape that the move gouged.
+- A move that only passes through an earlier gouge, and goes no deeper, gets no warning for it. So
+  mending one mistake can reveal the next.
+- A run goes on after a crash, so that one run finds every mistake. A rapid move through metal removes
+  that metal. A holder removes none, and a clamp is never cut.
 - A move gets at most one warning of each kind, and names one clamp for its cutter and one for its
   holder.
 - A tool cuts along its whole length. Its holder is wider than it, and goes up without end.
@@ -37,6 +47,8 @@
   toward the next move.
 - An arc's ends may differ by 0.01 mm in their distance from its center.
 - A section on the border of two cells shows the one with the larger coordinate.
+- A run's random id is its key. Whoever knows it may read, cancel or drop the run, and nobody else can.
+- Runs and their checkpoints are kept in memory, so a restart forgets them.
 - A run goes on when its sender disconnects. It's forgotten 8 hours after it ends.
 - An address may hold about 1 GiB of runs, and at most 64, and the server four times that. A new run
   takes the place of its address's oldest ones that have ended, and is refused if that isn't enough.

@@ -39,7 +39,7 @@ A job begins with `block` and ends with `run`, whose reply is `run ID moves COUN
 | `part box X1 Y1 X2 Y2 Z` | In this rectangle, the intended shape is Z high |
 | `part disc X Y DIAMETER Z` | The same, for a circle |
 | `part row X Y Z Z …` | The same, for the cell at X Y and those to its right |
-| `tolerance DEPTH` | How far a cut may go into the intended shape. It's 0 unless you set it |
+| `tolerance DEPTH` | How far a cut may go into the intended shape, downward or sideways. It's 0 unless you set it |
 | `clamp X1 Y1 X2 Y2 TOP` | A clamp, on or beside the block. One with a TOP of 0 can stand for the table |
 | `tool N flat DIAMETER LENGTH HOLDER` | A tool that sticks out by LENGTH from a holder that's HOLDER wide |
 | `tool N ball DIAMETER LENGTH HOLDER` | The same, with a round end |
@@ -77,7 +77,7 @@ clamps are numbered from 1, in the order they were sent.
 |-|-|
 | `rapid x X y Y depth D` | It went through metal at rapid speed. X Y is where it was deepest |
 | `holder x X y Y depth D` | Its holder hit the block |
-| `gouge x X y Y depth D` | It cut below the intended shape |
+| `gouge x X y Y depth D` | Its cutter went beyond the tolerance, to D below the intended shape, and deeper than any earlier gouge there. It may have removed nothing |
 | `clamp K cutter`, `clamp K holder` | That part of its tool hit clamp K |
 
 A block can have 4,194,304 cells, with 8,192 on a side. A job can have a million moves, 1,000 tools
@@ -99,8 +99,9 @@ These are proved for every job, wherever the code doesn't stop with a panic:
 
 The rest is only tested:
 - How low a tool gets over a cell, and whether a holder or a clamp is hit, are compared on straight
-  moves with a tool that's stepped along. Gouges are compared with the grid before and after each
-  move, and an arc's chords with the true curve.
+  moves with a tool that's stepped along. An arc's chords are compared with the true curve.
+- Gouges are compared with a stepped tool too, on straight moves, curves and many short moves that lie
+  close to the tolerance. At tolerance 0, they're also compared with the grid before and after each move.
 - Reading jobs, wording replies, waiting, streaming, quotas and shutting down are tested on a
   simulated network, with clients that race.
 - test/run.stet gives the built server the largest block and a million moves, with 50 clients asking

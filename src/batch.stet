@@ -1,5 +1,6 @@
 // Checks a job's moves a few at a time, so that results reach clients while the run goes on.
 import ./block { Block }
+import ./gouges { Gouges }
 import ./inspection { Findings, Warning }
 
 // About how many cells a batch looks at. Each batch also copies the block, so it can't be small.
@@ -20,7 +21,7 @@ pub type Batch {
 pub fn Batch.end(self) -> Int { @first + @reports.size }
 
 // Checks the block's next move, and more of them up to index `limit` while the work allows.
-pub fn check_moves(edit block: Block, limit: Size) -> Batch {
+pub fn check_moves(edit block: Block, edit gouges: Gouges, limit: Size) -> Batch {
   require block.moves_done < limit <= block.job.moves.size
 
   claim result.first == old block.moves_done and result.end() == block.moves_done
@@ -35,14 +36,14 @@ pub fn check_moves(edit block: Block, limit: Size) -> Batch {
     invariant reports.sum(report => report.removed) == volume_before - block.surface.volume()
 
     work += block.job.moves[block.moves_done].work(block.job.grid)
-    reports.push(check_next(edit block))
+    reports.push(check_next(edit block, edit gouges))
   }
 
   Batch { first, reports, volume_before, volume_after: block.surface.measure() }
 }
 
-// Makes the block's next move, and reports on it.
-pub fn check_next(edit block: Block) -> Report {
+// Makes the block's next move, and reports on it. `gouges` has those of the moves before it.
+pub fn check_next(edit block: Block, edit gouges: Gouges) -> Report {
   require block.moves_done < block.job.moves.size
 
   claim result.removed == old block.surface.volume() - block.surface.volume()
@@ -56,6 +57,7 @@ pub fn check_next(edit block: Block) -> Report {
   job = block.job
   move = job.moves[block.moves_done]
   var findings = Findings {}
-  removed = block.cut_next((index, metal) => findings.inspect(job.value, move, index, metal))
+  removed =
+    block.cut_next((index, metal) => findings.inspect(edit gouges, job.value, move, index, metal))
   Report { removed, warnings: findings.warnings(move, removed) }
 }

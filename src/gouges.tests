@@ -1,11 +1,9 @@
 // Draws jobs whose cuts lie close to the tolerance, and says which of their moves are gouges.
 import random
 import ./batch { Report }
-import ./inspection { Spot }
-import ./job { Job }
-import ./move { Move, Point }
+import ./move { Point }
 import ./samples { job_of, reports_on }
-import ./sweep { Position }
+import ./sweep { Position, Stroke }
 import ./tool { Tool }
 import ./units { mm }
 
@@ -126,7 +124,7 @@ fn stepped_gouge(job: Job, tool: Tool, steps: [Position], column: Int, row: Int)
 }
 
 test "a move is a gouge just when it's beyond the tolerance at a cell, and deeper than any before" {
-  job = passes_along_the_wall(each(0..25), each(0, 30, 100, 300))
+  job = passes_along_the_wall(each(0..150), each(0, 30, 100, 300))
   var earlier = List.filled(job.grid.cell_count(), Depth {})
   for index, report in reports_on(job) {
     (move, found) = (job.moves[index], gouge_in(report))
@@ -160,4 +158,24 @@ test "going back along a ramp is no gouge, however each way is split into moves"
   for i in reverse 0..back { text.add("\nline {points[i * 60 / back].text()}") }
 
   expect reports_on(job_of(text))[there..].filter_map(gouge_in) == []
+}
+
+// This ball's core grazes the cell at 2733, and is rising again before the ball is at its lowest.
+test "only the part of a ramp where the core is inside counts toward its floor" {
+  grid = Grid { columns: 1, rows: 1, cell: 500, top: 4000 }
+  tool = Tool { tip: :ball, diameter: 2000, length: 9000, holder_diameter: 5000 }
+  from = Position { x: 250.0, y: 1130.0, z: 2000.0 }
+  stroke = Stroke { from, to: Position { ..from, x: 750.0, z: 1500.0 } }
+  (cutter, core) = (Sweep(grid, stroke, tool.cutter(0.0)), Sweep(grid, stroke, tool.cutter(100.0)))
+  intended: Height = each(2735, 2750, 2780, 3000)
+  var stepped = F64.infinity()
+  for i in 0..=1000 {
+    at = stroke.at(F64(i) / 1000.0)
+    distance = (at.x - 250.0).hypot(at.y - 250.0)
+    if (at.z + rise(tool, distance, 100.0)).round() < F64(intended) {
+      stepped = min(stepped, at.z + rise(tool, distance, 0.0))
+    }
+  }
+
+  expect (F64(floor_while_inside(cutter, core, 0, 0, intended)) - stepped).abs() <= 1.0
 }

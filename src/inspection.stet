@@ -1,5 +1,6 @@
 // Looks for crashes. Each stroke is inspected just before it's cut, so that it meets the metal as
 // the strokes before it left it.
+import ./gouges { Gouges }
 import ./job { Job }
 import ./move { Move, crash_skin }
 import ./surface { Surface }
@@ -26,7 +27,14 @@ pub data Findings {
   holder_clamp: Int? = none,
 }
 
-pub fn Findings.inspect(edit self, job: Job, move: Move, index: Int, metal: Surface) {
+pub fn Findings.inspect(
+  edit self,
+  edit gouges: Gouges,
+  job: Job,
+  move: Move,
+  index: Int,
+  metal: Surface,
+) {
   stroke = move.stroke(index)
   cutter = move.sweep(job.grid, index)
   if move.motion is :rapid {
@@ -42,10 +50,10 @@ pub fn Findings.inspect(edit self, job: Job, move: Move, index: Int, metal: Surf
     })
   }
 
-  core = Sweep(job.grid, stroke, move.tool.cutter(move.skin() + sideways_tolerance(job)))
-  keep_deepest(edit @gouge, cutter, metal, (column, row, height) => {
-    gouge_depth(job, cutter, core, column, row, height)
-  })
+  if gouges.add_stroke(job, move, index, metal) is some(spot)
+      and spot.depth > (@gouge?.depth else 0) {
+    @gouge = spot
+  }
 
   @cutter_clamp = @cutter_clamp else clamp_hit(job, move.tool.cutter(crash_skin), stroke)
   @holder_clamp = @holder_clamp else clamp_hit(job, move.tool.holder(crash_skin), stroke)
@@ -95,27 +103,6 @@ fn holder_depth(holder: Sweep, cutter: Sweep, column: Int, row: Int, height: Hei
   cut = cutter.pass(column, row) else return height - min(arriving, leaving)
   left = min(height, cutter.floor(column, row) else panic("the cutter passes over this cell"))
   max(height - min(arriving, holder.underside(pass, cut.enter)), left - leaving)
-}
-
-// The tolerance also applies sideways, or a wall that's shaved by a micrometer would be a gouge of
-// its whole height. It's kept to a part of a cell, so that the cutter's core can't slip between
-// cells.
-fn sideways_tolerance(job: Job) -> F64 { min(F64(job.tolerance), F64(job.grid.cell) / 5.0) }
-
-// `core` is the cutter with the sideways tolerance taken off.
-inline fn gouge_depth(
-  job: Job,
-  cutter: Sweep,
-  core: Sweep,
-  column: Int,
-  row: Int,
-  height: Height,
-) -> Int? {
-  intended = job.intended.at(column, row)
-  allowed = min(height, intended - job.tolerance)
-  if cutter.lowest >= allowed { return none }
-  floor = try cutter.floor(column, row)
-  if floor < allowed and (try core.floor(column, row)) < intended { intended - floor } else { none }
 }
 
 fn clamp_hit(job: Job, solid: Solid, stroke: Stroke) -> Int? {

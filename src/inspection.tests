@@ -1,18 +1,17 @@
 import ./batch
 import ./block { Block }
 import ./replies
-import ./samples { job_of, random_job }
+import ./samples { job_of, random_job, reports_on }
 
 // Returns the warnings for some moves in a block of 20 by 10 by 10, with a 2 mm tool that sticks
 // out 4 mm from a 6 mm holder.
 fn warnings_for(lines: Str) -> List<Text> {
   job = job_of("block 20 10 10 1\ntool 1 flat 2 4 6\nuse 1\n{lines}")
-  var block = Block.uncut(Frozen.of(job), job.grid.area()), found = List<Text>()
-  for number in 1..=job.moves.size {
-    found.extend(
-      batch.check_next(edit block).warnings
-        .map(warning => replies.warning(job.grid, number, warning).trim())
-    )
+  var found = List<Text>()
+  for index, report in reports_on(job) {
+    for warning in report.warnings {
+      found.push(replies.warning(job.grid, index + 1, warning).trim())
+    }
   }
 
   found
@@ -44,8 +43,7 @@ test "a rapid may drop into any part of a curved groove" {
     rapid {point} 12
     rapid {point} 6
     """)
-  var block = Block.uncut(Frozen.of(job), job.grid.area())
-  for _ in job.moves { expect batch.check_next(edit block).warnings.is_empty() }
+  for report in reports_on(job) { expect report.warnings.is_empty() }
 }
 
 test "a holder hits the block once the cut is deeper than the tool is long" {
@@ -55,14 +53,12 @@ test "a holder hits the block once the cut is deeper than the tool is long" {
 
 test "a holder hits metal that its own cutter is about to remove" {
   job = job_of("block 4 1 10 1\ntool 1 flat 2 4 6\nuse 1\nstart -9 0.5 5\nline 13 0.5 5")
-  var block = Block.uncut(Frozen.of(job), job.grid.area())
-  expect batch.check_next(edit block).warnings == [:holder(Spot { column: 0, row: 0, depth: 1000 })]
+  expect reports_on(job)[0].warnings == [:holder(Spot { column: 0, row: 0, depth: 1000 })]
 }
 
 test "a holder doesn't hit metal that its own cutter has removed" {
   job = job_of("block 1 1 10 1\ntool 1 flat 2 4 6\nuse 1\nstart 0.5 0.5 12\nline 0.5 0.5 1")
-  var block = Block.uncut(Frozen.of(job), job.grid.area())
-  expect batch.check_next(edit block).warnings.is_empty()
+  expect reports_on(job)[0].warnings.is_empty()
 }
 
 test "a tool may touch a clamp, but neither its cutter nor its holder may enter one" {
@@ -106,12 +102,38 @@ test "the tolerance applies downward and sideways" {
     == ["warning 1 gouge x 0.5 y 6.5 depth 2"]
 }
 
+// A tool at y 5.5 touches this wall, which stands from 7 to 10.
+const tall_wall = "tolerance 0.1\npart box 0 0 20 10 7\npart box 0 6.5 20 10 10"
+
+test "passes that creep into a wall or a floor are a gouge once they're beyond the tolerance" {
+  expect warnings_for(
+    "{tall_wall}\nstart 9.5 5 7\nline 9.5 5.55 7\nline 9.5 5.6 7\nline 9.5 5.601 7"
+  ) == ["warning 3 gouge x 9.5 y 6.5 depth 3"]
+  expect warnings_for("{tall_wall}\nstart 9 3 7\nline 9 3 6.95\nline 9 3 6.9\nline 9 3 6.899")
+    == ["warning 3 gouge x 8.5 y 2.5 depth 0.101"]
+}
+
+test "a wall's top and its side may each be shaved" {
+  expect warnings_for("{tall_wall}\nstart 9.5 7 9.9\nline 9.5 5.6 9.9\nline 9.5 5.6 7").is_empty()
+}
+
+test "a gouge that goes deeper is another one, even above where the wall was shaved to" {
+  shave = "start 9.5 5.55 7\nline 9.5 5.55 9"
+  expect warnings_for("{tall_wall}\n{shave}\nline 9.5 5.7 9\nrapid 9.5 5.7 8\nrapid 9.5 5.7 12")
+    == ["warning 2 gouge x 9.5 y 6.5 depth 1", "warning 3 gouge x 9.5 y 6.5 depth 2"]
+}
+
+test "one ramp that cuts a cell beyond each tolerance in turn is a gouge" {
+  expect warnings_for("{tall_wall}\nstart 9.5 5.65 10\nline 9.5 5.45 9.8")
+    == ["warning 1 gouge x 9.5 y 6.5 depth 0.15"]
+}
+
 test "a move is called a gouge just when it takes metal that the part needs" {
   job = random_job(each(0..30))
-  var block = Block.uncut(Frozen.of(job), job.grid.area())
+  var block = Block.uncut(Frozen.of(job), job.grid.area()), gouges = Gouges(job.grid)
   for _ in job.moves {
     before = block.surface
-    report = batch.check_next(edit block)
+    report = batch.check_next(edit block, edit gouges)
     var has_gouged = false
     for row, heights in block.surface.rows {
       for column, height in heights {
@@ -154,11 +176,11 @@ fn stepped_holder_depth(move: Move, x: F64, y: F64, before: Height, margin: F64)
 // A step is at most 23 micrometers sideways, and 9 up or down.
 test "a holder's crashes agree with those of a tool that's stepped along" {
   job = random_job(each(0..12))
-  var block = Block.uncut(Frozen.of(job), job.grid.area())
+  var block = Block.uncut(Frozen.of(job), job.grid.area()), gouges = Gouges(job.grid)
   for move in job.moves {
     before = block.surface
     var found = 0.0, least = 0.0, most = 0.0
-    for warning in batch.check_next(edit block).warnings {
+    for warning in batch.check_next(edit block, edit gouges).warnings {
       if warning is :holder(spot) { found = F64(spot.depth) }
     }
 

@@ -25,8 +25,9 @@ fn Job.checkpoint_count(self) -> Int {
 pub fn Job.checkpoint_interval(self) -> Int { max(@moves.size.ceil_div(@checkpoint_count()), 1) }
 
 // A generous guess at the bytes that the job's run will hold. Besides its checkpoints, it has the
-// intended shape, and the block before and after the batch that's being cut.
+// intended shape, and the block and its gouges before and after the batch that's being cut. The
+// last checkpoint is one of those blocks.
 pub fn Job.footprint(self) -> Int {
-  grids = min(@checkpoint_count(), @moves.size) + 3
+  grids = min(@checkpoint_count(), @moves.size) + 4
   grids * (4 * @grid.cell_count() + 64 * @grid.rows) + 500 * @moves.size
 }

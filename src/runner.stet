@@ -5,6 +5,7 @@ import tasks
 import uuid { Uuid }
 import ./batch
 import ./block { Block }
+import ./gouges { Gouges }
 import ./job { Job }
 import ./state { Shared }
 
@@ -44,18 +45,20 @@ fn wait_for_end(id: Uuid) {
 fn simulate(id: Uuid, job: Frozen<Job>, pace: Duration?) {
   interval = job.checkpoint_interval()
   var block = cores.compute(() => Frozen.of(Block.uncut(job, job.grid.area()))) else return
+  var gouges = Frozen.of(Gouges(job.grid))
   while block.moves_done < job.moves.size {
     if pace is some(delay) and tasks.sleep(delay) is not :woke { return }
     next_checkpoint = min((block.moves_done + 1).round_up(interval), job.moves.size)
     limit: Size = if pace is none { next_checkpoint } else { block.moves_done + 1 }
-    before = block
-    (after, checked) = cores.compute(() => {
-      var cutting = copy before.value
-      reports = batch.check_moves(edit cutting, limit)
-      (Frozen.of(cutting), Frozen.of(reports))
+    (before, gouges_before) = (block, gouges)
+    (after, gouges_after, checked) = cores.compute(() => {
+      var cutting = copy before.value, gouging = copy gouges_before.value
+      reports = batch.check_moves(edit cutting, edit gouging, limit)
+      (Frozen.of(cutting), Frozen.of(gouging), Frozen.of(reports))
     }) else return
 
     block = after
+    gouges = gouges_after
     state.change_if_kept(id, run => {
       run.record(checked)
       if after.moves_done == next_checkpoint { run.save_checkpoint(after) }

@@ -3,6 +3,7 @@ import random
 import ./batch { Report }
 import ./block { Block }
 import ./draft { Draft }
+import ./gouges { Gouges }
 import ./job { Job }
 import ./units { mm }
 import ./words
@@ -18,8 +19,8 @@ pub fn job_of(text: Str) -> Job {
 
 // Checks all of a job's moves.
 pub fn reports_on(job: Job) -> List<Report> {
-  var block = Block.uncut(Frozen.of(job), job.grid.area())
-  job.moves.map(_ => batch.check_next(edit block))
+  var block = Block.uncut(Frozen.of(job), job.grid.area()), gouges = Gouges(job.grid)
+  job.moves.map(_ => batch.check_next(edit block, edit gouges))
 }
 
 // A job of eight wild moves, in and around a block of 24 by 24 cells.

@@ -98,7 +98,7 @@ pub fn Sweep.underside(self, pass: Pass, time: F64) -> Height {
 
 // The underside's height is convex in time. So it's lowest where the tip's slope cancels the
 // stroke's, or else at the nearer end of the pass.
-fn Sweep.lowest_time(self, pass: Pass) -> F64 {
+pub fn Sweep.lowest_time(self, pass: Pass) -> F64 {
   rise = @stroke.to.z - @stroke.from.z
   lower_end = if rise < 0.0 { pass.leave } else { pass.enter }
   if @travel == 0.0 { return lower_end }

@@ -1,0 +1,82 @@
+// Finds cuts that go into the intended shape by more than the tolerance. The metal can't show which
+// cells are gouged already, since shaving a wall within the tolerance lowers a cell just as far.
+import ./grid { Grid }
+import ./inspection { Spot }
+import ./job { Job }
+import ./move { Move }
+import ./surface { Surface }
+import ./sweep { Sweep }
+import ./units { Height }
+
+// Each step keeps half of a stroke, so this many leave far less than a micrometer.
+const search_steps = 40
+
+// How far below the intended shape each cell has been gouged. A row is empty until it has a gouge,
+// so a sound job has next to nothing to copy for each batch.
+pub type Gouges { rows: List<List<Height>> }
+
+pub fn Gouges.new(grid: Grid) -> Gouges { Gouges { rows: List.filled(grid.rows, []) } }
+
+// Records the cells that one of a move's strokes gouges deeper than before, and returns the worst.
+pub fn Gouges.add_stroke(edit self, job: Job, move: Move, index: Int, metal: Surface) -> Spot? {
+  cutter = move.sweep(job.grid, index)
+  if cutter.lowest >= job.grid.top { return none }
+  core =
+    Sweep(job.grid, move.stroke(index), move.tool.cutter(move.skin() + sideways_tolerance(job)))
+  var worst: Spot? = none
+  for row in cutter.area.rows.first..cutter.area.rows.end {
+    edit depths = @rows[row]
+    columns = cutter.columns_in(row)
+    for column in columns.first..columns.end {
+      intended = job.intended.at(column, row)
+      if cutter.lowest >= intended { continue }
+      earlier = if depths.is_empty() { 0 } else { depths[column] }
+      allowed = intended - max(job.tolerance, earlier)
+      if cutter.lowest >= allowed { continue }
+      floor = cutter.floor(column, row) else continue
+      if floor >= allowed or (core.floor(column, row) else continue) >= intended { continue }
+
+      // On a ramp, the cutter may be lowest while it only shaves the cell. That part of the stroke
+      // doesn't count unless it takes metal, or going back along a ramp could be a new gouge.
+      takes_metal = floor < metal.at(column, row)
+      if takes_metal or floor_while_inside(cutter, core, column, row, intended) < allowed {
+        depth = intended - floor
+        if depths.is_empty() { depths = List.filled(job.grid.columns, 0) }
+        depths[column] = depth
+        if depth > (worst?.depth else 0) { worst = Spot { column, row, depth } }
+      }
+    }
+  }
+
+  worst
+}
+
+// The tolerance also applies sideways, or a wall that's shaved by a micrometer would be a gouge of
+// its whole height. A cutter's core is what's left with this taken off. It's kept to a part of a
+// cell, so that the core can't slip between cells.
+fn sideways_tolerance(job: Job) -> F64 { min(F64(job.tolerance), F64(job.grid.cell) / 5.0) }
+
+// The lowest that the cutter gets over a cell while its core is below `intended` there. The caller
+// has found that it is at some time.
+fn floor_while_inside(
+  cutter: Sweep,
+  core: Sweep,
+  column: Int,
+  row: Int,
+  intended: Height,
+) -> Height {
+  cutter_pass = cutter.pass(column, row) else panic("the cutter passes over this cell")
+  core_pass = core.pass(column, row) else panic("the core passes over this cell")
+
+  // Both undersides are convex in time, so this looks for the time inside that's nearest the
+  // lowest.
+  var inside = core.lowest_time(core_pass)
+  var lowest = cutter.lowest_time(cutter_pass).clamp(core_pass.enter, core_pass.leave)
+  if core.underside(core_pass, lowest) < intended { return cutter.underside(cutter_pass, lowest) }
+  for _ in 0..search_steps {
+    middle = (inside + lowest) / 2.0
+    if core.underside(core_pass, middle) < intended { inside = middle } else { lowest = middle }
+  }
+
+  cutter.underside(cutter_pass, inside)
+}
