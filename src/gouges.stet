@@ -19,6 +19,9 @@ pub fn Gouges.new(grid: Grid) -> Gouges { Gouges { rows: List.filled(grid.rows, 
 
 // Records the cells that one of a move's strokes gouges deeper than before, and returns the worst.
 pub fn Gouges.add_stroke(edit self, job: Job, move: Move, index: Int, metal: Surface) -> Spot? {
+  // A stroke that gets no warning leaves nothing on record to excuse a later one.
+  claim if result is none { self == old self }
+
   cutter = move.sweep(job.grid, index)
   if cutter.lowest >= job.grid.top { return none }
   core =
