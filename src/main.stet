@@ -17,17 +17,20 @@ data Options is cli.Cli {
 
 // The exit code is 2 for a bad option, and 1 for any other failure.
 fn main() {
-  Options { listen: address, pace } = cli.read<Options>("dryrun")
-  with Shared = state.new() {
-    has_listened = listener.serve(
-      address.host,
-      address.port,
-      talk.options,
-      port => Console.line("listening on {address.line_with_port(port)}"),
-      connection => talk.handle_connection(edit connection),
-      talk.send_goodbye,
-      background: () => runner.work_through_runs(pace),
-    )
-    if not has_listened { tasks.quit(1) }
-  }
+  options = cli.read<Options>("dryrun")
+  with Shared = state.new() { serve(options) }
+}
+
+fn serve(options: Options) {
+  Options { listen: address, pace } = options
+  has_listened = listener.serve(
+    address.host,
+    address.port,
+    talk.options,
+    port => Console.line("listening on {address.line_with_port(port)}"),
+    connection => talk.handle_connection(edit connection),
+    talk.send_goodbye,
+    background: () => runner.work_through_runs(pace),
+  )
+  if not has_listened { tasks.quit(1) }
 }

@@ -1,8 +1,14 @@
 // These tests run the real main on a simulated network and clock, so a wait takes no time and a
 // race can be repeated.
+import shared_state
 import sim
 import tasks
+import uuid { Uuid }
 import server/scenarios { checkpoint, send_sigterm, wait, write_bytes, write_bytes_until }
+import ./grid { Grid }
+import ./job { Job }
+import ./samples { job_of }
+import ./shape { Shape }
 import ./units
 
 with scenarios
@@ -204,6 +210,68 @@ test "whenever a cancel lands, every reply agrees on what was checked" {
       expect (send("ann", "move last {number}\n") == "move {number} unchecked\n")
         == (number > checked)
     }
+  })
+}
+
+const doomed = Uuid { high: 0, low: 1 }
+
+// No client can send a job that panics, so this server begins with one. Its intended shape lacks
+// the block's last row, which only the move after `moves` looks up.
+fn serve_a_doomed_run(moves: Str) -> u8 {
+  job = job_of("{slot}\n{moves}\nline 4 4 2\nline 4 4 9")
+  broken = Frozen.of(Job { ..job, intended: Shape(Grid { ..job.grid, rows: 3 }) })
+  with Shared = state.new() {
+    shared_state.change(Shared, (shared, tx) => shared.add(edit tx, doomed, 0, broken)) catch e {
+      panic("the run was refused: {e.why}")
+    }
+
+    serve(cli.read<Options>("dryrun"))
+  }
+
+  0
+}
+
+fn with_doomed_run(moves: Str, scenario: fn()) {
+  sim.allow_panics(1)
+  scenarios.run(
+    () => serve_a_doomed_run(moves),
+    settings: ["--listen", "127.0.0.1:8090", "--pace", "10s"],
+    scenario,
+  )
+}
+
+test "a run that fails keeps what it checked, ends its waits, and calls nothing else clear" {
+  with_doomed_run("line -2 2 2", () => {
+    status = "status failed verdict unchecked checked 4 of 6 warnings 0 removed 48 left 112"
+    waits = [
+      ("watch {doomed}", "status"),
+      ("move {doomed} 6", "move"),
+      ("section {doomed} 5 x 4", "move"),
+    ]
+    replies = simulate(only: [], () => tasks.map(waits, ((question, last)) => {
+      ask(question, "{question}\n", last)
+    }))
+
+    expect replies == [[status], ["move 6 unchecked"], ["move 5 unchecked"]]
+    expect send("ann", "move {doomed} 3\nmove {doomed} 5\nsection {doomed} 4 x 4\n")
+      == "move 3 clear removed 32\nmove 5 unchecked\nsection 4 heights 5 2 2 5\n"
+    expect send("ann", "cancel {doomed}\n") == "{status}\n"
+  })
+}
+
+test "a run that fails keeps its warnings, harms no other run, and is forgotten in time" {
+  with_doomed_run("rapid 1 2 1", () => {
+    wait(25s)
+    _ = start("bob", slot)
+    expect ask("ann", "watch {doomed}\n", "status") == [
+      "warning 4 rapid x 0.5 y 1.5 depth 1",
+      "status failed verdict warned checked 4 of 6 warnings 1 removed 52 left 108",
+    ]
+    expect ask("bob", "watch last\n", "status")
+      == ["status finished verdict clear checked 3 of 3 warnings 0 removed 48 left 112"]
+
+    wait(8h)
+    expect send("cy", "status {doomed}\n") == "refused no such run\n"
   })
 }
 

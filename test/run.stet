@@ -99,16 +99,63 @@ fn one_move_too_many(port: net.Port) {
   expect_line(reply, "error line 1000005: a job can have at most 1000000 moves")
 }
 
-fn main() {
+// Each of these runs is let in while there's room for it, but their checkpoints don't all fit.
+fn runs_that_outgrow_the_memory(port: net.Port) {
+  plunges = List.filled_by(8, i => "line 1 1 {49 - i}\n").join("")
+  job = "{largest_block}tool 1 flat 0.2 10 1\nuse 1\nstart 1 1 50\n{plunges}"
+  var client = Client(port), failures = 0
+  ids = List.filled_by(3, _ => client.start(job))
+  for id in ids {
+    status = client.ask("watch {id}")
+    checked = status.words().get(5)?.to_int() else panic("no count in {status}")
+    if checked < 8 { failures += 1 }
+
+    // Each plunge takes a millimeter off four cells.
+    outcome = if checked < 8 { "failed verdict unchecked" } else { "finished verdict clear" }
+    (removed, left) = (hundredths(4 * checked), hundredths(209_715_200 - 4 * checked))
+    expect_line(
+      status,
+      "status {outcome} checked {checked} of 8 warnings 0 removed {removed} left {left}",
+    )
+    for number in 1..=8 {
+      verdict = if number <= checked { "clear removed 0.04" } else { "unchecked" }
+      expect_line(client.ask("move {id} {number}"), "move {number} {verdict}")
+    }
+  }
+
+  if failures == 0 { panic("no run ran out of memory") }
+  for id in ids { expect_line(client.ask("drop {id}"), "dropped") }
+
+  _ = client.start("block 2 2 5 1\ntool 1 flat 2 9 8\nuse 1\nstart 1 1 9\nline 1 1 4\n")
+  expect_line(client.ask("move last 1"), "move 1 clear removed 4")
+}
+
+fn hundredths(count: Int) -> Text { decimal.text(count, 2).without_trailing_zeros() }
+
+fn with_server<E>(options: [Text], variables: [exec.EnvVar], scenario: fn(net.Port) fails E) {
   program = Env.get("PROGRAM") else panic("PROGRAM isn't set")
   port = settings.port("PORT") else panic("PORT isn't set")
-  command = exec.any_program(program, ["--listen", "127.0.0.1:{port}"])
-  :started(server) = exec.start(command, exec.Start { output: :pipe, error: :inherit })
-    else panic("the server didn't start")
+  command = exec.any_program(program, ["--listen", "127.0.0.1:{port}"] + options)
+  :started(server) = exec.start(command, exec.Start {
+    output: :pipe,
+    error: :inherit,
+    settings: variables,
+  }) else panic("the server didn't start")
+
   if Exec.stream(server, :output)?.next() is none { panic("the server didn't start") }
 
-  a_million_moves(port)
-  a_huge_move_holds_up_nobody(port)
-  one_move_too_many(port)
+  scenario(port)
   if exec.stop(server, :term, 10s) is not :exited(0) { panic("the server didn't stop cleanly") }
+}
+
+fn main() {
+  with_server([], [], port => {
+    a_million_moves(port)
+    a_huge_move_holds_up_nobody(port)
+    one_move_too_many(port)
+  })
+
+  // The pace lets every job arrive before the first has grown.
+  little_memory = exec.EnvVar { name: "STET_MEMORY", value: "480M" }
+  with_server(["--pace", "1s"], [little_memory], runs_that_outgrow_the_memory)
 }
