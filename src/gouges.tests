@@ -2,7 +2,8 @@
 import random
 import ./batch { Report }
 import ./move { Point }
-import ./samples { job_of, reports_on }
+import ./samples { job_of, reports_on, xyz }
+import ./stepped { distance_to_cell, rise, steps_of }
 import ./sweep { Position, Stroke }
 import ./tool { Tool }
 import ./units { mm }
@@ -16,8 +17,6 @@ const ledge = """
   tool 1 ball 2 9 5
   tool 2 cone 2 9 5 90
   """
-
-fn Point.text(self) -> Text { "{mm(@x)} {mm(@y)} {mm(@z)}" }
 
 fn gouge_in(report: Report) -> Spot? {
   for warning in report.warnings {
@@ -42,17 +41,17 @@ fn near_the_wall(edit rng: random.Rng, tolerance: Int) -> Point {
 fn passes_along_the_wall(seed: Int, tolerance: Int) -> Job {
   var rng = random.new(seed)
   var from = near_the_wall(edit rng, tolerance)
-  var text = "{ledge}\ntolerance {mm(tolerance)}\nstart {from.text()}"
+  var text = "{ledge}\ntolerance {mm(tolerance)}\nstart {xyz(from)}"
   for _ in 0..5 {
     text.add("\nuse {rng.below(4) % 3}")
     var to = near_the_wall(edit rng, tolerance)
     match rng.below(3) {
-      0 => text.add("\nline {to.text()}")
+      0 => text.add("\nline {xyz(to)}")
       1 => {
         half = if from.x < 1500 { 800 } else { -800 }
         to = Point { x: from.x + 2 * half, y: from.y, z: to.z }
         center = "{mm(from.x + half)} {mm(from.y - 1000 - rng.below(9000))}"
-        text.add("\n{if half > 0 { "cw" } else { "ccw" }} {to.text()} {center}")
+        text.add("\n{if half > 0 { "cw" } else { "ccw" }} {xyz(to)} {center}")
       }
       else => for i in 1..=60 {
         at = Point {
@@ -61,7 +60,7 @@ fn passes_along_the_wall(seed: Int, tolerance: Int) -> Job {
           z: from.z + (to.z - from.z) * i / 60,
         }
 
-        text.add("\nline {at.text()}")
+        text.add("\nline {xyz(at)}")
       }
     }
 
@@ -73,30 +72,6 @@ fn passes_along_the_wall(seed: Int, tolerance: Int) -> Job {
 
 const step = 4.0  // The model moves a tool by at most this many micrometers at a time.
 
-fn steps_of(move: Move) -> List<Position> {
-  var steps = List<Position>()
-  for index in 0..move.stroke_count() {
-    stroke = move.stroke(index)
-    (from, to) = (stroke.from, stroke.to)
-    length = (to.x - from.x).hypot(to.y - from.y).hypot(to.z - from.z)
-    count = 1 + ((length / step).floor().to_int() else panic("a stroke's length is finite"))
-    for i in 0..=count { steps.push(stroke.at(F64(i) / F64(count))) }
-  }
-
-  steps
-}
-
-// How far above its tip a tool is at a distance from its axis, with a layer `trim` off its sides.
-fn rise(tool: Tool, distance: F64, trim: F64) -> F64 {
-  radius = F64(tool.diameter) / 2.0 - trim
-  if distance >= radius { return F64.infinity() }
-  match tool.tip {
-    :flat => 0.0
-    :ball => radius + trim - (radius * radius - distance * distance).sqrt()
-    :cone(_) => distance + trim  // The ledge's cone has a right angle.
-  }
-}
-
 // The depth of a gouge, as closely as stepping can tell it. It's 0 for no gouge.
 data Depth { least: F64 = 0.0, most: F64 = 0.0 }
 
@@ -106,7 +81,7 @@ fn stepped_gouge(job: Job, tool: Tool, steps: [Position], column: Int, row: Int)
   (downward, sideways) = (F64(job.tolerance), min(F64(job.tolerance), 100.0))
   var least = 0.0, most = 0.0, may_be_inside = false
   for at in steps {
-    distance = (at.x - F64(column * 500 + 250)).hypot(at.y - F64(row * 500 + 250))
+    distance = distance_to_cell(at, column, row, job.grid.cell)
     dip = intended - at.z
     deepest = dip - rise(tool, distance, -step) + step
     if deepest <= 0.0 { continue }
@@ -128,7 +103,7 @@ test "a move is a gouge just when it's beyond the tolerance at a cell, and deepe
   var earlier = List.filled(job.grid.cell_count(), Depth {})
   for index, report in reports_on(job) {
     (move, found) = (job.moves[index], gouge_in(report))
-    steps = steps_of(move)
+    steps = steps_of(move, step)
     for cell, edit before in earlier {
       (column, row) = (cell % job.grid.columns, cell / job.grid.columns)
       now = stepped_gouge(job, move.tool, steps, column, row)
@@ -151,11 +126,11 @@ test "going back along a ramp is no gouge, however each way is split into moves"
   })
 
   if rng.below(2) == 0 { points.reverse() }
-  var text = "{ledge}\ntolerance {each("0.05", "0.3")}\nuse {each(0..3)}\nstart {points[0].text()}"
+  var text = "{ledge}\ntolerance {each("0.05", "0.3")}\nuse {each(0..3)}\nstart {xyz(points[0])}"
   (there, back) = each((60, 1), (1, 60), (3, 2))
-  for i in 1..=there { text.add("\nline {points[i * 60 / there].text()}") }
+  for i in 1..=there { text.add("\nline {xyz(points[i * 60 / there])}") }
 
-  for i in reverse 0..back { text.add("\nline {points[i * 60 / back].text()}") }
+  for i in reverse 0..back { text.add("\nline {xyz(points[i * 60 / back])}") }
 
   expect reports_on(job_of(text))[there..].filter_map(gouge_in) == []
 }
@@ -168,14 +143,14 @@ test "only the part of a ramp where the core is inside counts toward its floor" 
   stroke = Stroke { from, to: Position { ..from, x: 750.0, z: 1500.0 } }
   (cutter, core) = (Sweep(grid, stroke, tool.cutter(0.0)), Sweep(grid, stroke, tool.cutter(100.0)))
   intended: Height = each(2735, 2750, 2780, 3000)
-  var stepped = F64.infinity()
+  var lowest = F64.infinity()
   for i in 0..=1000 {
     at = stroke.at(F64(i) / 1000.0)
     distance = (at.x - 250.0).hypot(at.y - 250.0)
     if (at.z + rise(tool, distance, 100.0)).round() < F64(intended) {
-      stepped = min(stepped, at.z + rise(tool, distance, 0.0))
+      lowest = min(lowest, at.z + rise(tool, distance, 0.0))
     }
   }
 
-  expect (F64(floor_while_inside(cutter, core, 0, 0, intended)) - stepped).abs() <= 1.0
+  expect (F64(floor_while_inside(cutter, core, 0, 0, intended)) - lowest).abs() <= 1.0
 }

@@ -1,7 +1,10 @@
 import ./batch
 import ./block { Block }
 import ./replies
-import ./samples { job_of, random_job, reports_on }
+import ./samples { job_of, one_cell_job, random_job, reports_on }
+import ./stepped { distance_to_cell, holder_rise, rise, steps_of }
+import ./sweep { Position }
+import ./tool { Tool }
 
 // Returns the warnings for some moves in a block of 20 by 10 by 10, with a 2 mm tool that sticks
 // out 4 mm from a 6 mm holder.
@@ -147,52 +150,73 @@ test "a move is called a gouge just when it takes metal that the part needs" {
   }
 }
 
-// Steps the tool along a straight move over one cell, cutting as it goes, and returns how far the
-// holder gets into the cell. The holder is wider by `margin`, and the cutter is thinner by as much.
-fn stepped_holder_depth(move: Move, x: F64, y: F64, before: Height, margin: F64) -> F64 {
-  stroke = move.stroke(0)
-  radius = F64(move.tool.diameter) / 2.0 - margin
+// The model moves a tool by at most this many micrometers at a time. So the truth lies between what
+// it finds for two tools that are this much thinner and wider, give or take a step's height.
+const step = 8.0
+const margin = step + 1.0
+
+// What a stepped tool does at one cell. Its holder is wider by `slack`, and its cutter is thinner.
+data Visit { height_after: F64, holder_depth: F64 }
+
+fn visit(
+  tool: Tool,
+  steps: [Position],
+  column: Int,
+  row: Int,
+  before: Height,
+  slack: F64,
+) -> Visit {
   var height = F64(before), depth = 0.0
-  for step in 0..=1000 {
-    at = stroke.at(F64(step) / 1000.0)
-    distance = (at.x - x).hypot(at.y - y)
-    if distance < F64(move.tool.holder_diameter) / 2.0 + margin {
-      depth = max(depth, height - max(at.z + F64(move.tool.length), 0.0))
-    }
-
-    if distance >= radius { continue }
-    rise = match move.tool.tip {
-      :flat => 0.0
-      :ball => radius + margin - (radius * radius - distance * distance).sqrt()
-      :cone(_) => distance + margin  // The samples' cone has a right angle.
-    }
-
-    height = min(height, at.z + rise)
+  for at in steps {
+    distance = distance_to_cell(at, column, row, 500)
+    depth = max(depth, height - max(at.z + holder_rise(tool, distance, -slack), 0.0))
+    height = min(height, max(at.z + rise(tool, distance, slack), 0.0))
   }
 
-  depth
+  Visit { height_after: height, holder_depth: depth }
 }
 
-// A step is at most 23 micrometers sideways, and 9 up or down.
-test "a holder's crashes agree with those of a tool that's stepped along" {
-  job = random_job(each(0..12))
+// Returns the moves whose holders hit the block.
+fn compare_with_stepped_tool(job: Job) -> List<Move> {
   var block = Block.uncut(Frozen.of(job), job.grid.area()), gouges = Gouges(job.grid)
+  var crashed = List<Move>()
   for move in job.moves {
-    before = block.surface
-    var found = 0.0, least = 0.0, most = 0.0
+    (before, steps) = (block.surface, steps_of(move, step))
+    var holder: Spot? = none, rapid: Spot? = none
     for warning in batch.check_next(edit block, edit gouges).warnings {
-      if warning is :holder(spot) { found = F64(spot.depth) }
+      if warning is :holder(spot) { holder = spot }
+      if warning is :rapid(spot) { rapid = spot }
     }
 
-    if move.motion is :arc(..) { continue }
+    var deepest_cut = 0
     for row, heights in before.rows {
       for column, height in heights {
-        (x, y) = (F64(column * 500 + 250), F64(row * 500 + 250))
-        least = max(least, stepped_holder_depth(move, x, y, height, -25.0))
-        most = max(most, stepped_holder_depth(move, x, y, height, 25.0))
+        least = visit(move.tool, steps, column, row, height, -margin)
+        most = visit(move.tool, steps, column, row, height, margin)
+        after = block.surface.at(column, row)
+        expect least.height_after - margin <= F64(after) <= most.height_after + margin
+        deepest_cut = max(deepest_cut, height - after)
+
+        expect least.holder_depth - margin <= F64(holder?.depth else 0)
+        if holder is some(spot) and spot.column == column and spot.row == row {
+          expect F64(spot.depth) <= most.holder_depth + margin
+        }
       }
     }
 
-    expect least - 10.0 <= found <= most + 10.0
+    expect (rapid?.depth else 0) == if move.motion is :rapid { deepest_cut } else { 0 }
+    if holder is not none { crashed.push(move) }
   }
+
+  crashed
+}
+
+test "cuts, rapids and a holder's crashes agree with those of a tool that's stepped along" {
+  _ = compare_with_stepped_tool(random_job(each(0..12)))
+}
+
+test "they agree at a single cell too, for any tool on any helix" {
+  crashed = List.filled_by(500, one_cell_job).flat_map(compare_with_stepped_tool)
+  expect 150 < crashed.count(move => move.motion is :arc(..)) < 750
+  expect 150 < crashed.count(move => move.motion is not :arc(..)) < 750
 }

@@ -5,6 +5,7 @@ import ./block { Block }
 import ./draft { Draft }
 import ./gouges { Gouges }
 import ./job { Job }
+import ./move { Point }
 import ./units { mm }
 import ./words
 
@@ -56,3 +57,63 @@ pub fn random_job(seed: Int) -> Job {
 
   job_of(text)
 }
+
+// A job of six moves around a block of one cell. A move's warning only tells of its worst cell, so
+// here no other can hide a mistake. Its tools are drawn too, and so are its arcs' angles.
+pub fn one_cell_job(seed: Int) -> Job {
+  var rng = random.new(seed)
+  var text = "block 0.5 0.5 6 0.5"
+  for number in 0..3 { text.add("\ntool {number} {any_tool(edit rng)}") }
+
+  var at = near_the_cell(edit rng, 7000)
+  text.add("\nstart {xyz(at)}")
+  for _ in 0..6 {
+    text.add("\nuse {rng.below(3)}\n")
+    var to = near_the_cell(edit rng, at.z)
+    match rng.below(6) {
+      0 => text.add("rapid {xyz(to)}")
+      1 => text.add("line {xyz(to)}")
+      2 => {
+        to = Point { ..at, z: to.z }
+        text.add("line {xyz(to)}")
+      }
+      else => {
+        (center_x, center_y) = (at.x + (to.x - at.x) / 2 + 10, at.y + (to.y - at.y) / 2)
+        (dx, dy) = (F64(at.x - center_x), F64(at.y - center_y))
+        turn = if rng.below(3) == 0 { 0.0 } else { F64(rng.below(360)).to_radians() }
+        to.x = center_x + nearest(dx * turn.cos() - dy * turn.sin())
+        to.y = center_y + nearest(dx * turn.sin() + dy * turn.cos())
+        way = if rng.below(2) == 0 { "cw" } else { "ccw" }
+        text.add("{way} {xyz(to)} {mm(center_x)} {mm(center_y)}")
+      }
+    }
+
+    at = to
+  }
+
+  job_of(text)
+}
+
+// The tool tends to sink, so that there's metal left for the later moves to meet.
+fn near_the_cell(edit rng: random.Rng, last_z: Int) -> Point {
+  Point { x: rng.below(4000) - 1750, y: rng.below(4000) - 1750, z: last_z + 1500 - rng.below(5000) }
+}
+
+// The words that follow `tool N`, for a tool that sticks out a little more than its tip.
+fn any_tool(edit rng: random.Rng) -> Text {
+  (diameter, spare) = (1000 + rng.below(2000), 1 + rng.below(1500))
+  holder = mm(diameter + 1 + rng.below(2500))
+  match rng.below(3) {
+    0 => "flat {mm(diameter)} {mm(spare)} {holder}"
+    1 => "ball {mm(diameter)} {mm(diameter / 2 + spare)} {holder}"
+    else => {
+      angle = 20 + rng.below(160)
+      tip = nearest(F64(diameter) / 2.0 / (F64(angle) / 2.0).to_radians().tan())
+      "cone {mm(diameter)} {mm(tip + spare)} {holder} {angle}"
+    }
+  }
+}
+
+pub fn nearest(length: F64) -> Int { length.round().to_int() else panic("a length is finite") }
+
+pub fn xyz(point: Point) -> Text { "{mm(point.x)} {mm(point.y)} {mm(point.z)}" }
