@@ -1,5 +1,6 @@
 import ./batch
 import ./block { Block }
+import ./clamp { Clamp }
 import ./replies
 import ./samples { job_of, one_cell_job, random_job, reports_on }
 import ./stepped { distance_to_cell, holder_rise, rise, steps_of }
@@ -219,4 +220,53 @@ test "they agree at a single cell too, for any tool on any helix" {
   crashed = List.filled_by(500, one_cell_job).flat_map(compare_with_stepped_tool)
   expect 150 < crashed.count(move => move.motion is :arc(..)) < 750
   expect 150 < crashed.count(move => move.motion is not :arc(..)) < 750
+}
+
+type ToolPart = cutter | holder
+
+// Says whether a part of a stepped tool gets into a clamp, once it's thinner and higher by `trim`.
+fn enters(clamp: Clamp, tool: Tool, part: ToolPart, steps: [Position], trim: F64) -> Bool {
+  box = clamp.outline
+  steps.any(at => {
+    dx = max(max(F64(box.left) - at.x, at.x - F64(box.right)), 0.0)
+    dy = max(max(F64(box.front) - at.y, at.y - F64(box.back)), 0.0)
+    above_tip = match part {
+      :cutter => rise(tool, dx.hypot(dy), trim)
+      :holder => holder_rise(tool, dx.hypot(dy), trim)
+    }
+
+    at.z + above_tip + trim < F64(clamp.top)
+  })
+}
+
+fn clamps_named(warnings: [Warning], part: ToolPart) -> List<Int> {
+  warnings.filter_map(warning => match warning {
+    :cutter_on_clamp(index) if part is :cutter => index
+    :holder_on_clamp(index) if part is :holder => index
+    else => none
+  })
+}
+
+test "a move names a clamp just when a stepped tool hits one, and names one that it hits" {
+  part: ToolPart = each(:cutter, :holder)
+  var hits = List<Move>(), misses = 0
+  for job in List.filled_by(100, random_job) + List.filled_by(500, one_cell_job) {
+    for number, report in reports_on(job) {
+      move = job.moves[number]
+      steps = steps_of(move, step)
+      match clamps_named(report.warnings, part) {
+        [] => {
+          expect not job.clamps.any(clamp => enters(clamp, move.tool, part, steps, 1.0))
+          misses += 1
+        }
+        named => {
+          expect named.size == 1 and enters(job.clamps[named[0]], move.tool, part, steps, -margin)
+          hits.push(move)
+        }
+      }
+    }
+  }
+
+  expect misses > 500 and hits.count(move => move.motion is :arc(..)) > 200
+  expect hits.count(move => move.motion is :rapid) > 50
 }

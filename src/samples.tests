@@ -24,7 +24,7 @@ pub fn reports_on(job: Job) -> List<Report> {
   job.moves.map(_ => batch.check_next(edit block, edit gouges))
 }
 
-// A job of eight wild moves, in and around a block of 24 by 24 cells.
+// A job of eight wild moves, in and around a block of 24 by 24 cells and its three clamps.
 pub fn random_job(seed: Int) -> Job {
   var rng = random.new(seed)
   var text = """
@@ -55,11 +55,21 @@ pub fn random_job(seed: Int) -> Job {
     }
   }
 
+  for _ in 0..3 { text.add("\n{any_clamp(edit rng, -3000, 15_000)}") }
+
   job_of(text)
 }
 
-// A job of six moves around a block of one cell. A move's warning only tells of its worst cell, so
-// here no other can hide a mistake. Its tools are drawn too, and so are its arcs' angles.
+// A clamp with a corner from `low` to `high` in x and y. Some are far thinner than a cell.
+fn any_clamp(edit rng: random.Rng, low: Int, high: Int) -> Text {
+  (x, y) = (low + rng.below(high - low), low + rng.below(high - low))
+  sizes = [1, -1, 1 + rng.below(2000), -1 - rng.below(2000)]
+  (width, length) = (sizes[rng.below(4)], sizes[rng.below(4)])
+  "clamp {mm(x)} {mm(y)} {mm(x + width)} {mm(y + length)} {mm(rng.below(9000) - 1000)}"
+}
+
+// A job of six moves around two clamps and a block of one cell. A warning only tells of a move's
+// worst cell, and here no other can hide a mistake. The tools are drawn too.
 pub fn one_cell_job(seed: Int) -> Job {
   var rng = random.new(seed)
   var text = "block 0.5 0.5 6 0.5"
@@ -90,6 +100,8 @@ pub fn one_cell_job(seed: Int) -> Job {
 
     at = to
   }
+
+  for _ in 0..2 { text.add("\n{any_clamp(edit rng, -4000, 4500)}") }
 
   job_of(text)
 }
