@@ -2,7 +2,7 @@
 import random
 import ./batch { Report }
 import ./move { Point }
-import ./samples { job_of, reports_on, xyz }
+import ./samples { any_tool, job_of, nearest, reports_on, xyz }
 import ./stepped { distance_to_cell, rise, steps_of }
 import ./sweep { Position, Stroke }
 import ./tool { Tool }
@@ -70,6 +70,94 @@ fn passes_along_the_wall(seed: Int, tolerance: Int) -> Job {
   job_of(text)
 }
 
+// Four circles or helixes in a bore or around a boss, with a drawn tool. The wall is 1.5 high, and
+// its center is drawn too, so that its cells are at all distances from it.
+fn circles_along_a_round_wall(seed: Int, tolerance: Int) -> Job {
+  var rng = random.new(seed)
+  (x, y, is_bore) = (1750 + rng.below(500), 1750 + rng.below(500), rng.below(2) == 0)
+  (outside, inside, radius) = if is_bore { (3500, 2000, 1700) } else { (2000, 3500, 800) }
+  setup = """
+    block 4 4 4 0.5
+    tolerance {mm(tolerance)}
+    part box 0 0 4 4 {mm(outside)}
+    part disc {mm(x)} {mm(y)} {mm(2 * radius)} {mm(inside)}
+    tool 1 {any_tool(edit rng)}
+    use 1
+    """
+  tool = job_of("{setup}\nstart 0 0 0\nline 0 0 0").moves[0].tool
+
+  // On this circle, a tool on the floor touches the wall's top edge.
+  var reach = tool.diameter / 2
+  while rise(tool, F64(reach), 0.0) > 1500.0 { reach -= 1 }
+
+  touching = if is_bore { radius - reach } else { radius + reach }
+  var text = "{setup}\nstart {mm(x + touching)} {mm(y)} 2"
+  for _ in 0..4 {
+    into_wall = rng.below(min(tolerance, 100) * 3 / 2 + 40) - 30
+    east = x + touching + if is_bore { into_wall } else { -into_wall }
+    heights = List.filled_by(2, _ => mm(2030 - rng.below(tolerance * 21 / 20 + 32)))
+    text.add("\nline {mm(east)} {mm(y)} {heights[0]}")
+    way = if rng.below(2) == 0 { "cw" } else { "ccw" }
+    text.add("\n{way} {mm(east)} {mm(y)} {heights[1]} {mm(x)} {mm(y)}")
+  }
+
+  job_of(text)
+}
+
+// A drawn tool's path of two lines and a half circle. The intended shape is just what that leaves,
+// so it has slopes, corners and curved walls.
+data Carving { setup: Text, points: List<Point>, way: Text }
+
+fn carving(edit rng: random.Rng) -> Carving {
+  points = List.filled_by(4, _ => {
+    Point { x: 2 * rng.below(1500), y: 2 * rng.below(1500), z: 2000 + rng.below(2000) }
+  })
+
+  setup = "block 3 3 4 0.5\ntool 1 {any_tool(edit rng)}\nuse 1"
+  var carved = Carving { setup, points, way: if rng.below(2) == 0 { "cw" } else { "ccw" } }
+  moves = job_of("{setup}\nstart 0 0 4{carved.pass(0, 0, 0)}").moves
+  steps = moves.flat_map(move => steps_of(move, 1.0))
+  for row in 0..6 {
+    carved.setup.add("\npart row 0 {mm(500 * row)}")
+    for column in 0..6 {
+      var height = 4000.0
+      for at in steps {
+        distance = distance_to_cell(at, column, row, 500)
+        height = min(height, at.z + rise(moves[0].tool, distance, 0.0))
+      }
+
+      carved.setup.add(" {mm(nearest(height))}")
+    }
+  }
+
+  carved
+}
+
+// The moves that follow the path at some offset, coming from above and going back up.
+fn Carving.pass(self, dx: Int, dy: Int, dz: Int) -> Text {
+  [a, b, c, d] = @points.map(at => Point { x: at.x + dx, y: at.y + dy, z: at.z + dz })
+    else panic("a path has four points")
+  center = "{mm((c.x + d.x) / 2)} {mm((c.y + d.y) / 2)}"
+  "\nline {xyz(Point { ..a, z: 4000 })}\nline {xyz(a)}\nline {xyz(b)}\nline {xyz(c)}"
+    + "\n{@way} {xyz(d)} {center}\nline {xyz(Point { ..d, z: 4000 })}"
+}
+
+fn Carving.job(self, tolerance: Int, passes: Str) -> Job {
+  job_of("{@setup}\ntolerance {mm(tolerance)}\nstart 0 0 4{passes}")
+}
+
+// Three passes, each of which is off its path by about the tolerance.
+fn passes_over_a_carving(seed: Int, tolerance: Int) -> Job {
+  var rng = random.new(seed)
+  carved = carving(edit rng)
+  (aside, down) = (min(tolerance, 100) + 10, 5 * tolerance / 4 + 20)
+  passes = List.filled_by(3, _ => {
+    carved.pass(rng.below(2 * aside) - aside, rng.below(2 * aside) - aside, 10 - rng.below(down))
+  })
+
+  carved.job(tolerance, passes.join(""))
+}
+
 const step = 4.0  // The model moves a tool by at most this many micrometers at a time.
 
 // The depth of a gouge, as closely as stepping can tell it. It's 0 for no gouge.
@@ -98,8 +186,7 @@ fn stepped_gouge(job: Job, tool: Tool, steps: [Position], column: Int, row: Int)
   }
 }
 
-test "a move is a gouge just when it's beyond the tolerance at a cell, and deeper than any before" {
-  job = passes_along_the_wall(each(0..150), each(0, 30, 100, 300))
+fn compare_with_stepped_tool(job: Job) {
   var earlier = List.filled(job.grid.cell_count(), Depth {})
   for index, report in reports_on(job) {
     (move, found) = (job.moves[index], gouge_in(report))
@@ -115,6 +202,54 @@ test "a move is a gouge just when it's beyond the tolerance at a cell, and deepe
       before = Depth { least: max(before.least, now.least), most: max(before.most, now.most) }
     }
   }
+}
+
+test "a move is a gouge just when it's beyond the tolerance at a cell, and deeper than any before" {
+  compare_with_stepped_tool(passes_along_the_wall(each(0..150), each(0, 30, 100, 300)))
+}
+
+test "that holds for any tool at a round wall, and on slopes and corners" {
+  tolerance = each(0, 30, 100, 300)
+  jobs = if each(true, false) {
+    List.filled_by(100, seed => circles_along_a_round_wall(seed, tolerance))
+  } else {
+    List.filled_by(100, seed => passes_over_a_carving(seed, tolerance))
+  }
+
+  for job in jobs { compare_with_stepped_tool(job) }
+
+  expect 10 < jobs.count(has_gouge) < 100
+}
+
+fn has_gouge(job: Job) -> Bool { reports_on(job).any(report => gouge_in(report) is not none) }
+
+// This doesn't ask how a gouge is defined, but only how far the tool is from its proper path.
+test "passes that are off by less than the tolerance, downward or sideways, are no gouge" {
+  var rng = random.new(each(0..150))
+  carved = carving(edit rng)
+  offsets = [(0, 0, -47), (47, 0, 0), (-47, 0, 0), (0, 47, 0), (0, -47, 0), (33, -33, 0)]
+  passes = offsets.map(((dx, dy, dz)) => carved.pass(dx, dy, dz))
+  expect not has_gouge(carved.job(50, passes.join("")))
+}
+
+// Says whether a plunge at a cell's center, into a flat floor, is a gouge at a tolerance of 0.05.
+fn is_plunge_a_gouge(tool: Str, depth: Int) -> Bool {
+  setup = "block 1.5 1.5 30 0.5\ntolerance 0.05\npart box 0 0 2 2 20\ntool 1 {tool}\nuse 1"
+  has_gouge(job_of("{setup}\nstart 0.75 0.75 40\nline 0.75 0.75 {mm(20_000 - depth)}"))
+}
+
+test "a blunt tool may go into a floor by just the tolerance" {
+  cones = List.filled_by(90, i => "cone 2 200 5 {90 + i}")
+  for tool in cones + ["flat 2 9 5", "ball 2 9 5"] {
+    expect not is_plunge_a_gouge(tool, 50) and is_plunge_a_gouge(tool, 51)
+  }
+}
+
+// NOTES.md asks whether it should.
+test "a sharp point may go into a floor until it's as wide there as the tolerance allows" {
+  (angle, deepest) = each((60, 87), (30, 188), (10, 574), (1, 5758))
+  tool = "cone 2 200 5 {angle}"
+  expect not is_plunge_a_gouge(tool, deepest) and is_plunge_a_gouge(tool, deepest + 1)
 }
 
 test "going back along a ramp is no gouge, however each way is split into moves" {

@@ -112,7 +112,7 @@ fn near_the_cell(edit rng: random.Rng, last_z: Int) -> Point {
 }
 
 // The words that follow `tool N`, for a tool that sticks out a little more than its tip.
-fn any_tool(edit rng: random.Rng) -> Text {
+pub fn any_tool(edit rng: random.Rng) -> Text {
   (diameter, spare) = (1000 + rng.below(2000), 1 + rng.below(1500))
   holder = mm(diameter + 1 + rng.below(2500))
   match rng.below(3) {
