@@ -1,5 +1,6 @@
 // Checks a job's moves a few at a time, so that results reach clients while the run goes on.
 import ./block { Block }
+import ./crashes { are_found, are_right }
 import ./gouges { Gouges }
 import ./inspection { Findings, Warning }
 
@@ -46,7 +47,9 @@ pub fn check_moves(edit block: Block, edit gouges: Gouges, limit: Size) -> Batch
 pub fn check_next(edit block: Block, edit gouges: Gouges) -> Report {
   require block.moves_done < block.job.moves.size
 
+  claim block.job == old block.job and block.moves_done == old block.moves_done + 1
   claim result.removed == old block.surface.volume() - block.surface.volume()
+  claim are_right(result.warnings, block.job.value, old block.moves_done)
 
   // A rapid move that takes any metal at all gets a warning.
   claim if block.job.moves[old block.moves_done].motion is :rapid
@@ -54,10 +57,15 @@ pub fn check_next(edit block: Block, edit gouges: Gouges) -> Report {
     result.warnings.any(warning => warning is :rapid(_))
   }
 
-  job = block.job
-  move = job.moves[block.moves_done]
+  (job, done) = (block.job, block.moves_done)
   var findings = Findings {}
-  removed =
-    block.cut_next((index, metal) => findings.inspect(edit gouges, job.value, move, index, metal))
-  Report { removed, warnings: findings.warnings(move, removed) }
+  spec var strokes = 0
+  removed = block.cut_next((index, metal) => {
+    invariant are_found(findings, job.value, done, strokes)
+
+    findings.inspect(edit gouges, job.value, done, index, metal)
+    spec strokes += 1
+  })
+
+  Report { removed, warnings: findings.warnings(job.moves[done], removed) }
 }

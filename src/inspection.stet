@@ -1,5 +1,6 @@
 // Looks for crashes. Each stroke is inspected just before it's cut, so that it meets the metal as
 // the strokes before it left it.
+import ./crashes { are_found, told_by }
 import ./gouges { Gouges }
 import ./job { Job }
 import ./move { Move, crash_skin }
@@ -27,14 +28,20 @@ pub data Findings {
   holder_clamp: Int? = none,
 }
 
+// Adds what's found on the stroke `index` of the move that comes after `done` others.
 pub fn Findings.inspect(
   edit self,
   edit gouges: Gouges,
   job: Job,
-  move: Move,
+  done: Int,
   index: Int,
   metal: Surface,
 ) {
+  claim if are_found(old self, job, done, index) and 0 <= index < job.moves[done].stroke_count() {
+    are_found(self, job, done, index + 1)
+  }
+
+  move = job.moves[done]
   stroke = move.stroke(index)
   cutter = move.sweep(job.grid, index)
   if move.motion is :rapid {
@@ -62,6 +69,7 @@ pub fn Findings.inspect(
 // `removed` is the volume that the move removed.
 pub fn Findings.warnings(self, move: Move, removed: Int) -> List<Warning> {
   claim if move.motion is :rapid and removed > 0 { result.any(warning => warning is :rapid(_)) }
+  claim told_by(result) == Findings { ..self, rapid: told_by(result).rapid }
 
   var warnings = List<Warning>()
   if move.motion is :rapid and removed > 0 {
