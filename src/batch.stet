@@ -1,8 +1,9 @@
 // Checks a job's moves a few at a time, so that results reach clients while the run goes on.
 import ./block { Block }
-import ./crashes { are_found, are_right }
+import ./crashes { are_found, are_right, is_met_by }
 import ./gouges { Gouges }
 import ./inspection { Findings, Warning }
+import ./surface
 
 // About how many cells a batch looks at. Each batch also copies the block, so it can't be small.
 const work_per_batch = 10_000_000
@@ -45,7 +46,7 @@ pub fn check_moves(edit block: Block, edit gouges: Gouges, limit: Size) -> Batch
 
 // Makes the block's next move, and reports on it. `gouges` has those of the moves before it.
 pub fn check_next(edit block: Block, edit gouges: Gouges) -> Report {
-  require block.moves_done < block.job.moves.size
+  require block.moves_done < block.job.moves.size, block.surface.area == block.job.grid.area()
 
   claim block.job == old block.job and block.moves_done == old block.moves_done + 1
   claim result.removed == old block.surface.volume() - block.surface.volume()
@@ -63,9 +64,21 @@ pub fn check_next(edit block: Block, edit gouges: Gouges) -> Report {
   removed = block.cut_next((index, metal) => {
     invariant are_found(findings, job.value, done, strokes)
 
+    prove index == strokes
+    prove is_met_by(metal, job.value, done, index)
     findings.inspect(edit gouges, job.value, done, index, metal)
     spec strokes += 1
   })
 
-  Report { removed, warnings: findings.warnings(job.moves[done], removed) }
+  prove if job.moves[done].motion is :rapid and findings.rapid is none { removed == 0 } by {
+    prove every column: Int, row: Int {
+      surface.agree_at(block.surface, old block.surface, column, row)
+    } by {
+      crashes.a_clear_rapid_takes_nothing(job.value, done, column, row)
+    }
+
+    surface.same_heights_same_volume(block.surface, old block.surface)
+  }
+
+  Report { removed, warnings: findings.warnings() }
 }

@@ -6,6 +6,8 @@ import ./surface { Surface, lowered }
 
 // A cell's height after a job's first `count` moves. It depends on nothing but the job.
 pub spec fn height_after(job: Job, count: Int, column: Int, row: Int) -> Int {
+  claim 0 <= result <= job.grid.top
+
   move = job.moves.get(count - 1) else return job.grid.top
   before = height_after(job, count - 1, column, row)
   height_after_strokes(before, job.grid, move, move.stroke_count(), column, row)
@@ -19,11 +21,20 @@ spec fn height_after_strokes(
   column: Int,
   row: Int,
 ) -> Int {
-  claim result <= before
+  claim min(before, 0) <= result <= before
 
   if count <= 0 or count > move.stroke_count() { return before }
   height = height_after_strokes(before, grid, move, count - 1, column, row)
   lowered(height, move.sweep(grid, count - 1).cut_at(column, row))
+}
+
+// A cell's height after `done` moves, and the first `strokes` of the next.
+pub spec fn height_partway(job: Job, done: Int, strokes: Int, column: Int, row: Int) -> Int {
+  claim 0 <= result <= job.grid.top
+
+  before = height_after(job, done, column, row)
+  move = job.moves.get(done) else return before
+  height_after_strokes(before, job.grid, move, strokes, column, row)
 }
 
 // Says that a surface is just what the job's first `count` moves leave.

@@ -1,10 +1,14 @@
 // What it is for a move to crash, in terms of its job alone. These are only for claims, and know
 // nothing of what the code skips or remembers. A move is named by `done`, the number before it.
+import ./block { height_after, height_partway }
 import ./clamp { Clamp }
-import ./inspection { Findings, Warning }
+import ./inspection { Findings, Spot, Warning, deeper, holder_depth }
 import ./job { Job }
 import ./move { Move, crash_skin }
+import ./surface { Surface }
+import ./sweep { Sweep }
 import ./tool { Solid }
+import ./units { Height }
 
 // Says that a solid hits a clamp on one of a move's first `strokes`.
 pub spec fn hits_clamp(solid: Solid, clamp: Clamp, move: Move, strokes: Int) -> Bool {
@@ -20,10 +24,77 @@ pub spec fn is_clamp_hit(found: Int?, solid: Solid, job: Job, move: Move, stroke
   }
 }
 
+// The crashes that happen at a cell, and have a depth.
+pub type Kind = rapid | holder
+
+// How deep a crash is at one cell on one stroke. It's 0 or less if there's none.
+pub spec fn depth(kind: Kind, job: Job, done: Int, stroke: Int, column: Int, row: Int) -> Int {
+  opaque
+
+  move = job.moves.get(done) else return 0
+  if not (0 <= stroke < move.stroke_count()) { return 0 }
+  height = height_partway(job, done, stroke, column, row)
+  cutter = move.sweep(job.grid, stroke)
+  match kind {
+    :rapid => if move.motion is :rapid {
+      height - (cutter.cut_at(column, row) else height)
+    } else {
+      0
+    }
+    :holder => {
+      holder = Sweep(job.grid, move.stroke(stroke), move.tool.holder(crash_skin))
+      if not holder.is_near(column, row) or height <= holder.lowest { return 0 }
+      holder_depth(holder, cutter, column, row, Height(height)) else 0
+    }
+  }
+}
+
+// Says that `found` is the deepest crash of its kind in the strokes from `first` up to `end`, or is
+// none if they have none.
+pub spec fn is_deepest(
+  found: Spot?,
+  kind: Kind,
+  job: Job,
+  done: Int,
+  first: Int,
+  end: Int,
+) -> Bool {
+  opaque
+
+  is_real = if found is some(spot) {
+    spot.depth > 0 and job.grid.area().has(spot.column, spot.row) and any stroke in first..end {
+      depth(kind, job, done, stroke, spot.column, spot.row) == spot.depth
+    }
+  }
+
+  is_real and every stroke: Int, column: Int, row: Int {
+    if first <= stroke < end and job.grid.area().has(column, row) {
+      depth(kind, job, done, stroke, column, row) <= (found?.depth else 0)
+    }
+  }
+}
+
+pub proof fn one_more_stroke(
+  so_far: Spot?,
+  next: Spot?,
+  kind: Kind,
+  job: Job,
+  done: Int,
+  stroke: Int,
+) {
+  claim if 0 <= stroke
+      and is_deepest(so_far, kind, job, done, 0, stroke)
+      and is_deepest(next, kind, job, done, stroke, stroke + 1) {
+    is_deepest(deeper(so_far, next), kind, job, done, 0, stroke + 1)
+  }
+}
+
 // Says that these are the findings on a move's first `strokes`.
 pub spec fn are_found(found: Findings, job: Job, done: Int, strokes: Int) -> Bool {
   move = job.moves.get(done) else return false
-  is_clamp_hit(found.cutter_clamp, move.tool.cutter(crash_skin), job, move, strokes)
+  is_deepest(found.rapid, :rapid, job, done, 0, strokes)
+    and is_deepest(found.holder, :holder, job, done, 0, strokes)
+    and is_clamp_hit(found.cutter_clamp, move.tool.cutter(crash_skin), job, move, strokes)
     and is_clamp_hit(found.holder_clamp, move.tool.holder(crash_skin), job, move, strokes)
 }
 
@@ -44,4 +115,28 @@ pub spec fn told_by(warnings: [Warning]) -> Findings {
 pub spec fn are_right(warnings: [Warning], job: Job, done: Int) -> Bool {
   move = job.moves.get(done) else return false
   are_found(told_by(warnings), job, done, move.stroke_count())
+}
+
+// Says that `metal` is the whole block, as a stroke meets it.
+pub spec fn is_met_by(metal: Surface, job: Job, done: Int, stroke: Int) -> Bool {
+  job.moves.get(done) is some(move)
+    and 0 <= stroke < move.stroke_count()
+    and metal.area == job.grid.area()
+    and every column: Int, row: Int {
+      if metal.area.has(column, row) {
+        metal.at(column, row) == height_partway(job, done, stroke, column, row)
+      }
+    }
+}
+
+pub proof fn a_clear_rapid_takes_nothing(job: Job, done: Int, column: Int, row: Int) {
+  require 0 <= done < job.moves.size, job.moves[done].motion is :rapid
+  require is_deepest(none, :rapid, job, done, 0, job.moves[done].stroke_count())
+
+  claim if job.grid.area().has(column, row) {
+    height_after(job, done + 1, column, row) == height_after(job, done, column, row)
+  }
+
+  prove job.moves[done].stroke_count() == 1
+  prove if job.grid.area().has(column, row) { depth(:rapid, job, done, 0, column, row) <= 0 }
 }

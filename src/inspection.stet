@@ -1,6 +1,6 @@
 // Looks for crashes. Each stroke is inspected just before it's cut, so that it meets the metal as
 // the strokes before it left it.
-import ./crashes { are_found, told_by }
+import ./crashes { are_found, is_deepest, is_met_by, one_more_stroke, told_by }
 import ./gouges { Gouges }
 import ./job { Job }
 import ./move { Move, crash_skin }
@@ -37,45 +37,31 @@ pub fn Findings.inspect(
   index: Int,
   metal: Surface,
 ) {
-  claim if are_found(old self, job, done, index) and 0 <= index < job.moves[done].stroke_count() {
+  claim if are_found(old self, job, done, index) and is_met_by(metal, job, done, index) {
     are_found(self, job, done, index + 1)
   }
 
   move = job.moves[done]
+  rapid = rapid_crash(job, done, index, metal)
+  proof one_more_stroke(@rapid, rapid, :rapid, job, done, index)
+  @rapid = deeper(@rapid, rapid)
+
+  holder = holder_crash(job, done, index, metal)
+  proof one_more_stroke(@holder, holder, :holder, job, done, index)
+  @holder = deeper(@holder, holder)
+
+  @gouge = deeper(@gouge, gouges.add_stroke(job, move, index, metal))
+
   stroke = move.stroke(index)
-  cutter = move.sweep(job.grid, index)
-  if move.motion is :rapid {
-    keep_deepest(edit @rapid, cutter, metal, (column, row, height) => {
-      height - (try cutter.floor(column, row))
-    })
-  }
-
-  holder = Sweep(job.grid, stroke, move.tool.holder(crash_skin))
-  if holder.lowest < job.grid.top {
-    keep_deepest(edit @holder, holder, metal, (column, row, height) => {
-      holder_depth(holder, cutter, column, row, height)
-    })
-  }
-
-  if gouges.add_stroke(job, move, index, metal) is some(spot)
-      and spot.depth > (@gouge?.depth else 0) {
-    @gouge = spot
-  }
-
   @cutter_clamp = @cutter_clamp else clamp_hit(job, move.tool.cutter(crash_skin), stroke)
   @holder_clamp = @holder_clamp else clamp_hit(job, move.tool.holder(crash_skin), stroke)
 }
 
-// `removed` is the volume that the move removed.
-pub fn Findings.warnings(self, move: Move, removed: Int) -> List<Warning> {
-  claim if move.motion is :rapid and removed > 0 { result.any(warning => warning is :rapid(_)) }
-  claim told_by(result) == Findings { ..self, rapid: told_by(result).rapid }
+pub fn Findings.warnings(self) -> List<Warning> {
+  claim told_by(result) == self
 
   var warnings = List<Warning>()
-  if move.motion is :rapid and removed > 0 {
-    warnings.push(:rapid(@rapid else panic("a rapid removed metal that it wasn't seen to meet")))
-  }
-
+  if @rapid is some(spot) { warnings.push(:rapid(spot)) }
   if @holder is some(spot) { warnings.push(:holder(spot)) }
   if @gouge is some(spot) { warnings.push(:gouge(spot)) }
   if @cutter_clamp is some(index) { warnings.push(:cutter_on_clamp(index)) }
@@ -83,16 +69,73 @@ pub fn Findings.warnings(self, move: Move, removed: Int) -> List<Warning> {
   warnings
 }
 
+pub fn deeper(earlier: Spot?, later: Spot?) -> Spot? {
+  if (later?.depth else 0) > (earlier?.depth else 0) { later } else { earlier }
+}
+
+fn rapid_crash(job: Job, done: Int, index: Int, metal: Surface) -> Spot? {
+  claim if is_met_by(metal, job, done, index) {
+    is_deepest(result, :rapid, job, done, index, index + 1)
+  }
+
+  move = job.moves[done]
+  if move.motion is not :rapid { return none }
+  cutter = move.sweep(job.grid, index)
+  deepest(cutter, metal, (column, row, height) => height - (try cutter.floor(column, row)))
+}
+
+fn holder_crash(job: Job, done: Int, index: Int, metal: Surface) -> Spot? {
+  claim if is_met_by(metal, job, done, index) {
+    is_deepest(result, :holder, job, done, index, index + 1)
+  }
+
+  move = job.moves[done]
+  holder = Sweep(job.grid, move.stroke(index), move.tool.holder(crash_skin))
+  if holder.lowest >= job.grid.top { return none }
+  cutter = move.sweep(job.grid, index)
+  deepest(holder, metal, (column, row, height) => holder_depth(holder, cutter, column, row, height))
+}
+
 // Asks for the depth of a crash at each cell whose metal stands high enough for the sweep to reach.
-inline fn keep_deepest(
-  edit worst: Spot?,
-  sweep: Sweep,
-  metal: Surface,
-  depth_at: fn(Int, Int, Height) -> Int?,
-) {
+inline fn deepest(sweep: Sweep, metal: Surface, depth_at: fn(Int, Int, Height) -> Int?) -> Spot? {
+  claim if result is some(spot) {
+    spot.depth > 0
+      and sweep.is_near(spot.column, spot.row)
+      and metal.area.has(spot.column, spot.row)
+      and metal.at(spot.column, spot.row) > sweep.lowest
+      and depth_at(spot.column, spot.row, metal.at(spot.column, spot.row)) == spot.depth
+  }
+
+  claim every column: Int, row: Int {
+    if metal.area.has(column, row)
+        and sweep.is_near(column, row)
+        and metal.at(column, row) > sweep.lowest {
+      (depth_at(column, row, metal.at(column, row)) else 0) <= (result?.depth else 0)
+    }
+  }
+
+  var worst: Spot? = none
   for row in sweep.area.rows.first..sweep.area.rows.end {
+    invariant every x: Int, y: Int {
+      if y < row
+          and metal.area.has(x, y)
+          and sweep.is_near(x, y)
+          and metal.at(x, y) > sweep.lowest {
+        (depth_at(x, y, metal.at(x, y)) else 0) <= (worst?.depth else 0)
+      }
+    }
+
     columns = sweep.columns_in(row)
     for column in columns.first..columns.end {
+      invariant every x: Int, y: Int {
+        if (y < row or (y == row and x < column))
+            and metal.area.has(x, y)
+            and sweep.is_near(x, y)
+            and metal.at(x, y) > sweep.lowest {
+          (depth_at(x, y, metal.at(x, y)) else 0) <= (worst?.depth else 0)
+        }
+      }
+
       height = metal.at(column, row)
       if height > sweep.lowest
           and depth_at(column, row, height) is some(depth)
@@ -101,11 +144,13 @@ inline fn keep_deepest(
       }
     }
   }
+
+  worst
 }
 
 // The holder is wider than the cutter, so it gets to a cell first, and leaves it last. It meets the
 // cell's whole height until the cutter arrives, and after that only what the cutter leaves.
-fn holder_depth(holder: Sweep, cutter: Sweep, column: Int, row: Int, height: Height) -> Int? {
+pub fn holder_depth(holder: Sweep, cutter: Sweep, column: Int, row: Int, height: Height) -> Int? {
   pass = try holder.pass(column, row)
   (arriving, leaving) = (holder.underside(pass, pass.enter), holder.underside(pass, pass.leave))
   cut = cutter.pass(column, row) else return height - min(arriving, leaving)

@@ -45,6 +45,26 @@ pub fn Surface.measure(self) -> Int {
   @rows.sum(row => row.sum(height => Int(height)))
 }
 
+pub spec fn agree_at(a: Surface, b: Surface, column: Int, row: Int) -> Bool {
+  opaque
+
+  if a.area.has(column, row) and b.area.has(column, row) { a.at(column, row) == b.at(column, row) }
+}
+
+pub proof fn same_heights_same_volume(a: Surface, b: Surface) {
+  require a.area == b.area, every column: Int, row: Int { agree_at(a, b, column, row) }
+
+  claim a.volume() == b.volume()
+
+  prove every j in 0..a.rows.size { a.rows[j] == b.rows[j] } by {
+    prove every i in 0..a.rows[j].size { a.rows[j][i] == b.rows[j][i] } by {
+      prove agree_at(a, b, a.area.columns.first + i, a.area.rows.first + j)
+    }
+  }
+
+  prove a.rows == b.rows
+}
+
 // What's left of a cell once a tool has been down to `floor` over it.
 pub spec fn lowered(height: Int, floor: Height?) -> Int { min(height, floor else height) }
 

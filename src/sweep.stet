@@ -85,9 +85,14 @@ pub fn Sweep.floor(self, column: Int, row: Int) -> Height? {
   max(@underside(pass, @lowest_time(pass)), @lowest)
 }
 
+// Says that a cell is among those that are looked at for this sweep.
+pub fn Sweep.is_near(self, column: Int, row: Int) -> Bool {
+  @area.has(column, row) and @columns_in(row).has(column)
+}
+
 // The floor of a cell that a cut looks at. It doesn't depend on which other cells are being cut.
 pub fn Sweep.cut_at(self, column: Int, row: Int) -> Height? {
-  if @area.has(column, row) and @columns_in(row).has(column) { @floor(column, row) } else { none }
+  if @is_near(column, row) { @floor(column, row) } else { none }
 }
 
 // The height of the solid's underside over a cell, at a time during its pass.
