@@ -3,6 +3,7 @@ import ./block { Block }
 import ./crashes { are_found, are_right, is_met_by }
 import ./gouges { Gouges }
 import ./inspection { Findings, Warning }
+import ./job { Job }
 import ./surface
 
 // About how many cells a batch looks at. Each batch also copies the block, so it can't be small.
@@ -22,10 +23,28 @@ pub type Batch {
 
 pub fn Batch.end(self) -> Int { @first + @reports.size }
 
+// A run's block and its gouges, after the same moves.
+pub type Progress { pub readonly block: Frozen<Block>, gouges: Frozen<Gouges> }
+  claim @gouges.precede(@block.job.value, @block.moves_done, 0)
+
+pub fn Progress.new(job: Frozen<Job>) -> Progress {
+  block = Block.uncut(job, job.grid.area())
+  Progress { block: Frozen.of(block), gouges: Frozen.of(Gouges(job.grid)) }
+}
+
+// Checks a batch on a copy, since this block may be a checkpoint.
+pub fn Progress.next_batch(self, limit: Size) -> (Progress, Frozen<Batch>) {
+  var block = copy @block.value, gouges = copy @gouges.value
+  batch = check_moves(edit block, edit gouges, limit)
+  (Progress { block: Frozen.of(block), gouges: Frozen.of(gouges) }, Frozen.of(batch))
+}
+
 // Checks the block's next move, and more of them up to index `limit` while the work allows.
 pub fn check_moves(edit block: Block, edit gouges: Gouges, limit: Size) -> Batch {
   require block.moves_done < limit <= block.job.moves.size
+  proved require gouges.precede(block.job.value, block.moves_done, 0)
 
+  claim gouges.precede(block.job.value, block.moves_done, 0) and block.job == old block.job
   claim result.first == old block.moves_done and result.end() == block.moves_done
   claim old block.moves_done < block.moves_done <= limit
   claim result.volume_before == old block.surface.volume()
@@ -36,6 +55,7 @@ pub fn check_moves(edit block: Block, edit gouges: Gouges, limit: Size) -> Batch
   var reports = List<Report>(), work = 0
   while block.moves_done < limit and work < work_per_batch {
     invariant reports.sum(report => report.removed) == volume_before - block.surface.volume()
+    invariant gouges.precede(block.job.value, block.moves_done, 0)
 
     work += block.job.moves[block.moves_done].work(block.job.grid)
     reports.push(check_next(edit block, edit gouges))
@@ -47,10 +67,12 @@ pub fn check_moves(edit block: Block, edit gouges: Gouges, limit: Size) -> Batch
 // Makes the block's next move, and reports on it. `gouges` has those of the moves before it.
 pub fn check_next(edit block: Block, edit gouges: Gouges) -> Report {
   require block.moves_done < block.job.moves.size, block.surface.area == block.job.grid.area()
+  proved require gouges.precede(block.job.value, block.moves_done, 0)
 
   claim block.job == old block.job and block.moves_done == old block.moves_done + 1
   claim result.removed == old block.surface.volume() - block.surface.volume()
   claim are_right(result.warnings, block.job.value, old block.moves_done)
+  claim gouges.precede(block.job.value, block.moves_done, 0)
 
   // A rapid move that takes any metal at all gets a warning.
   claim if block.job.moves[old block.moves_done].motion is :rapid
@@ -63,6 +85,7 @@ pub fn check_next(edit block: Block, edit gouges: Gouges) -> Report {
   spec var strokes = 0
   removed = block.cut_next((index, metal) => {
     invariant are_found(findings, job.value, done, strokes)
+    invariant gouges.precede(job.value, done, strokes)
 
     prove index == strokes
     prove is_met_by(metal, job.value, done, index)

@@ -2,6 +2,7 @@
 // nothing of what the code skips or remembers. A move is named by `done`, the number before it.
 import ./block { height_after, height_partway }
 import ./clamp { Clamp }
+import ./gouges { core_of, floor_while_inside }
 import ./inspection { Findings, Spot, Warning, deeper, holder_depth }
 import ./job { Job }
 import ./move { Move, crash_skin }
@@ -25,7 +26,7 @@ pub spec fn is_clamp_hit(found: Int?, solid: Solid, job: Job, move: Move, stroke
 }
 
 // The crashes that happen at a cell, and have a depth.
-pub type Kind = rapid | holder
+pub type Kind = rapid | holder | gouge
 
 // How deep a crash is at one cell on one stroke. It's 0 or less if there's none.
 pub spec fn depth(kind: Kind, job: Job, done: Int, stroke: Int, column: Int, row: Int) -> Int {
@@ -46,7 +47,67 @@ pub spec fn depth(kind: Kind, job: Job, done: Int, stroke: Int, column: Int, row
       if not holder.is_near(column, row) or height <= holder.lowest { return 0 }
       holder_depth(holder, cutter, column, row, Height(height)) else 0
     }
+    :gouge =>
+      new_gouge(job, done, stroke, column, row, gouged_before(job, done, stroke, column, row))
   }
+}
+
+// How far below the intended shape a stroke's cutter gets at a cell, if at some time it's beyond
+// the sideways tolerance there. Otherwise it's 0.
+pub spec fn overcut(job: Job, move: Move, stroke: Int, column: Int, row: Int) -> Int {
+  cutter = move.sweep(job.grid, stroke)
+  floor = cutter.cut_at(column, row) else return 0
+  core_floor = core_of(job, move, stroke).floor(column, row) else return 0
+  intended = job.intended.height(column, row)
+  if cutter.lowest < job.grid.top and core_floor < intended { intended - floor } else { 0 }
+}
+
+// The same, but counting only the time during which it's beyond the sideways tolerance.
+pub spec fn overcut_at_once(job: Job, move: Move, stroke: Int, column: Int, row: Int) -> Int {
+  whole = overcut(job, move, stroke, column, row)
+  if whole <= 0 { return 0 }
+  intended = job.intended.height(column, row)
+  cutter = move.sweep(job.grid, stroke)
+  min(
+    whole,
+    intended - floor_while_inside(cutter, core_of(job, move, stroke), column, row, intended),
+  )
+}
+
+// The depth of a stroke's gouge at a cell, if it's deeper than the `earlier` ones, and otherwise 0.
+pub spec fn new_gouge(
+  job: Job,
+  done: Int,
+  stroke: Int,
+  column: Int,
+  row: Int,
+  earlier: Int,
+) -> Int {
+  opaque
+
+  claim result == 0 or result > max(job.tolerance, earlier)
+
+  move = job.moves.get(done) else return 0
+  if not (0 <= stroke < move.stroke_count() and job.grid.area().has(column, row)) { return 0 }
+  (whole, allowed) = (overcut(job, move, stroke, column, row), max(job.tolerance, earlier))
+  if whole <= allowed { return 0 }
+  takes_metal =
+    job.intended.height(column, row) - whole < height_partway(job, done, stroke, column, row)
+  if takes_metal or overcut_at_once(job, move, stroke, column, row) > allowed { whole } else { 0 }
+}
+
+// The depth of a cell's deepest gouge before a stroke, in its own move or an earlier one.
+pub spec fn gouged_before(job: Job, done: Int, stroke: Int, column: Int, row: Int) -> Int {
+  decreases (max(done, 0), max(stroke, 0))
+  claim result >= 0
+
+  if stroke <= 0 {
+    last = job.moves.get(done - 1) else return 0
+    return gouged_before(job, done - 1, last.stroke_count(), column, row)
+  }
+
+  earlier = gouged_before(job, done, stroke - 1, column, row)
+  max(earlier, new_gouge(job, done, stroke - 1, column, row, earlier))
 }
 
 // Says that `found` is the deepest crash of its kind in the strokes from `first` up to `end`, or is
@@ -94,6 +155,7 @@ pub spec fn are_found(found: Findings, job: Job, done: Int, strokes: Int) -> Boo
   move = job.moves.get(done) else return false
   is_deepest(found.rapid, :rapid, job, done, 0, strokes)
     and is_deepest(found.holder, :holder, job, done, 0, strokes)
+    and is_deepest(found.gouge, :gouge, job, done, 0, strokes)
     and is_clamp_hit(found.cutter_clamp, move.tool.cutter(crash_skin), job, move, strokes)
     and is_clamp_hit(found.holder_clamp, move.tool.holder(crash_skin), job, move, strokes)
 }

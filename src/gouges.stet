@@ -1,5 +1,6 @@
 // Finds cuts that go into the intended shape by more than the tolerance. The metal can't show which
 // cells are gouged already, since shaving a wall within the tolerance lowers a cell just as far.
+import ./crashes { gouged_before, is_deepest, is_met_by, new_gouge }
 import ./grid { Grid }
 import ./inspection { Spot }
 import ./job { Job }
@@ -15,24 +16,55 @@ const search_steps = 40
 // so a sound job has next to nothing to copy for each batch.
 pub type Gouges { rows: List<List<Height>> }
 
-pub fn Gouges.new(grid: Grid) -> Gouges { Gouges { rows: List.filled(grid.rows, []) } }
+pub fn Gouges.new(grid: Grid) -> Gouges {
+  claim every column: Int, row: Int { result.at(column, row) == 0 }
 
-// Records the cells that one of a move's strokes gouges deeper than before, and returns the worst.
-pub fn Gouges.add_stroke(edit self, job: Job, move: Move, index: Int, metal: Surface) -> Spot? {
+  Gouges { rows: List.filled(grid.rows, []) }
+}
+
+pub spec fn Gouges.at(self, column: Int, row: Int) -> Int { @rows.get(row)?.get(column) else 0 }
+
+// Says that these are the gouges of all that comes before a stroke.
+pub spec fn Gouges.precede(self, job: Job, done: Int, stroke: Int) -> Bool {
+  every column: Int, row: Int {
+    if job.grid.area().has(column, row) {
+      @at(column, row) == gouged_before(job, done, stroke, column, row)
+    }
+  }
+}
+
+// Records the cells that a stroke gouges deeper than before, and returns the worst.
+pub fn Gouges.add_stroke(edit self, job: Job, done: Int, index: Int, metal: Surface) -> Spot? {
   // A stroke that gets no warning leaves nothing on record to excuse a later one.
   claim if result is none { self == old self }
 
+  claim if is_met_by(metal, job, done, index) and (old self).precede(job, done, index) {
+    @precede(job, done, index + 1) and is_deepest(result, :gouge, job, done, index, index + 1)
+  }
+
+  spec is_in_step = is_met_by(metal, job, done, index) and @precede(job, done, index)
+  move = job.moves[done]
   cutter = move.sweep(job.grid, index)
   if cutter.lowest >= job.grid.top { return none }
-  core =
-    Sweep(job.grid, move.stroke(index), move.tool.cutter(move.skin() + sideways_tolerance(job)))
+  core = core_of(job, move, index)
   var worst: Spot? = none
   for row in cutter.area.rows.first..cutter.area.rows.end {
-    edit depths = @rows[row]
+    invariant if is_in_step { is_partway(self, old self, worst, job, done, index, 0, row) }
+
     columns = cutter.columns_in(row)
     for column in columns.first..columns.end {
+      invariant if is_in_step {
+        is_partway(self, old self, worst, job, done, index, column, row)
+      }
+
+      prove if is_in_step {
+        crashes.depth(:gouge, job, done, index, column, row)
+          == new_gouge(job, done, index, column, row, @at(column, row))
+      }
+
       intended = job.intended.at(column, row)
       if cutter.lowest >= intended { continue }
+      edit depths = @rows[row]
       earlier = if depths.is_empty() { 0 } else { depths[column] }
       allowed = intended - max(job.tolerance, earlier)
       if cutter.lowest >= allowed { continue }
@@ -44,6 +76,10 @@ pub fn Gouges.add_stroke(edit self, job: Job, move: Move, index: Int, metal: Sur
       takes_metal = floor < metal.at(column, row)
       if takes_metal or floor_while_inside(cutter, core, column, row, intended) < allowed {
         depth = intended - floor
+        prove if is_in_step {
+          depth == crashes.depth(:gouge, job, done, index, column, row)
+        }
+
         if depths.is_empty() { depths = List.filled(job.grid.columns, 0) }
         depths[column] = depth
         if depth > (worst?.depth else 0) { worst = Spot { column, row, depth } }
@@ -54,6 +90,40 @@ pub fn Gouges.add_stroke(edit self, job: Job, move: Move, index: Int, metal: Sur
   worst
 }
 
+// Says that a stroke has been added for the cells that come before `column` and `row`.
+spec fn is_partway(
+  now: Gouges,
+  before: Gouges,
+  worst: Spot?,
+  job: Job,
+  done: Int,
+  stroke: Int,
+  column: Int,
+  row: Int,
+) -> Bool {
+  is_real = if worst is some(spot) {
+    spot.depth > 0
+      and job.grid.area().has(spot.column, spot.row)
+      and crashes.depth(:gouge, job, done, stroke, spot.column, spot.row) == spot.depth
+  }
+
+  is_real and every x: Int, y: Int {
+    if job.grid.area().has(x, y) {
+      found = if y < row or (y == row and x < column) {
+        crashes.depth(:gouge, job, done, stroke, x, y)
+      } else {
+        0
+      }
+
+      now.at(x, y) == max(before.at(x, y), found) and found <= (worst?.depth else 0)
+    }
+  }
+}
+
+pub fn core_of(job: Job, move: Move, index: Int) -> Sweep {
+  Sweep(job.grid, move.stroke(index), move.tool.cutter(move.skin() + sideways_tolerance(job)))
+}
+
 // The tolerance also applies sideways, or a wall that's shaved by a micrometer would be a gouge of
 // its whole height. A cutter's core is what's left with this taken off. It's kept to a part of a
 // cell, so that the core can't slip between cells.
@@ -61,7 +131,7 @@ fn sideways_tolerance(job: Job) -> F64 { min(F64(job.tolerance), F64(job.grid.ce
 
 // The lowest that the cutter gets over a cell while its core is below `intended` there. The caller
 // has found that it is at some time.
-fn floor_while_inside(
+pub fn floor_while_inside(
   cutter: Sweep,
   core: Sweep,
   column: Int,

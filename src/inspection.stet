@@ -37,8 +37,10 @@ pub fn Findings.inspect(
   index: Int,
   metal: Surface,
 ) {
-  claim if are_found(old self, job, done, index) and is_met_by(metal, job, done, index) {
-    are_found(self, job, done, index + 1)
+  claim if are_found(old self, job, done, index)
+      and is_met_by(metal, job, done, index)
+      and (old gouges).precede(job, done, index) {
+    are_found(self, job, done, index + 1) and gouges.precede(job, done, index + 1)
   }
 
   move = job.moves[done]
@@ -50,7 +52,9 @@ pub fn Findings.inspect(
   proof one_more_stroke(@holder, holder, :holder, job, done, index)
   @holder = deeper(@holder, holder)
 
-  @gouge = deeper(@gouge, gouges.add_stroke(job, move, index, metal))
+  gouge = gouges.add_stroke(job, done, index, metal)
+  proof one_more_stroke(@gouge, gouge, :gouge, job, done, index)
+  @gouge = deeper(@gouge, gouge)
 
   stroke = move.stroke(index)
   @cutter_clamp = @cutter_clamp else clamp_hit(job, move.tool.cutter(crash_skin), stroke)

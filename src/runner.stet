@@ -3,9 +3,7 @@ import cores
 import shared_state
 import tasks
 import uuid { Uuid }
-import ./batch
-import ./block { Block }
-import ./gouges { Gouges }
+import ./batch { Progress }
 import ./job { Job }
 import ./state { Shared }
 
@@ -44,24 +42,17 @@ fn wait_for_end(id: Uuid) {
 // Returns early if this task is canceled, even from the middle of a long move.
 fn simulate(id: Uuid, job: Frozen<Job>, pace: Duration?) {
   interval = job.checkpoint_interval()
-  var block = cores.compute(() => Frozen.of(Block.uncut(job, job.grid.area()))) else return
-  var gouges = Frozen.of(Gouges(job.grid))
-  while block.moves_done < job.moves.size {
+  var progress = cores.compute(() => Progress(job)) else return
+  while progress.block.moves_done < job.moves.size {
     if pace is some(delay) and tasks.sleep(delay) is not :woke { return }
-    next_checkpoint = min((block.moves_done + 1).round_up(interval), job.moves.size)
-    limit: Size = if pace is none { next_checkpoint } else { block.moves_done + 1 }
-    (before, gouges_before) = (block, gouges)
-    (after, gouges_after, checked) = cores.compute(() => {
-      var cutting = copy before.value, gouging = copy gouges_before.value
-      reports = batch.check_moves(edit cutting, edit gouging, limit)
-      (Frozen.of(cutting), Frozen.of(gouging), Frozen.of(reports))
-    }) else return
-
-    block = after
-    gouges = gouges_after
+    (before, done) = (progress, progress.block.moves_done)
+    next_checkpoint = min((done + 1).round_up(interval), job.moves.size)
+    limit: Size = if pace is none { next_checkpoint } else { done + 1 }
+    (after, checked) = cores.compute(() => before.next_batch(limit)) else return
+    progress = after
     state.change_if_kept(id, run => {
       run.record(checked)
-      if after.moves_done == next_checkpoint { run.save_checkpoint(after) }
+      if after.block.moves_done == next_checkpoint { run.save_checkpoint(after.block) }
     })
   }
 }

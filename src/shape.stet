@@ -15,7 +15,18 @@ pub data OutsideBlock {}
 
 pub fn Shape.new(grid: Grid) -> Shape { Shape { grid, heights: List.filled(grid.cell_count(), 0) } }
 
-pub fn Shape.at(self, column: Int, row: Int) -> Height { @heights[row * @grid.columns + column] }
+pub fn Shape.at(self, column: Int, row: Int) -> Height {
+  claim result == @height(column, row)
+
+  @heights[row * @grid.columns + column]
+}
+
+// The same for claims, which need a height at any cell.
+pub spec fn Shape.height(self, column: Int, row: Int) -> Height {
+  opaque
+
+  @heights.get(row * @grid.columns + column) else 0
+}
 
 pub fn Shape.set_box(edit self, box: Rectangle, height: Height) {
   columns = @grid.columns_between(F64(box.left), F64(box.right))
