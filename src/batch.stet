@@ -14,12 +14,14 @@ pub data Report { removed: Int, warnings: List<Warning> }
 
 // The reports on some moves in a row, from index `first`, and the block's volume around them.
 pub type Batch {
+  pub readonly job: ProofOnly<Job>,
   pub readonly first: Size,
   pub readonly reports: List<Report>,
   pub readonly volume_before: Int,
   pub readonly volume_after: Int,
 }
   claim @reports.sum(report => report.removed) == @volume_before - @volume_after
+  claim every i, report in @reports { are_right(report.warnings, @job, @first + i) }
 
 pub fn Batch.end(self) -> Int { @first + @reports.size }
 
@@ -28,12 +30,16 @@ pub type Progress { pub readonly block: Frozen<Block>, gouges: Frozen<Gouges> }
   claim @gouges.precede(@block.job.value, @block.moves_done, 0)
 
 pub fn Progress.new(job: Frozen<Job>) -> Progress {
+  claim result.block.job == job
+
   block = Block.uncut(job, job.grid.area())
   Progress { block: Frozen.of(block), gouges: Frozen.of(Gouges(job.grid)) }
 }
 
 // Checks a batch on a copy, since this block may be a checkpoint.
 pub fn Progress.next_batch(self, limit: Size) -> (Progress, Frozen<Batch>) {
+  claim result.0.block.job == @block.job and result.1.job == @block.job.value
+
   var block = copy @block.value, gouges = copy @gouges.value
   batch = check_moves(edit block, edit gouges, limit)
   (Progress { block: Frozen.of(block), gouges: Frozen.of(gouges) }, Frozen.of(batch))
@@ -45,6 +51,7 @@ pub fn check_moves(edit block: Block, edit gouges: Gouges, limit: Size) -> Batch
   proved require gouges.precede(block.job.value, block.moves_done, 0)
 
   claim gouges.precede(block.job.value, block.moves_done, 0) and block.job == old block.job
+  claim result.job == block.job.value
   claim result.first == old block.moves_done and result.end() == block.moves_done
   claim old block.moves_done < block.moves_done <= limit
   claim result.volume_before == old block.surface.volume()
@@ -56,12 +63,20 @@ pub fn check_moves(edit block: Block, edit gouges: Gouges, limit: Size) -> Batch
   while block.moves_done < limit and work < work_per_batch {
     invariant reports.sum(report => report.removed) == volume_before - block.surface.volume()
     invariant gouges.precede(block.job.value, block.moves_done, 0)
+    invariant block.job == old block.job and block.moves_done == first + reports.size
+    invariant every i, report in reports { are_right(report.warnings, block.job.value, first + i) }
 
     work += block.job.moves[block.moves_done].work(block.job.grid)
     reports.push(check_next(edit block, edit gouges))
   }
 
-  Batch { first, reports, volume_before, volume_after: block.surface.measure() }
+  Batch {
+    job: proof_only(block.job.value),
+    first,
+    reports,
+    volume_before,
+    volume_after: block.surface.measure(),
+  }
 }
 
 // Makes the block's next move, and reports on it. `gouges` has those of the moves before it.

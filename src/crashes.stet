@@ -175,6 +175,8 @@ pub spec fn told_by(warnings: [Warning]) -> Findings {
 
 // Says that a move's warnings tell of each kind of crash in any of its strokes, and of no other.
 pub spec fn are_right(warnings: [Warning], job: Job, done: Int) -> Bool {
+  opaque
+
   move = job.moves.get(done) else return false
   are_found(told_by(warnings), job, done, move.stroke_count())
 }

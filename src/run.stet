@@ -1,6 +1,7 @@
 // What the server knows about one dry run, and what it may say of it.
 import ./batch { Batch, Report }
 import ./block { Block }
+import ./crashes { are_right }
 import ./job { Job }
 
 pub type Phase = running | finished | canceled | failed
@@ -28,6 +29,11 @@ pub type Run {
   }
   claim every saved in @checkpoints { saved.job == @job }
 
+  // Each move's warnings are just those of its crashes.
+  claim if @has_own_batches() {
+    every done, report in @reports() { are_right(report.warnings, @job.value, done) }
+  }
+
   // What has been said of a move stands, and nothing more is checked once a run has ended.
   claim every method {
     (old @reports()).is_prefix_of(@reports()) and @job == old @job
@@ -35,10 +41,19 @@ pub type Run {
   claim every method {
     if old @phase is not :running { @phase == old @phase and @checked == old @checked }
   }
+  claim every method except [record] { @has_own_batches() == (old self).has_own_batches() }
 
 pub spec fn Run.reports(self) -> [Report] { @batches.flat_map(batch => batch.reports) }
 
+// Says that the run was given no other job's results. To check that of each batch would mean
+// comparing up to a million moves, so it's only checked of the block at each checkpoint.
+pub spec fn Run.has_own_batches(self) -> Bool {
+  every batch in @batches { batch.job == @job.value }
+}
+
 pub fn Run.new(take job: Frozen<Job>) -> Run {
+  claim result.has_own_batches()
+
   phase: Phase = if job.moves.is_empty() { :finished } else { :running }
   left = job.grid.uncut_volume()
   Run { job, phase, left }
@@ -54,6 +69,8 @@ pub fn Run.record(edit self, take batch: Frozen<Batch>) {
   } else {
     self == old self
   }
+
+  claim if (old self).has_own_batches() and (old batch).job == @job.value { @has_own_batches() }
 
   if @phase is not :running { return }
   @checked = batch.end()
