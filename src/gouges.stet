@@ -121,13 +121,26 @@ spec fn is_partway(
 }
 
 pub fn core_of(job: Job, move: Move, index: Int) -> Sweep {
+  claim if job.tolerance == 0 { identical(result, move.sweep(job.grid, index)) }
+
+  prove if job.tolerance == 0 { sideways_tolerance(job) == 0.0 }
+  prove if job.tolerance == 0 {
+    identical(move.skin() + sideways_tolerance(job), move.skin())
+  } by {
+    cases move.motion is :rapid
+  }
+
   Sweep(job.grid, move.stroke(index), move.tool.cutter(move.skin() + sideways_tolerance(job)))
 }
 
 // The tolerance also applies sideways, or a wall that's shaved by a micrometer would be a gouge of
 // its whole height. A cutter's core is what's left with this taken off. It's kept to a part of a
 // cell, so that the core can't slip between cells.
-fn sideways_tolerance(job: Job) -> F64 { min(F64(job.tolerance), F64(job.grid.cell) / 5.0) }
+fn sideways_tolerance(job: Job) -> F64 {
+  claim 0.0 <= result <= F64(job.tolerance)
+
+  min(F64(job.tolerance), F64(job.grid.cell) / 5.0)
+}
 
 // The lowest that the cutter gets over a cell while its core is below `intended` there. The caller
 // has found that it is at some time.
