@@ -173,12 +173,18 @@ pub spec fn told_by(warnings: [Warning]) -> Findings {
   }
 }
 
-// Says that a move's warnings tell of each kind of crash in any of its strokes, and of no other.
+pub spec fn kinds_in(found: Findings) -> Int {
+  [found.rapid, found.holder, found.gouge].count(spot => spot is not none)
+    + [found.cutter_clamp, found.holder_clamp].count(index => index is not none)
+}
+
+// Says that a move has one warning for each kind of crash in any of its strokes, and no other.
 pub spec fn are_right(warnings: [Warning], job: Job, done: Int) -> Bool {
   opaque
 
   move = job.moves.get(done) else return false
-  are_found(told_by(warnings), job, done, move.stroke_count())
+  told = told_by(warnings)
+  are_found(told, job, done, move.stroke_count()) and warnings.size == kinds_in(told)
 }
 
 // Says that `metal` is the whole block, as a stroke meets it.

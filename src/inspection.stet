@@ -1,6 +1,6 @@
 // Looks for crashes. Each stroke is inspected just before it's cut, so that it meets the metal as
 // the strokes before it left it.
-import ./crashes { are_found, is_deepest, is_met_by, one_more_stroke, told_by }
+import ./crashes { are_found, is_deepest, is_met_by, kinds_in, one_more_stroke, told_by }
 import ./gouges { Gouges }
 import ./job { Job }
 import ./move { Move, crash_skin }
@@ -62,7 +62,7 @@ pub fn Findings.inspect(
 }
 
 pub fn Findings.warnings(self) -> List<Warning> {
-  claim told_by(result) == self
+  claim told_by(result) == self and result.size == kinds_in(self)
 
   var warnings = List<Warning>()
   if @rapid is some(spot) { warnings.push(:rapid(spot)) }
