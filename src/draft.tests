@@ -1,4 +1,4 @@
-import ./samples { job_of }
+import ./samples { job_of, xyz }
 
 // Returns why a job's text is refused.
 fn refusal(text: Str) -> Text {
@@ -69,4 +69,77 @@ test "the intended shape has to lie in the block" {
   expect line_refusal("part box 0.6 0 1.4 9 5") == "that covers no cell's center"
   expect line_refusal("part box 1 0 1 9 5") == "a rectangle needs a width and a length"
   expect line_refusal("part row 8 0 1 2 3") == "that row doesn't fit in the block"
+}
+
+// One line of each kind.
+const every_line = """
+  block 4 2 5 1
+  tool 1 flat 2 10 8
+  tool 2 ball 3 11 7
+  tool 3 cone 4 12 9 60
+  start 1 2 3
+  use 1
+  rapid 4 5 6
+  use 2
+  line 7 8 9
+  cw 9 6 1 7 6
+  use 3
+  ccw 7 8 2 7 6
+  part box 0 0 3 2 4
+  part disc 0.5 1.5 1 3
+  part row 2.5 0.5 1 2
+  tolerance 0.25
+  clamp 9 -1 6 -3 15
+  """
+
+test "every number of a job is read into its place, even after the moves" {
+  job = job_of(every_line)
+  flat = Tool { tip: :flat, diameter: 2000, length: 10_000, holder_diameter: 8000 }
+  ball = Tool { tip: :ball, diameter: 3000, length: 11_000, holder_diameter: 7000 }
+  cone = Tool { tip: :cone(60), diameter: 4000, length: 12_000, holder_diameter: 9000 }
+  expect job.moves.map(move => (move.tool, move.motion)) == [
+    (flat, :rapid),
+    (ball, :line),
+    (ball, :arc(7000, 6000, true)),
+    (cone, :arc(7000, 6000, false)),
+  ]
+  expect job.moves.map(move => "{xyz(move.from)} to {xyz(move.to)}")
+    == ["1 2 3 to 4 5 6", "4 5 6 to 7 8 9", "7 8 9 to 9 6 1", "9 6 1 to 7 8 2"]
+  expect List.filled_by(8, i => job.intended.at(i % 4, i / 4) / 1000) == [4, 4, 1, 2, 3, 4, 4, 0]
+  outline = Rectangle { left: 6000, front: -3000, right: 9000, back: -1000 }
+  expect job.tolerance == 250 and job.clamps == [Clamp { outline, top: 15_000 }]
+  expect job_of("{every_line}\ntolerance 0.1").tolerance == 100
+}
+
+test "a job is refused if any word of it is garbled, or a line has a word too few or too many" {
+  lines = every_line.lines()
+  number = each(0..lines.size)
+  sound = lines[number].words().map(word => "{word}")
+  var damaged = List<List<Text>>()
+  for at in 0..sound.size {
+    for garbled in ["X5", "1,5", "1.2.3", "0.0001", "-", "nan", "5mm", "99999999999999999999"] {
+      // This word is what makes a job of the lines, so the server reads it and not the draft.
+      if sound[at] == "block" { continue }
+      var line = copy sound
+      line[at] = garbled
+      damaged.push(line)
+    }
+  }
+
+  // A row needs one height, and this one ends at the block's edge.
+  is_row = sound.has("row")
+  damaged.push(copy sound[..sound.size - if is_row { 2 } else { 1 }])
+  damaged.push(sound + ["1"])
+  for line in damaged {
+    text = "{lines[..number].join("\n")}\n{line.join(" ")}\n{lines[number + 1..].join("\n")}"
+    expect refusal(text.trim()) != "accepted"
+  }
+}
+
+test "a job has room for 1,000 tools and 256 clamps" {
+  tools = List.filled_by(999, i => "tool {i + 2} flat 2 10 8\n").join("")
+  clamps = "clamp 0 0 1 1 1\n".repeat(256)
+  expect line_refusal(tools + clamps) == "accepted"
+  expect line_refusal("{tools}tool 0 flat 2 10 8") == "a job can have at most 1000 tools"
+  expect line_refusal("{clamps}clamp 0 0 1 1 1") == "a job can have at most 256 clamps"
 }

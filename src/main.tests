@@ -329,6 +329,22 @@ test "a job with a bad line is never run" {
   })
 }
 
+test "a bad line anywhere ends its connection, so neither its job nor the next is run" {
+  with_server(() => {
+    lines = "{slot}\nrun".lines()
+    bad: List<u8> =
+      each(copy "line 1 2".bytes, copy "run now".bytes, copy "block 1 1 1".bytes, [0xff])
+    for at in 0..lines.size {
+      before = lines[..at].map(line => "{line}\n").join("")
+      after = "\n{lines[at..].join("\n")}\n{slot}\nrun\nstatus last\n"
+      reply = write_bytes("client-{at}", concat([before.bytes, bad, after.bytes]), 1s)
+      text = reply.bytes().utf8_lossy()
+      expect text.starts_with("error line {at + 1}: ") and text.lines().size == 1
+      expect reply.is_closed()
+    }
+  })
+}
+
 test "a shutdown doesn't wait for an idle client" {
   with_server(() => {
     _ = start("ann", "block 10 4 5 1")

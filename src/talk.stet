@@ -33,6 +33,14 @@ pub const options: listener.Options = listener.Options {
 type Session { line_number: Int = 0, last_run: Uuid? = none }
 
 pub fn handle_connection(edit connection: Connection) {
+  // No job is run once any line on its connection was too long, or couldn't be read into a job.
+  claim before state.State.add(_, _, _, _, _) {
+    Session.read_line never failed
+      and words.split never failed
+      and Draft.new never failed
+      and Draft.add_line never failed
+  }
+
   var session = Session {}
   loop {
     connection.mark_idle()
