@@ -1,5 +1,6 @@
 // These tests run the real main on a simulated network and clock, so a wait takes no time and a
 // race can be repeated.
+import decimal
 import shared_state
 import sim
 import tasks
@@ -7,7 +8,8 @@ import uuid { Uuid }
 import server/scenarios { checkpoint, send_sigterm, wait, write_bytes, write_bytes_until }
 import ./grid { Grid }
 import ./job { Job }
-import ./samples { job_of }
+import ./replies as wording
+import ./samples { job_of, random_job_text, reports_on }
 import ./shape { Shape }
 import ./units
 
@@ -168,6 +170,43 @@ test "clients that wait for sections at once each get their own" {
       "section 2 heights 5 4 4 5",
       "section 3 heights 5 2 2 5",
     ]
+  })
+}
+
+// Every cell of a drawn job's block after a move, in micrometers, as its sections give them.
+fn heights_after(connection: Str, id: Str, number: Int) -> List<Int> {
+  questions = List.filled_by(24, row => "section {id} {number} y {units.mm(500 * row)}\n")
+  lines = ask(connection, "{questions.join("")}status {id}\n", "status")
+  lines[..24].flat_map(line => line.words().list()[3..].filter_map(units.read_mm))
+}
+
+// With 70 moves, a batch has three, so most of these sections lie between checkpoints.
+test "what clients are told of a drawn job adds up, and is what checking it in one go finds" {
+  with_server(() => {
+    text = random_job_text(each(0..3), 70)
+    (job, id) = (job_of(text), start("ann", text))
+    blocks = tasks.map_index(10, number => heights_after("client-{number}", id, number))
+    expect blocks[0] == List.filled(24 * 24, 6000)
+
+    var all_warnings = List<Text>()
+    for done, report in reports_on(job) {
+      warnings = report.warnings.map(found => "{wording.warning(job.grid, done + 1, found).trim()}")
+      all_warnings.extend(warnings)
+      if done + 1 >= blocks.size { continue }
+      (before, after) = (blocks[done], blocks[done + 1])
+      expect every cell, height in after { height <= before[cell] }
+
+      verdict = if warnings.is_empty() { "clear" } else { "warned" }
+      removed = decimal.text((before.sum() - after.sum()) * 25, 5).without_trailing_zeros()
+      expect ask("ann", "move last {done + 1}\n", "move")
+        == warnings + ["move {done + 1} {verdict} removed {removed}"]
+    }
+
+    left = heights_after("ann", id, 70).sum() * 25
+    amounts = [86_400_000 - left, left].map(n => decimal.text(n, 5).without_trailing_zeros())
+    status = "status finished verdict warned checked 70 of 70 warnings {all_warnings.size}"
+    expect ask("ann", "watch last\n", "status")
+      == all_warnings + ["{status} removed {amounts[0]} left {amounts[1]}"]
   })
 }
 

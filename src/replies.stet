@@ -13,6 +13,8 @@ pub fn status(run: Run) -> Text {
 
 // A move's warnings, and then its verdict.
 pub fn move(run: Run, number: Int) -> Text {
+  claim if number > run.checked { result == "move {number} unchecked\n" }
+
   line = "move {number} {run.move_verdict(number).name}"
   report = run.report(number) else return "{line}\n"
   warnings(run, number, number).join("")

@@ -24,8 +24,10 @@ pub fn reports_on(job: Job) -> List<Report> {
   job.moves.map(_ => batch.check_next(edit block, edit gouges))
 }
 
-// A job of eight wild moves, in and around a block of 24 by 24 cells and its three clamps.
-pub fn random_job(seed: Int) -> Job {
+pub fn random_job(seed: Int) -> Job { job_of(random_job_text(seed, 8)) }
+
+// A job of wild moves, in and around a block of 24 by 24 cells and its three clamps.
+pub fn random_job_text(seed: Int, move_count: Int) -> Text {
   var rng = random.new(seed)
   var text = """
     block 12 12 6 0.5
@@ -37,7 +39,7 @@ pub fn random_job(seed: Int) -> Job {
     start 6 6 8
     """
   var x = 6000, y = 6000
-  for _ in 0..8 {
+  for _ in 0..move_count {
     text.add("\nuse {rng.below(3)}\n")
     z = rng.below(9000) - 500
     kind = rng.below(5)
@@ -57,7 +59,7 @@ pub fn random_job(seed: Int) -> Job {
 
   for _ in 0..3 { text.add("\n{any_clamp(edit rng, -3000, 15_000)}") }
 
-  job_of(text)
+  text
 }
 
 // A clamp with a corner from `low` to `high` in x and y. Some are far thinner than a cell.
