@@ -75,6 +75,23 @@ test "a tool may touch a clamp, but neither its cutter nor its holder may enter 
     == ["warning 1 clamp 2 holder"]
 }
 
+test "a holder may touch the side of a cell or a clamp, but not get a micrometer into it" {
+  expect warnings_for("start -2.5 4.5 5\nline -2.5 5.5 5\nline -2.499 5.5 5")
+    == ["warning 2 holder x 0.5 y 5.5 depth 1"]
+  expect warnings_for("clamp 30 0 31 10 20\nstart 25 5 11\nline 27 5 11\nline 27.001 5 11")
+    == ["warning 2 clamp 1 holder"]
+}
+
+test "the longest rapid misses neither the smallest cell nor the smallest clamp" {
+  setup = "block 0.01 0.01 1 0.01\ntool 1 flat 0.02 9 1\nuse 1"
+  x = each(-9876, -3, 3333, 9999)
+  job = job_of(
+    "{setup}\nclamp {x} 0.014 {x}.001 0.015 1\nstart -10000 0.005 0\nrapid 10000 0.005 0"
+  )
+  expect reports_on(job)[0].warnings
+    == [:rapid(Spot { column: 0, row: 0, depth: 1000 }), :cutter_on_clamp(0)]
+}
+
 test "an arc hits a clamp that neither of its ends is near" {
   clamp = "clamp 49 9 51 11 30\nstart 40 0 20"
   expect warnings_for("{clamp}\nccw 60 0 20 50 0").is_empty()
