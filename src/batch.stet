@@ -62,9 +62,6 @@ pub fn check_moves(edit block: Block, edit gouges: Gouges, limit: Size) -> Batch
   var reports = List<Report>(), work = 0
   while block.moves_done < limit and work < work_per_batch {
     invariant reports.sum(report => report.removed) == volume_before - block.surface.volume()
-    invariant gouges.precede(block.job.value, block.moves_done, 0)
-    invariant block.job == old block.job and block.moves_done == first + reports.size
-    invariant every i, report in reports { are_right(report.warnings, block.job.value, first + i) }
 
     work += block.job.moves[block.moves_done].work(block.job.grid)
     reports.push(check_next(edit block, edit gouges))

@@ -1,5 +1,6 @@
-// What it is for a move to crash, in terms of its job alone. These are only for claims, and know
-// nothing of what the code skips or remembers. A move is named by `done`, the number before it.
+// What it is for a move to crash, in terms of its job alone. These are only for claims. They share
+// the code's geometry for one stroke at one cell or clamp, which is only tested, but not its loops
+// or what it remembers. A move is named by `done`, the number of moves before it.
 import ./block { height_after, height_partway }
 import ./clamp { Clamp }
 import ./gouges { core_of, floor_while_inside }
@@ -53,7 +54,7 @@ pub spec fn depth(kind: Kind, job: Job, done: Int, stroke: Int, column: Int, row
 }
 
 // How far below the intended shape a stroke's cutter gets at a cell, if at some time it's beyond
-// the sideways tolerance there. Otherwise it's 0.
+// the sideways tolerance there. Otherwise it's 0, as it is for a stroke that stays above the block.
 pub spec fn overcut(job: Job, move: Move, stroke: Int, column: Int, row: Int) -> Int {
   cutter = move.sweep(job.grid, stroke)
   floor = cutter.cut_at(column, row) else return 0
@@ -207,6 +208,5 @@ pub proof fn a_clear_rapid_takes_nothing(job: Job, done: Int, column: Int, row: 
     height_after(job, done + 1, column, row) == height_after(job, done, column, row)
   }
 
-  prove job.moves[done].stroke_count() == 1
   prove if job.grid.area().has(column, row) { depth(:rapid, job, done, 0, column, row) <= 0 }
 }

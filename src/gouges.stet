@@ -120,14 +120,12 @@ spec fn is_partway(
   }
 }
 
+// What the cutter's core passes through on one of a move's strokes.
 pub fn core_of(job: Job, move: Move, index: Int) -> Sweep {
   claim if job.tolerance == 0 { identical(result, move.sweep(job.grid, index)) }
 
-  prove if job.tolerance == 0 { sideways_tolerance(job) == 0.0 }
   prove if job.tolerance == 0 {
     identical(move.skin() + sideways_tolerance(job), move.skin())
-  } by {
-    cases move.motion is :rapid
   }
 
   Sweep(job.grid, move.stroke(index), move.tool.cutter(move.skin() + sideways_tolerance(job)))

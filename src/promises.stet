@@ -38,8 +38,6 @@ proof fn no_warning_means_harmless(warnings: [inspection.Warning], job: Job, don
   require are_right(warnings, job, done)
 
   claim warnings.is_empty() == is_harmless(job, done)
-
-  prove warnings.is_empty() == (told_by(warnings) == Findings {})
 }
 
 // This doesn't ask when the holder gets to a cell, but only whether it goes through what's left.

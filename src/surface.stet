@@ -45,6 +45,7 @@ pub fn Surface.measure(self) -> Int {
   @rows.sum(row => row.sum(height => Int(height)))
 }
 
+// This gives the lemma below a term by which to name each cell.
 pub spec fn agree_at(a: Surface, b: Surface, column: Int, row: Int) -> Bool {
   opaque
 
@@ -61,8 +62,6 @@ pub proof fn same_heights_same_volume(a: Surface, b: Surface) {
       prove agree_at(a, b, a.area.columns.first + i, a.area.rows.first + j)
     }
   }
-
-  prove a.rows == b.rows
 }
 
 // What's left of a cell once a tool has been down to `floor` over it.
