@@ -3,7 +3,10 @@
 ## Open questions about the spec
 - **Should a sharp point get the sideways tolerance on a flat floor?** The grid can't see where a
   wall stands between centers, so every cell gets it. With `tolerance 0.05`, a 30° cone can then cut
-  a cell 0.18 deep, since the cell is less than 0.05 inside the cone's side.
+  a cell 0.188 deep and be called clear, since the cell is less than 0.05 inside the cone's side. A
+  10° cone can go 0.574 deep, and a 1° cone 5.758. Rules 5 and 7 only hold for a cone under 90° if
+  that counts as within the tolerance. Denying it where a cell's neighbors are all as high as it
+  would catch these, but could warn of a sound groove that's narrower than a cell.
 - **What of a ramp that's beyond each tolerance in turn, but never both at once?** At a wall's top
   edge that's within the tolerance, and on a slope it isn't, and a cell can't tell which it is. To be
   safe, it's a gouge if one straight move does it and takes metal. Split between moves it isn't, since
@@ -31,6 +34,8 @@
   a tool at a clamp 0.5 µm. Heights are rounded to the nearest micrometer.
 - The tolerance is measured from the intended shape, downward and sideways, and never adds up along
   a curve or from move to move. Sideways it's at most a fifth of a cell.
+- `tolerance`, `part` and `clamp` lines apply to all of a job's moves, even earlier ones. If there's
+  more than one `tolerance`, the last counts.
 - A gouge is reported for the move that first takes the cutter beyond the tolerance at a cell, and
   for each that gouges that cell deeper, even if it removes nothing. Its depth is the farthest below
   the intended shape that the move gouged.
@@ -42,7 +47,7 @@
   holder.
 - A tool cuts along its whole length. Its holder is wider than it, and goes up without end.
 - A clamp fills everything below its top. Cutting through the block's bottom isn't a warning, unless
-  a clamp or the intended shape is there.
+  a clamp is there, or the intended shape is there and is thicker than the tolerance.
 - The tool appears at `start`, and `use` changes it in place. Any metal that it's already in counts
   toward the next move.
 - An arc's ends may differ by 0.01 mm in their distance from its center.

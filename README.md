@@ -93,19 +93,44 @@ These are proved for every job, wherever the code doesn't stop with a panic:
   that the whole block had after that move. That a checkpoint belongs to its run's job is checked as
   it's saved.
 - **Nothing unchecked is called clear.** A move's verdict is clear just when it was checked and got
-  no warning, and a run's just when all its moves were. Once a run is canceled, nothing more of it is
-  counted as checked.
+  no warning, and a run's just when all its moves were. Once a run is canceled or has failed, nothing
+  more of it is counted as checked, and the reply about a later move is `move N unchecked`.
 - **A rapid move that removes any metal gets a warning.**
+- **A crash in any stroke of a move is in that move's report, and nothing else is.** A stroke is a
+  straight move, or one chord of an arc. There's one warning for each kind of crash. It names the
+  deepest cell of a rapid, a holder's crash or a new gouge, and a clamp that the cutter or the holder
+  hit. So a checked move is clear just when none of its strokes crashes, and then its holder has
+  passed through no metal that its cutter left.
+- **A clear run never goes beyond the tolerance,** downward and sideways at once, at any cell,
+  however its path is split. Nor does a clear move, except within an earlier move's gouge. At
+  tolerance 0, a clear run leaves every cell at least as high as the intended shape.
+- **A gouge warning is never for a cut within the tolerance.** At the cell that it names, one stroke
+  went beyond it both downward and sideways, though perhaps in turn.
+- **A job is never run once one of its lines has been refused.**
+
+The proofs about crashes and the tolerance stop at these places:
+- They take on trust the geometry of one stroke at one cell or clamp: which cells it passes over, how
+  low it gets there, when its holder arrives, and whether it's beyond the sideways tolerance. That's
+  only tested, as is the splitting of an arc into chords.
+- They mean the tolerance as [NOTES.md](NOTES.md) gives it. Its open questions have two cases that
+  this lets pass. In one, a cone that's sharper than 90° goes deeper than the tolerance into a floor.
+- They suppose that a run is given its own job's results. That's checked at each checkpoint, which
+  includes the last move.
+- They end at a run's reports and verdicts. Putting those into words and sending them is only tested.
 
 The rest is only tested:
-- How low a tool gets over a cell, and whether a holder or a clamp is hit, are compared on straight
-  moves with a tool that's stepped along. An arc's chords are compared with the true curve.
-- Gouges are compared with a stepped tool too, on straight moves, curves and many short moves that lie
-  close to the tolerance. At tolerance 0, they're also compared with the grid before and after each move.
-- Reading jobs, wording replies, waiting, streaming, quotas and shutting down are tested on a
-  simulated network, with clients that race.
+- Heights, rapids, holders and clamps are compared with a tool that's stepped along the true path. The
+  drawn jobs have lines, arcs, helixes and clamps, and flat, ball and cone tools of many sizes and
+  angles. An arc's chords are compared with the true curve too.
+- Gouges are compared with the stepped tool on cuts close to the tolerance, along straight and round
+  walls, slopes and corners. At tolerance 0, they're also compared with the grid before and after
+  each move.
+- Reading jobs is tested by garbling each word of each kind of line. The cells that a box or a disc
+  covers are compared with exact arithmetic.
+- Wording replies, waiting, streaming, quotas, shutting down and a run that fails by a panic are
+  tested on a simulated network, with clients that race.
 - test/run.stet gives the built server the largest block and a million moves, with 50 clients asking
-  for sections at once.
+  for sections at once. It also has runs fail for lack of memory.
 
-A run that fails for lack of memory has only been tried by hand. On the largest grid, a 6 mm ball
-makes about 12,000 short moves a second, and a section of a million such moves takes about 50 ms.
+On the largest grid, a 6 mm ball makes about 12,000 short moves a second, and a section of a million
+such moves takes about 50 ms.

@@ -123,6 +123,13 @@ test "the tolerance applies downward and sideways" {
     == ["warning 1 gouge x 0.5 y 6.5 depth 2"]
 }
 
+test "a gouge's depth stops at the block's bottom" {
+  drill = "tolerance 0.1\nstart 10 5 12\ntool 2 flat 2 30 6\nuse 2\nline 10 5 -5"
+  expect warnings_for("part box 0 0 20 10 0.1\n{drill}").is_empty()
+  expect warnings_for("part box 0 0 20 10 0.101\n{drill}")
+    == ["warning 1 gouge x 9.5 y 4.5 depth 0.101"]
+}
+
 // A tool at y 5.5 touches this wall, which stands from 7 to 10.
 const tall_wall = "tolerance 0.1\npart box 0 0 20 10 7\npart box 0 6.5 20 10 10"
 
