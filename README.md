@@ -113,7 +113,7 @@ The proofs about crashes and the tolerance stop at these places:
   low it gets there, when its holder arrives, and whether it's beyond the sideways tolerance. That's
   only tested, as is the splitting of an arc into chords.
 - They mean the tolerance as [NOTES.md](NOTES.md) gives it. Its open questions have two cases that
-  this lets pass. In one, a cone that's sharper than 90° goes deeper than the tolerance into a floor.
+  this lets pass. In one, a cone that's sharper than 90° can go deeper than the tolerance into a floor.
 - They suppose that a run is given its own job's results. That's checked at each checkpoint, which
   includes the last move.
 - They end at a run's reports and verdicts. Putting those into words and sending them is only tested.
