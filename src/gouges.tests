@@ -245,9 +245,9 @@ test "a blunt tool may go into a floor by just the tolerance" {
   }
 }
 
-// NOTES.md asks whether it should.
-test "a sharp point may go into a floor until it's as wide there as the tolerance allows" {
-  (angle, deepest) = each((60, 87), (30, 188), (10, 574), (1, 5758))
+// A cone's own side is rounded off by a quarter of a micrometer, which lifts its point a little.
+test "so may a sharp point" {
+  (angle, deepest) = each((60, 50), (30, 51), (10, 53), (1, 79))
   tool = "cone 2 200 5 {angle}"
   expect not is_plunge_a_gouge(tool, deepest) and is_plunge_a_gouge(tool, deepest + 1)
 }

@@ -495,3 +495,16 @@ test "a wall that's shaved again and again is clear" {
     expect status == "status finished verdict clear checked 3 of 3 warnings 0 removed 80 left 1920"
   })
 }
+
+test "a scratch in a flat face is a gouge once it's deeper than the tolerance, whatever the tip" {
+  with_server(() => {
+    face = "block 20 20 20 0.25\ntolerance 0.05\npart box 0 0 20 20 20"
+    (tool, y, z, depth) = each(
+      ("cone 6 20 20 30", "10.125", "19.812", "0.187"),
+      ("ball 0.5 9 9", "10", "19.85", "0.076"),
+    )
+    (warnings, status) = watch("{face}\ntool 1 {tool}\nuse 1\nstart {y} {y} 25\nline {y} {y} {z}")
+    expect status.starts_with("status finished verdict warned ")
+    expect warnings.size == 1 and is_gouge(warnings[0], depth)
+  })
+}
