@@ -173,6 +173,55 @@ proof fn strokes_leave_the_part(run: Run, done: Int, strokes: Int, column: Int, 
   }
 }
 
+// So is this. On a flat face `step` is 0, and no tool of any shape takes more than the tolerance.
+pub proof fn a_clear_run_leaves_a_face_within_the_tolerance(
+  run: Run,
+  count: Size,
+  step: Size,
+  column: Int,
+  row: Int,
+) {
+  require run.has_own_batches(), run.verdict() is :clear
+  require count <= run.job.moves.size, run.job.grid.area().has(column, row)
+  require run.job.intended.is_level_within(step, column, row)
+  decreases count
+
+  claim height_after(run.job.value, count, column, row)
+    >= min(run.job.intended.height(column, row), run.job.grid.top) - run.job.tolerance - step
+
+  if count > 0 {
+    a_clear_run_leaves_a_face_within_the_tolerance(run, count - 1, step, column, row)
+    strokes = run.job.moves[count - 1].stroke_count()
+    strokes_leave_a_face(run, count - 1, strokes, step, column, row)
+  }
+}
+
+proof fn strokes_leave_a_face(
+  run: Run,
+  done: Int,
+  strokes: Int,
+  step: Size,
+  column: Int,
+  row: Int,
+) {
+  require run.has_own_batches(), run.verdict() is :clear
+  require 0 <= done < run.job.moves.size,
+    0 <= strokes <= run.job.moves[done].stroke_count(),
+    run.job.grid.area().has(column, row),
+    run.job.intended.is_level_within(step, column, row)
+  decreases strokes
+
+  claim height_partway(run.job.value, done, strokes, column, row) >= min(
+    run.job.intended.height(column, row) - run.job.tolerance - step,
+    height_after(run.job.value, done, column, row),
+  )
+
+  if strokes > 0 {
+    strokes_leave_a_face(run, done, strokes - 1, step, column, row)
+    a_clear_run_is_harmless(run, done, strokes - 1, column, row)
+  }
+}
+
 // A gouge warning names a cell at which one stroke went beyond both tolerances, and by how much.
 pub proof fn a_gouge_warning_is_never_within_the_tolerance(run: Run, done: Size) {
   require run.has_own_batches(), done < run.checked

@@ -28,6 +28,17 @@ pub spec fn Shape.height(self, column: Int, row: Int) -> Height {
   @heights.get(row * @grid.columns + column) else 0
 }
 
+// Says that none of the eight cells around one is more than `step` higher or lower than it. Beyond
+// the block's sides, the shape is 0 high.
+pub spec fn Shape.is_level_within(self, step: Int, column: Int, row: Int) -> Bool {
+  every x in column - 1..=column + 1 {
+    every y in row - 1..=row + 1 {
+      around = if @grid.area().has(x, y) { @height(x, y) } else { 0 }
+      (around - @height(column, row)).abs() <= step
+    }
+  }
+}
+
 pub fn Shape.set_box(edit self, box: Rectangle, height: Height) {
   columns = @grid.columns_between(F64(box.left), F64(box.right))
   rows = @grid.rows_between(F64(box.front), F64(box.back))
