@@ -1,12 +1,12 @@
 # Notes
 
 ## Open questions about the spec
-- **Should a sharp point get the sideways tolerance on a flat floor?** The grid can't see where a
-  wall stands between centers, so every cell gets it. With `tolerance 0.05`, a 30° cone can then cut
-  a cell 0.188 deep and be called clear, since the cell is less than 0.05 inside the cone's side. A
-  10° cone can go 0.574 deep, and a 1° cone 5.758. Rules 5 and 7 only hold for a cone under 90° if
-  that counts as within the tolerance. Denying it where a cell's neighbors are all as high as it
-  would catch these, but could warn of a sound groove that's narrower than a cell.
+- **How strict should the tolerance be for a sharp point?** The grid can't always tell a scratch from
+  a groove's side, so rules 7 and 8 each have an exception. Both are for `tolerance 0.05` and a 30° cone.
+  - In a cell beside a wall or the block's edge, it can go 0.188 deep and be called clear, since the
+    cell is less than 0.05 inside its side. Refusing that would warn of sound V-grooves.
+  - A groove that's narrower than a cell may not show in the intended shape. A pass that's 0.04 to one
+    side of it can then get a gouge warning. Allowing that would let a flat face be scratched.
 - **What of a ramp that's beyond each tolerance in turn, but never both at once?** At a wall's top
   edge that's within the tolerance, and on a slope it isn't, and a cell can't tell which it is. To be
   safe, it's a gouge if one straight move does it and takes metal. Split between moves it isn't, since
@@ -34,6 +34,8 @@
   a tool at a clamp 0.5 µm. Heights are rounded to the nearest micrometer.
 - The tolerance is measured from the intended shape, downward and sideways, and never adds up along
   a curve or from move to move. Sideways it's at most a fifth of a cell.
+- Being off sideways can't excuse more depth than the shape rises or falls from a cell to one of the
+  eight around it. So a flat face has only the downward tolerance. Beyond the block, the shape is 0 high.
 - `tolerance`, `part` and `clamp` lines apply to all of a job's moves, even earlier ones. If there's
   more than one `tolerance`, the last counts.
 - A gouge is reported for the move that first takes the cutter beyond the tolerance at a cell, and

@@ -104,6 +104,8 @@ These are proved for every job, wherever the code doesn't stop with a panic:
 - **A clear run never goes beyond the tolerance,** downward and sideways at once, at any cell,
   however its path is split. Nor does a clear move, except within an earlier move's gouge. At
   tolerance 0, a clear run leaves every cell at least as high as the intended shape.
+- **A clear run leaves a flat face within the tolerance,** whatever the tool's shape. Elsewhere, a
+  cell can be lower still by no more than the step from it to a cell beside it.
 - **A gouge warning is never for a cut within the tolerance.** At the cell that it names, one stroke
   went beyond it both downward and sideways, though perhaps in turn.
 - **A job is never run once one of its lines has been refused.**
@@ -112,8 +114,8 @@ The proofs about crashes and the tolerance stop at these places:
 - They take on trust the geometry of one stroke at one cell or clamp: which cells it passes over, how
   low it gets there, when its holder arrives, and whether it's beyond the sideways tolerance. That's
   only tested, as is the splitting of an arc into chords.
-- They mean the tolerance as [NOTES.md](NOTES.md) gives it. Its open questions have two cases that
-  this lets pass. In one, a cone that's sharper than 90° can go deeper than the tolerance into a floor.
+- They mean the tolerance as [NOTES.md](NOTES.md) gives it. Its open questions have the cases
+  where that's doubtful, such as a sharp point beside a wall.
 - They suppose that a run is given its own job's results. That's checked at each checkpoint, which
   includes the last move.
 - They end at a run's reports and verdicts. Putting those into words and sending them is only tested.

@@ -53,20 +53,28 @@ pub spec fn depth(kind: Kind, job: Job, done: Int, stroke: Int, column: Int, row
   }
 }
 
+// Says that a cut is beyond the tolerance by more than any wall or slope at its cell is high. Then
+// it's beyond the sideways tolerance too, however little of the cutter makes it.
+pub spec fn has_no_wall(job: Job, cut_depth: Int, column: Int, row: Int) -> Bool {
+  job.intended.is_level_within(cut_depth - job.tolerance - 1, column, row)
+}
+
 // How far below the intended shape a stroke's cutter gets at a cell, if at some time it's beyond
 // the sideways tolerance there. Otherwise it's 0, as it is for a stroke that stays above the block.
 pub spec fn overcut(job: Job, move: Move, stroke: Int, column: Int, row: Int) -> Int {
   cutter = move.sweep(job.grid, stroke)
   floor = cutter.cut_at(column, row) else return 0
-  core_floor = core_of(job, move, stroke).floor(column, row) else return 0
   intended = job.intended.height(column, row)
-  if cutter.lowest < job.grid.top and core_floor < intended { intended - floor } else { 0 }
+  is_beyond = (core_of(job, move, stroke).floor(column, row) else intended) < intended
+    or has_no_wall(job, intended - floor, column, row)
+  if cutter.lowest < job.grid.top and is_beyond { intended - floor } else { 0 }
 }
 
 // The same, but counting only the time during which it's beyond the sideways tolerance.
 pub spec fn overcut_at_once(job: Job, move: Move, stroke: Int, column: Int, row: Int) -> Int {
   whole = overcut(job, move, stroke, column, row)
   if whole <= 0 { return 0 }
+  if has_no_wall(job, whole, column, row) { return whole }
   intended = job.intended.height(column, row)
   cutter = move.sweep(job.grid, stroke)
   min(

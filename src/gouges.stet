@@ -69,13 +69,17 @@ pub fn Gouges.add_stroke(edit self, job: Job, done: Int, index: Int, metal: Surf
       allowed = intended - max(job.tolerance, earlier)
       if cutter.lowest >= allowed { continue }
       floor = cutter.floor(column, row) else continue
-      if floor >= allowed or (core.floor(column, row) else continue) >= intended { continue }
+      if floor >= allowed { continue }
 
       // On a ramp, the cutter may be lowest while it only shaves the cell. That part of the stroke
       // doesn't count unless it takes metal, or going back along a ramp could be a new gouge.
       takes_metal = floor < metal.at(column, row)
-      if takes_metal or floor_while_inside(cutter, core, column, row, intended) < allowed {
-        depth = intended - floor
+      is_inside = (core.floor(column, row) else intended) < intended
+        and (takes_metal or floor_while_inside(cutter, core, column, row, intended) < allowed)
+
+      // Being off sideways can only explain a cut as deep as the wall or the slope that's there.
+      depth = intended - floor
+      if is_inside or depth - job.tolerance > job.intended.relief(column, row) {
         prove if is_in_step {
           depth == crashes.depth(:gouge, job, done, index, column, row)
         }

@@ -163,10 +163,26 @@ const step = 4.0  // The model moves a tool by at most this many micrometers at 
 // The depth of a gouge, as closely as stepping can tell it. It's 0 for no gouge.
 data Depth { least: F64 = 0.0, most: F64 = 0.0 }
 
+// The highest step from a cell of the intended shape to one that it touches, or off the block.
+fn highest_step(job: Job, column: Int, row: Int) -> F64 {
+  var heights = List<Int>()
+  for y in max(row - 1, 0)..min(row + 2, job.grid.rows) {
+    for x in max(column - 1, 0)..min(column + 2, job.grid.columns) {
+      heights.push(job.intended.at(x, y))
+    }
+  }
+
+  heights.grow_to(9, 0)
+  heights.sort()
+  own = job.intended.at(column, row)
+  F64(max(own - heights[0], heights[8] - own))
+}
+
 // This looks at the tool and the intended shape alone, and never at the metal.
 fn stepped_gouge(job: Job, tool: Tool, steps: [Position], column: Int, row: Int) -> Depth {
   intended = F64(job.intended.at(column, row))
   (downward, sideways) = (F64(job.tolerance), min(F64(job.tolerance), 100.0))
+  past_any_wall = downward + highest_step(job, column, row)
   var least = 0.0, most = 0.0, may_be_inside = false
   for at in steps {
     distance = distance_to_cell(at, column, row, job.grid.cell)
@@ -174,9 +190,13 @@ fn stepped_gouge(job: Job, tool: Tool, steps: [Position], column: Int, row: Int)
     deepest = dip - rise(tool, distance, -step) + step
     if deepest <= 0.0 { continue }
     most = max(most, deepest)
-    if dip - rise(tool, distance, sideways - step) > -step { may_be_inside = true }
-    if dip - rise(tool, distance, sideways + 1.0) > 1.0 {
-      least = max(least, dip - rise(tool, distance, 1.0) - 1.0)
+    if dip - rise(tool, distance, sideways - step) > -step or deepest > past_any_wall {
+      may_be_inside = true
+    }
+
+    surely = dip - rise(tool, distance, 1.0) - 1.0
+    if dip - rise(tool, distance, sideways + 1.0) > 1.0 or surely > past_any_wall {
+      least = max(least, surely)
     }
   }
 
@@ -232,9 +252,11 @@ test "passes that are off by less than the tolerance, downward or sideways, are 
   expect not has_gouge(carved.job(50, passes.join("")))
 }
 
-// Says whether a plunge at a cell's center, into a flat floor, is a gouge at a tolerance of 0.05.
-fn is_plunge_a_gouge(tool: Str, depth: Int) -> Bool {
-  setup = "block 1.5 1.5 30 0.5\ntolerance 0.05\npart box 0 0 2 2 20\ntool 1 {tool}\nuse 1"
+// Says whether a plunge at a cell's center, into a floor, is a gouge at a tolerance of 0.05. In the
+// next cell, the floor is lower by `drop`.
+fn is_plunge_a_gouge(tool: Str, depth: Int, drop: Int = 0) -> Bool {
+  floor = "part box 0 0 2 2 20\npart row 1.25 0.75 {mm(20_000 - drop)}"
+  setup = "block 1.5 1.5 30 0.5\ntolerance 0.05\n{floor}\ntool 1 {tool}\nuse 1"
   has_gouge(job_of("{setup}\nstart 0.75 0.75 40\nline 0.75 0.75 {mm(20_000 - depth)}"))
 }
 
@@ -250,6 +272,24 @@ test "so may a sharp point" {
   (angle, deepest) = each((60, 50), (30, 51), (10, 53), (1, 79))
   tool = "cone 2 200 5 {angle}"
   expect not is_plunge_a_gouge(tool, deepest) and is_plunge_a_gouge(tool, deepest + 1)
+}
+
+test "on a slope, it may also go as far as the slope rises or falls in a cell" {
+  (tool, drop) = ("cone 2 200 5 30", each(20, -20))
+  expect not is_plunge_a_gouge(tool, 71, drop) and is_plunge_a_gouge(tool, 72, drop)
+}
+
+// NOTES.md asks about this and the next.
+test "beside a wall, it may go in until it's as wide there as the tolerance allows" {
+  (angle, deepest) = each((60, 87), (30, 188), (10, 574), (1, 5758))
+  tool = "cone 2 200 5 {angle}"
+  expect not is_plunge_a_gouge(tool, deepest, 9000) and is_plunge_a_gouge(tool, deepest + 1, 9000)
+}
+
+test "a groove that lies between cells gives no sideways tolerance" {
+  face = "block 3 3 4 0.25\ntolerance 0.05\npart box 0 0 3 3 4\ntool 1 cone 2 9 5 30\nuse 1"
+  expect not has_gouge(job_of("{face}\nstart 1 1.535 3.7\nline 2 1.535 3.7"))
+  expect has_gouge(job_of("{face}\nstart 1 1.575 3.7\nline 2 1.575 3.7"))
 }
 
 test "going back along a ramp is no gouge, however each way is split into moves" {

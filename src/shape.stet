@@ -39,6 +39,22 @@ pub spec fn Shape.is_level_within(self, step: Int, column: Int, row: Int) -> Boo
   }
 }
 
+// The most that the shape rises or falls from a cell to one of the eight around it.
+pub fn Shape.relief(self, column: Int, row: Int) -> Int {
+  claim every step: Int { @is_level_within(step, column, row) == (result <= step) }
+
+  middle = Int(@at(column, row))
+  var most = 0
+  for x in column - 1..=column + 1 {
+    for y in row - 1..=row + 1 {
+      around = if @grid.area().has(x, y) { @at(x, y) } else { 0 }
+      most = max(most, (around - middle).abs())
+    }
+  }
+
+  most
+}
+
 pub fn Shape.set_box(edit self, box: Rectangle, height: Height) {
   columns = @grid.columns_between(F64(box.left), F64(box.right))
   rows = @grid.rows_between(F64(box.front), F64(box.back))
