@@ -99,12 +99,28 @@ fn one_move_too_many(port: net.Port) {
   expect_line(reply, "error line 1000005: a job can have at most 1000000 moves")
 }
 
+// A run of this holds about 150 MB, once it has a checkpoint for each move.
+fn eight_plunges() -> Text {
+  plunges = List.filled_by(8, i => "line 1 1 {49 - i}\n").join("")
+  "{largest_block}tool 1 flat 0.2 10 1\nuse 1\nstart 1 1 50\n{plunges}"
+}
+
+// The memory is full long before the address's quota is.
+fn a_job_that_is_sent_again_and_again(port: net.Port) {
+  var client = Client(port)
+  for _ in 0..4 {
+    _ = client.start(eight_plunges())
+    expect_line(
+      client.ask("watch last"),
+      "status finished verdict clear checked 8 of 8 warnings 0 removed 0.32 left 2097151.68",
+    )
+  }
+}
+
 // Each of these runs is let in while there's room for it, but their checkpoints don't all fit.
 fn runs_that_outgrow_the_memory(port: net.Port) {
-  plunges = List.filled_by(8, i => "line 1 1 {49 - i}\n").join("")
-  job = "{largest_block}tool 1 flat 0.2 10 1\nuse 1\nstart 1 1 50\n{plunges}"
   var client = Client(port), failures = 0
-  ids = List.filled_by(3, _ => client.start(job))
+  ids = List.filled_by(3, _ => client.start(eight_plunges()))
   for id in ids {
     status = client.ask("watch {id}")
     checked = status.words().get(5)?.to_int() else panic("no count in {status}")
@@ -155,7 +171,9 @@ fn main() {
     one_move_too_many(port)
   })
 
-  // The pace lets every job arrive before the first has grown.
   little_memory = exec.EnvVar { name: "STET_MEMORY", value: "480M" }
+  with_server([], [little_memory], a_job_that_is_sent_again_and_again)
+
+  // The pace lets every job arrive before the first has grown.
   with_server(["--pace", "1s"], [little_memory], runs_that_outgrow_the_memory)
 }
