@@ -3,6 +3,7 @@
 import decimal
 import exec
 import net
+import random
 import settings
 import tasks
 
@@ -117,6 +118,28 @@ fn a_job_that_is_sent_again_and_again(port: net.Port) {
   }
 }
 
+// Each of these jobs fits an empty server, so none may be refused or fail, whatever came before it.
+// A run that's canceled holds far less than its job would have needed.
+fn any_jobs_one_after_another(port: net.Port) {
+  var client = Client(port), rng = random.new(1)
+  for _ in 0..60 {
+    side = ["204.8", "204.8", "140", "10"][rng.below(4)]
+    count = [1, 3, 8, 40, 50_000][rng.below(5)]
+    moves = "line 1 1 49\n".repeat(count)
+    job = "block {side} {side} 50 0.1\ntool 1 flat 0.2 10 1\nuse 1\nstart 1 1 50\n{moves}"
+    if rng.below(3) == 0 {
+      _ = client.start(job)
+      _ = client.ask("cancel last")
+    }
+
+    _ = client.start(job)
+    expect_line(
+      client.ask("move last {count}"),
+      "move {count} clear removed {if count == 1 { "0.04" } else { "0" }}",
+    )
+  }
+}
+
 // Each of these runs is let in while there's room for it, but their checkpoints don't all fit.
 fn runs_that_outgrow_the_memory(port: net.Port) {
   var client = Client(port), failures = 0
@@ -173,6 +196,7 @@ fn main() {
 
   little_memory = exec.EnvVar { name: "STET_MEMORY", value: "480M" }
   with_server([], [little_memory], a_job_that_is_sent_again_and_again)
+  with_server([], [little_memory], any_jobs_one_after_another)
 
   // The pace lets every job arrive before the first has grown.
   with_server(["--pace", "1s"], [little_memory], runs_that_outgrow_the_memory)
