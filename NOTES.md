@@ -57,7 +57,10 @@
 - A run's random id is its key. Whoever knows it may read, cancel or drop the run, and nobody else can.
 - Runs and their checkpoints are kept in memory, so a restart forgets them.
 - A run goes on when its sender disconnects. It's forgotten 8 hours after it ends.
-- An address may hold about 1 GiB of runs, and at most 64, and the server four times that. A new run
-  takes the place of its address's oldest ones that have ended, and is refused if that isn't enough.
+- An address may hold about 1 GiB of runs, and at most 64, and the server four times that. A run also
+  has to fit, with the others as they are now, in 70% of the server's memory. A new run takes the place
+  of its address's oldest ones that have ended. If that isn't enough, it's refused and they're kept.
+- A job only takes their place once all of it has arrived. If memory runs out before then, its
+  connection is reset, with no `error` line.
 - An address may be sending 8 jobs at once. A client that's silent for 10 minutes, and isn't waiting
   for a reply, is disconnected.

@@ -132,7 +132,7 @@ The rest is only tested:
 - Wording replies, waiting, streaming, quotas, shutting down and a run that fails by a panic are
   tested on a simulated network, with clients that race.
 - test/run.stet gives the built server the largest block and a million moves, with 50 clients asking
-  for sections at once. It also has runs fail for lack of memory.
+  for sections at once. With little memory, it has new runs replace old ones, and runs fail.
 
 On the largest grid, a 6 mm ball makes about 12,000 short moves a second, and a section of a million
 such moves takes about 50 ms.

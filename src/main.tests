@@ -1,6 +1,7 @@
 // These tests run the real main on a simulated network and clock, so a wait takes no time and a
 // race can be repeated.
 import decimal
+import runtime
 import shared_state
 import sim
 import tasks
@@ -260,7 +261,10 @@ fn serve_a_doomed_run(moves: Str) -> u8 {
   job = job_of("{slot}\n{moves}\nline 4 4 2\nline 4 4 9")
   broken = Frozen.of(Job { ..job, intended: Shape(Grid { ..job.grid, rows: 3 }) })
   with Shared = state.new() {
-    shared_state.change(Shared, (shared, tx) => shared.add(edit tx, doomed, 0, broken)) catch e {
+    shared_state.change(
+      Shared,
+      (shared, tx) => shared.add(edit tx, doomed, 0, broken, 1 << 30),
+    ) catch e {
       panic("the run was refused: {e.why}")
     }
 
@@ -338,6 +342,15 @@ test "a job that's refused doesn't take on the verdict of the one before" {
     expect ask("ann", "{slot}\nrun\n".repeat(64) + "status last\n", "status").size == 65
     expect send("ann", "{slot}\nrun\nstatus last\n")
       == "refused your address has too many runs going\nrefused no such run\n"
+  })
+}
+
+test "a job that wouldn't fit in memory anyway takes no run's place" {
+  with_server(() => {
+    id = start("ann", slot)
+    runtime.simulate_memory_shortage(true)
+    expect send("ann", "block 2048 2048 5 1\nrun\n") == "refused the server is full\n"
+    expect send("ann", "status {id}\n").starts_with("status finished verdict clear")
   })
 }
 

@@ -93,6 +93,13 @@ pub fn Run.checkpoint_for(self, count: Int) -> Frozen<Block>? {
   @checkpoints.last_where(saved => saved.moves_done <= count)
 }
 
+// A low guess at the memory that forgetting the run would free: its intended shape, its
+// checkpoints, its moves and their reports. A run that was stopped early holds far less than its
+// job's footprint.
+pub fn Run.bytes_held(self) -> Int {
+  (1 + @checkpoints.size) * 4 * @job.grid.cell_count() + 120 * @job.moves.size + 32 * @checked
+}
+
 pub fn Run.cancel(edit self) {
   claim @reports() == old @reports() and @phase is not :running
 

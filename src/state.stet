@@ -1,5 +1,6 @@
 // The runs that all connections share. A change works on a draft, so if it fails or panics, the
 // state stays as it was and the other connections carry on.
+import runtime
 import shared_state { Queue, SharedState, Table, Tx, Visitor }
 import tasks
 import uuid { Uuid }
@@ -17,6 +18,7 @@ pub shared port Shared = SharedState<State>
 const min_charge = 16 << 20
 const max_charge_per_owner = 1 << 30
 const max_charge = 4 << 30
+const max_percent_of_memory = 70  // At 75%, the runtime begins to stop tasks.
 
 // `owner` stands for the address that sent the job, and `serial` counts up with each run.
 data Entry { run: Run, owner: u64, charge: Int, serial: Int }
@@ -43,15 +45,26 @@ fn State.visit_tables(edit self, edit visitor: Visitor) {
 
 pub fn new() -> SharedState<State> { shared_state.new(State {}, State.visit_tables) }
 
+// The bytes that runs may still take. The rest of the process's memory is left for connections.
+pub fn spare_memory() -> Int {
+  limit = runtime.read(:memory_limit) else return max_charge
+  in_use = runtime.read(:memory_long_lived) else return max_charge
+  limit / 100 * max_percent_of_memory - in_use
+}
+
 // To make room, this forgets the owner's oldest runs that have ended, but never anyone else's.
-pub fn State.add(edit self, edit tx: Tx, id: Uuid, owner: u64, job: Frozen<Job>) {
+// `spare` is what spare_memory returned.
+pub fn State.add(edit self, edit tx: Tx, id: Uuid, owner: u64, job: Frozen<Job>, spare: Int) {
   charge = max(job.footprint(), min_charge)
+  var freed = 0
   loop {
     is_over_quota = @charged(entry => entry.owner == owner) + charge > max_charge_per_owner
-    if not is_over_quota and @charged(_ => true) + charge <= max_charge { break }
+    is_full = @charged(_ => true) + charge > max_charge or job.footprint() > spare + freed
+    if not is_over_quota and not is_full { break }
     ended = @runs.keys_where((_, entry) => entry.owner == owner and entry.run.phase is not :running)
     oldest = ended.min_by(key => @runs.at(key).serial)
       else fail if is_over_quota { Refusal.too_many_runs } else { Refusal.full }
+    freed += @runs.at(oldest).run.bytes_held()
     @forget(edit tx, oldest)
   }
 

@@ -4,7 +4,6 @@ import net
 import shared_state
 import tasks
 import uuid { Uuid }
-import server/config
 import server/listener { Connection }
 import server/slots
 import ./draft { Draft }
@@ -34,7 +33,7 @@ type Session { line_number: Int = 0, last_run: Uuid? = none }
 
 pub fn handle_connection(edit connection: Connection) {
   // No job is run once any line on its connection was too long, or couldn't be read into a job.
-  claim before state.State.add(_, _, _, _, _) {
+  claim before state.State.add(_, _, _, _, _, _) {
     Session.read_line never failed
       and words.split never failed
       and Draft.new never failed
@@ -98,9 +97,8 @@ fn Session.start_run(edit self, edit connection: Connection, block: [Str]) {
     "{owner}",
     () => Frozen.of(@receive_job(edit connection, block)),
   ) else fail BadLine { why: "your address is sending too many jobs at once" }
-  if not config.has_memory_for_growth(job.footprint()) { fail Refusal.full }
-  id = uuid.v4(Random.bytes(16))
-  shared_state.change(Shared, (shared, tx) => shared.add(edit tx, id, owner, job))
+  (id, spare) = (uuid.v4(Random.bytes(16)), state.spare_memory())
+  shared_state.change(Shared, (shared, tx) => shared.add(edit tx, id, owner, job, spare))
   @last_run = id
   connection.send("run {id} moves {job.moves.size}\n")
 }
