@@ -93,6 +93,23 @@ fn a_huge_move_holds_up_nobody(port: net.Port) {
   )
 }
 
+// With this many moves, the first two come before the same checkpoint.
+fn a_crash_is_told_before_the_huge_move_that_follows_it(port: net.Port) {
+  var client = Client(port)
+  crash = "tool 1 flat 0.2 10 1\nuse 1\nstart 1 1 50\nrapid 1 1 49\n"
+  huge = "tool 2 ball 9000 9000 9999\nuse 2\ncw 1 1 49 1000 0\n"
+  _ = client.start("{largest_block}{crash}{huge}{"line 1 1 50\n".repeat(40)}")
+  for _ in 0..100 {
+    if not client.ask("status last").contains(" checked 0 ") { break }
+    _ = tasks.sleep(100ms)
+  }
+
+  expect_line(
+    client.ask("cancel last"),
+    "status canceled verdict warned checked 1 of 42 warnings 1 removed 0.04 left 2097151.96",
+  )
+}
+
 fn one_move_too_many(port: net.Port) {
   var client = Client(port)
   moves = "line 0 0 0\n".repeat(1_000_001)
@@ -191,6 +208,7 @@ fn main() {
   with_server([], [], port => {
     a_million_moves(port)
     a_huge_move_holds_up_nobody(port)
+    a_crash_is_told_before_the_huge_move_that_follows_it(port)
     one_move_too_many(port)
   })
 
