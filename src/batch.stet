@@ -57,6 +57,11 @@ pub fn check_moves(edit block: Block, edit gouges: Gouges, limit: Size) -> Batch
   claim result.volume_before == old block.surface.volume()
   claim result.volume_after == block.surface.volume()
 
+  // No report is held back while a long move is checked.
+  claim every later in result.first + 1..block.moves_done {
+    block.job.moves[later].work(block.job.grid) <= work_per_batch
+  }
+
   first = block.moves_done
   volume_before = block.surface.measure()
   var reports = List<Report>(), work = 0
