@@ -1,6 +1,10 @@
 # Notes
 
 ## Open questions about the spec
+- **Should a crash that falls between cells' centers be found?** It isn't, so rules 5 and 7 only hold
+  at the centers. With 0.25 cells, a 30° cone can rapid across the part 0.46 deep along y 10, and a flat
+  tool can rapid 0.124 into the block's side. Both are called clear, even at tolerance 0. Taking a cell
+  as its whole square would find them, but would warn of every wall that isn't on a cell's border.
 - **How strict should the tolerance be for a sharp point?** The grid can't always tell a scratch from
   a groove's side, so rules 7 and 8 each have an exception. Both are for `tolerance 0.05` and a 30° cone.
   - In a cell beside a wall or the block's edge, it can go 0.188 deep and be called clear, since the
@@ -10,7 +14,18 @@
 - **What of a ramp that's beyond each tolerance in turn, but never both at once?** At a wall's top
   edge that's within the tolerance, and on a slope it isn't, and a cell can't tell which it is. To be
   safe, it's a gouge if one straight move does it and takes metal. Split between moves it isn't, since
-  that's also how a wall's top and side are each shaved.
+  that's also how a wall's top and side are each shaved. So one path can be warned of as one move, and
+  be clear as two.
+- **Should a second `tolerance` line be refused?** It applies to earlier moves too. A cut 0.4 deep after
+  `tolerance 0.01` is called clear if `tolerance 0.5` comes later. It could instead apply from there on.
+- **Should a hole right through the part always be a gouge?** At `tolerance 0.2`, a floor that's 0.2
+  thick can be drilled through and called clear.
+- **Should one address's runs be able to shut out others?** Four addresses that have each sent 64 tiny
+  jobs fill the server for 8 hours, though it's using 5 MB. The alternative is to forget other people's
+  results early. Nor is CPU time limited, and a section is still worked out after its client has gone.
+- **Should a job that's still arriving take its address's old runs' place?** With 1 GB that's full of
+  them, a job of 500,000 moves is cut off until some are dropped. Forgetting them sooner would lose
+  results for a job that may turn out to be bad.
 
 ## Rules that must always hold
 1. Metal never grows back: no move raises any cell of the block.
@@ -52,6 +67,7 @@
   a clamp is there, or the intended shape is there and is thicker than the tolerance.
 - The tool appears at `start`, and `use` changes it in place. Any metal that it's already in counts
   toward the next move.
+- A line ends with LF or CR LF. A CR by itself is a space, so a comment goes on past it.
 - An arc's ends may differ by 0.01 mm in their distance from its center.
 - A section on the border of two cells shows the one with the larger coordinate.
 - A run's random id is its key. Whoever knows it may read, cancel or drop the run, and nobody else can.

@@ -39,7 +39,7 @@ A job begins with `block` and ends with `run`, whose reply is `run ID moves COUN
 | `part box X1 Y1 X2 Y2 Z` | In this rectangle, the intended shape is Z high |
 | `part disc X Y DIAMETER Z` | The same, for a circle |
 | `part row X Y Z Z …` | The same, for the cell at X Y and those to its right |
-| `tolerance DEPTH` | How far a cut may go into the intended shape, downward or sideways. It's 0 unless you set it |
+| `tolerance DEPTH` | How far a cut may go into the intended shape, downward or sideways. It's 0 unless you set it, and sideways it's at most a fifth of a cell. The last one applies to the whole job |
 | `clamp X1 Y1 X2 Y2 TOP` | A clamp, on or beside the block. One with a TOP of 0 can stand for the table |
 | `tool N flat DIAMETER LENGTH HOLDER` | A tool that sticks out by LENGTH from a holder that's HOLDER wide |
 | `tool N ball DIAMETER LENGTH HOLDER` | The same, with a round end |
@@ -51,6 +51,9 @@ A job begins with `block` and ends with `run`, whose reply is `run ID moves COUN
 | `cw X Y Z CX CY`, `ccw X Y Z CX CY` | A cut along an arc or a helix around CX CY. It's a full circle if it ends where it began |
 
 The intended shape begins at height 0, and each `part` line replaces what it covers.
+
+The block is only looked at in the center of each cell. A cut or a crash that stays between centers
+isn't seen, so choose cells that are smaller than any mistake you care about, above all for a cone.
 
 ### Asking about a run
 Any connection may ask. For ID, `last` stands for the job that this connection sent last. Moves and
@@ -91,7 +94,7 @@ These are proved for every job, wherever the code doesn't stop with a panic:
   where the last one ended is checked on every call.
 - **A cross section is the same from any checkpoint** of its job, or from none, and has the heights
   that the whole block had after that move. That a checkpoint belongs to its run's job is checked as
-  it's saved.
+  it's saved. Which line of cells a position picks is only tested.
 - **Nothing unchecked is called clear.** A move's verdict is clear just when it was checked and got
   no warning, and a run's just when all its moves were. Once a run is canceled or has failed, nothing
   more of it is counted as checked, and the reply about a later move is `move N unchecked`.
@@ -104,8 +107,8 @@ These are proved for every job, wherever the code doesn't stop with a panic:
 - **A clear run never goes beyond the tolerance,** downward and sideways at once, at any cell,
   however its path is split. Nor does a clear move, except within an earlier move's gouge. At
   tolerance 0, a clear run leaves every cell at least as high as the intended shape.
-- **A clear run leaves a flat face within the tolerance,** whatever the tool's shape. Elsewhere, a
-  cell can be lower still by no more than the step from it to a cell beside it.
+- **A clear run leaves a flat face within the tolerance,** whatever the tool's shape. By a wall, on a
+  slope or at the block's edge, a cell can be lower by as much again as the highest step around it.
 - **A gouge warning is never for a cut within the tolerance.** At the cell that it names, one stroke
   went beyond it both downward and sideways, though perhaps in turn.
 - **A job is never run once one of its lines has been refused.**
@@ -132,7 +135,8 @@ The rest is only tested:
 - Wording replies, waiting, streaming, quotas, shutting down and a run that fails by a panic are
   tested on a simulated network, with clients that race.
 - test/run.stet gives the built server the largest block and a million moves, with 50 clients asking
-  for sections at once. With little memory, it has new runs replace old ones, and runs fail.
+  for sections at once. It checks that a huge move doesn't hold back an earlier warning. With little
+  memory, it checks that new runs replace old ones, and that runs which don't fit fail.
 
 On the largest grid, a 6 mm ball makes about 12,000 short moves a second, and a section of a million
 such moves takes about 50 ms.
