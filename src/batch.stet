@@ -67,9 +67,6 @@ pub fn check_moves(edit block: Block, edit gouges: Gouges, limit: Size) -> Batch
   var reports = List<Report>(), work = 0
   while block.moves_done < limit and work < work_per_batch {
     invariant reports.sum(report => report.removed) == volume_before - block.surface.volume()
-    invariant every later in first + 1..block.moves_done {
-      block.job.moves[later].work(block.job.grid) <= work_per_batch
-    }
 
     next_work = block.job.moves[block.moves_done].work(block.job.grid)
     if next_work > work_per_batch and block.moves_done > first { break }

@@ -216,5 +216,6 @@ pub proof fn a_clear_rapid_takes_nothing(job: Job, done: Int, column: Int, row: 
     height_after(job, done + 1, column, row) == height_after(job, done, column, row)
   }
 
+  // A rapid has one stroke, and its crash at a cell is as deep as the metal that it takes there.
   prove if job.grid.area().has(column, row) { depth(:rapid, job, done, 0, column, row) <= 0 }
 }
