@@ -521,3 +521,55 @@ test "a scratch in a flat face is a gouge once it's deeper than the tolerance, w
     expect warnings.size == 1 and is_gouge(warnings[0], depth)
   })
 }
+
+// A 4 mm tool, and a block whose top is a finished face.
+const finished_face = "block 20 20 10 0.25\npart box 0 0 20 20 10\ntool 1 flat 4 20 10\nuse 1"
+const plunge = "start 10 10 15\nline 10 10 9.6"
+
+// Sends text on a new connection, and returns all that it gets before the server closes it.
+fn last_reply(text: Str) -> Text {
+  reply = write_bytes("ann", text, 1s)
+  expect reply.is_closed()
+  reply.bytes().utf8_lossy()
+}
+
+test "a second tolerance is a bad line, even if it gives the same depth" {
+  with_server(() => {
+    (lines, number) = each(
+      ("tolerance 0.01\n{plunge}\ntolerance 0.5\nline 10 10 15", 8),
+      ("tolerance 0.01\ntolerance 0.01", 6),
+      ("tolerance 0\ntolerance 0", 6),
+    )
+    expect last_reply("{finished_face}\n{lines}\nrun\n")
+      == "error line {number}: a job has only one `tolerance` line, before its first move\n"
+  })
+}
+
+test "a tolerance that follows a move is a bad line" {
+  with_server(() => {
+    expect last_reply("{finished_face}\n{plunge}\ntolerance 0.5\nrun\n")
+      == "error line 7: a `tolerance` line has to come before the first move\n"
+  })
+}
+
+test "a plunge beyond its job's one tolerance is a gouge" {
+  with_server(() => {
+    (warnings, status) = watch("{finished_face}\ntolerance 0.01\n{plunge}\nline 10 10 15")
+    expect status
+      == "status finished verdict warned checked 2 of 2 warnings 1 removed 5.2 left 3994.8"
+    expect warnings[0].starts_with("warning 1 ") and is_gouge(warnings[0], "0.4")
+  })
+}
+
+test "a tolerance may follow the start, and each job on a connection has its own" {
+  with_server(() => {
+    (_, status) = watch("{finished_face}\nstart 10 10 15\ntolerance 0.5\nline 10 10 9.6")
+    expect status
+      == "status finished verdict clear checked 1 of 1 warnings 0 removed 5.2 left 3994.8"
+
+    for tolerance in ["tolerance 0.01", ""] {
+      (warnings, _) = watch("{finished_face}\nstart 10 10 15\n{tolerance}\nline 10 10 9.6")
+      expect warnings.size == 1 and is_gouge(warnings[0], "0.4")
+    }
+  })
+}
