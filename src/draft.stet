@@ -19,6 +19,11 @@ pub unique type Draft {
   tool: Tool? = none,       // The tool in use.
   position: Point? = none,  // Where the next move begins.
 }
+  // Nothing that's sent after a move changes the tolerance that it's checked against, or the move.
+  claim every method {
+    @job.moves.starts_with(old @job.moves)
+      and (old @job.moves.size == 0 or @job.tolerance == old @job.tolerance)
+  }
 
 // Begins a job from the words that follow `block`.
 pub fn Draft.new(sizes: [Str]) -> Draft {

@@ -136,6 +136,31 @@ test "a job is refused if any word of it is garbled, or a line has a word too fe
   }
 }
 
+test "among any lines, a job may have one tolerance, before its first move" {
+  choices = [
+    "tolerance 0",
+    "tolerance 0.5",
+    "rapid 5 0 9",
+    "line 5 0 9",
+    "cw 5 0 9 0 0",
+    "use 1",
+    "part box 0 0 9 9 5",
+    "clamp 0 0 1 1 1",
+  ]
+  picks = List.filled_by(4, _ => each(0..choices.size))
+  tolerances = picks.filter(pick => pick < 2)
+  first_move = picks.find_where(pick => 2 <= pick <= 4) else picks.size
+  is_sound = tolerances.size <= 1 and picks[first_move..].all(pick => pick >= 2)
+
+  lines = picks.map(pick => choices[pick]).join("\n")
+  text = "block 10 10 5 1\ntool 1 flat 2 10 8\nuse 1\nstart 5 0 9\n{lines}"
+  if is_sound {
+    expect job_of(text).tolerance == if tolerances == [1] { 500 } else { 0 }
+  } else {
+    expect job_of(text) fails BadLine { .. }
+  }
+}
+
 test "a job has room for 1,000 tools and 256 clamps" {
   tools = List.filled_by(999, i => "tool {i + 2} flat 2 10 8\n").join("")
   clamps = "clamp 0 0 1 1 1\n".repeat(256)
