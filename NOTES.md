@@ -16,8 +16,6 @@
   safe, it's a gouge if one straight move does it and takes metal. Split between moves it isn't, since
   that's also how a wall's top and side are each shaved. So one path can be warned of as one move, and
   be clear as two.
-- **Should a second `tolerance` line be refused?** It applies to earlier moves too. A cut 0.4 deep after
-  `tolerance 0.01` is called clear if `tolerance 0.5` comes later. It could instead apply from there on.
 - **Should a hole right through the part always be a gouge?** At `tolerance 0.2`, a floor that's 0.2
   thick can be drilled through and called clear.
 - **Should one address's runs be able to shut out others?** Four addresses that have each sent 64 tiny
@@ -38,6 +36,7 @@
 7. A job that cuts into the part by more than the tolerance is never called clear, whether by one
    straight move, a curve, many short moves or several passes.
 8. A job that stays within the tolerance gets no gouge warning.
+9. Nothing that's sent after a move changes the tolerance that it's checked against.
 
 ## Other rules
 - A cell is the point at its center. So the grid can't see what happens between centers, and it
@@ -51,8 +50,8 @@
   a curve or from move to move. Sideways it's at most a fifth of a cell.
 - Being off sideways can't excuse more depth than the shape rises or falls from a cell to one of the
   eight around it. So a flat face has only the downward tolerance. Beyond the block, the shape is 0 high.
-- `tolerance`, `part` and `clamp` lines apply to all of a job's moves, even earlier ones. If there's
-  more than one `tolerance`, the last counts.
+- `part` and `clamp` lines may come anywhere, and apply to all of a job's moves, even earlier ones. So
+  a cut is compared with the last `part` line that covers it.
 - A gouge is reported for the move that first takes the cutter beyond the tolerance at a cell, and
   for each that gouges that cell deeper, even if it removes nothing. Its depth is the farthest below
   the intended shape that the move gouged.

@@ -39,7 +39,7 @@ A job begins with `block` and ends with `run`, whose reply is `run ID moves COUN
 | `part box X1 Y1 X2 Y2 Z` | In this rectangle, the intended shape is Z high |
 | `part disc X Y DIAMETER Z` | The same, for a circle |
 | `part row X Y Z Z …` | The same, for the cell at X Y and those to its right |
-| `tolerance DEPTH` | How far a cut may go into the intended shape, downward or sideways. It's 0 unless you set it, and sideways it's at most a fifth of a cell. The last one applies to the whole job |
+| `tolerance DEPTH` | How far a cut may go into the intended shape, downward or sideways. It's 0 unless you set it, and sideways it's at most a fifth of a cell. A job may have one such line, before its first move. A second or a later one is a bad line |
 | `clamp X1 Y1 X2 Y2 TOP` | A clamp, on or beside the block. One with a TOP of 0 can stand for the table |
 | `tool N flat DIAMETER LENGTH HOLDER` | A tool that sticks out by LENGTH from a holder that's HOLDER wide |
 | `tool N ball DIAMETER LENGTH HOLDER` | The same, with a round end |
@@ -112,6 +112,8 @@ These are proved for every job, wherever the code doesn't stop with a panic:
 - **A gouge warning is never for a cut within the tolerance.** At the cell that it names, one stroke
   went beyond it both downward and sideways, though perhaps in turn.
 - **A job is never run once one of its lines has been refused.**
+- **Once a job has a move, no later line changes its tolerance,** or removes or alters that move.
+  That a second or a late `tolerance` line is refused is only tested.
 
 The proofs about crashes and the tolerance stop at these places:
 - They take on trust the geometry of one stroke at one cell or clamp: which cells it passes over, how

@@ -18,6 +18,7 @@ pub unique type Draft {
   tools: Map<Int, Tool> = Map(),
   tool: Tool? = none,       // The tool in use.
   position: Point? = none,  // Where the next move begins.
+  has_tolerance: Bool = false,
 }
   // Nothing that's sent after a move changes the tolerance that it's checked against, or the move.
   claim every method {
@@ -75,7 +76,7 @@ pub fn Draft.add_line(edit self, line: [Str]) {
     }
     ["clamp", x1, y1, x2, y2, top] =>
       @add_clamp(Clamp { outline: read_rectangle(x1, y1, x2, y2), top: words.coordinate(top) })
-    ["tolerance", depth] => @job.tolerance = read_height(depth, @job.grid)
+    ["tolerance", depth] => @set_tolerance(read_height(depth, @job.grid))
     ["use", number] => {
       @tool = @tools.get(words.whole_number(number)) else fail BadLine { why: "no such tool" }
     }
@@ -184,6 +185,19 @@ fn Draft.add_clamp(edit self, added: Clamp) {
   }
 
   @job.clamps.push(added)
+}
+
+fn Draft.set_tolerance(edit self, depth: Height) {
+  if @has_tolerance {
+    fail BadLine { why: "a job has only one `tolerance` line, before its first move" }
+  }
+
+  if not @job.moves.is_empty() {
+    fail BadLine { why: "a `tolerance` line has to come before the first move" }
+  }
+
+  @job.tolerance = depth
+  @has_tolerance = true
 }
 
 fn Draft.add_move(edit self, motion: Motion, to: Point) {

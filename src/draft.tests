@@ -78,6 +78,7 @@ const every_line = """
   tool 2 ball 3 11 7
   tool 3 cone 4 12 9 60
   start 1 2 3
+  tolerance 0.25
   use 1
   rapid 4 5 6
   use 2
@@ -88,7 +89,6 @@ const every_line = """
   part box 0 0 3 2 4
   part disc 0.5 1.5 1 3
   part row 2.5 0.5 1 2
-  tolerance 0.25
   clamp 9 -1 6 -3 15
   """
 
@@ -108,7 +108,7 @@ test "every number of a job is read into its place, even after the moves" {
   expect List.filled_by(8, i => job.intended.at(i % 4, i / 4) / 1000) == [4, 4, 1, 2, 3, 4, 4, 0]
   outline = Rectangle { left: 6000, front: -3000, right: 9000, back: -1000 }
   expect job.tolerance == 250 and job.clamps == [Clamp { outline, top: 15_000 }]
-  expect job_of("{every_line}\ntolerance 0.1").tolerance == 100
+  expect job_of("{every_line}\ntolerance 0.1") fails BadLine { .. }
 }
 
 test "a job is refused if any word of it is garbled, or a line has a word too few or too many" {
