@@ -573,3 +573,27 @@ test "a tolerance may follow the start, and each job on a connection has its own
     }
   })
 }
+
+test "a move that follows a CR in a comment is a bad line" {
+  with_server(() => {
+    moves = "start 10 10 15\nline 10 10 12 # approach\rrapid 10 10 2\nline 10 10 15"
+    expect last_reply("{finished_face}\n{moves}\nrun\n")
+      == "error line 6: a comment has text after a CR, so end each line with LF or CR LF\n"
+  })
+}
+
+test "so is a command that follows one" {
+  with_server(() => {
+    expect last_reply("{each("", "status last ", "block 1 1 1 1 ")}# next\rcancel last\n")
+      == "error line 1: a comment has text after a CR, so end each line with LF or CR LF\n"
+  })
+}
+
+test "a CR that hides nothing is a space" {
+  with_server(() => {
+    ending = each("\r\r\n", "\n\r", "\r \t\r \n")
+    job = "{finished_face}\nstart 10 10 15\nline 10 10 12 # approach\nline\r10 10 15\nrun\n"
+    expect ask("ann", "{job}watch last\n".replace("\n", ending), "status")[1..]
+      == ["status finished verdict clear checked 2 of 2 warnings 0 removed 0 left 4000"]
+  })
+}
