@@ -136,6 +136,21 @@ test "a job is refused if any word of it is garbled, or a line has a word too fe
   }
 }
 
+test "however a line ends, its job is read whole or refused" {
+  lines = every_line.lines()
+  number = each(1..lines.size)
+  comment = each("", "#", " # note", " # one # two ", "\r# note")
+  ending = List.filled_by(3, _ => each("", "\r", "\n", " ", "\t")).join("")
+  if not ending.has('\r') and not ending.has('\n') { return }  // No editor ends a line there.
+
+  text = "{lines[..number].join("\n")}{comment}{ending}{lines[number..].join("\n")}"
+  if ending.has('\n') {
+    expect job_of(text) == job_of(every_line)
+  } else {
+    expect job_of(text) fails BadLine { .. }
+  }
+}
+
 test "among any lines, a job may have one tolerance, before its first move" {
   choices = [
     "tolerance 0",

@@ -4,8 +4,22 @@ import ./units { Coordinate, Length }
 // A line that the server can't accept. `why` is sent to the client.
 pub data BadLine { why: Text }
 
+// Says that an editor which ends lines at a CR would show text below a comment.
+spec fn hides_text(line: [u8]) -> Bool {
+  any hash in 0..line.size {
+    any cr in hash + 1..line.size {
+      any at in cr + 1..line.size {
+        line[hash] == '#' and line[cr] == '\r' and line[at] is not (' ' | '\t' | '\r')
+      }
+    }
+  }
+}
+
 // Returns the words before any comment.
 pub fn split(line: [u8]) -> List<Str> {
+  claim if hides_text(line) { fails }
+  claim if not hides_text(line) and line.cut('#').0.utf8() is not none { succeeds }
+
   text = line.cut('#').0.utf8() else fail BadLine { why: "a line has to be UTF-8" }
   text.words().list()
 }
