@@ -37,6 +37,7 @@
    straight move, a curve, many short moves or several passes.
 8. A job that stays within the tolerance gets no gouge warning.
 9. Nothing that's sent after a move changes the tolerance that it's checked against.
+10. A job never runs with one of its moves missing.
 
 ## Other rules
 - A cell is the point at its center. So the grid can't see what happens between centers, and it
@@ -66,7 +67,7 @@
   a clamp is there, or the intended shape is there and is thicker than the tolerance.
 - The tool appears at `start`, and `use` changes it in place. Any metal that it's already in counts
   toward the next move.
-- A line ends with LF or CR LF. A CR by itself is a space, so a comment goes on past it.
+- A form feed or one of Unicode's line separators doesn't end a comment, or make its line bad.
 - An arc's ends may differ by 0.01 mm in their distance from its center.
 - A section on the border of two cells shows the one with the larger coordinate.
 - A run's random id is its key. Whoever knows it may read, cancel or drop the run, and nobody else can.

@@ -30,6 +30,10 @@ To watch a run slowly, add `--pace 1s`, which makes each move take that long.
 It's lines of text over TCP, with no sign-in and no encryption. `#` begins a comment. Lengths are
 millimeters with up to three decimals, and volumes are exact cubic millimeters.
 
+A line ends with LF or CR LF. Outside a comment, any other CR is a space. In a comment, only spaces,
+tabs and more CRs may follow one. Anything else makes the line bad, even if it's a command, since an
+editor would show it as a line of its own.
+
 ### Sending a job
 A job begins with `block` and ends with `run`, whose reply is `run ID moves COUNT`.
 
@@ -114,6 +118,8 @@ These are proved for every job, wherever the code doesn't stop with a panic:
 - **A job is never run once one of its lines has been refused.**
 - **Once a job has a move, no later line changes its tolerance,** or removes or alters that move.
   That a second or a late `tolerance` line is refused is only tested.
+- **A comment can't hide a move behind a CR.** A line is refused if its comment has a CR that's
+  followed by anything but spaces, tabs and CRs. That each move's line becomes a move is only tested.
 
 The proofs about crashes and the tolerance stop at these places:
 - They take on trust the geometry of one stroke at one cell or clamp: which cells it passes over, how
@@ -132,8 +138,8 @@ The rest is only tested:
 - Gouges are compared with the stepped tool on cuts close to the tolerance, along straight and round
   walls, slopes and corners. At tolerance 0, they're also compared with the grid before and after
   each move.
-- Reading jobs is tested by garbling each word of each kind of line. The cells that a box or a disc
-  covers are compared with exact arithmetic.
+- Reading jobs is tested by garbling each word of each kind of line, and by mixing its line endings.
+  The cells that a box or a disc covers are compared with exact arithmetic.
 - Wording replies, waiting, streaming, quotas, shutting down and a run that fails by a panic are
   tested on a simulated network, with clients that race.
 - test/run.stet gives the built server the largest block and a million moves, with 50 clients asking

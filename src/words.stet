@@ -1,6 +1,8 @@
 // Reads the words of a line, and checks each number's range.
 import ./units { Coordinate, Length }
 
+const blanks = ascii_set(" \t\r")
+
 // A line that the server can't accept. `why` is sent to the client.
 pub data BadLine { why: Text }
 
@@ -20,7 +22,12 @@ pub fn split(line: [u8]) -> List<Str> {
   claim if hides_text(line) { fails }
   claim if not hides_text(line) and line.cut('#').0.utf8() is not none { succeeds }
 
-  text = line.cut('#').0.utf8() else fail BadLine { why: "a line has to be UTF-8" }
+  (before, comment) = line.cut('#')
+  text = before.utf8() else fail BadLine { why: "a line has to be UTF-8" }
+  if comment?.cut('\r').1 is some(rest) and rest.skip(0, blanks) < rest.size {
+    fail BadLine { why: "a comment has text after a CR, so end each line with LF or CR LF" }
+  }
+
   text.words().list()
 }
 
@@ -43,6 +50,9 @@ pub fn whole_number(word: Str) -> Size {
 }
 
 expect split("block 1  2 # a comment") == ["block", "1", "2"]
+expect split([' ', '#', 0xff, '\r', '\t']) == []
+expect split("# one\r \r# two") fails BadLine { .. }
+expect split(['#', '\r', 0x0c]) fails BadLine { .. }
 expect length("0.25") == 250
 expect length("0") fails BadLine { .. }
 expect length("10000.001") fails BadLine { .. }
