@@ -1,10 +1,6 @@
 # Notes
 
 ## Open questions about the spec
-- **Should a crash that falls between cells' centers be found?** It isn't, so rules 5 and 7 only hold
-  at the centers. With 0.25 cells, a 30° cone can rapid across the part 0.46 deep along y 10, and a flat
-  tool can rapid 0.124 into the block's side. Both are called clear, even at tolerance 0. Taking a cell
-  as its whole square would find them, but would warn of every wall that isn't on a cell's border.
 - **How strict should the tolerance be for a sharp point?** The grid can't always tell a scratch from
   a groove's side, so rules 7 and 8 each have an exception. Both are for `tolerance 0.05` and a 30° cone.
   - In a cell beside a wall or the block's edge, it can go 0.188 deep and be called clear, since the
@@ -40,8 +36,8 @@
 10. A job never runs with one of its moves missing.
 
 ## Other rules
-- A cell is the point at its center. So the grid can't see what happens between centers, and it
-  can't hold an undercut.
+- A cell is the point at its center. So rules 5 and 7 only hold at the centers, and README.md says how
+  far a tool can go unseen between them. The grid can't hold an undercut.
 - A cell is at least 0.01 mm, and the block's sides are whole numbers of cells.
 - A tool is at least two cells wide, and a `part` region has to cover a cell's center. Otherwise a
   crash could fall between cells and be called clear.

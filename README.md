@@ -56,8 +56,35 @@ A job begins with `block` and ends with `run`, whose reply is `run ID moves COUN
 
 The intended shape begins at height 0, and each `part` line replaces what it covers.
 
-The block is only looked at in the center of each cell. A cut or a crash that stays between centers
-isn't seen, so choose cells that are smaller than any mistake you care about, above all for a cone.
+### Choosing a cell size
+The block is only looked at in the center of each cell, so a cut or a crash that stays between centers
+is called clear. Cells that are smaller than the mistake aren't enough. Choose them so that you could
+live with these, which are the most millimeters that a tool can go unseen:
+
+| With cells of | 0.05 | 0.1 | 0.25 | 0.5 | Any CELL, roughly |
+|-|-|-|-|-|-|
+| Sideways into the block's side | 0.04 | 0.07 | 0.16 | 0.32 | 0.64 × CELL |
+| Sideways into a straight wall | 0.06 | 0.12 | 0.29 | 0.57 | 1.14 × CELL |
+| Diagonally into a box's outside corner | 0.08 | 0.15 | 0.36 | 0.71 | 1.42 × CELL |
+| Down, with a 6 mm ball | 0.001 | 0.001 | 0.006 | 0.021 | R − √(R² − CELL² / 2), for a radius R |
+| Down, with a 3 mm ball | 0.001 | 0.002 | 0.011 | 0.043 | |
+| Down, with a 1 mm ball | 0.002 | 0.006 | 0.033 | 0.147 | |
+| Down, with a 118° cone | 0.022 | 0.043 | 0.107 | 0.213 | 0.71 × CELL / tan(ANGLE / 2) |
+| Down, with a 90° cone | 0.036 | 0.071 | 0.177 | 0.354 | |
+| Down, with a 60° cone | 0.062 | 0.123 | 0.307 | 0.613 | |
+| Down, with a 30° cone | 0.134 | 0.266 | 0.662 | 1.321 | |
+
+For example, to be sure of seeing a 30° cone rapid 0.2 deep into a flat face, use cells of 0.05.
+
+- For a gouge, add the tolerance, which sideways is at most a fifth of a cell.
+- The sideways figures are for a holder, or any part of a tool that's at least two cells wide, and
+  they hold however deep it is. A rib, a pin or a sharp corner that's less than 1.42 cells wide may
+  have no center in it, and can then be cut away unseen.
+- The depths are for a flat face, and are reached at a corner of four cells. Beside a wall, the face's
+  nearest center can be twice as far away, so read the figure for cells of twice the size.
+- Beside a wall or the block's edge, a point gets the sideways tolerance too. At `tolerance 0.05`, a
+  30° cone can go 0.188 deep there, and not 0.05, even at a cell's center.
+- A clamp is checked exactly, whatever the cells' size.
 
 ### Asking about a run
 Any connection may ask. For ID, `last` stands for the job that this connection sent last. Moves and
@@ -138,6 +165,8 @@ The rest is only tested:
 - Gouges are compared with the stepped tool on cuts close to the tolerance, along straight and round
   walls, slopes and corners. At tolerance 0, they're also compared with the grid before and after
   each move.
+- The table of what a tool can do unseen is tested at the worst place for each figure, and at drawn
+  places. The formulas and the advice below it come from geometry.
 - Reading jobs is tested by garbling each word of each kind of line, and by mixing its line endings.
   The cells that a box or a disc covers are compared with exact arithmetic.
 - Wording replies, waiting, streaming, quotas, shutting down and a run that fails by a panic are
