@@ -1,25 +1,7 @@
 # Notes
 
 ## Open questions about the spec
-- **How strict should the tolerance be for a sharp point?** The grid can't always tell a scratch from
-  a groove's side, so rules 7 and 8 each have an exception. Both are for `tolerance 0.05` and a 30° cone.
-  - In a cell beside a wall or the block's edge, it can go 0.188 deep and be called clear, since the
-    cell is less than 0.05 inside its side. Refusing that would warn of sound V-grooves.
-  - A groove that's narrower than a cell may not show in the intended shape. A pass that's 0.04 to one
-    side of it can then get a gouge warning. Allowing that would let a flat face be scratched.
-- **What of a ramp that's beyond each tolerance in turn, but never both at once?** At a wall's top
-  edge that's within the tolerance, and on a slope it isn't, and a cell can't tell which it is. To be
-  safe, it's a gouge if one straight move does it and takes metal. Split between moves it isn't, since
-  that's also how a wall's top and side are each shaved. So one path can be warned of as one move, and
-  be clear as two.
-- **Should a hole right through the part always be a gouge?** At `tolerance 0.2`, a floor that's 0.2
-  thick can be drilled through and called clear.
-- **Should one address's runs be able to shut out others?** Four addresses that have each sent 64 tiny
-  jobs fill the server for 8 hours, though it's using 5 MB. The alternative is to forget other people's
-  results early. Nor is CPU time limited, and a section is still worked out after its client has gone.
-- **Should a job that's still arriving take its address's old runs' place?** With 1 GB that's full of
-  them, a job of 500,000 moves is cut off until some are dropped. Forgetting them sooner would lose
-  results for a job that may turn out to be bad.
+None.
 
 ## Rules that must always hold
 1. Metal never grows back: no move raises any cell of the block.
@@ -47,6 +29,15 @@
   a curve or from move to move. Sideways it's at most a fifth of a cell.
 - Being off sideways can't excuse more depth than the shape rises or falls from a cell to one of the
   eight around it. So a flat face has only the downward tolerance. Beyond the block, the shape is 0 high.
+- The grid can't always tell a scratch from a groove's side, so rules 7 and 8 each have an exception
+  for a sharp point. These figures are for `tolerance 0.05` and a 30° cone.
+  - In a cell beside a wall or the block's edge, it can go 0.188 deep and be called clear, since the
+    cell is less than 0.05 inside its side.
+  - A groove that's narrower than a cell may not show in the intended shape. A pass that's 0.04 to one
+    side of it can then get a gouge warning.
+- A ramp that's beyond each tolerance in turn, but never both at once, is a gouge if one straight move
+  does it and takes metal. Split between moves it isn't, since that's also how a wall's top and side
+  are each shaved. So one path can be warned of as one move, and be clear as two.
 - `part` and `clamp` lines may come anywhere, and apply to all of a job's moves, even earlier ones. So
   a cut is compared with the last `part` line that covers it.
 - A gouge is reported for the move that first takes the cutter beyond the tolerance at a cell, and
@@ -72,7 +63,9 @@
 - An address may hold about 1 GiB of runs, and at most 64, and the server four times that. A run also
   has to fit, with the others as they are now, in 70% of the server's memory. A new run takes the place
   of its address's oldest ones that have ended. If that isn't enough, it's refused and they're kept.
+  So four addresses that have each sent 64 jobs, however small, can fill the server for 8 hours.
 - A job only takes their place once all of it has arrived. If memory runs out before then, its
   connection is reset, with no `error` line.
+- A section is still worked out after its client has gone.
 - An address may be sending 8 jobs at once. A client that's silent for 10 minutes, and isn't waiting
   for a reply, is disconnected.

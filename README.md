@@ -26,6 +26,12 @@ Then send it a job with any TCP client. In bash:
 
 To watch a run slowly, add `--pace 1s`, which makes each move take that long.
 
+The server is for a shop's own network. Each address has a quota of runs, but a few addresses can
+fill the server, and CPU time has no limit.
+
+Old runs are kept while a job arrives. So if a large job's connection is reset, `drop` some old runs
+to make room, and send it again.
+
 ## The protocol
 It's lines of text over TCP, with no sign-in and no encryption. `#` begins a comment. Lengths are
 millimeters with up to three decimals, and volumes are exact cubic millimeters.
@@ -55,6 +61,9 @@ A job begins with `block` and ends with `run`, whose reply is `run ID moves COUN
 | `cw X Y Z CX CY`, `ccw X Y Z CX CY` | A cut along an arc or a helix around CX CY. It's a full circle if it ends where it began |
 
 The intended shape begins at height 0, and each `part` line replaces what it covers.
+
+Set the tolerance below the thickness of the part's thinnest floor. A floor that's no thicker than the
+tolerance can be cut right through with no warning.
 
 ### Choosing a cell size
 The block is only looked at in the center of each cell, so a cut or a crash that stays between centers
@@ -152,8 +161,8 @@ The proofs about crashes and the tolerance stop at these places:
 - They take on trust the geometry of one stroke at one cell or clamp: which cells it passes over, how
   low it gets there, when its holder arrives, and whether it's beyond the sideways tolerance. That's
   only tested, as is the splitting of an arc into chords.
-- They mean the tolerance as [NOTES.md](NOTES.md) gives it. Its open questions have the cases
-  where that's doubtful, such as a sharp point beside a wall.
+- They mean the tolerance as [NOTES.md](NOTES.md) gives it, with its exceptions, such as a sharp point
+  beside a wall.
 - They suppose that a run is given its own job's results. That's checked at each checkpoint, which
   includes the last move.
 - They end at a run's reports and verdicts. Putting those into words and sending them is only tested.
