@@ -1,7 +1,13 @@
 # Notes
 
 ## Open questions about the spec
-None.
+- Should `G4 P1 X5` be refused? G4 with P changes nothing, so it's checked as a move to X5. Some
+  machines take that X for a time, and stay where they are.
+- Should an arc with I or J be refused if its ends differ, but round to the same point? It's checked
+  as its plain line would be, as a full circle. A machine that counts less than a micrometer may
+  hardly move, and leave metal that the check took away.
+- Should G80 go back to the last of G0 to G3? `G80 X5` has to be refused, so G80 is taken to leave no
+  kind of move in force, and an `X5` on the next line is refused too.
 
 ## Rules that must always hold
 1. Metal never grows back: no move raises any cell of the block.
@@ -16,6 +22,9 @@ None.
 8. A job that stays within the tolerance gets no gouge warning.
 9. Nothing that's sent after a move changes the tolerance that it's checked against.
 10. A job never runs with one of its moves missing.
+11. A G-code program is checked just as its moves would be as plain lines.
+12. However many incremental moves there are, rounding never adds up.
+13. A program with anything that the server doesn't follow never runs.
 
 ## Other rules
 - A cell is the point at its center. So rules 5 and 7 only hold at the centers, and README.md says how
@@ -69,3 +78,23 @@ None.
 - A section is still worked out after its client has gone.
 - An address may be sending 8 jobs at once. A client that's silent for 10 minutes, and isn't waiting
   for a reply, is disconnected.
+
+### In a G-code program
+- A number may have a `+`. Nothing may come between a letter and its number. `G1.0` is G1, and T and H
+  are whole numbers. No number may be beyond about 9 trillion.
+- A comment in parentheses ends at its first `)`, and any comment may hold any bytes. A `%` can't share
+  its line, even with a comment. `end` is a line of the job, so a `#` comment may follow it.
+- These codes conflict: any two of G0 to G3 and the cycles, G80 and a cycle, G28 and G53, G28 and any
+  of G1 to G3 or a cycle, G20 and G21, G90 and G91, G98 and G99, G43 and G49, any two of M3 to M5, and
+  M9 with M7 or M8. So `G0 G80` and `G0 G28 Z0` are accepted, as is a code that's given twice.
+- A line's codes all take effect before its move, wherever they stand.
+- The 10 m limit is on a point or an arc's center as measured on the block, once it's rounded.
+- An arc's center is worked out from its unrounded ends, and then rounded. An arc with R is refused if
+  its ends are so close that rounding would join them, or send it the other way round.
+- A hole's Z may not be above its R. In a cycle, R is unused on a line that drills no hole. Outside
+  one, Q is unused, and so is P without G4.
+- Going from one cycle straight to another keeps Z, R and the height before the first hole. So do G28,
+  M6 and a change of units.
+- G53 needs an axis, and its G0 or G1 may be in force from an earlier line.
+- M6 needs a T on its line or an earlier one. That tool only has to be defined if M6 changes to it.
+  Plain moves after `end` go on from the program's last point, with its last tool.
