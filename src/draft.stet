@@ -1,8 +1,10 @@
 // A job that is still arriving, one line at a time.
 import ./clamp { Clamp }
+import ./gcode
 import ./grid { CellCount, Grid, max_cells, max_cells_per_side }
 import ./job { Job }
 import ./move { Motion, Move, Point }
+import ./program { Program }
 import ./shape { CoversNoCell, OutsideBlock, Rectangle, Shape }
 import ./tool { PointAngle, Tip, Tool }
 import ./units { Height, Length }
@@ -19,6 +21,8 @@ pub unique type Draft {
   tool: Tool? = none,       // The tool in use.
   position: Point? = none,  // Where the next move begins.
   has_tolerance: Bool = false,
+  program: Program? = none,  // The G-code program, from its `gcode` line until its `end`.
+  lines_followed: Size = 0,  // How many of the program's lines there have been.
 }
   // Nothing that's sent after a move changes the tolerance that it's checked against, or the move.
   claim every method {
@@ -85,6 +89,7 @@ pub fn Draft.add_line(edit self, line: [Str]) {
       if @position is not none { fail BadLine { why: "a job has only one start" } }
       @position = read_point(x, y, z)
     }
+    ["gcode", x, y, z] => @begin_program(read_point(x, y, z))
     ["rapid", x, y, z] => @add_move(:rapid, read_point(x, y, z))
     ["line", x, y, z] => @add_move(:line, read_point(x, y, z))
     ["cw" | "ccw", x, y, z, center_x, center_y] => @add_move(
@@ -216,6 +221,46 @@ fn Draft.add_move(edit self, motion: Motion, to: Point) {
 
   @job.moves.push(added)
   @position = to
+}
+
+fn Draft.begin_program(edit self, zero: Point) {
+  if not @job.program_lines.is_empty() { fail BadLine { why: "a job has only one program" } }
+  if @tool is none {
+    fail BadLine { why: "a program needs a `use` line before it" }
+  }
+
+  position = @position else fail BadLine { why: "a program needs a `start` line before it" }
+  @program = Program(zero, position)
+  @job.moves_before_program = @job.moves.size
+}
+
+// The number that the next line has in the program, or none if it's a plain line.
+pub fn Draft.next_program_line(self) -> Int? {
+  if @program is none { none } else { @lines_followed + 1 }
+}
+
+// Adds a line of the program, or the `end` that follows it.
+pub fn Draft.add_program_line(edit self, text: [u8]) {
+  edit program = @program else panic("a program is arriving")
+  if is_end(text) {
+    if not program.has_ended { fail BadLine { why: "a program has to end with M2 or M30" } }
+    if @job.program_lines.is_empty() { fail BadLine { why: "a program needs a move" } }
+    @program = none
+    return
+  }
+
+  steps = program.follow(gcode.read(text))
+  @lines_followed += 1
+  for step in steps {
+    @add_move(step.motion, step.to)
+    @job.program_lines.push(@lines_followed)
+  }
+}
+
+// `end` is a line of the job, and not of the file, so it has a plain line's comments. A line of
+// G-code mustn't be split like that, since its own comments may hold anything.
+fn is_end(text: [u8]) -> Bool {
+  text.trim_start().starts_with("end") and words.split(text) == ["end"]
 }
 
 pub fn Draft.finish(take self) -> Job { take @job }

@@ -183,3 +183,16 @@ test "a job has room for 1,000 tools and 256 clamps" {
   expect line_refusal("{tools}tool 0 flat 2 10 8") == "a job can have at most 1000 tools"
   expect line_refusal("{clamps}clamp 0 0 1 1 1") == "a job can have at most 256 clamps"
 }
+
+test "a program needs a tool and a place to begin" {
+  expect line_refusal("start 0 0 9\ngcode 0 0 0") == "a program needs a `use` line before it"
+  expect line_refusal("use 1\ngcode 0 0 0") == "a program needs a `start` line before it"
+}
+
+test "a program goes on from the plain moves before it, and those after it go on from the program" {
+  setup = "block 10 10 5 1\ntool 1 flat 2 10 8\nuse 1\nstart 0 0 9\nrapid 1 2 8"
+  end = each("end", " end\t\r", "end # of the program")
+  job = job_of("{setup}\ngcode 3 4 5\n\nG1 X1\nY1 Z1\nM2\n{end}\nline 7 7 7")
+  expect job.moves == job_of("{setup}\nline 4 2 8\nline 4 5 6\nline 7 7 7").moves
+  expect job_of("{setup}\ngcode 3 4 5\nG1 X1 M2\nend #\rline 7 7 7") fails BadLine { .. }
+}

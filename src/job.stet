@@ -14,6 +14,8 @@ pub data Job {
   tolerance: Height = 0,  // How far a cut may go into the intended shape.
   clamps: List<Clamp> = [],
   moves: List<Move> = [],
+  moves_before_program: Size = 0,
+  program_lines: List<Size> = [],  // For each move of a G-code program, the line that made it.
 }
 
 // The most checkpoints that a run keeps. A larger block gets fewer.

@@ -13,7 +13,13 @@ import ./words
 pub fn job_of(text: Str) -> Job {
   lines = text.lines()
   var draft = Draft(words.split(lines[0])[1..])
-  for line in lines[1..] { draft.add_line(words.split(line)) }
+  for line in lines[1..] {
+    if draft.next_program_line() is none {
+      draft.add_line(words.split(line))
+    } else {
+      draft.add_program_line(line)
+    }
+  }
 
   draft.finish()
 }

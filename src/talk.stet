@@ -38,6 +38,7 @@ pub fn handle_connection(edit connection: Connection) {
       and words.split never failed
       and Draft.new never failed
       and Draft.add_line never failed
+      and Draft.add_program_line never failed
   }
 
   var session = Session {}
@@ -107,10 +108,17 @@ fn Session.start_run(edit self, edit connection: Connection, block: [Str]) {
 fn Session.receive_job(edit self, edit connection: Connection, block: [Str]) -> Job {
   var draft = Draft(block)
   loop {
-    line = @read_line(edit connection)
-    command = words.split(line)
-    if command is ["run"] { return draft.finish() }
-    draft.add_line(command)
+    if draft.next_program_line() is some(number) {
+      draft.add_program_line(@read_line(edit connection)) catch BadLine(bad) {
+        fail BadLine { why: "program line {number}: {bad.why}" }
+      }
+    } else {
+      line = @read_line(edit connection)
+      command = words.split(line)
+      if command is ["run"] { return draft.finish() }
+      draft.add_line(command)
+    }
+
     if not tasks.yield_now() { fail listener.EndReason.aborted }  // One line can set every cell.
   }
 }

@@ -40,8 +40,11 @@ pub fn length(word: Str) -> Length {
 }
 
 pub fn coordinate(word: Str) -> Coordinate {
-  Coordinate.of(micrometers(word))
-    else fail BadLine { why: "a coordinate has to be from -10000 to 10000" }
+  Coordinate.of(micrometers(word)) else fail bad_coordinate()
+}
+
+pub fn bad_coordinate() -> BadLine {
+  BadLine { why: "a coordinate has to be from -10000 to 10000" }
 }
 
 pub fn whole_number(word: Str) -> Size {

@@ -1,0 +1,118 @@
+// Follows a G-code program as a machine would, and turns each line into the moves that it makes.
+import ./gcode { Line }
+import ./move { Motion, Point }
+import ./units { Coordinate, max_length }
+import ./words { BadLine }
+
+// A program's lengths are counted in ticks of 0.1 nm, in which a millionth of an inch is a whole
+// number. So they add up exactly, and only the points that are handed on are rounded.
+const ticks_per_micrometer = 10_000
+
+// No length beyond this could lead from one coordinate to another.
+const max_ticks = 4 * max_length * ticks_per_micrometer
+
+type Ticks = Int where -max_ticks <= it <= max_ticks
+
+// A point of the block, before it's rounded.
+data Place { x: Ticks, y: Ticks, z: Ticks }
+
+// What a line with an axis does.
+type Mode = rapid | line
+
+// One move, as a plain line would give it.
+pub data Step { motion: Motion, to: Point }
+
+pub type Program {
+  zero: Place,
+  position: Place,
+  mode: Mode? = none,
+  is_inches: Bool = false,
+  is_incremental: Bool = false,
+  pub readonly has_ended: Bool = false,
+}
+
+pub fn Program.new(zero: Point, position: Point) -> Program {
+  Program { zero: place_of(zero), position: place_of(position) }
+}
+
+pub fn Program.follow(edit self, line: Line) -> List<Step> {
+  if line.is_empty() { return [] }
+  if @has_ended { fail BadLine { why: "no words may follow M2 or M30" } }
+  @set_modes(line)
+  @check_words(line)
+  @has_ended = line.has(:m2) or line.has(:m30)
+
+  if not line.has_any_letter("XYZ") { return [] }
+  match @mode else fail BadLine { why: "a move needs a code such as G0 or G1" } {
+    :rapid => [@go(:rapid, @target(line))]
+    :line => [@go(:line, @target(line))]
+  }
+}
+
+fn Program.set_modes(edit self, line: Line) {
+  if line.has(:g80) { @mode = none }  // This comes first, since `G0 G80` means G0.
+  for code in line.codes {
+    match code {
+      :g0 => @mode = :rapid
+      :g1 => @mode = :line
+      :g20 | :g21 => @is_inches = code is :g20
+      :g90 | :g91 => @is_incremental = code is :g91
+      :g4 | :g80 | :m2 | :m30 => {}  // These are dealt with elsewhere.
+      :g17 | :g40 | :g49 | :g54 | :g94 | :m0 | :m1 | :m3 | :m4 | :m5 | :m7 | :m8 | :m9 => {}
+    }
+  }
+}
+
+// A word that nothing here uses might mean something to the machine.
+fn Program.check_words(self, line: Line) {
+  if line.has(:g4) and not line.numbers.has('P') { fail BadLine { why: "G4 needs a P" } }
+  for letter, _ in line.numbers {
+    if not @uses(line, letter) {
+      fail BadLine { why: "nothing on this line uses {Char(letter)}" }
+    }
+  }
+}
+
+fn Program.uses(self, line: Line, letter: u8) -> Bool {
+  match letter {
+    'N' | 'O' | 'F' | 'S' | 'X' | 'Y' | 'Z' => true
+    'P' => line.has(:g4)
+    else => false
+  }
+}
+
+// The place that a line's X, Y and Z name.
+fn Program.target(self, line: Line) -> Place {
+  origin = if @is_incremental { @position } else { @zero }
+  Place {
+    x: @measure(line, 'X', origin.x) else @position.x,
+    y: @measure(line, 'Y', origin.y) else @position.y,
+    z: @measure(line, 'Z', origin.z) else @position.z,
+  }
+}
+
+// Adds a word's length to `origin`. Returns none if the line doesn't have the word.
+fn Program.measure(self, line: Line, letter: u8, origin: Ticks) -> Ticks? {
+  millionths = try line.numbers.get(letter)
+  Ticks.of(origin + i128(millionths) * if @is_inches { 254 } else { 10 })
+    else fail words.bad_coordinate()
+}
+
+fn Program.go(edit self, motion: Motion, to: Place) -> Step {
+  @position = to
+  Step { motion, to: Point { x: rounded(to.x), y: rounded(to.y), z: rounded(to.z) } }
+}
+
+// Returns the nearest micrometer. A half goes upward, even below 0.
+fn rounded(ticks: Int) -> Coordinate {
+  Coordinate.of((ticks + ticks_per_micrometer / 2).floor_div(ticks_per_micrometer))
+    else fail words.bad_coordinate()
+}
+
+fn place_of(point: Point) -> Place {
+  Place {
+    x: point.x * ticks_per_micrometer,
+    y: point.y * ticks_per_micrometer,
+    z: point.z * ticks_per_micrometer,
+  }
+}
