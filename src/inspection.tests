@@ -16,9 +16,7 @@ fn warnings_for(lines: Str) -> List<Text> {
   job = job_of("block 20 10 10 1\ntool 1 flat 2 4 6\nuse 1\n{lines}")
   var found = List<Text>()
   for index, report in reports_on(job) {
-    for warning in report.warnings {
-      found.push(replies.warning(job.grid, index + 1, warning).trim())
-    }
+    for warning in report.warnings { found.push(replies.warning(job, index + 1, warning).trim()) }
   }
 
   found

@@ -18,6 +18,11 @@ pub data Job {
   program_lines: List<Size> = [],  // For each move of a G-code program, the line that made it.
 }
 
+// The line of the program that made a move, or none for a plain move. Both are numbered from 1.
+pub fn Job.program_line(self, number: Int) -> Size? {
+  @program_lines.get(number - 1 - @moves_before_program)
+}
+
 // The most checkpoints that a run keeps. A larger block gets fewer.
 fn Job.checkpoint_count(self) -> Int {
   min(max_checkpoints, max_checkpoint_cells / @grid.cell_count())

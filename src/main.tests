@@ -191,7 +191,7 @@ test "what clients are told of a drawn job adds up, and is what checking it in o
 
     var all_warnings = List<Text>()
     for done, report in reports_on(job) {
-      warnings = report.warnings.map(found => "{wording.warning(job.grid, done + 1, found).trim()}")
+      warnings = report.warnings.map(found => "{wording.warning(job, done + 1, found).trim()}")
       all_warnings.extend(warnings)
       if done + 1 >= blocks.size { continue }
       (before, after) = (blocks[done], blocks[done + 1])
@@ -675,5 +675,51 @@ test "a second program, or a tolerance after one, is a bad line of the job" {
       ("tolerance 0.5", "a `tolerance` line has to come before the first move"),
     )
     expect last_reply("{with_program("G0 X10\nM30")}\n{line}\nrun\n") == "error line 15: {why}\n"
+  })
+}
+
+test "what's said of a program's move ends with its line, and nothing else does" {
+  with_server(() => {
+    program = "gcode 0 0 0\n%\nG0 Z0.5\n(up)\nG1 Z9\nM2\nend"
+    (warnings, _) = watch("{slot}\nrapid -2 2 1\nrapid 1 2 1\n{program}\nrapid 1 2 0")
+    expect warnings == [
+      "warning 5 rapid x 0.5 y 1.5 depth 1",
+      "warning 6 rapid x 0.5 y 1.5 depth 0.5 line 2",
+      "warning 8 rapid x 0.5 y 1.5 depth 0.5",
+    ]
+    questions = List.filled_by(4, i => "move last {i + 5}\n").join("")
+    expect ask("ann", questions, "move 8") == [
+      warnings[0],
+      "move 5 warned removed 4",
+      warnings[1],
+      "move 6 warned removed 2 line 2",
+      "move 7 clear removed 0 line 4",
+      warnings[2],
+      "move 8 warned removed 2",
+    ]
+  })
+}
+
+test "a program's move that wasn't checked is answered as any other" {
+  with_slow_server(() => {
+    _ = start("ann", with_program("G0 X10\nM30"))
+    expect ask("ann", "cancel last\nmove last 1\n", "move")[1] == "move 1 unchecked"
+  })
+}
+
+fn steps_down(count: Int) -> Text {
+  with_program("G0 X10 Y30 Z25.4\nG20 G91\n{"Z-.0001\n".repeat(count)}M30")
+}
+
+test "ten thousand steps of a ten-thousandth make exactly an inch" {
+  with_server(() => {
+    (_, status) = watch(steps_down(10_000))
+    expect status
+      == "status finished verdict clear checked 10001 of 10001 warnings 0 removed 0 left 48000"
+
+    (warnings, _) = watch(steps_down(10_001))
+    expect warnings.size == 2 and warnings.all(line => line.ends_with(" depth 0.003 line 10003"))
+    expect warnings[0].starts_with("warning 10002 rapid ")
+    expect warnings[1].starts_with("warning 10002 gouge ")
   })
 }

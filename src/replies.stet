@@ -1,6 +1,7 @@
 // The lines that describe a run to a client.
 import ./grid { Grid }
 import ./inspection { Spot, Warning }
+import ./job { Job }
 import ./run { Run }
 import ./units { Height, mm }
 
@@ -18,7 +19,7 @@ pub fn move(run: Run, number: Int) -> Text {
   line = "move {number} {run.move_verdict(number).name}"
   report = run.report(number) else return "{line}\n"
   warnings(run, number, number).join("")
-    + "{line} removed {run.job.grid.volume_text(report.removed)}\n"
+    + "{line} removed {run.job.grid.volume_text(report.removed)}{origin(run.job, number)}\n"
 }
 
 pub fn progress(run: Run) -> Text { "progress {run.checked} of {run.job.moves.size}\n" }
@@ -32,13 +33,14 @@ pub fn warnings(run: Run, first: Int, last: Int) -> List<Text> {
   var lines = List<Text>()
   for number in first..=last {
     report = run.report(number) else panic("move {number} has been checked")
-    for found in report.warnings { lines.push(warning(run.job.grid, number, found)) }
+    for found in report.warnings { lines.push(warning(run.job, number, found)) }
   }
 
   lines
 }
 
-pub fn warning(grid: Grid, number: Int, found: Warning) -> Text {
+pub fn warning(job: Job, number: Int, found: Warning) -> Text {
+  grid = job.grid
   what = match found {
     :rapid(spot) => "rapid {place(grid, spot)}"
     :holder(spot) => "holder {place(grid, spot)}"
@@ -47,7 +49,12 @@ pub fn warning(grid: Grid, number: Int, found: Warning) -> Text {
     :holder_on_clamp(index) => "clamp {index + 1} holder"
   }
 
-  "warning {number} {what}\n"
+  "warning {number} {what}{origin(job, number)}\n"
+}
+
+// What's said of a program's move ends with the line that made it.
+fn origin(job: Job, number: Int) -> Text {
+  if job.program_line(number) is some(line) { " line {line}" } else { "" }
 }
 
 fn place(grid: Grid, spot: Spot) -> Text {
