@@ -12,6 +12,8 @@ const decimals = 6
 pub type Code =
   | g0
   | g1
+  | g2
+  | g3
   | g4
   | g17
   | g20
@@ -36,7 +38,7 @@ pub type Code =
 
 // A line may have only one code from each of these.
 const rivals: List<List<Code>> = [
-  [:g0, :g1],
+  [:g0, :g1, :g2, :g3],
   [:g20, :g21],
   [:g90, :g91],
   [:m3, :m4, :m5],

@@ -723,3 +723,34 @@ test "ten thousand steps of a ten-thousandth make exactly an inch" {
     expect warnings[1].starts_with("warning 10002 gouge ")
   })
 }
+
+// All that can be asked of a job's six moves, with a section each way after each.
+fn answers_about(connection: Str, job: Str) -> List<Text> {
+  _ = start(connection, job)
+  questions = List.filled_by(6, i => {
+    "move last {i + 1}\nsection last {i + 1} x 20\nsection last {i + 1} y 20\n"
+  })
+
+  ask(connection, "{questions.join("")}status last\n", "status")
+}
+
+test "a program of arcs gets the answers of its plain lines, each with its line" {
+  with_server(() => {
+    program = "g0x10y20\nG1 Z-1\nG2 X20 Y30 R10\nG3 X30 Y20 R-10\nG2 I-10 Z-2\nX10 R9.995\nM2"
+    plain = """
+      rapid 10 20 100
+      line 10 20 19
+      cw 20 30 19 20 20
+      ccw 30 20 19 20 20
+      cw 30 20 18 20 20
+      cw 10 20 18 20 20
+      """
+    wanted = answers_about("ann", "{plate}\n{plain}").map(answer => match answer.words().list() {
+      ["warning" | "move", number, ..] => "{answer} line {number}"
+      else => answer
+    })
+
+    expect wanted.any(answer => answer.starts_with("warning 5 gouge "))
+    expect answers_about("bob", with_program(program)) == wanted
+  })
+}

@@ -11,13 +11,16 @@ const ticks_per_micrometer = 10_000
 // No length beyond this could lead from one coordinate to another.
 const max_ticks = 4 * max_length * ticks_per_micrometer
 
+// An arc's R may be this much less than half the distance between its ends.
+const max_shortfall = 10 * ticks_per_micrometer
+
 type Ticks = Int where -max_ticks <= it <= max_ticks
 
 // A point of the block, before it's rounded.
 data Place { x: Ticks, y: Ticks, z: Ticks }
 
 // What a line with an axis does.
-type Mode = rapid | line
+type Mode = rapid | line | arc(is_clockwise: Bool)
 
 // One move, as a plain line would give it.
 pub data Step { motion: Motion, to: Point }
@@ -42,10 +45,11 @@ pub fn Program.follow(edit self, line: Line) -> List<Step> {
   @check_words(line)
   @has_ended = line.has(:m2) or line.has(:m30)
 
-  if not line.has_any_letter("XYZ") { return [] }
+  if not line.has_any_letter("XYZIJR") { return [] }
   match @mode else fail BadLine { why: "a move needs a code such as G0 or G1" } {
     :rapid => [@go(:rapid, @target(line))]
     :line => [@go(:line, @target(line))]
+    :arc(is_clockwise) => [@turn(line, is_clockwise)]
   }
 }
 
@@ -55,6 +59,7 @@ fn Program.set_modes(edit self, line: Line) {
     match code {
       :g0 => @mode = :rapid
       :g1 => @mode = :line
+      :g2 | :g3 => @mode = :arc(code is :g2)
       :g20 | :g21 => @is_inches = code is :g20
       :g90 | :g91 => @is_incremental = code is :g91
       :g4 | :g80 | :m2 | :m30 => {}  // These are dealt with elsewhere.
@@ -76,6 +81,8 @@ fn Program.check_words(self, line: Line) {
 fn Program.uses(self, line: Line, letter: u8) -> Bool {
   match letter {
     'N' | 'O' | 'F' | 'S' | 'X' | 'Y' | 'Z' => true
+    'I' | 'J' => @mode is some(:arc(_))
+    'R' => @mode is some(:arc(_)) and not line.has_any_letter("IJ")
     'P' => line.has(:g4)
     else => false
   }
@@ -101,6 +108,56 @@ fn Program.measure(self, line: Line, letter: u8, origin: Ticks) -> Ticks? {
 fn Program.go(edit self, motion: Motion, to: Place) -> Step {
   @position = to
   Step { motion, to: Point { x: rounded(to.x), y: rounded(to.y), z: rounded(to.z) } }
+}
+
+fn Program.turn(edit self, line: Line, is_clockwise: Bool) -> Step {
+  if not line.has_any_letter("IJR") { fail BadLine { why: "an arc needs I, J or R" } }
+  (from, to) = (@position, @target(line))
+  (x, y) = if @measure(line, 'R', 0) is some(radius) {
+    center_for(radius, from, to, is_clockwise)
+  } else {
+    (
+      rounded(@measure(line, 'I', from.x) else from.x),
+      rounded(@measure(line, 'J', from.y) else from.y),
+    )
+  }
+
+  @go(:arc(x, y, is_clockwise), to)
+}
+
+// Two circles of this radius pass through both ends, and its sign picks one.
+fn center_for(
+  radius: Ticks,
+  from: Place,
+  to: Place,
+  is_clockwise: Bool,
+) -> (Coordinate, Coordinate) {
+  full_circle = BadLine { why: "an arc with R can't end where it began" }
+  (dx, dy) = (to.x - from.x, to.y - from.y)
+  chord_squared = squared(dx) + squared(dy)
+  if chord_squared == 0 { fail full_circle }
+  if chord_squared > squared(2 * (radius.abs() + max_shortfall)) {
+    fail BadLine { why: "R is too short to reach the arc's end" }
+  }
+
+  // The center is `lean` half chords to the left of the chord's middle.
+  side = if is_clockwise == (radius < 0) { 1 } else { -1 }
+  lean = F64(side) * (F64(max(squared(2 * radius) - chord_squared, 0)) / F64(chord_squared)).sqrt()
+  x = rounded((from.x + to.x - nearest(lean * F64(dy))).floor_div(2))
+  y = rounded((from.y + to.y + nearest(lean * F64(dx))).floor_div(2))
+
+  // Rounding can join ends that are a micrometer apart, or swap their order around the center. That
+  // would make a whole turn of a tiny arc, or the reverse.
+  (ax, ay) = (rounded(from.x) - x, rounded(from.y) - y)
+  (bx, by) = (rounded(to.x) - x, rounded(to.y) - y)
+  if ax * bx + ay * by > 0 and (ax * by - ay * bx).sign() != side { fail full_circle }
+  (x, y)
+}
+
+fn squared(length: i128) -> i128 { length * length }
+
+fn nearest(ticks: F64) -> Int {
+  ticks.round().to_int() else panic("it's no more than a diameter")
 }
 
 // Returns the nearest micrometer. A half goes upward, even below 0.

@@ -1,3 +1,7 @@
+import decimal
+import math { pi }
+import random
+import ./move { Move }
 import ./samples { job_of }
 
 const setup = """
@@ -83,4 +87,77 @@ test "M2 or M30 is on the last line with words, and no earlier" {
   text = "{setup}\ngcode 0 0 0\nG0 X1\nX2 {each("M2", "M30")}\n\n(done)\n%\n"
   expect job_of("{text}end").moves.size == 2
   expect job_of("{text}{each("N9", "M30", "X3")}\nend") fails BadLine { .. }
+}
+
+test "an arc's center is I and J from its start, under G90 and G91 alike" {
+  expect_moves("G2 X11 Y12 I10\nG3 X1 Y2 Z0 J-10", "cw 11 12 100 11 2\nccw 1 2 20 11 2")
+  expect_moves(
+    "G91 G20 G3 X1 Y1 I0 J1\nJ-.5",
+    "ccw 26.4 27.4 100 1 27.4\nccw 26.4 27.4 100 26.4 14.7",
+  )
+  expect_moves("G0 X.0004\nG2 I5.0004", "rapid 0 2 100\ncw 0 2 100 5.001 2")
+}
+
+test "an arc's R is negative for more than half a turn" {
+  (arc, plain) = each(
+    ("G2 R5", "cw 9 2 100 5 -1"),
+    ("G2 R-5", "cw 9 2 100 5 5"),
+    ("G3 R5", "ccw 9 2 100 5 5"),
+    ("G3 R-5", "ccw 9 2 100 5 -1"),
+  )
+  expect_moves("{arc} X9", plain)
+}
+
+test "an R that's up to 0.01 too short gives a half circle" {
+  sign = each("", "-")
+  expect_moves("G2 X13 Y18 R{sign}{each("10", "9.999999", "9.99")}", "cw 13 18 100 7 10")
+  expect_moves("G20 G91 G3 X.2501 R{sign}.12505", "ccw 7.353 2 100 4.176 2")
+  expect refusal("G2 X13 Y18 R{sign}9.989999") == "R is too short to reach the arc's end"
+}
+
+test "an arc has to say where its center is, once" {
+  expect refusal("G2 I5\nX11") == "an arc needs I, J or R"
+  expect refusal("G2 X11 R5\nX1") == "an arc needs I, J or R"
+  expect refusal("G2 X11 {each("I5", "J0")} R5") == "nothing on this line uses R"
+}
+
+test "an arc has a plain arc's limits" {
+  expect refusal("G2 X11.01 I5") == "accepted"
+  expect refusal(each("G2 X11.011 I5", "G2 I0")).starts_with("an arc's ends have to be the same")
+  expect refusal(each("G2 I10000", "G2 X2 R10003", "G2 X2 R-40000", "G2 X2 R9000000000000"))
+    == "a coordinate has to be from -10000 to 10000"
+}
+
+test "an arc with R is never a full circle, even by rounding" {
+  arc = each("G2 R5", "G2 Z4 R-5", "G3 X1.0004 R5", "G0 Y2.000499\nG2 X1.0004 Y2.0005 R.05")
+  expect refusal(arc) == "an arc with R can't end where it began"
+}
+
+test "a drawn arc with R has that radius, and turns as far as its sign says" (seed: Int) {
+  var rng = random.new(seed)
+  for _ in 0..50 {
+    reach = [2000, 20_000, 50_000_000][rng.below(3)]
+    ends = List.filled_by(4, _ => rng.below(reach) - reach / 2)
+    chord = F64(ends[2] - ends[0]).hypot(F64(ends[3] - ends[1]))
+    radius = samples.nearest(chord / 2.0) + 5000 + rng.below([1, 90_000_000][rng.below(2)])
+    (is_clockwise, is_long) = (rng.below(2) == 0, rng.below(2) == 0)
+    [x1, y1, x2, y2] = ends.map(end => decimal.text(end, 6)) else panic("there are four")
+    r = decimal.text(if is_long { -radius } else { radius }, 6)
+    program = "G0 X{x1} Y{y1}\nG{if is_clockwise { 2 } else { 3 }} X{x2} Y{y2} R{r}"
+    job = job_of(job_with(program)) catch e {
+      expect chord < 3000.0 and e.why == "an arc with R can't end where it began"
+      continue
+    }
+
+    Move { from, to, motion, .. } = job.moves[1]
+    :arc(x, y, turns_clockwise) = motion else panic("that isn't an arc")
+    for end in [from, to] {
+      expect F64(end.x - x).hypot(F64(end.y - y)).is_near(F64(radius) / 1000.0, 1.5)
+    }
+
+    counterclockwise = F64(to.y - y).atan2(F64(to.x - x)) - F64(from.y - y).atan2(F64(from.x - x))
+    angle = if turns_clockwise { -counterclockwise } else { counterclockwise }
+    turn = if angle > 0.0 { angle } else { angle + 2.0 * pi }
+    expect turns_clockwise == is_clockwise and (turn > pi) == is_long
+  }
 }
