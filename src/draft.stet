@@ -18,7 +18,7 @@ const max_clamps = 256
 pub unique type Draft {
   job: Job,
   tools: Map<Int, Tool> = Map(),
-  tool: Tool? = none,       // The tool in use.
+  tool: Size? = none,       // The number of the tool in use.
   position: Point? = none,  // Where the next move begins.
   has_tolerance: Bool = false,
   program: Program? = none,  // The G-code program, from its `gcode` line until its `end`.
@@ -81,9 +81,7 @@ pub fn Draft.add_line(edit self, line: [Str]) {
     ["clamp", x1, y1, x2, y2, top] =>
       @add_clamp(Clamp { outline: read_rectangle(x1, y1, x2, y2), top: words.coordinate(top) })
     ["tolerance", depth] => @set_tolerance(read_height(depth, @job.grid))
-    ["use", number] => {
-      @tool = @tools.get(words.whole_number(number)) else fail BadLine { why: "no such tool" }
-    }
+    ["use", number] => @use_tool(words.whole_number(number))
     ["start", x, y, z] => {
       // A second start would be a jump that nothing checks.
       if @position is not none { fail BadLine { why: "a job has only one start" } }
@@ -184,6 +182,11 @@ fn Draft.add_tool(edit self, number_word: Str, tool: Tool) {
   @tools[number] = tool
 }
 
+fn Draft.use_tool(edit self, number: Size) {
+  if not @tools.has(number) { fail BadLine { why: "no such tool" } }
+  @tool = number
+}
+
 fn Draft.add_clamp(edit self, added: Clamp) {
   if @job.clamps.size >= max_clamps {
     fail BadLine { why: "a job can have at most {max_clamps} clamps" }
@@ -206,12 +209,13 @@ fn Draft.set_tolerance(edit self, depth: Height) {
 }
 
 fn Draft.add_move(edit self, motion: Motion, to: Point) {
-  tool = @tool else fail BadLine { why: "a move needs a `use` line before it" }
+  number = @tool else fail BadLine { why: "a move needs a `use` line before it" }
   from = @position else fail BadLine { why: "a move needs a `start` line before it" }
   if @job.moves.size >= max_moves {
     fail BadLine { why: "a job can have at most {max_moves} moves" }
   }
 
+  tool = @tools.get(number) else panic("the tool in use is defined")
   added = Move { tool, from, to, motion }
   if added.arc() is some(curve) and not curve.is_round() {
     fail BadLine {
@@ -225,12 +229,9 @@ fn Draft.add_move(edit self, motion: Motion, to: Point) {
 
 fn Draft.begin_program(edit self, zero: Point) {
   if not @job.program_lines.is_empty() { fail BadLine { why: "a job has only one program" } }
-  if @tool is none {
-    fail BadLine { why: "a program needs a `use` line before it" }
-  }
-
+  tool = @tool else fail BadLine { why: "a program needs a `use` line before it" }
   position = @position else fail BadLine { why: "a program needs a `start` line before it" }
-  @program = Program(zero, position)
+  @program = Program(zero, position, tool)
   @job.moves_before_program = @job.moves.size
 }
 
@@ -250,6 +251,7 @@ pub fn Draft.add_program_line(edit self, text: [u8]) {
   }
 
   steps = program.follow(gcode.read(text))
+  @use_tool(program.tool)
   @lines_followed += 1
   for step in steps {
     @add_move(step.motion, step.to)

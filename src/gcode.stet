@@ -7,6 +7,7 @@ const number_bytes = ascii_set("+-.0123456789")
 
 // A word's number is counted in millionths.
 const decimals = 6
+const one = 1_000_000
 
 // The codes that the server follows. Any other makes its line bad.
 pub type Code =
@@ -19,6 +20,7 @@ pub type Code =
   | g20
   | g21
   | g40
+  | g43
   | g49
   | g54
   | g80
@@ -31,6 +33,7 @@ pub type Code =
   | m3
   | m4
   | m5
+  | m6
   | m7
   | m8
   | m9
@@ -40,6 +43,7 @@ pub type Code =
 const rivals: List<List<Code>> = [
   [:g0, :g1, :g2, :g3],
   [:g20, :g21],
+  [:g43, :g49],
   [:g90, :g91],
   [:m3, :m4, :m5],
   [:m7, :m9],
@@ -53,6 +57,14 @@ pub fn Line.has(self, code: Code) -> Bool { @codes.has(code) }
 
 pub fn Line.has_any_letter(self, letters: [u8]) -> Bool {
   letters.any(letter => @numbers.has(letter))
+}
+
+// Returns none if the line doesn't have the word.
+pub fn Line.whole_number(self, letter: u8) -> Size? {
+  number = try @numbers.get(letter)
+  if number < 0 or number % one != 0 { fail BadLine { why: "{Char(letter)} needs a whole number" } }
+
+  Size(number / one)
 }
 
 pub fn Line.is_empty(self) -> Bool { @codes.is_empty() and @numbers.is_empty() }

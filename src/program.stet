@@ -31,11 +31,13 @@ pub type Program {
   mode: Mode? = none,
   is_inches: Bool = false,
   is_incremental: Bool = false,
+  pub readonly tool: Size,    // The number of the tool in use.
+  picked_tool: Size? = none,  // The one that M6 would change to.
   pub readonly has_ended: Bool = false,
 }
 
-pub fn Program.new(zero: Point, position: Point) -> Program {
-  Program { zero: place_of(zero), position: place_of(position) }
+pub fn Program.new(zero: Point, position: Point, tool: Size) -> Program {
+  Program { zero: place_of(zero), position: place_of(position), tool }
 }
 
 pub fn Program.follow(edit self, line: Line) -> List<Step> {
@@ -43,6 +45,7 @@ pub fn Program.follow(edit self, line: Line) -> List<Step> {
   if @has_ended { fail BadLine { why: "no words may follow M2 or M30" } }
   @set_modes(line)
   @check_words(line)
+  @change_tool(line)
   @has_ended = line.has(:m2) or line.has(:m30)
 
   if not line.has_any_letter("XYZIJR") { return [] }
@@ -62,7 +65,7 @@ fn Program.set_modes(edit self, line: Line) {
       :g2 | :g3 => @mode = :arc(code is :g2)
       :g20 | :g21 => @is_inches = code is :g20
       :g90 | :g91 => @is_incremental = code is :g91
-      :g4 | :g80 | :m2 | :m30 => {}  // These are dealt with elsewhere.
+      :g4 | :g43 | :g80 | :m2 | :m6 | :m30 => {}  // These are dealt with elsewhere.
       :g17 | :g40 | :g49 | :g54 | :g94 | :m0 | :m1 | :m3 | :m4 | :m5 | :m7 | :m8 | :m9 => {}
     }
   }
@@ -80,11 +83,24 @@ fn Program.check_words(self, line: Line) {
 
 fn Program.uses(self, line: Line, letter: u8) -> Bool {
   match letter {
-    'N' | 'O' | 'F' | 'S' | 'X' | 'Y' | 'Z' => true
+    'N' | 'O' | 'F' | 'S' | 'T' | 'X' | 'Y' | 'Z' => true
+    'H' => line.has(:g43)
     'I' | 'J' => @mode is some(:arc(_))
     'R' => @mode is some(:arc(_)) and not line.has_any_letter("IJ")
     'P' => line.has(:g4)
     else => false
+  }
+}
+
+fn Program.change_tool(edit self, line: Line) {
+  @picked_tool = line.whole_number('T') else @picked_tool
+  if line.has(:m6) {
+    @tool = @picked_tool else fail BadLine { why: "M6 needs a T to pick a tool" }
+  }
+
+  // Another tool's length would put the tip somewhere else than where it's checked.
+  if line.has(:g43) and line.whole_number('H') != @tool {
+    fail BadLine { why: "G43 needs H{@tool}, for the tool in use" }
   }
 }
 

@@ -161,3 +161,28 @@ test "a drawn arc with R has that radius, and turns as far as its sign says" (se
     expect turns_clockwise == is_clockwise and (turn > pi) == is_long
   }
 }
+
+test "T picks a tool, and M6 changes to it before its line's move" {
+  expect_moves(
+    "G0 X5 T2\nX6 M6\nT1\nX7\nT9\nX8 M06 T01\nM6\nX9",
+    "rapid 5 2 100\nuse 2\nrapid 6 2 100\nrapid 7 2 100\nuse 1\nrapid 8 2 100\nrapid 9 2 100",
+  )
+}
+
+test "a change of tool outlasts its program, even after the last move" {
+  job = job_of("{job_with("G0 X5\nT2 M6")}\nrapid 6 2 100")
+  expect job.moves.map(move => move.tool.diameter) == [6000, 4000]
+}
+
+test "M6 needs a tool that's been picked and defined" {
+  expect refusal("G0 X5 M6") == "M6 needs a T to pick a tool"
+  expect refusal(each("T9 M6", "T0\nM6\nT1 M6 G0 X5")) == "no such tool"
+  expect refusal(each("T1.5", "T-1")) == "T needs a whole number"
+}
+
+test "G43 needs the H of the tool in use" {
+  expect_moves("T2 G43 H1\nG0 H02 G43 Z5 M6", "use 2\nrapid 1 2 25")
+  expect refusal(each("G43", "G43 H2", "T2 G43 H2", "G43 H0"))
+    == "G43 needs H1, for the tool in use"
+  expect refusal("T2 M6 G43 H1") == "G43 needs H2, for the tool in use"
+}
