@@ -19,6 +19,7 @@ pub unique type Draft {
   job: Job,
   tools: Map<Int, Tool> = Map(),
   tool: Size? = none,       // The number of the tool in use.
+  home: Point? = none,      // The job's `start`.
   position: Point? = none,  // Where the next move begins.
   has_tolerance: Bool = false,
   program: Program? = none,  // The G-code program, from its `gcode` line until its `end`.
@@ -85,7 +86,8 @@ pub fn Draft.add_line(edit self, line: [Str]) {
     ["start", x, y, z] => {
       // A second start would be a jump that nothing checks.
       if @position is not none { fail BadLine { why: "a job has only one start" } }
-      @position = read_point(x, y, z)
+      @home = read_point(x, y, z)
+      @position = @home
     }
     ["gcode", x, y, z] => @begin_program(read_point(x, y, z))
     ["rapid", x, y, z] => @add_move(:rapid, read_point(x, y, z))
@@ -230,8 +232,9 @@ fn Draft.add_move(edit self, motion: Motion, to: Point) {
 fn Draft.begin_program(edit self, zero: Point) {
   if not @job.program_lines.is_empty() { fail BadLine { why: "a job has only one program" } }
   tool = @tool else fail BadLine { why: "a program needs a `use` line before it" }
-  position = @position else fail BadLine { why: "a program needs a `start` line before it" }
-  @program = Program(zero, position, tool)
+  (some(home), some(position)) = (@home, @position)
+    else fail BadLine { why: "a program needs a `start` line before it" }
+  @program = Program(zero, home, position, tool)
   @job.moves_before_program = @job.moves.size
 }
 

@@ -196,3 +196,9 @@ test "a program goes on from the plain moves before it, and those after it go on
   expect job.moves == job_of("{setup}\nline 4 2 8\nline 4 5 6\nline 7 7 7").moves
   expect job_of("{setup}\ngcode 3 4 5\nG1 X1 M2\nend #\rline 7 7 7") fails BadLine { .. }
 }
+
+test "a program's home is the start, and not where the program begins" {
+  setup = "block 10 10 5 1\ntool 1 flat 2 10 8\nuse 1\nstart 6 7 9\nrapid 1 2 8"
+  expect job_of("{setup}\ngcode 3 4 5\nG28 X0\nG53 G0 Y0 Z0\nM2\nend").moves
+    == job_of("{setup}\nrapid 3 2 8\nrapid 6 2 8\nrapid 6 7 9").moves
+}

@@ -19,9 +19,11 @@ pub type Code =
   | g17
   | g20
   | g21
+  | g28
   | g40
   | g43
   | g49
+  | g53
   | g54
   | g80
   | g90
@@ -42,6 +44,8 @@ pub type Code =
 // A line may have only one code from each of these.
 const rivals: List<List<Code>> = [
   [:g0, :g1, :g2, :g3],
+  [:g28, :g1, :g2, :g3],
+  [:g28, :g53],
   [:g20, :g21],
   [:g43, :g49],
   [:g90, :g91],

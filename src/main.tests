@@ -754,3 +754,13 @@ test "a program of arcs gets the answers of its plain lines, each with its line"
     expect answers_about("bob", with_program(program)) == wanted
   })
 }
+
+test "a program may have plain moves around it, and its home is still the start" {
+  with_server(() => {
+    program = "gcode 0 0 20\nT2 M6 G0 X20\nG28 Z-1\nM30\nend"
+    (warnings, status) = watch("{plate}\nrapid 10 30 25\n{program}\nrapid 40 30 100\nline 40 30 15")
+    expect status.starts_with("status finished verdict warned checked 6 of 6 warnings 1 ")
+    expect warnings[0].starts_with("warning 3 rapid ") and warnings[0].ends_with(" depth 1 line 2")
+    expect ask("ann", "move last 6\n", "move") == ["move 6 clear removed 65"]
+  })
+}

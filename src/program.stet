@@ -20,13 +20,14 @@ type Ticks = Int where -max_ticks <= it <= max_ticks
 data Place { x: Ticks, y: Ticks, z: Ticks }
 
 // What a line with an axis does.
-type Mode = rapid | line | arc(is_clockwise: Bool)
+type Mode = rapid | line | arc(is_clockwise: Bool) | homing
 
 // One move, as a plain line would give it.
 pub data Step { motion: Motion, to: Point }
 
 pub type Program {
   zero: Place,
+  home: Place,
   position: Place,
   mode: Mode? = none,
   is_inches: Bool = false,
@@ -36,8 +37,8 @@ pub type Program {
   pub readonly has_ended: Bool = false,
 }
 
-pub fn Program.new(zero: Point, position: Point, tool: Size) -> Program {
-  Program { zero: place_of(zero), position: place_of(position), tool }
+pub fn Program.new(zero: Point, home: Point, position: Point, tool: Size) -> Program {
+  Program { zero: place_of(zero), home: place_of(home), position: place_of(position), tool }
 }
 
 pub fn Program.follow(edit self, line: Line) -> List<Step> {
@@ -49,11 +50,17 @@ pub fn Program.follow(edit self, line: Line) -> List<Step> {
   @has_ended = line.has(:m2) or line.has(:m30)
 
   if not line.has_any_letter("XYZIJR") { return [] }
-  match @mode else fail BadLine { why: "a move needs a code such as G0 or G1" } {
+  match @mode_for(line) else fail BadLine { why: "a move needs a code such as G0 or G1" } {
     :rapid => [@go(:rapid, @target(line))]
     :line => [@go(:line, @target(line))]
     :arc(is_clockwise) => [@turn(line, is_clockwise)]
+    :homing => @go_home(line)
   }
+}
+
+// G28 takes its own line's axes, and leaves the mode as it is for the next.
+fn Program.mode_for(self, line: Line) -> Mode? {
+  if line.has(:g28) { :homing } else { @mode }
 }
 
 fn Program.set_modes(edit self, line: Line) {
@@ -65,7 +72,7 @@ fn Program.set_modes(edit self, line: Line) {
       :g2 | :g3 => @mode = :arc(code is :g2)
       :g20 | :g21 => @is_inches = code is :g20
       :g90 | :g91 => @is_incremental = code is :g91
-      :g4 | :g43 | :g80 | :m2 | :m6 | :m30 => {}  // These are dealt with elsewhere.
+      :g4 | :g28 | :g43 | :g53 | :g80 | :m2 | :m6 | :m30 => {}  // These are dealt with elsewhere.
       :g17 | :g40 | :g49 | :g54 | :g94 | :m0 | :m1 | :m3 | :m4 | :m5 | :m7 | :m8 | :m9 => {}
     }
   }
@@ -74,6 +81,14 @@ fn Program.set_modes(edit self, line: Line) {
 // A word that nothing here uses might mean something to the machine.
 fn Program.check_words(self, line: Line) {
   if line.has(:g4) and not line.numbers.has('P') { fail BadLine { why: "G4 needs a P" } }
+  if (line.has(:g28) or line.has(:g53)) and not line.has_any_letter("XYZ") {
+    fail BadLine { why: "G28 and G53 need X, Y or Z" }
+  }
+
+  if line.has(:g53) and (@is_incremental or @mode is not some(:rapid | :line)) {
+    fail BadLine { why: "G53 needs G90, and G0 or G1" }
+  }
+
   for letter, _ in line.numbers {
     if not @uses(line, letter) {
       fail BadLine { why: "nothing on this line uses {Char(letter)}" }
@@ -82,11 +97,12 @@ fn Program.check_words(self, line: Line) {
 }
 
 fn Program.uses(self, line: Line, letter: u8) -> Bool {
+  mode = @mode_for(line)
   match letter {
     'N' | 'O' | 'F' | 'S' | 'T' | 'X' | 'Y' | 'Z' => true
     'H' => line.has(:g43)
-    'I' | 'J' => @mode is some(:arc(_))
-    'R' => @mode is some(:arc(_)) and not line.has_any_letter("IJ")
+    'I' | 'J' => mode is some(:arc(_))
+    'R' => mode is some(:arc(_)) and not line.has_any_letter("IJ")
     'P' => line.has(:g4)
     else => false
   }
@@ -106,7 +122,7 @@ fn Program.change_tool(edit self, line: Line) {
 
 // The place that a line's X, Y and Z name.
 fn Program.target(self, line: Line) -> Place {
-  origin = if @is_incremental { @position } else { @zero }
+  origin = if line.has(:g53) { @home } else if @is_incremental { @position } else { @zero }
   Place {
     x: @measure(line, 'X', origin.x) else @position.x,
     y: @measure(line, 'Y', origin.y) else @position.y,
@@ -124,6 +140,17 @@ fn Program.measure(self, line: Line, letter: u8, origin: Ticks) -> Ticks? {
 fn Program.go(edit self, motion: Motion, to: Place) -> Step {
   @position = to
   Step { motion, to: Point { x: rounded(to.x), y: rounded(to.y), z: rounded(to.z) } }
+}
+
+fn Program.go_home(edit self, line: Line) -> List<Step> {
+  via = @target(line)
+  home = Place {
+    x: if line.numbers.has('X') { @home.x } else { via.x },
+    y: if line.numbers.has('Y') { @home.y } else { via.y },
+    z: if line.numbers.has('Z') { @home.z } else { via.z },
+  }
+
+  [@go(:rapid, via), @go(:rapid, home)]
 }
 
 fn Program.turn(edit self, line: Line, is_clockwise: Bool) -> Step {

@@ -186,3 +186,29 @@ test "G43 needs the H of the tool in use" {
     == "G43 needs H1, for the tool in use"
   expect refusal("T2 M6 G43 H1") == "G43 needs H2, for the tool in use"
 }
+
+test "G28 makes a rapid to its point, and one home along the axes that it names" {
+  (line, plain) = each(
+    ("G28 Z5", "rapid 7 8 25\nrapid 7 8 100"),
+    ("G0 G91 G28 Z0", "rapid 7 8 29\nrapid 7 8 100"),
+    ("G28 G91 G20 X1 Y0", "rapid 32.4 8 29\nrapid 1 2 29"),
+    ("G28 X0 Y0 Z0", "rapid 0 0 20\nrapid 1 2 100"),
+  )
+  expect_moves("G1 X7 Y8 Z9\n{line}", "line 7 8 29\n{plain}")
+}
+
+test "G28 needs no mode, and leaves the one that there is" {
+  expect_moves("G28 Z90", "rapid 1 2 110\nrapid 1 2 100")
+  expect_moves("G2\nG28 Z90\nI1", "rapid 1 2 110\nrapid 1 2 100\ncw 1 2 100 2 2")
+  expect refusal("G2\nG28 X1 I1") == "nothing on this line uses I"
+}
+
+test "G53 measures just its own line from home" {
+  expect_moves("G0 X7 Y8\nG53 X-3 Z0\nZ0", "rapid 7 8 100\nrapid -2 8 100\nrapid -2 8 20")
+  expect_moves("G20 G53 G1 Y1", "line 1 27.4 100")
+}
+
+test "G28 and G53 need an axis, and G53 a straight move under G90" {
+  expect refusal(each("G28", "G0 G53")) == "G28 and G53 need X, Y or Z"
+  expect refusal(each("G53 Z0", "G91\nG53 G0 Z0", "G2 G53 Z0 I1")) == "G53 needs G90, and G0 or G1"
+}
