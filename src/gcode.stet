@@ -25,10 +25,16 @@ pub type Code =
   | g49
   | g53
   | g54
+  | g73
   | g80
+  | g81
+  | g82
+  | g83
   | g90
   | g91
   | g94
+  | g98
+  | g99
   | m0
   | m1
   | m2
@@ -43,12 +49,14 @@ pub type Code =
 
 // A line may have only one code from each of these.
 const rivals: List<List<Code>> = [
-  [:g0, :g1, :g2, :g3],
-  [:g28, :g1, :g2, :g3],
+  [:g0, :g1, :g2, :g3, :g73, :g81, :g82, :g83],
+  [:g28, :g1, :g2, :g3, :g73, :g81, :g82, :g83],
+  [:g80, :g73, :g81, :g82, :g83],
   [:g28, :g53],
   [:g20, :g21],
   [:g43, :g49],
   [:g90, :g91],
+  [:g98, :g99],
   [:m3, :m4, :m5],
   [:m7, :m9],
   [:m8, :m9],

@@ -70,3 +70,38 @@ test "codes that contradict each other are refused" {
   expect refusal("G0 G90 g1") == "G0 conflicts with G1"
   expect refusal("G0 G17 G21 G40 G49 G80 G90 M3 M7 M8") == "accepted"
 }
+
+// As the README lists them.
+const supported = """
+  G0 G1 G2 G3 G4 G17 G20 G21 G28 G40 G43 G49 G53 G54 G73 G80 G81 G82 G83 G90 G91 G94 G98 G99
+  M0 M1 M2 M3 M4 M5 M6 M7 M8 M9 M30
+  """
+
+test "no other code is accepted" {
+  for number in 0..1000 {
+    for name in ["G{number}", "M{number}"] {
+      expect (refusal(name) == "accepted") == supported.words().has(name)
+    }
+  }
+}
+
+fn is_cycle(code: Str) -> Bool { code is "G73" | "G81" | "G82" | "G83" }
+
+fn is_motion(code: Str) -> Bool { code is "G0" | "G1" | "G2" | "G3" or is_cycle(code) }
+
+fn contradicts(a: Str, b: Str) -> Bool {
+  pairs = "G20/G21 G28/G53 G43/G49 G90/G91 G98/G99 M3/M4 M3/M5 M4/M5 M7/M9 M8/M9"
+  pairs.words().has("{a}/{b}")
+    or (is_motion(a) and is_motion(b) and a != b)
+    or (a == "G28" and is_motion(b) and b != "G0")
+    or (a == "G80" and is_cycle(b))
+}
+
+test "any two codes may share a line, unless they contradict each other" {
+  for a in supported.words() {
+    for b in supported.words() {
+      is_bad = contradicts(a, b) or contradicts(b, a)
+      expect refusal("{a} {b}") == if is_bad { "{a} conflicts with {b}" } else { "accepted" }
+    }
+  }
+}

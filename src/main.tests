@@ -764,3 +764,57 @@ test "a program may have plain moves around it, and its home is still the start"
     expect ask("ann", "move last 6\n", "move") == ["move 6 clear removed 65"]
   })
 }
+
+const slot_and_holes = """
+  %
+  O1001 (SLOT AND HOLES; PART #7)
+  N10 G90 G94 G17 G49 G40 G80 G21
+  N20 G28 G91 Z0.
+  N30 G90 T1 M06
+  N40 S5000 M03 T2
+  N50 G54 G00 X-10. Y10.
+  N60 G43 Z-4. H01 M08
+  N70 G01 X70. F400. ; the slot (all of it
+  N80 G28 G91 Z0.
+  N90 G90 M06
+  N100 G00 X20. Y30.
+  N110 G43 Z15. H02
+  N120 G98 G83 Z-5. R2. Q1.
+  N130 X40.
+  N140 G80
+  N150 G53 G00 Z0.
+  N160 M30
+  %
+  """
+
+// A clamp stands between the holes, and the program's lines end with CR LF.
+fn over_a_clamp(program: Str) -> Text {
+  "{plate}\nclamp 28 28 32 32 25\ngcode 0 0 20\n{program.replace("\n", "\r\n")}\r\nend"
+}
+
+test "a whole program is checked as it goes to the machine" {
+  with_server(() => {
+    (_, status) = watch(over_a_clamp(slot_and_holes))
+    expect status
+      == "status finished verdict clear checked 18 of 18 warnings 0 removed 1570 left 46430"
+    expect ask("ann", "move last 5\nmove last 16\n", "move 16")
+      == ["move 5 clear removed 1440 line 9", "move 16 clear removed 65 line 15"]
+  })
+}
+
+test "under G99, its drill hits the clamp between the holes" {
+  with_server(() => {
+    (warnings, _) = watch(over_a_clamp(slot_and_holes.replace("G98", "G99")))
+    expect warnings == ["warning 14 clamp 2 cutter line 15"]
+  })
+}
+
+test "a program that's cut short anywhere before its M30 is whole is never run" {
+  with_server(() => {
+    whole = (slot_and_holes.find_bytes("M30") else panic("it has an M30")) + 3
+    for size in 0..whole {
+      reply = write_bytes("client-{size}", "{over_a_clamp(slot_and_holes[..size])}\nrun\n", 1s)
+      expect reply.bytes().starts_with("error line ") and reply.is_closed()
+    }
+  })
+}

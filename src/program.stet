@@ -20,7 +20,10 @@ type Ticks = Int where -max_ticks <= it <= max_ticks
 data Place { x: Ticks, y: Ticks, z: Ticks }
 
 // What a line with an axis does.
-type Mode = rapid | line | arc(is_clockwise: Bool) | homing
+type Mode = rapid | line | arc(is_clockwise: Bool) | drilling | homing
+
+// What a drilling cycle keeps from hole to hole. `initial` is the height before its first.
+data Cycle { initial: Ticks, r: Ticks, z: Ticks }
 
 // One move, as a plain line would give it.
 pub data Step { motion: Motion, to: Point }
@@ -30,8 +33,10 @@ pub type Program {
   home: Place,
   position: Place,
   mode: Mode? = none,
+  cycle: Cycle? = none,
   is_inches: Bool = false,
   is_incremental: Bool = false,
+  retracts_to_r: Bool = false,
   pub readonly tool: Size,    // The number of the tool in use.
   picked_tool: Size? = none,  // The one that M6 would change to.
   pub readonly has_ended: Bool = false,
@@ -54,6 +59,7 @@ pub fn Program.follow(edit self, line: Line) -> List<Step> {
     :rapid => [@go(:rapid, @target(line))]
     :line => [@go(:line, @target(line))]
     :arc(is_clockwise) => [@turn(line, is_clockwise)]
+    :drilling => @drill(line)
     :homing => @go_home(line)
   }
 }
@@ -70,12 +76,16 @@ fn Program.set_modes(edit self, line: Line) {
       :g0 => @mode = :rapid
       :g1 => @mode = :line
       :g2 | :g3 => @mode = :arc(code is :g2)
+      :g73 | :g81 | :g82 | :g83 => @mode = :drilling
+      :g98 | :g99 => @retracts_to_r = code is :g99
       :g20 | :g21 => @is_inches = code is :g20
       :g90 | :g91 => @is_incremental = code is :g91
       :g4 | :g28 | :g43 | :g53 | :g80 | :m2 | :m6 | :m30 => {}  // These are dealt with elsewhere.
       :g17 | :g40 | :g49 | :g54 | :g94 | :m0 | :m1 | :m3 | :m4 | :m5 | :m7 | :m8 | :m9 => {}
     }
   }
+
+  if @mode is not some(:drilling) { @cycle = none }
 }
 
 // A word that nothing here uses might mean something to the machine.
@@ -102,8 +112,10 @@ fn Program.uses(self, line: Line, letter: u8) -> Bool {
     'N' | 'O' | 'F' | 'S' | 'T' | 'X' | 'Y' | 'Z' => true
     'H' => line.has(:g43)
     'I' | 'J' => mode is some(:arc(_))
+    'R' if mode is some(:drilling) => line.has_any_letter("XYZ")
     'R' => mode is some(:arc(_)) and not line.has_any_letter("IJ")
-    'P' => line.has(:g4)
+    'P' => mode is some(:drilling) or line.has(:g4)
+    'Q' => mode is some(:drilling)
     else => false
   }
 }
@@ -140,6 +152,23 @@ fn Program.measure(self, line: Line, letter: u8, origin: Ticks) -> Ticks? {
 fn Program.go(edit self, motion: Motion, to: Place) -> Step {
   @position = to
   Step { motion, to: Point { x: rounded(to.x), y: rounded(to.y), z: rounded(to.z) } }
+}
+
+fn Program.drill(edit self, line: Line) -> List<Step> {
+  if @is_incremental { fail BadLine { why: "drilling needs G90" } }
+  r = @measure(line, 'R', @zero.z) else @cycle?.r else fail BadLine { why: "a hole needs an R" }
+  z = @measure(line, 'Z', @zero.z) else @cycle?.z else fail BadLine { why: "a hole needs a Z" }
+  if z > r { fail BadLine { why: "a hole's Z can't be above its R" } }
+  initial = @cycle?.initial else @position.z
+  @cycle = Cycle { initial, r, z }
+
+  above = Place { ..@target(line), z: @position.z }
+  [
+    @go(:rapid, above),
+    @go(:rapid, Place { ..above, z: r }),
+    @go(:line, Place { ..above, z }),
+    @go(:rapid, Place { ..above, z: if @retracts_to_r { r } else { max(r, initial) } }),
+  ]
 }
 
 fn Program.go_home(edit self, line: Line) -> List<Step> {

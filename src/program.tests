@@ -212,3 +212,56 @@ test "G28 and G53 need an axis, and G53 a straight move under G90" {
   expect refusal(each("G28", "G0 G53")) == "G28 and G53 need X, Y or Z"
   expect refusal(each("G53 Z0", "G91\nG53 G0 Z0", "G2 G53 Z0 I1")) == "G53 needs G90, and G0 or G1"
 }
+
+// The plain lines for a hole. `heights` are those that its four moves end at.
+fn hole(xy: Str, heights: [Int]) -> Text {
+  List.filled_by(4, i => "{if i == 2 { "line" } else { "rapid" }} {xy} {heights[i]}\n").join("")
+}
+
+test "each hole is four moves, and Z and R last" {
+  expect_moves(
+    "{each("G81", "G82 P1", "G83 Q1", "G73 Q.5 P2")} X5 Z-5 R2\nY6\nQ2\nZ-7 Q1\nG83\nX8 R3",
+    hole("5 2", [100, 22, 15, 100])
+      + hole("5 6", [100, 22, 15, 100])
+      + hole("5 6", [100, 22, 13, 100])
+      + hole("8 6", [100, 23, 13, 100]),
+  )
+}
+
+test "a drill comes out to R under G99, and otherwise as high as before the first hole" {
+  expect_moves(
+    "G99 G81 Z-5 R2\nX5\nG98 G82 X6\nX7 R90\nX8 R2",
+    hole("1 2", [100, 22, 15, 22])
+      + hole("5 2", [22, 22, 15, 22])
+      + hole("6 2", [22, 22, 15, 100])
+      + hole("7 2", [100, 110, 15, 110])
+      + hole("8 2", [110, 22, 15, 100]),
+  )
+}
+
+test "G80 and G0 to G3 end a cycle" {
+  ended = "G99 G81 Z-5 R2\n{each("G80", "G0", "G1", "G2", "G3")}\nG98 G81"
+  expect refusal("{ended} X5 Z-5") == "a hole needs an R"
+  expect refusal("{ended} X5 R1") == "a hole needs a Z"
+  expect_moves("{ended} Z-5 R1", hole("1 2", [100, 22, 15, 22]) + hole("1 2", [22, 21, 15, 22]))
+}
+
+test "a cycle outlasts G28, and a change of tool or units" {
+  expect_moves(
+    "G0 Z10\nG81 Z-5 R2\nG91 G28 Z0\nG90 G20 T2 M6 X1",
+    "rapid 1 2 30\n{hole("1 2", [30, 22, 15, 30])}rapid 1 2 30\nrapid 1 2 100\nuse 2\n"
+      + hole("25.4 2", [100, 22, 15, 30]),
+  )
+}
+
+test "a hole goes downward, under G90" {
+  expect refusal("G81 Z2 R2") == "accepted"
+  expect refusal(each("G81 Z3 R2", "G81 Z1 R2\nX5 R0")) == "a hole's Z can't be above its R"
+  expect refusal(each("G91 G81 Z-5 R-3", "G81 Z-5 R2\nG91 X5")) == "drilling needs G90"
+}
+
+test "a cycle has no use for I, or for R without a hole" {
+  expect refusal("G81 Z-5 R2 I1") == "nothing on this line uses I"
+  expect refusal(each("G81 R2", "G81 Z-5 R2\nR3", "G81 Z-5 R2\nG28 Z5 R3"))
+    == "nothing on this line uses R"
+}
