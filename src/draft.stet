@@ -4,7 +4,7 @@ import ./gcode
 import ./grid { CellCount, Grid, max_cells, max_cells_per_side }
 import ./job { Job }
 import ./move { Motion, Move, Point }
-import ./program { Program }
+import ./program { Program, Step }
 import ./shape { CoversNoCell, OutsideBlock, Rectangle, Shape }
 import ./tool { PointAngle, Tip, Tool }
 import ./units { Height, Length }
@@ -210,6 +210,14 @@ fn Draft.set_tolerance(edit self, depth: Height) {
   @has_tolerance = true
 }
 
+spec fn Draft.is_plain_move(self, made: Move, from: Point?, motion: Motion, to: Point) -> Bool {
+  @tool is some(number)
+    and made.tool == @tools.get(number)
+    and made.from == from
+    and made.motion == motion
+    and made.to == to
+}
+
 fn Draft.add_move(edit self, motion: Motion, to: Point) {
   number = @tool else fail BadLine { why: "a move needs a `use` line before it" }
   from = @position else fail BadLine { why: "a move needs a `start` line before it" }
@@ -245,6 +253,18 @@ pub fn Draft.next_program_line(self) -> Int? {
 
 // Adds a line of the program, or the `end` that follows it.
 pub fn Draft.add_program_line(edit self, text: [u8]) {
+  // Nothing ends a program but an `end` that follows its M2 or M30.
+  claim if @program is none {
+    old @program is some(last) and last.has_ended and @job.program_lines.size > 0
+  }
+
+  // The job's moves keep up with the program, so the last of them ends where the program is.
+  claim if succeeds and old @program is some(before) and @program is some(after) {
+    if old @position is some(from) and before.is_at(from) {
+      @position is some(to) and after.is_at(to)
+    }
+  }
+
   edit program = @program else panic("a program is arriving")
   if is_end(text) {
     if not program.has_ended { fail BadLine { why: "a program has to end with M2 or M30" } }
@@ -256,6 +276,21 @@ pub fn Draft.add_program_line(edit self, text: [u8]) {
   steps = program.follow(gcode.read(text))
   @use_tool(program.tool)
   @lines_followed += 1
+  @add_steps(steps)
+}
+
+fn Draft.add_steps(edit self, steps: [Step]) {
+  claim @program == old @program
+  claim if succeeds { @position == (steps.last()?.to else old @position) }
+
+  // Each step becomes the move that its plain line would, and none is left out.
+  claim if succeeds {
+    @job.moves.size == old @job.moves.size + steps.size and every i, step in steps {
+      from = if i == 0 { old @position } else { steps[i - 1].to }
+      @is_plain_move(@job.moves[old @job.moves.size + i], from, step.motion, step.to)
+    }
+  }
+
   for step in steps {
     @add_move(step.motion, step.to)
     @job.program_lines.push(@lines_followed)
@@ -268,4 +303,10 @@ fn is_end(text: [u8]) -> Bool {
   text.trim_start().starts_with("end") and words.split(text) == ["end"]
 }
 
-pub fn Draft.finish(take self) -> Job { take @job }
+pub spec fn Draft.is_in_program(self) -> Bool { @program is not none }
+
+pub fn Draft.finish(take self) -> Job {
+  proved require not @is_in_program()
+
+  take @job
+}

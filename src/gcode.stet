@@ -82,6 +82,15 @@ pub fn Line.whole_number(self, letter: u8) -> Size? {
 pub fn Line.is_empty(self) -> Bool { @codes.is_empty() and @numbers.is_empty() }
 
 pub fn read(text: [u8]) -> Line {
+  // An editor that ends lines at a CR would show what follows as a line of its own.
+  claim if succeeds {
+    every cr in 0..text.size {
+      every at in cr + 1..text.size {
+        if text[cr] == '\r' { text[at] is ' ' | '\t' | '\r' }
+      }
+    }
+  }
+
   if text.cut('\r').1 is some(rest) and rest.skip(0, blanks) < rest.size {
     fail BadLine { why: "there's text after a CR, so end each line with LF or CR LF" }
   }

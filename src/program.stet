@@ -20,7 +20,7 @@ type Ticks = Int where -max_ticks <= it <= max_ticks
 data Place { x: Ticks, y: Ticks, z: Ticks }
 
 // What a line with an axis does.
-type Mode = rapid | line | arc(is_clockwise: Bool) | drilling | homing
+type Mode = rapid | line | arc(is_clockwise: Bool) | drilling
 
 // What a drilling cycle keeps from hole to hole. `initial` is the height before its first.
 data Cycle { initial: Ticks, r: Ticks, z: Ticks }
@@ -42,11 +42,57 @@ pub type Program {
   pub readonly has_ended: Bool = false,
 }
 
+// Says that a point is where the program is, to the nearest micrometer, with halves upward.
+pub spec fn Program.is_at(self, point: Point) -> Bool {
+  rounds_to(@position.x, point.x)
+    and rounds_to(@position.y, point.y)
+    and rounds_to(@position.z, point.z)
+}
+
+spec fn rounds_to(ticks: Int, micrometers: Int) -> Bool {
+  -5000 <= ticks - 10_000 * micrometers < 5000
+}
+
+// The ticks in a line's word, or 0 if it has none.
+spec fn length_in(line: Line, letter: u8, is_inches: Bool) -> Int {
+  millionths = line.numbers.get(letter) else 0
+  if is_inches { 254 * millionths } else { 10 * millionths }
+}
+
 pub fn Program.new(zero: Point, home: Point, position: Point, tool: Size) -> Program {
+  claim result.is_at(position) and not result.has_ended
+
   Program { zero: place_of(zero), home: place_of(home), position: place_of(position), tool }
 }
 
 pub fn Program.follow(edit self, line: Line) -> List<Step> {
+  // Rounding never adds up. An increment is added exactly, and a line's last move ends at that sum,
+  // rounded once.
+  claim if succeeds and @is_incremental and not line.has(:g28) {
+    @position.x == old @position.x + length_in(line, 'X', @is_inches)
+      and @position.y == old @position.y + length_in(line, 'Y', @is_inches)
+      and @position.z == old @position.z + length_in(line, 'Z', @is_inches)
+  }
+
+  claim if succeeds {
+    if result.last() is some(step) { @is_at(step.to) } else { @position == old @position }
+  }
+
+  // No line with an axis is passed over, and no word whose letter means nothing here.
+  claim if succeeds {
+    every letter, _ in line.numbers {
+      letter is 'N' | 'O' | 'F' | 'S' | 'T' | 'H' | 'P' | 'Q'
+        or (letter is 'X' | 'Y' | 'Z' | 'I' | 'J' | 'R' and result.size > 0)
+    }
+  }
+
+  // A program ends at M2 or M30 and nowhere else, and no words follow.
+  claim if succeeds {
+    @has_ended == (old @has_ended or line.has(:m2) or line.has(:m30))
+  }
+
+  claim if old @has_ended and (line.codes.size > 0 or line.numbers.size > 0) { fails }
+
   if line.is_empty() { return [] }
   if @has_ended { fail BadLine { why: "no words may follow M2 or M30" } }
   @set_modes(line)
@@ -55,18 +101,13 @@ pub fn Program.follow(edit self, line: Line) -> List<Step> {
   @has_ended = line.has(:m2) or line.has(:m30)
 
   if not line.has_any_letter("XYZIJR") { return [] }
-  match @mode_for(line) else fail BadLine { why: "a move needs a code such as G0 or G1" } {
+  if line.has(:g28) { return @go_home(line) }
+  match @mode else fail BadLine { why: "a move needs a code such as G0 or G1" } {
     :rapid => [@go(:rapid, @target(line))]
     :line => [@go(:line, @target(line))]
     :arc(is_clockwise) => [@turn(line, is_clockwise)]
     :drilling => @drill(line)
-    :homing => @go_home(line)
   }
-}
-
-// G28 takes its own line's axes, and leaves the mode as it is for the next.
-fn Program.mode_for(self, line: Line) -> Mode? {
-  if line.has(:g28) { :homing } else { @mode }
 }
 
 fn Program.set_modes(edit self, line: Line) {
@@ -107,7 +148,7 @@ fn Program.check_words(self, line: Line) {
 }
 
 fn Program.uses(self, line: Line, letter: u8) -> Bool {
-  mode = @mode_for(line)
+  mode = if line.has(:g28) { none } else { @mode }  // G28 takes its line's axes for itself.
   match letter {
     'N' | 'O' | 'F' | 'S' | 'T' | 'X' | 'Y' | 'Z' => true
     'H' => line.has(:g43)
