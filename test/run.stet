@@ -117,6 +117,31 @@ fn one_move_too_many(port: net.Port) {
   expect_line(reply, "error line 1000005: a job can have at most 1000000 moves")
 }
 
+// Each hole is four moves, and goes a micrometer deeper into the same four cells.
+fn many_holes(count: Int) -> Text {
+  holes = List.filled_by(count, i => "N{i} Z-{decimal.text(i + 1, 3)} (hole {i})\r\n").join("")
+  "block 2 2 300 1\ntool 1 flat 2 400 8\nuse 1\nstart 1 1 301\ngcode 0 0 300\n"
+    + "G81 R1 {holes}M30\nend\n"
+}
+
+fn a_program_of_a_million_moves(port: net.Port) {
+  var client = Client(port)
+  _ = client.start(many_holes(250_000))
+  expect_line(client.ask("move last 999999"), "move 999999 clear removed 0.004 line 250000")
+  expect_line(
+    client.ask("watch last"),
+    "status finished verdict clear checked 1000000 of 1000000 warnings 0 removed 1000 left 200",
+  )
+  expect_line(client.ask("drop last"), "dropped")
+
+  // An error's line is counted from the start of its connection.
+  client = Client(port)
+  expect_line(
+    client.ask("{many_holes(250_001)}run"),
+    "error line 250006: program line 250001: a job can have at most 1000000 moves",
+  )
+}
+
 // A run of this holds about 150 MB, once it has a checkpoint for each move.
 fn eight_plunges() -> Text {
   plunges = List.filled_by(8, i => "line 1 1 {49 - i}\n").join("")
@@ -210,6 +235,7 @@ fn main() {
     a_huge_move_holds_up_nobody(port)
     a_crash_is_told_before_the_huge_move_that_follows_it(port)
     one_move_too_many(port)
+    a_program_of_a_million_moves(port)
   })
 
   little_memory = exec.EnvVar { name: "STET_MEMORY", value: "480M" }
