@@ -34,7 +34,8 @@ to make room, and send it again.
 
 ## The protocol
 It's lines of text over TCP, with no sign-in and no encryption. `#` begins a comment. Lengths are
-millimeters with up to three decimals, and volumes are exact cubic millimeters.
+millimeters with up to three decimals, and volumes are exact cubic millimeters. The lines of a
+[G-code program](#sending-a-g-code-program) have rules of their own.
 
 A line ends with LF or CR LF. Outside a comment, any other CR is a space. In a comment, only spaces,
 tabs and more CRs may follow one. Anything else makes the line bad, even if it's a command, since an
@@ -59,11 +60,83 @@ A job begins with `block` and ends with `run`, whose reply is `run ID moves COUN
 | `rapid X Y Z` | A straight move that mustn't touch metal |
 | `line X Y Z` | A straight cut |
 | `cw X Y Z CX CY`, `ccw X Y Z CX CY` | A cut along an arc or a helix around CX CY. It's a full circle if it ends where it began |
+| `gcode X Y Z` | A G-code program follows, with its zero at that point, and then a line `end` |
 
 The intended shape begins at height 0, and each `part` line replaces what it covers.
 
 Set the tolerance below the thickness of the part's thinnest floor. A floor that's no thicker than the
 tolerance can be cut right through with no warning.
+
+### Sending a G-code program
+A job may hold one program, after `use` and `start`. Send the file just as it goes to the machine,
+between `gcode X Y Z` and `end`. `start` is the machine's home. Plain lines, including moves, may come
+before and after. This is [holes.job](holes.job), whose program has its zero on top of the block:
+
+    block 60 40 20 0.25
+    part box 0 0 60 40 20
+    part disc 20 30 4 15
+    part disc 40 30 4 15
+    clamp 28 28 32 32 25
+    tool 2 flat 4 25 20
+    use 2
+    start 0 0 100
+    gcode 0 0 20
+    %
+    O1001 (TWO HOLES)
+    G90 G17 G21 T2 M06
+    G54 G00 X20. Y30. S5000 M03
+    G43 Z15. H02
+    G99 G83 Z-5. R2. Q1. F200.
+    X40.
+    G80
+    G28 G91 Z0.
+    M30
+    %
+    end
+    run
+    watch last
+    move last 5
+
+G99 keeps the drill low between the holes, where a clamp stands. The server answers:
+
+    run 5f0c2a9e-7b1d-4c3a-9e52-0d8a6b41c7f3 moves 12
+    warning 7 clamp 1 cutter line 7
+    status finished verdict warned checked 12 of 12 warnings 1 removed 130 left 47870
+    move 5 clear removed 65 line 6
+
+Each warning about a program's move, and its `move N VERDICT removed VOLUME`, ends with `line L`.
+That's the line of the file, where the one after `gcode` is 1.
+
+The server takes three things on trust, so check them against your machine:
+- **Rapids are taken as straight.** Many machines move each axis at its own top speed, and so take a
+  bent path that isn't the one that was checked.
+- **`X10` is taken as `X10.`,** ten millimeters or inches. Some machines read it as 0.010.
+- **Length offsets are taken as right,** so Z is always where the tool's tip is.
+
+A word is a letter, in either case, and a number with up to six decimals: `G01`, `X10.`, `z-.5`. A
+line's words may come in any order, with or without spaces between. Comments are in parentheses, or
+follow `;`. A line may be blank, or just `%`. Points round to the nearest micrometer, halves upward.
+
+| Words | Meaning |
+|-|-|
+| G20, G21 | Inches or millimeters, until changed. A program begins with G21 |
+| G90, G91 | Absolute or incremental, until changed. A program begins with G90 |
+| G0, G1, G2, G3 | `rapid`, `line`, `cw` or `ccw`, until changed. A program begins with none. A line with X, Y, Z, I or J makes one move, and an omitted axis stays |
+| I, J | An arc's center, from its start. Each is 0 if omitted |
+| R | Or its radius, negative for more than half a turn, and never a full circle. One that's up to 0.01 mm too short gives a half circle |
+| G81, G82, G83, G73 | Drill, under G90 only. Each line with X, Y or Z makes four moves: a level rapid to above the hole, a rapid to R, one cut down to Z, and a rapid out. Z and R last until G80 or G0 to G3 ends the cycle. P and Q change nothing |
+| G98, G99 | The rapid out is to R under G99. Under G98, the default, it's to the higher of R and the height before the first hole |
+| G28 | Two rapids: to its line's point, and then home along just the axes that it names, at least one |
+| G53 | Under G90, measures its own line's G0 or G1 from home |
+| T, M6 | T picks a tool, and M6 changes to it, before its line's move |
+| G43 | Needs an H that's the number of the tool in use |
+| M2, M30 | One has to be on the last line with words, and no earlier, so a truncated file is refused |
+| N, O, F, S, G17, G40, G49, G54, G94, G4 with P, M0, M1, M3 to M5, M7 to M9 | These change nothing |
+
+Anything else is a bad line, such as G41, G18, G55, `/` or `#`, which begins no comment here. So are an
+unclosed comment, text after a CR, a repeated letter other than G or M, conflicting codes, a missing or
+unused word, and the `end` of a program with no moves. A plain line's limits apply too. The reply is
+`error line N: program line L: WHY`.
 
 ### Choosing a cell size
 The block is only looked at in the center of each cell, so a cut or a crash that stays between centers
@@ -156,6 +229,16 @@ These are proved for every job, wherever the code doesn't stop with a panic:
   That a second or a late `tolerance` line is refused is only tested.
 - **A comment can't hide a move behind a CR.** A line is refused if its comment has a CR that's
   followed by anything but spaces, tabs and CRs. That each move's line becomes a move is only tested.
+  In a program, no line is read as G-code if it has such text after any CR.
+- **Rounding never adds up in a program.** Under G91, each line but a G28 adds exactly its X, Y and Z
+  to an unrounded position, and the job's last move ends at the micrometer that's nearest to that.
+  Reading the numbers, and knowing whether G91 and G20 are in force, is only tested.
+- **A program's moves join the job as plain moves,** in order, each from where the last one ended and
+  with the tool in use. So all of the above holds for them too. Which moves a line of G-code makes,
+  which tool it picks and which line a reply names are only tested.
+- **A job is never run with part of a program.** The program has to have had a move and its M2 or M30,
+  with no words after. Of the words that are read from a line, one with an unknown letter is refused,
+  and X, Y, Z, I, J or R makes a move or is refused. The other refusals are only tested.
 
 The proofs about crashes and the tolerance stop at these places:
 - They take on trust the geometry of one stroke at one cell or clamp: which cells it passes over, how
@@ -178,11 +261,15 @@ The rest is only tested:
   places. The formulas and the advice below it come from geometry.
 - Reading jobs is tested by garbling each word of each kind of line, and by mixing its line endings.
   The cells that a box or a disc covers are compared with exact arithmetic.
+- Drawn tool paths are written both as G-code and as plain lines, and have to give the same job. Every
+  G and M code below 1000 is tried, as is every pair of the known ones, and a program is cut short at
+  each byte.
 - Wording replies, waiting, streaming, quotas, shutting down and a run that fails by a panic are
   tested on a simulated network, with clients that race.
 - test/run.stet gives the built server the largest block and a million moves, with 50 clients asking
-  for sections at once. It checks that a huge move doesn't hold back an earlier warning. With little
-  memory, it checks that new runs replace old ones, and that runs which don't fit fail.
+  for sections at once, and a program of a million moves. It checks that a huge move doesn't hold back
+  an earlier warning. With little memory, it checks that new runs replace old ones, and that runs which
+  don't fit fail.
 
 On the largest grid, a 6 mm ball makes about 12,000 short moves a second, and a section of a million
 such moves takes about 50 ms.

@@ -818,3 +818,17 @@ test "a program that's cut short anywhere before its M30 is whole is never run" 
     }
   })
 }
+
+const holes: [u8] = embed "../holes.job"
+
+test "the README's program hits its clamp" {
+  with_server(() => {
+    lines = ask("ann", holes.utf8_lossy(), "move")
+    expect lines[0].ends_with(" moves 12")
+      and lines[1..] == [
+        "warning 7 clamp 1 cutter line 7",
+        "status finished verdict warned checked 12 of 12 warnings 1 removed 130 left 47870",
+        "move 5 clear removed 65 line 6",
+      ]
+  })
+}
