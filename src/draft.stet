@@ -238,6 +238,13 @@ fn Draft.add_move(edit self, motion: Motion, to: Point) {
 }
 
 fn Draft.begin_program(edit self, zero: Point) {
+  claim if succeeds {
+    @program is some(begun)
+      and @position is some(from)
+      and begun.is_at(from)
+      and not begun.has_ended
+  }
+
   if not @job.program_lines.is_empty() { fail BadLine { why: "a job has only one program" } }
   tool = @tool else fail BadLine { why: "a program needs a `use` line before it" }
   (some(home), some(position)) = (@home, @position)
