@@ -1,13 +1,9 @@
 # Notes
 
 ## Open questions about the spec
-- Should `G4 P1 X5` be refused? G4 with P changes nothing, so it's checked as a move to X5. Some
-  machines take that X for a time, and stay where they are.
-- Should an arc with I or J be refused if its ends differ, but round to the same point? It's checked
-  as its plain line would be, as a full circle. A machine that counts less than a micrometer may
-  hardly move, and leave metal that the check took away.
-- Should G80 go back to the last of G0 to G3? `G80 X5` has to be refused, so G80 is taken to leave no
-  kind of move in force, and an `X5` on the next line is refused too.
+- Should a move whose warnings are all repeats get a verdict of its own? Under `quiet` a repeat is to be
+  dropped as if it had never been found, which would make that move `clear`. Rule 5 forbids that, so
+  `move` still calls it `warned`, and sends no warning with it.
 
 ## Rules that must always hold
 1. Metal never grows back: no move raises any cell of the block.
@@ -25,6 +21,8 @@
 11. A G-code program is checked just as its moves would be as plain lines.
 12. However many incremental moves there are, rounding never adds up.
 13. A program with anything that the server doesn't follow never runs.
+14. With `quiet`, the first warning of each kind is still sent, and so is one as deep as the deepest.
+15. `quiet` changes no amount and no cross section.
 
 ## Other rules
 - A cell is the point at its center. So rules 5 and 7 only hold at the centers, and README.md says how
@@ -58,6 +56,10 @@
   that metal. A holder removes none, and a clamp is never cut.
 - A move gets at most one warning of each kind, and names one clamp for its cutter and one for its
   holder.
+- `quiet` only drops warnings, and never finds others. So if a move hits two clamps, and the one that
+  it names is a repeat, the other isn't named in its place.
+- The N moves of `quiet N` are the job's moves, whether or not they cut. An arc is one, and a drilled
+  hole is four.
 - A tool cuts along its whole length. Its holder is wider than it, and goes up without end.
 - A clamp fills everything below its top. Cutting through the block's bottom isn't a warning, unless
   a clamp is there, or the intended shape is there and is thicker than the tolerance.
@@ -91,6 +93,10 @@
 - The 10 m limit is on a point or an arc's center as measured on the block, once it's rounded.
 - An arc's center is worked out from its unrounded ends, and then rounded. An arc with R is refused if
   its ends are so close that rounding would join them, or send it the other way round.
+- An arc with I or J is refused if its ends differ in X or Y, but round to the same X and Y. One whose X
+  and Y end exactly where they began is a full circle, whatever its Z does.
+- G4 is refused on a line that would make a move, even one of no length, a hole or a G28.
+- G80 leaves no kind of move in force, so a bare `X5` is refused on its line or after it.
 - A hole's Z may not be above its R. In a cycle, R is unused on a line that drills no hole. Outside
   one, Q is unused, and so is P without G4.
 - Going from one cycle straight to another keeps Z, R and the height before the first hole. So do G28,
