@@ -131,7 +131,8 @@ follow `;`. A line may be blank, or just `%`. Points round to the nearest microm
 | T, M6 | T picks a tool, and M6 changes to it, before its line's move |
 | G43 | Needs an H that's the number of the tool in use |
 | M2, M30 | One has to be on the last line with words, and no earlier, so a truncated file is refused |
-| N, O, F, S, G17, G40, G49, G54, G94, G4 with P, M0, M1, M3 to M5, M7 to M9 | These change nothing |
+| G4 | Needs a P, and changes nothing. Its line may not make a move, since some machines take its X for a time |
+| N, O, F, S, G17, G40, G49, G54, G94, M0, M1, M3 to M5, M7 to M9 | These change nothing |
 
 Anything else is a bad line, such as G41, G18, G55, `/` or `#`, which begins no comment here. So are an
 unclosed comment, text after a CR, a repeated letter other than G or M, conflicting codes, a missing or

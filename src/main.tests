@@ -832,3 +832,22 @@ test "the README's program hits its clamp" {
       ]
   })
 }
+
+// The tool begins beside the block, a millimeter below the top of the part.
+const too_deep = """
+  block 60 40 20 0.25
+  part box 0 0 60 40 18
+  tool 1 flat 6 25 20
+  use 1
+  start -5 10 17
+  """
+
+fn after_a_rapid(line: Str) -> Text { "{too_deep}\ngcode 0 0 20\nG0 Z5\n{line}\nM30\nend\nrun\n" }
+
+test "a dwell is a bad line if it would move too" {
+  with_server(() => {
+    expect send("bob", after_a_rapid("G4 P1")).ends_with(" moves 1\n")
+    expect last_reply(after_a_rapid("G4 P1 X5"))
+      == "error line 8: program line 2: G4 can't be on a line that makes a move\n"
+  })
+}

@@ -86,6 +86,9 @@ pub fn Program.follow(edit self, line: Line) -> List<Step> {
     }
   }
 
+  // A dwell is never checked as a move.
+  claim if succeeds and line.has(:g4) { result.is_empty() }
+
   // A program ends at M2 or M30 and nowhere else, and no words follow.
   claim if succeeds {
     @has_ended == (old @has_ended or line.has(:m2) or line.has(:m30))
@@ -101,6 +104,12 @@ pub fn Program.follow(edit self, line: Line) -> List<Step> {
   @has_ended = line.has(:m2) or line.has(:m30)
 
   if not line.has_any_letter("XYZIJR") { return [] }
+
+  // Some machines take a dwell's X for its time, and stay where they are.
+  if line.has(:g4) {
+    fail BadLine { why: "G4 can't be on a line that makes a move" }
+  }
+
   if line.has(:g28) { return @go_home(line) }
   match @mode else fail BadLine { why: "a move needs a code such as G0 or G1" } {
     :rapid => [@go(:rapid, @target(line))]

@@ -73,8 +73,27 @@ test "a move needs a code that says what kind it is" {
 
 test "some words change nothing" {
   code = each("G17", "G40", "G49", "G54", "G94", "M0", "M1", "M3", "M4", "M5", "M7", "M8", "M9")
-  word = each("N10", "O1001", "F400.", "S5000", "G4 P1.5")
+  word = each("N10", "O1001", "F400.", "S5000")
   expect_moves("{word} {code}\nG1 {word} X5 {code}\nX6", "line 5 2 100\nline 6 2 100")
+  expect_moves("G4 P1.5 {code}\nG1 G4 P1.5 {word}\nX5\nG4 P1\nX6", "line 5 2 100\nline 6 2 100")
+}
+
+test "G4 can't be on a line that makes a move of any kind" {
+  move = each(
+    "G0 X5",
+    "G1 X1",
+    "G1\nY5",
+    "G91 G1\nZ0",
+    "G2 I5",
+    "G3\nJ5",
+    "G2 X9 R5",
+    "G28 Z5",
+    "G53 G0 Z0",
+    "G82 Z-5 R2",
+    "G81 Z-5 R2\nX5",
+  )
+  expect refusal(move) == "accepted"
+  expect refusal("{move} G4 P1") == "G4 can't be on a line that makes a move"
 }
 
 test "a word has to be used" {
