@@ -122,7 +122,7 @@ follow `;`. A line may be blank, or just `%`. Points round to the nearest microm
 | G20, G21 | Inches or millimeters, until changed. A program begins with G21 |
 | G90, G91 | Absolute or incremental, until changed. A program begins with G90 |
 | G0, G1, G2, G3 | `rapid`, `line`, `cw` or `ccw`, until changed. A program begins with none. A line with X, Y, Z, I or J makes one move, and an omitted axis stays |
-| I, J | An arc's center, from its start. Each is 0 if omitted |
+| I, J | An arc's center, from its start. Each is 0 if omitted. It's a full circle if it ends at exactly the X and Y where it began, and a bad line if its ends only round to the same X and Y |
 | R | Or its radius, negative for more than half a turn, and never a full circle. One that's up to 0.01 mm too short gives a half circle |
 | G81, G82, G83, G73 | Drill, under G90 only. Each line with X, Y or Z makes four moves: a level rapid to above the hole, a rapid to R, one cut down to Z, and a rapid out. Z and R last until G80 or G0 to G3 ends the cycle. P and Q change nothing |
 | G98, G99 | The rapid out is to R under G99. Under G98, the default, it's to the higher of R and the height before the first hole |

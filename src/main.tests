@@ -851,3 +851,11 @@ test "a dwell is a bad line if it would move too" {
       == "error line 8: program line 2: G4 can't be on a line that makes a move\n"
   })
 }
+
+test "an arc is a bad line if only rounding would make it a full circle" {
+  with_server(() => {
+    expect send("bob", after_a_rapid("G2 X-5 J-5")).ends_with(" moves 2\n")
+    expect last_reply(after_a_rapid("G2 X-5.0004 J-5"))
+      == "error line 8: program line 2: an arc's ends differ, but round to the same X and Y\n"
+  })
+}

@@ -89,6 +89,13 @@ pub fn Program.follow(edit self, line: Line) -> List<Step> {
   // A dwell is never checked as a move.
   claim if succeeds and line.has(:g4) { result.is_empty() }
 
+  // Rounding never joins an arc's ends, which would make a full circle of it.
+  claim if succeeds and result.last() is some(step) and step.motion is :arc(_, _, _) {
+    if rounds_to(old @position.x, step.to.x) and rounds_to(old @position.y, step.to.y) {
+      @position.x == old @position.x and @position.y == old @position.y
+    }
+  }
+
   // A program ends at M2 or M30 and nowhere else, and no words follow.
   claim if succeeds {
     @has_ended == (old @has_ended or line.has(:m2) or line.has(:m30))
@@ -238,6 +245,11 @@ fn Program.turn(edit self, line: Line, is_clockwise: Bool) -> Step {
   (x, y) = if @measure(line, 'R', 0) is some(radius) {
     center_for(radius, from, to, is_clockwise)
   } else {
+    // As a plain line this would be a full circle, where a finer machine might hardly move.
+    if (from.x, from.y) != (to.x, to.y) and rounded_xy(from) == rounded_xy(to) {
+      fail BadLine { why: "an arc's ends differ, but round to the same X and Y" }
+    }
+
     (
       rounded(@measure(line, 'I', from.x) else from.x),
       rounded(@measure(line, 'J', from.y) else from.y),
@@ -287,6 +299,8 @@ fn rounded(ticks: Int) -> Coordinate {
   Coordinate.of((ticks + ticks_per_micrometer / 2).floor_div(ticks_per_micrometer))
     else fail words.bad_coordinate()
 }
+
+fn rounded_xy(place: Place) -> (Coordinate, Coordinate) { (rounded(place.x), rounded(place.y)) }
 
 fn place_of(point: Point) -> Place {
   Place {

@@ -152,6 +152,24 @@ test "an arc with R is never a full circle, even by rounding" {
   expect refusal(arc) == "an arc with R can't end where it began"
 }
 
+test "an arc with I or J is refused if its ends differ, but round to the same X and Y" {
+  arc = each(
+    "G2 X1.000499 J5",
+    "G3 Y1.9995 I5",
+    "G2 X1.000001 Y2.000001 Z4 I3 J4",
+    "G91 G20 G3 Y.000001 I1",
+    "G0 X1.0004\nG2 X1 J5",
+  )
+  expect refusal(arc) == "an arc's ends differ, but round to the same X and Y"
+}
+
+test "it's a full circle if it ends exactly where it began, and an arc if its ends round apart" {
+  expect_moves("G2 X1 Y2 Z4 J5\nZ4.0004 J5", "cw 1 2 24 1 7\ncw 1 2 24 1 7")
+  expect_moves("G0 X1.0004\nG2 X1.0004 J5", "rapid 1 2 100\ncw 1 2 100 1 7")
+  expect_moves("G3 X1.0005 Y2.0004 J5", "ccw 1.001 2 100 1 7")
+  expect_moves("G2 X1.0004 Y2.0005 I5", "cw 1 2.001 100 6 2")
+}
+
 test "a drawn arc with R has that radius, and turns as far as its sign says" (seed: Int) {
   var rng = random.new(seed)
   for _ in 0..50 {
