@@ -51,6 +51,7 @@ A job begins with `block` and ends with `run`, whose reply is `run ID moves COUN
 | `part disc X Y DIAMETER Z` | The same, for a circle |
 | `part row X Y Z Z …` | The same, for the cell at X Y and those to its right |
 | `tolerance DEPTH` | How far a cut may go into the intended shape, downward or sideways. It's 0 unless you set it, and sideways it's at most a fifth of a cell. A job may have one such line, before its first move. A second or a later one is a bad line |
+| `quiet N` | Drops each warning that [repeats](#hearing-of-a-long-mistake-once) one from the N moves before it. N is from 1 to 100. A job may have one such line, anywhere outside its program, and it applies to all of the job's moves |
 | `clamp X1 Y1 X2 Y2 TOP` | A clamp, on or beside the block. One with a TOP of 0 can stand for the table |
 | `tool N flat DIAMETER LENGTH HOLDER` | A tool that sticks out by LENGTH from a holder that's HOLDER wide |
 | `tool N ball DIAMETER LENGTH HOLDER` | The same, with a round end |
@@ -185,8 +186,8 @@ clamps are numbered from 1, in the order they were sent.
 - `move` and `section` wait for the run to get to their move. If it ends first, the reply is
   `move N unchecked`. A waiting client is sent `progress N of COUNT` every two seconds.
 - PHASE is `running`, `finished`, `canceled` or `failed`, as when the server runs out of memory.
-- VERDICT is `warned` if there's a warning, `clear` if everything was checked and there's none, and
-  otherwise `unchecked`.
+- VERDICT is `warned` if there's a warning, even one that `quiet` dropped, `clear` if everything was
+  checked and there's none, and otherwise `unchecked`.
 - `refused WHY` answers a request that can't be met. `error WHY` closes the connection, and is what
   any bad line gets, so a job never runs with a line missing.
 
@@ -199,6 +200,15 @@ clamps are numbered from 1, in the order they were sent.
 
 A block can have 4,194,304 cells, with 8,192 on a side. A job can have a million moves, 1,000 tools
 and 256 clamps. Coordinates go to 10 m, and a line to 16 KB. [NOTES.md](NOTES.md) has the finer rules.
+
+### Hearing of a long mistake once
+With `quiet N`, a warning is a repeat if one of the N moves just before had a warning of the same kind
+that was at least as deep, even if that was a repeat itself. The kinds are rapid, holder and gouge, and
+each clamp's cutter and holder warnings are two more, with no depth. The place and the tool don't matter.
+
+`watch` and `move` don't send a repeat, and `status` doesn't count it. Its move still crashed, so it's
+never called clear. If all of a move's warnings are repeats, `move` sends just
+`move N warned removed VOLUME`.
 
 ## What's proved, and what's tested
 These are proved for every job, wherever the code doesn't stop with a panic:

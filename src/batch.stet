@@ -2,15 +2,27 @@
 import ./block { Block }
 import ./crashes { are_found, are_right, is_met_by }
 import ./gouges { Gouges }
-import ./inspection { Findings, Warning }
+import ./inspection { Findings, Warning, max_per_move }
 import ./job { Job }
+import ./repeats { Marks, Recent }
 import ./surface
 
 // About how many cells a batch looks at. Each batch also copies the block, so it can't be small.
 const work_per_batch = 10_000_000
 
-// What checking one move found.
-pub data Report { removed: Int, warnings: List<Warning> }
+// What checking one move found. Its repeats aren't sent, but they still keep it from being clear.
+pub data Report { removed: Int, warnings: List<Warning>, is_repeat: Marks = [false; max_per_move] }
+
+pub fn Report.to_send(self) -> List<Warning> {
+  var kept = List<Warning>()
+  for index, warning in @warnings {
+    if not @is_repeat[index] { kept.push(warning) }
+  }
+
+  kept
+}
+
+pub fn Report.count_to_send(self) -> Int { @warnings.size - @is_repeat.count(mark => mark) }
 
 // The reports on some moves in a row, from index `first`, and the block's volume around them.
 pub type Batch {
@@ -25,28 +37,37 @@ pub type Batch {
 
 pub fn Batch.end(self) -> Int { @first + @reports.size }
 
-// A run's block and its gouges, after the same moves.
-pub type Progress { pub readonly block: Frozen<Block>, gouges: Frozen<Gouges> }
+// A run's block, its gouges and its recent warnings, after the same moves.
+pub type Progress { pub readonly block: Frozen<Block>, gouges: Frozen<Gouges>, recent: Recent }
   claim @gouges.precede(@block.job.value, @block.moves_done, 0)
 
 pub fn Progress.new(job: Frozen<Job>) -> Progress {
   claim result.block.job == job
 
   block = Block.uncut(job, job.grid.area())
-  Progress { block: Frozen.of(block), gouges: Frozen.of(Gouges(job.grid)) }
+  Progress {
+    block: Frozen.of(block),
+    gouges: Frozen.of(Gouges(job.grid)),
+    recent: Recent(job.quiet),
+  }
 }
 
 // Checks a batch on a copy, since this block may be a checkpoint.
 pub fn Progress.next_batch(self, limit: Size) -> (Progress, Frozen<Batch>) {
   claim result.0.block.job == @block.job and result.1.job == @block.job.value
 
-  var block = copy @block.value, gouges = copy @gouges.value
-  batch = check_moves(edit block, edit gouges, limit)
-  (Progress { block: Frozen.of(block), gouges: Frozen.of(gouges) }, Frozen.of(batch))
+  var block = copy @block.value, gouges = copy @gouges.value, recent = copy @recent
+  batch = check_moves(edit block, edit gouges, edit recent, limit)
+  (Progress { block: Frozen.of(block), gouges: Frozen.of(gouges), recent }, Frozen.of(batch))
 }
 
 // Checks the block's next move, and more of them up to index `limit` while the work allows.
-pub fn check_moves(edit block: Block, edit gouges: Gouges, limit: Size) -> Batch {
+pub fn check_moves(
+  edit block: Block,
+  edit gouges: Gouges,
+  edit recent: Recent,
+  limit: Size,
+) -> Batch {
   require block.moves_done < limit <= block.job.moves.size
   proved require gouges.precede(block.job.value, block.moves_done, 0)
 
@@ -71,7 +92,9 @@ pub fn check_moves(edit block: Block, edit gouges: Gouges, limit: Size) -> Batch
     next_work = block.job.moves[block.moves_done].work(block.job.grid)
     if next_work > work_per_batch and block.moves_done > first { break }
     work += next_work
-    reports.push(check_next(edit block, edit gouges))
+    var report = check_next(edit block, edit gouges)
+    report.is_repeat = recent.add(report.warnings)
+    reports.push(report)
   }
 
   Batch {

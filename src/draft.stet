@@ -5,6 +5,7 @@ import ./grid { CellCount, Grid, max_cells, max_cells_per_side }
 import ./job { Job }
 import ./move { Motion, Move, Point }
 import ./program { Program, Step }
+import ./repeats { max_window }
 import ./shape { CoversNoCell, OutsideBlock, Rectangle, Shape }
 import ./tool { PointAngle, Tip, Tool }
 import ./units { Height, Length }
@@ -82,6 +83,7 @@ pub fn Draft.add_line(edit self, line: [Str]) {
     ["clamp", x1, y1, x2, y2, top] =>
       @add_clamp(Clamp { outline: read_rectangle(x1, y1, x2, y2), top: words.coordinate(top) })
     ["tolerance", depth] => @set_tolerance(read_height(depth, @job.grid))
+    ["quiet", count] => @set_quiet(words.whole_number(count))
     ["use", number] => @use_tool(words.whole_number(number))
     ["start", x, y, z] => {
       // A second start would be a jump that nothing checks.
@@ -208,6 +210,15 @@ fn Draft.set_tolerance(edit self, depth: Height) {
 
   @job.tolerance = depth
   @has_tolerance = true
+}
+
+fn Draft.set_quiet(edit self, count: Size) {
+  if @job.quiet > 0 { fail BadLine { why: "a job has only one `quiet` line" } }
+  if not (1 <= count <= max_window) {
+    fail BadLine { why: "`quiet` needs a number from 1 to {max_window}" }
+  }
+
+  @job.quiet = count
 }
 
 spec fn Draft.is_plain_move(self, made: Move, from: Point?, motion: Motion, to: Point) -> Bool {

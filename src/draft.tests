@@ -90,6 +90,7 @@ const every_line = """
   part disc 0.5 1.5 1 3
   part row 2.5 0.5 1 2
   clamp 9 -1 6 -3 15
+  quiet 17
   """
 
 test "every number of a job is read into its place, even after the moves" {
@@ -108,6 +109,7 @@ test "every number of a job is read into its place, even after the moves" {
   expect List.filled_by(8, i => job.intended.at(i % 4, i / 4) / 1000) == [4, 4, 1, 2, 3, 4, 4, 0]
   outline = Rectangle { left: 6000, front: -3000, right: 9000, back: -1000 }
   expect job.tolerance == 250 and job.clamps == [Clamp { outline, top: 15_000 }]
+  expect job.quiet == 17
   expect job_of("{every_line}\ntolerance 0.1") fails BadLine { .. }
 }
 
@@ -173,6 +175,18 @@ test "among any lines, a job may have one tolerance, before its first move" {
     expect job_of(text).tolerance == if tolerances == [1] { 500 } else { 0 }
   } else {
     expect job_of(text) fails BadLine { .. }
+  }
+}
+
+test "a job may have one quiet line, from 1 to 100, anywhere outside its program" {
+  lines = every_line.replace("quiet 17", "gcode 0 0 0\nG1 X1\nM2\nend").lines()
+  (at, count) = (each(1..=lines.size), each(1, 100))
+  text = "{lines[..at].join("\n")}\nquiet {count}\n{lines[at..].join("\n")}"
+  if lines[..at].has("gcode 0 0 0") and lines[at..].has("end") {
+    expect job_of(text) fails BadLine { .. }
+  } else {
+    expect job_of(text) == Job { ..job_of(lines.join("\n")), quiet: count }
+    expect refusal("{text}\nquiet {count}") == "a job has only one `quiet` line"
   }
 }
 

@@ -19,6 +19,8 @@ pub type Warning =
   | cutter_on_clamp(index: Int)
   | holder_on_clamp(index: Int)
 
+pub const max_per_move = 5  // A move gets at most one warning of each of those cases.
+
 // The worst of each kind of crash in the strokes of one move, and a clamp that each part hit.
 pub data Findings {
   rapid: Spot? = none,

@@ -2,6 +2,7 @@
 import ./clamp { Clamp }
 import ./grid { Grid }
 import ./move { Move }
+import ./repeats { Window }
 import ./shape { Shape }
 import ./units { Height }
 
@@ -12,6 +13,7 @@ pub data Job {
   grid: Grid,
   intended: Shape,
   tolerance: Height = 0,  // How far a cut may go into the intended shape.
+  quiet: Window = 0,
   clamps: List<Clamp> = [],
   moves: List<Move> = [],
   moves_before_program: Size = 0,

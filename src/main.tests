@@ -859,3 +859,102 @@ test "an arc is a bad line if only rounding would make it a full circle" {
       == "error line 8: program line 2: an arc's ends differ, but round to the same X and Y\n"
   })
 }
+
+test "a slot that's too deep is told of once, however many moves cut it" {
+  with_server(() => {
+    moves = List.filled_by(1400, i => "line {units.mm(50 * i - 4950)} 10 17").join("\n")
+    (warnings, status) = watch("{too_deep}\nquiet 10\n{moves}")
+    expect warnings == ["warning 43 gouge x 0.125 y 9.625 depth 1"]
+    expect status
+      == "status finished verdict warned checked 1400 of 1400 warnings 1 removed 1080 left 46920"
+    expect watch("{too_deep}\n{moves}").0.size == 1216
+  })
+}
+
+// A gouge that gets deeper on move 3. Move 5 goes up, and has no warning.
+const two_depths = """
+  line 10 10 17
+  line 20 10 17
+  line 20 10 16
+  line 30 10 16
+  line 30 10 17
+  line 40 10 17
+  """
+
+test "a warning is sent if it's deeper, or the last one is too many moves back" {
+  with_server(() => {
+    (window, count) = each((1, 3), (2, 2))
+    (warnings, status) = watch("{too_deep}\n{two_depths}\nquiet {window}")
+    expect warnings.size == count and status.contains(" warnings {count} removed 850 ")
+    for index, warning in warnings {
+      (number, depth) = [(1, "1"), (3, "2"), (6, "1")][index]
+      expect warning.starts_with("warning {number} ") and is_gouge(warning, depth)
+    }
+  })
+}
+
+test "a move whose warnings are all repeats sends none, and still isn't clear" {
+  with_server(() => {
+    _ = watch("{too_deep}\n{two_depths}\nquiet 1")
+    expect send("ann", "move last 2\nmove last 5\n")
+      == "move 2 warned removed 180\nmove 5 clear removed 0\n"
+  })
+}
+
+test "a repeat doesn't take its move's other warnings with it" {
+  with_server(() => {
+    (_, status) = watch("{too_deep}\nquiet 2\nline 10 10 17\nrapid 20 10 17")
+    expect status.contains(" warnings 2 ")
+    expect send("ann", "move last 2\n")
+      == "warning 2 rapid x 10.875 y 7.125 depth 3\nmove 2 warned removed 180\n"
+  })
+}
+
+test "each clamp's warnings are of their own kind" {
+  with_server(() => {
+    clamps = "clamp -20 20 -10 24 25\nclamp -20 30 -10 34 25"
+    moves = "line -15 22 17\nline -15 23 17\nline -15 26 30\nline -15 32 30\nline -15 32 24"
+    expect watch("{too_deep}\nquiet 5\n{clamps}\n{moves}").0
+      == ["warning 1 clamp 1 cutter", "warning 5 clamp 2 cutter"]
+  })
+}
+
+test "repeats run on into a program, and out of it" {
+  with_server(() => {
+    program = "gcode 0 0 20\nG1 X20\nZ-4\nX30\nM30\nend"
+    expect watch("{too_deep}\nquiet 1\nline 10 10 17\n{program}\nline 40 10 16").0 == [
+      "warning 1 gouge x 0.125 y 7.125 depth 1",
+      "warning 3 gouge x 19.375 y 7.125 depth 2 line 2",
+    ]
+  })
+}
+
+test "a quiet line is bad unless it's the first, and has a whole number from 1 to 100" {
+  with_server(() => {
+    (lines, error) = each(
+      ("quiet", "6: not a line of a job, or the wrong number of words"),
+      ("quiet 0", "6: `quiet` needs a number from 1 to 100"),
+      ("quiet 101", "6: `quiet` needs a number from 1 to 100"),
+      ("quiet 1.5", "6: expected a whole number"),
+      ("quiet 3\nquiet 3", "7: a job has only one `quiet` line"),
+    )
+    expect last_reply("{too_deep}\n{lines}\nrun\n") == "error line {error}\n"
+  })
+}
+
+test "a quiet run's watcher gets each warning as it's found, and progress during the repeats" {
+  with_slow_server(() => {
+    id = start("ann", "{too_deep}\nquiet 1\n{two_depths}")
+    first = ask("ann", "watch last\n", "warning")
+    expect send("bob", "status {id}\n").contains(" checked 1 of 6 warnings 1 ")
+    wait(15s)
+    expect send("ann", "").ends_with("progress 2 of 6\n")
+    expect send("bob", "status {id}\n").contains(" checked 2 of 6 warnings 1 ")
+
+    second = ask("ann", "", "warning")
+    status = send("bob", "cancel {id}\n")
+    expect status.starts_with("status canceled verdict warned checked 3 of 6 warnings 2 ")
+    expect ask("bob", "watch {id}\n", "status") == first + second + ["{status.trim()}"]
+    expect send("bob", "move {id} 4\n") == "move 4 unchecked\n"
+  })
+}

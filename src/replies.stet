@@ -8,7 +8,7 @@ import ./units { Height, mm }
 pub fn status(run: Run) -> Text {
   grid = run.job.grid
   "status {run.phase.name} verdict {run.verdict().name} checked {run.checked} of {run.job.moves.size}"
-    + " warnings {run.warning_count}"
+    + " warnings {run.count_to_send}"
     + " removed {grid.volume_text(run.removed())} left {grid.volume_text(run.left)}\n"
 }
 
@@ -28,12 +28,12 @@ pub fn section(number: Int, heights: [Height]) -> Text {
   "section {number} heights {heights.map(height => mm(height)).join(" ")}\n"
 }
 
-// A line for each warning about the moves from `first` to `last`, which have been checked.
+// A line for each warning about the checked moves from `first` to `last`, apart from the repeats.
 pub fn warnings(run: Run, first: Int, last: Int) -> List<Text> {
   var lines = List<Text>()
   for number in first..=last {
     report = run.report(number) else panic("move {number} has been checked")
-    for found in report.warnings { lines.push(warning(run.job, number, found)) }
+    for found in report.to_send() { lines.push(warning(run.job, number, found)) }
   }
 
   lines

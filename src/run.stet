@@ -12,8 +12,9 @@ pub type Run {
   pub readonly job: Frozen<Job>,
   pub readonly phase: Phase,
   pub readonly checked: Size = 0,
-  pub readonly left: Int,  // The block's volume after those moves.
-  pub readonly warning_count: Int = 0,
+  pub readonly left: Int,               // The block's volume after those moves.
+  pub readonly count_to_send: Int = 0,  // How many of their warnings aren't repeats.
+  warning_count: Int = 0,
   batches: List<Frozen<Batch>> = [],
   checkpoints: List<Frozen<Block>> = [],
 }
@@ -76,6 +77,7 @@ pub fn Run.record(edit self, take batch: Frozen<Batch>) {
   @checked = batch.end()
   @left = batch.volume_after
   @warning_count += batch.reports.sum(report => report.warnings.size)
+  @count_to_send += batch.reports.sum(report => report.count_to_send())
   @batches.push(batch)
   if @checked == @job.moves.size { @phase = :finished }
 }

@@ -131,7 +131,7 @@ fn stream_warnings(edit connection: Connection, id: Uuid) {
     wait_until(
       edit connection,
       id,
-      run => run.warning_count > warnings_sent or run.phase is not :running,
+      run => run.count_to_send > warnings_sent or run.phase is not :running,
     )
     (checked, phase) = state.look(id, run => (run.checked, run.phase))
     while moves_sent < checked {
