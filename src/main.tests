@@ -958,3 +958,66 @@ test "a quiet run's watcher gets each warning as it's found, and progress during
     expect send("bob", "move {id} 4\n") == "move 4 unchecked\n"
   })
 }
+
+test "a quiet line looks back just as many moves as it says" {
+  with_server(() => {
+    (window, is_within) = (each(1, 2, 99, 100), each(true, false))
+    pause = "line 10 10 17\n".repeat(if is_within { window - 1 } else { window })
+    (warnings, _) = watch("{too_deep}\nquiet {window}\nline 10 10 17\n{pause}line 20 10 17")
+    expect warnings.size == if is_within { 1 } else { 2 }
+  })
+}
+
+// A warning as a client reads it. A clamp's has a depth of 0.
+data Heard { number: Int, kind: Text, depth: Int }
+
+fn heard_in(line: Str) -> Heard {
+  (number, kind, depth) = match line.words().list() {
+    ["warning", n, "clamp", clamp, tool_part] => (n, "{clamp} {tool_part}", 0)
+    ["warning", n, what, .., "depth", d] => (n, "{what}", units.read_mm(d) else panic("{line}"))
+    else => panic("that isn't a warning: {line}")
+  }
+
+  Heard { number: number.to_int() else panic("{line}"), kind, depth }
+}
+
+// The model for `quiet`. It works on the lines that the job gets without it.
+fn without_repeats(lines: [Text], window: Int) -> List<Text> {
+  all = lines.map(line => heard_in(line))
+  lines.filter(line => {
+    this = heard_in(line)
+    not all.any(other => {
+      1 <= this.number - other.number <= window
+        and other.kind == this.kind
+        and other.depth >= this.depth
+    })
+  })
+}
+
+// Each of a drawn job's moves, and a section after it.
+fn moves_and_sections(count: Int) -> List<Text> {
+  questions = List.filled_by(count, i => "move last {i + 1}\nsection last {i + 1} y 6\n")
+  ask("ann", "{questions.join("")}status last\n", "status")
+}
+
+// With 130 moves, a batch has five, so a window may lie within one batch or reach over many.
+test "a drawn job with a quiet line gets the answers that it would without, less its repeats" {
+  with_server(() => {
+    (job, window) = (random_job_text(each(0..4), 130), each(1, 3, 12, 100))
+    (all, status) = watch(job)
+    answers = moves_and_sections(130)
+    kept = without_repeats(all, window)
+    quiet_status = status.replace(" warnings {all.size} ", " warnings {kept.size} ")
+    expect kept.size < all.size and watch("{job}\nquiet {window}") == (kept, quiet_status)
+
+    left = answers.filter(line => line != status and (kept.has(line) or not all.has(line)))
+    expect moves_and_sections(130) == left + [quiet_status]
+
+    (found, sent) = (all.map(line => heard_in(line)), kept.map(line => heard_in(line)))
+    for warning in found {
+      expect sent.first_where(other => other.kind == warning.kind)
+        == found.first_where(other => other.kind == warning.kind)
+      expect sent.any(other => other.kind == warning.kind and other.depth >= warning.depth)
+    }
+  })
+}

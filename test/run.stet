@@ -142,6 +142,26 @@ fn a_program_of_a_million_moves(port: net.Port) {
   )
 }
 
+// Each of these rapids has all five warnings, and goes a micrometer deeper than the last. So its
+// holder's and its gouge's are compared with a whole window, and the other three are repeats.
+fn a_million_moves_with_the_longest_quiet(port: net.Port) {
+  var client = Client(port)
+  moves = List.filled_by(1_000_000, i => "rapid 1 1 {decimal.text(1_999_999 - i, 3)}\n").join("")
+  _ = client.start(
+    "block 4 2 3000 1\npart box 0 0 4 2 3000\nclamp 0 0 1 1 3000\ntool 1 flat 2 1 8\nuse 1\n"
+      + "start 1 1 2000\n{moves}quiet 100\n"
+  )
+  expect_line(client.ask("move last 1000000"), "warning 1000000 holder x 2.5 y 0.5 depth 1999")
+  expect_line(client.line(), "warning 1000000 gouge x 0.5 y 0.5 depth 2000")
+  expect_line(client.line(), "move 1000000 warned removed 0.004")
+  expect_line(
+    client.ask("status last"),
+    "status finished verdict warned checked 1000000 of 1000000 warnings 2000003"
+      + " removed 8000 left 16000",
+  )
+  expect_line(client.ask("drop last"), "dropped")
+}
+
 // A run of this holds about 150 MB, once it has a checkpoint for each move.
 fn eight_plunges() -> Text {
   plunges = List.filled_by(8, i => "line 1 1 {49 - i}\n").join("")
@@ -236,6 +256,7 @@ fn main() {
     a_crash_is_told_before_the_huge_move_that_follows_it(port)
     one_move_too_many(port)
     a_program_of_a_million_moves(port)
+    a_million_moves_with_the_longest_quiet(port)
   })
 
   little_memory = exec.EnvVar { name: "STET_MEMORY", value: "480M" }
