@@ -4,6 +4,7 @@ import ./crashes { are_found, are_right, is_met_by }
 import ./gouges { Gouges }
 import ./inspection { Findings, Warning, max_per_move }
 import ./job { Job }
+import ./quiet { are_marked }
 import ./repeats { Marks, Recent }
 import ./surface
 
@@ -13,7 +14,13 @@ const work_per_batch = 10_000_000
 // What checking one move found. Its repeats aren't sent, but they still keep it from being clear.
 pub data Report { removed: Int, warnings: List<Warning>, is_repeat: Marks = [false; max_per_move] }
 
+pub spec fn Report.sends(self, warning: Warning) -> Bool {
+  any index, found in @warnings { found == warning and @is_repeat.get(index) == false }
+}
+
 pub fn Report.to_send(self) -> List<Warning> {
+  claim every warning: Warning { result.has(warning) == @sends(warning) }
+
   var kept = List<Warning>()
   for index, warning in @warnings {
     if not @is_repeat[index] { kept.push(warning) }
@@ -27,6 +34,7 @@ pub fn Report.count_to_send(self) -> Int { @warnings.size - @is_repeat.count(mar
 // The reports on some moves in a row, from index `first`, and the block's volume around them.
 pub type Batch {
   pub readonly job: ProofOnly<Job>,
+  pub readonly earlier: ProofOnly<List<Report>>,  // The reports that its repeats were judged by.
   pub readonly first: Size,
   pub readonly reports: List<Report>,
   pub readonly volume_before: Int,
@@ -34,15 +42,21 @@ pub type Batch {
 }
   claim @reports.sum(report => report.removed) == @volume_before - @volume_after
   claim every i, report in @reports { are_right(report.warnings, @job, @first + i) }
+  claim are_marked(@earlier + @reports, @job.quiet)
 
 pub fn Batch.end(self) -> Int { @first + @reports.size }
 
 // A run's block, its gouges and its recent warnings, after the same moves.
-pub type Progress { pub readonly block: Frozen<Block>, gouges: Frozen<Gouges>, recent: Recent }
+pub type Progress {
+  pub readonly block: Frozen<Block>,
+  gouges: Frozen<Gouges>,
+  pub readonly recent: Recent,
+}
   claim @gouges.precede(@block.job.value, @block.moves_done, 0)
+  claim @recent.window == @block.job.quiet
 
 pub fn Progress.new(job: Frozen<Job>) -> Progress {
-  claim result.block.job == job
+  claim result.block.job == job and result.recent.history == []
 
   block = Block.uncut(job, job.grid.area())
   Progress {
@@ -55,6 +69,8 @@ pub fn Progress.new(job: Frozen<Job>) -> Progress {
 // Checks a batch on a copy, since this block may be a checkpoint.
 pub fn Progress.next_batch(self, limit: Size) -> (Progress, Frozen<Batch>) {
   claim result.0.block.job == @block.job and result.1.job == @block.job.value
+  claim result.1.earlier == @recent.history
+  claim result.0.recent.history == @recent.history + result.1.reports
 
   var block = copy @block.value, gouges = copy @gouges.value, recent = copy @recent
   batch = check_moves(edit block, edit gouges, edit recent, limit)
@@ -68,7 +84,7 @@ pub fn check_moves(
   edit recent: Recent,
   limit: Size,
 ) -> Batch {
-  require block.moves_done < limit <= block.job.moves.size
+  require block.moves_done < limit <= block.job.moves.size, recent.window == block.job.quiet
   proved require gouges.precede(block.job.value, block.moves_done, 0)
 
   claim gouges.precede(block.job.value, block.moves_done, 0) and block.job == old block.job
@@ -77,6 +93,8 @@ pub fn check_moves(
   claim old block.moves_done < block.moves_done <= limit
   claim result.volume_before == old block.surface.volume()
   claim result.volume_after == block.surface.volume()
+  claim recent.window == old recent.window and result.earlier == old recent.history
+  claim recent.history == result.earlier + result.reports
 
   // No report is held back while a long move is checked.
   claim every later in result.first + 1..block.moves_done {
@@ -84,21 +102,24 @@ pub fn check_moves(
   }
 
   first = block.moves_done
+  earlier = recent.history
   volume_before = block.surface.measure()
   var reports = List<Report>(), work = 0
   while block.moves_done < limit and work < work_per_batch {
     invariant reports.sum(report => report.removed) == volume_before - block.surface.volume()
+    invariant recent.window == old recent.window and recent.history == old recent.history + reports
 
     next_work = block.job.moves[block.moves_done].work(block.job.grid)
     if next_work > work_per_batch and block.moves_done > first { break }
     work += next_work
     var report = check_next(edit block, edit gouges)
-    report.is_repeat = recent.add(report.warnings)
+    recent.mark(edit report)
     reports.push(report)
   }
 
   Batch {
     job: proof_only(block.job.value),
+    earlier,
     first,
     reports,
     volume_before,

@@ -213,6 +213,9 @@ fn Draft.set_tolerance(edit self, depth: Height) {
 }
 
 fn Draft.set_quiet(edit self, count: Size) {
+  claim succeeds == (old @job.quiet == 0 and 1 <= count <= 100)
+  claim if succeeds { identical(@job, Job { ..old @job, quiet: count }) }
+
   if @job.quiet > 0 { fail BadLine { why: "a job has only one `quiet` line" } }
   if not (1 <= count <= max_window) {
     fail BadLine { why: "`quiet` needs a number from 1 to {max_window}" }

@@ -89,8 +89,12 @@ pub fn Program.follow(edit self, line: Line) -> List<Step> {
   // A dwell is never checked as a move.
   claim if succeeds and line.has(:g4) { result.is_empty() }
 
-  // Rounding never joins an arc's ends, which would make a full circle of it.
-  claim if succeeds and result.last() is some(step) and step.motion is :arc(_, _, _) {
+  // Rounding never joins an arc's ends into a full circle. An arc that ends on its own center is
+  // left for the draft to refuse.
+  claim if succeeds
+      and result.last() is some(step)
+      and step.motion is :arc(x, y, _)
+      and (x != step.to.x or y != step.to.y) {
     if rounds_to(old @position.x, step.to.x) and rounds_to(old @position.y, step.to.y) {
       @position.x == old @position.x and @position.y == old @position.y
     }
@@ -266,6 +270,17 @@ fn center_for(
   to: Place,
   is_clockwise: Bool,
 ) -> (Coordinate, Coordinate) {
+  claim if succeeds {
+    every x: Int, y: Int {
+      if rounds_to(from.x, x)
+          and rounds_to(from.y, y)
+          and rounds_to(to.x, x)
+          and rounds_to(to.y, y) {
+        result.0 == x and result.1 == y
+      }
+    }
+  }
+
   full_circle = BadLine { why: "an arc with R can't end where it began" }
   (dx, dy) = (to.x - from.x, to.y - from.y)
   chord_squared = squared(dx) + squared(dy)
@@ -284,6 +299,8 @@ fn center_for(
   // would make a whole turn of a tiny arc, or the reverse.
   (ax, ay) = (rounded(from.x) - x, rounded(from.y) - y)
   (bx, by) = (rounded(to.x) - x, rounded(to.y) - y)
+  prove if ax == bx and ay == by { ax * by - ay * bx == 0 }
+  prove if ax == bx and ay == by and (ax != 0 or ay != 0) { ax * bx + ay * by > 0 }
   if ax * bx + ay * by > 0 and (ax * by - ay * bx).sign() != side { fail full_circle }
   (x, y)
 }

@@ -150,6 +150,7 @@ test "an arc has a plain arc's limits" {
 test "an arc with R is never a full circle, even by rounding" {
   arc = each("G2 R5", "G2 Z4 R-5", "G3 X1.0004 R5", "G0 Y2.000499\nG2 X1.0004 Y2.0005 R.05")
   expect refusal(arc) == "an arc with R can't end where it began"
+  expect refusal("G2 X1.000001 R0").ends_with("from its center, and not on it")
 }
 
 test "an arc with I or J is refused if its ends differ, but round to the same X and Y" {

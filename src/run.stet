@@ -3,6 +3,7 @@ import ./batch { Batch, Report }
 import ./block { Block }
 import ./crashes { are_right }
 import ./job { Job }
+import ./quiet { are_marked }
 
 pub type Phase = running | finished | canceled | failed
 pub type Verdict = clear | warned | unchecked
@@ -72,6 +73,13 @@ pub fn Run.record(edit self, take batch: Frozen<Batch>) {
   }
 
   claim if (old self).has_own_batches() and (old batch).job == @job.value { @has_own_batches() }
+
+  // Just the repeats are marked, if the batch goes on from this run's own reports.
+  claim if old @phase is :running
+      and (old batch).job == @job.value
+      and (old batch).earlier == old @reports() {
+    are_marked(@reports(), @job.quiet)
+  }
 
   if @phase is not :running { return }
   @checked = batch.end()

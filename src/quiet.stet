@@ -1,0 +1,132 @@
+// What a `quiet` line means, and what it can't do: rules 14 and 15 of NOTES.md. Nothing here is
+// run.
+import ./batch { Report }
+import ./block { Block, height_after }
+import ./inspection { Warning }
+import ./job { Job }
+import ./repeats { Window }
+import ./surface
+
+type Kind = rapid | holder | gouge | cutter_on_clamp(Int) | holder_on_clamp(Int)
+
+spec fn kind_of(warning: Warning) -> Kind {
+  match warning {
+    :rapid(_) => :rapid
+    :holder(_) => :holder
+    :gouge(_) => :gouge
+    :cutter_on_clamp(index) => :cutter_on_clamp(index)
+    :holder_on_clamp(index) => :holder_on_clamp(index)
+  }
+}
+
+spec fn depth_of(warning: Warning) -> Int {
+  match warning {
+    :rapid(spot) | :holder(spot) | :gouge(spot) => spot.depth
+    :cutter_on_clamp(_) | :holder_on_clamp(_) => 0
+  }
+}
+
+pub spec fn is_as_bad(one: Warning, other: Warning) -> Bool {
+  kind_of(one) == kind_of(other) and depth_of(one) >= depth_of(other)
+}
+
+// `before` has the reports on all the moves before the warning's own.
+pub spec fn is_repeat(warning: Warning, before: [Report], window: Int) -> Bool {
+  any done in max(before.size - window, 0)..before.size {
+    any earlier in before[done].warnings { is_as_bad(earlier, warning) }
+  }
+}
+
+pub spec fn is_marked(report: Report, before: [Report], window: Int) -> Bool {
+  opaque
+
+  report.warnings.size <= report.is_repeat.size and every i, mark in report.is_repeat {
+    mark == (i < report.warnings.size and is_repeat(report.warnings[i], before, window))
+  }
+}
+
+// Says that in the reports on a job's first moves, just the repeats are marked.
+pub spec fn are_marked(reports: [Report], window: Int) -> Bool {
+  opaque
+
+  every done, report in reports { is_marked(report, reports[..done], window) }
+}
+
+pub proof fn one_more_move(before: [Report], report: Report, window: Int) {
+  require are_marked(before, window), is_marked(report, before, window)
+
+  claim are_marked(before + [report], window)
+}
+
+pub proof fn the_first_warning_of_each_kind_is_sent(
+  reports: [Report],
+  window: Int,
+  done: Size,
+  index: Size,
+) {
+  require are_marked(reports, window), done < reports.size, index < reports[done].warnings.size
+  require every report in reports[..done] {
+    every earlier in report.warnings { kind_of(earlier) != kind_of(reports[done].warnings[index]) }
+  }
+
+  claim reports[done].sends(reports[done].warnings[index])
+
+  prove is_marked(reports[done], reports[..done], window)
+}
+
+// This holds of any warning, and so of the deepest, however early the run ends.
+pub proof fn one_as_deep_is_sent_no_later(reports: [Report], window: Int, done: Size, index: Size) {
+  require are_marked(reports, window), done < reports.size, index < reports[done].warnings.size
+  decreases done
+
+  claim any at in 0..=done {
+    any sent in reports[at].warnings {
+      reports[at].sends(sent) and is_as_bad(sent, reports[done].warnings[index])
+    }
+  }
+
+  prove is_marked(reports[done], reports[..done], window)
+  prove every before in 0..done {
+    every i, earlier in reports[before].warnings {
+      any at in 0..=before {
+        any sent in reports[at].warnings { reports[at].sends(sent) and is_as_bad(sent, earlier) }
+      }
+    }
+  } by {
+    one_as_deep_is_sent_no_later(reports, window, before, i)
+  }
+}
+
+pub proof fn without_the_line_every_warning_is_sent(reports: [Report], done: Size) {
+  require are_marked(reports, 0), done < reports.size
+
+  claim every warning in reports[done].warnings { reports[done].sends(warning) }
+
+  prove is_marked(reports[done], reports[..done], 0)
+}
+
+// A section has just these heights.
+pub proof fn quiet_changes_no_height(job: Job, window: Window, count: Int, column: Int, row: Int) {
+  decreases max(count, 0)
+
+  claim height_after(Job { ..job, quiet: window }, count, column, row)
+    == height_after(job, count, column, row)
+
+  if count > 0 { quiet_changes_no_height(job, window, count - 1, column, row) }
+}
+
+// A move's amount is just the block's volume before it, less that after it.
+pub proof fn quiet_changes_no_volume(plain: Block, quiet: Block) {
+  require identical(quiet.job.value, Job { ..plain.job.value, quiet: quiet.job.quiet })
+  require quiet.moves_done == plain.moves_done, quiet.surface.area == plain.surface.area
+
+  claim quiet.surface.volume() == plain.surface.volume()
+
+  prove every column: Int, row: Int {
+    surface.agree_at(quiet.surface, plain.surface, column, row)
+  } by {
+    quiet_changes_no_height(plain.job.value, quiet.job.quiet, plain.moves_done, column, row)
+  }
+
+  surface.same_heights_same_volume(quiet.surface, plain.surface)
+}
