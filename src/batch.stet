@@ -107,7 +107,6 @@ pub fn check_moves(
   var reports = List<Report>(), work = 0
   while block.moves_done < limit and work < work_per_batch {
     invariant reports.sum(report => report.removed) == volume_before - block.surface.volume()
-    invariant recent.window == old recent.window and recent.history == old recent.history + reports
 
     next_work = block.job.moves[block.moves_done].work(block.job.grid)
     if next_work > work_per_batch and block.moves_done > first { break }

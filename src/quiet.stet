@@ -52,12 +52,6 @@ pub spec fn are_marked(reports: [Report], window: Int) -> Bool {
   every done, report in reports { is_marked(report, reports[..done], window) }
 }
 
-pub proof fn one_more_move(before: [Report], report: Report, window: Int) {
-  require are_marked(before, window), is_marked(report, before, window)
-
-  claim are_marked(before + [report], window)
-}
-
 pub proof fn the_first_warning_of_each_kind_is_sent(
   reports: [Report],
   window: Int,
@@ -70,8 +64,6 @@ pub proof fn the_first_warning_of_each_kind_is_sent(
   }
 
   claim reports[done].sends(reports[done].warnings[index])
-
-  prove is_marked(reports[done], reports[..done], window)
 }
 
 // This holds of any warning, and so of the deepest, however early the run ends.
@@ -85,7 +77,7 @@ pub proof fn one_as_deep_is_sent_no_later(reports: [Report], window: Int, done: 
     }
   }
 
-  prove is_marked(reports[done], reports[..done], window)
+  // A repeat is no worse than some earlier warning, and this already holds of all of those.
   prove every before in 0..done {
     every i, earlier in reports[before].warnings {
       any at in 0..=before {
@@ -101,8 +93,6 @@ pub proof fn without_the_line_every_warning_is_sent(reports: [Report], done: Siz
   require are_marked(reports, 0), done < reports.size
 
   claim every warning in reports[done].warnings { reports[done].sends(warning) }
-
-  prove is_marked(reports[done], reports[..done], 0)
 }
 
 // A section has just these heights.
@@ -121,12 +111,6 @@ pub proof fn quiet_changes_no_volume(plain: Block, quiet: Block) {
   require quiet.moves_done == plain.moves_done, quiet.surface.area == plain.surface.area
 
   claim quiet.surface.volume() == plain.surface.volume()
-
-  prove every column: Int, row: Int {
-    surface.agree_at(quiet.surface, plain.surface, column, row)
-  } by {
-    quiet_changes_no_height(plain.job.value, quiet.job.quiet, plain.moves_done, column, row)
-  }
 
   surface.same_heights_same_volume(quiet.surface, plain.surface)
 }

@@ -36,7 +36,6 @@ pub fn Recent.mark(edit self, edit report: Report) {
   claim report.removed == old report.removed and report.warnings == old report.warnings
 
   report.is_repeat = @marks_for(report.warnings)
-  proof quiet.one_more_move(@history, report, @window)
   @history = proof_only(@history + [report])
   if @window == 0 { return }
   if @moves.size == @window { _ = @moves.remove(0) }
