@@ -4,6 +4,9 @@
 - Should a move whose warnings are all repeats get a verdict of its own? Under `quiet` a repeat is to be
   dropped as if it had never been found, which would make that move `clear`. Rule 5 forbids that, so
   `move` still calls it `warned`, and sends no warning with it.
+- Should a tiny arc with I or J also be refused if rounding keeps its ends apart, but lines them up with
+  its center, or swaps their order around it? From X30 Y10.0004, `G3 X30.0004 Y10.0005 J5` is checked as
+  its plain line would be, as a whole turn. A finer machine may hardly move.
 
 ## Rules that must always hold
 1. Metal never grows back: no move raises any cell of the block.

@@ -211,7 +211,8 @@ never called clear. If all of a move's warnings are repeats, `move` sends just
 `move N warned removed VOLUME`.
 
 ## What's proved, and what's tested
-These are proved for every job, wherever the code doesn't stop with a panic:
+These are proved for every job, wherever the code doesn't stop with a panic. A move's warnings here
+include any repeats, which `quiet` keeps from being sent.
 - **Metal never grows back.** No move raises any cell.
 - **The amounts add up.** Each move's amount is exactly what the grid lost, and a run's amounts and
   what's left add up to the uncut block. That each batch of results begins at the move and the volume
@@ -235,6 +236,11 @@ These are proved for every job, wherever the code doesn't stop with a panic:
   slope or at the block's edge, a cell can be lower by as much again as the highest step around it.
 - **A gouge warning is never for a cut within the tolerance.** At the cell that it names, one stroke
   went beyond it both downward and sideways, though perhaps in turn.
+- **`quiet` drops just the repeats,** and a job without it has none. The first warning of each kind is
+  kept. For any other, one of its kind that's at least as deep is kept, on that move or an earlier
+  one. That each batch of results is judged by its own run's earlier moves is only tested, as are the
+  order and the count of the warnings that are sent.
+- **`quiet` changes no amount and no cross section.**
 - **A job is never run once one of its lines has been refused.**
 - **Once a job has a move, no later line changes its tolerance,** or removes or alters that move.
   That a second or a late `tolerance` line is refused is only tested.
@@ -250,6 +256,8 @@ These are proved for every job, wherever the code doesn't stop with a panic:
 - **A job is never run with part of a program.** The program has to have had a move and its M2 or M30,
   with no words after. Of the words that are read from a line, one with an unknown letter is refused,
   and X, Y, Z, I, J or R makes a move or is refused. The other refusals are only tested.
+- **A line with G4 never makes a move, and rounding never joins an arc's ends.** That leaves out an
+  arc that ends on its own center, whose refusal is only tested.
 
 The proofs about crashes and the tolerance stop at these places:
 - They take on trust the geometry of one stroke at one cell or clamp: which cells it passes over, how
@@ -275,12 +283,14 @@ The rest is only tested:
 - Drawn tool paths are written both as G-code and as plain lines, and have to give the same job. Every
   G and M code below 1000 is tried, as is every pair of the known ones, and a program is cut short at
   each byte.
+- Drawn jobs are run with and without `quiet`, and have to get the same replies, less the repeats that a
+  plain model picks out.
 - Wording replies, waiting, streaming, quotas, shutting down and a run that fails by a panic are
   tested on a simulated network, with clients that race.
 - test/run.stet gives the built server the largest block and a million moves, with 50 clients asking
-  for sections at once, and a program of a million moves. It checks that a huge move doesn't hold back
-  an earlier warning. With little memory, it checks that new runs replace old ones, and that runs which
-  don't fit fail.
+  for sections at once, a program of a million moves, and a million crashes under `quiet 100`. It
+  checks that a huge move doesn't hold back an earlier warning. With little memory, it checks that new
+  runs replace old ones, and that runs which don't fit fail.
 
 On the largest grid, a 6 mm ball makes about 12,000 short moves a second, and a section of a million
 such moves takes about 50 ms.
