@@ -211,63 +211,75 @@ never called clear. If all of a move's warnings are repeats, `move` sends just
 `move N warned removed VOLUME`.
 
 ## What's proved, and what's tested
-These are proved for every job, wherever the code doesn't stop with a panic. A move's warnings here
-include any repeats, which `quiet` keeps from being sent.
+The rules below are proved for every job, unless the code stops with a panic. The proofs are about a
+job as the server has read it, and about the results that it keeps. Reading a job's lines and numbers,
+and wording and sending the replies, are only tested, except where a rule says more.
+
+**The block**
 - **Metal never grows back.** No move raises any cell.
 - **The amounts add up.** Each move's amount is exactly what the grid lost, and a run's amounts and
-  what's left add up to the uncut block. That each batch of results begins at the move and the volume
-  where the last one ended is checked on every call.
+  what's left add up to the uncut block. Results are stored a few moves at a time, and that they follow
+  on from the last ones is checked each time.
 - **A cross section is the same from any checkpoint** of its job, or from none, and has the heights
   that the whole block had after that move. That a checkpoint belongs to its run's job is checked as
   it's saved. Which line of cells a position picks is only tested.
-- **Nothing unchecked is called clear.** A move's verdict is clear just when it was checked and got
-  no warning, and a run's just when all its moves were. Once a run is canceled or has failed, nothing
-  more of it is counted as checked, and the reply about a later move is `move N unchecked`.
-- **A rapid move that removes any metal gets a warning.**
-- **A crash in any stroke of a move is in that move's report, and nothing else is.** A stroke is a
-  straight move, or one chord of an arc. There's one warning for each kind of crash. It names the
-  deepest cell of a rapid, a holder's crash or a new gouge, and a clamp that the cutter or the holder
-  hit. So a checked move is clear just when none of its strokes crashes, and then its holder has
-  passed through no metal that its cutter left.
-- **A clear run never goes beyond the tolerance,** downward and sideways at once, at any cell,
-  however its path is split. Nor does a clear move, except within an earlier move's gouge. At
-  tolerance 0, a clear run leaves every cell at least as high as the intended shape.
-- **A clear run leaves a flat face within the tolerance,** whatever the tool's shape. By a wall, on a
-  slope or at the block's edge, a cell can be lower by as much again as the highest step around it.
-- **A gouge warning is never for a cut within the tolerance.** At the cell that it names, one stroke
-  went beyond it both downward and sideways, though perhaps in turn.
-- **`quiet` drops just the repeats,** and a job without it has none. The first warning of each kind is
-  kept. For any other, one of its kind that's at least as deep is kept, on that move or an earlier
-  one. That each batch of results is judged by its own run's earlier moves is only tested, as are the
-  order and the count of the warnings that are sent.
-- **`quiet` changes no amount and no cross section.**
-- **A job is never run once one of its lines has been refused.**
-- **Once a job has a move, no later line changes its tolerance,** or removes or alters that move.
-  That a second or a late `tolerance` line is refused is only tested.
-- **A comment can't hide a move behind a CR.** A line is refused if its comment has a CR that's
-  followed by anything but spaces, tabs and CRs. That each move's line becomes a move is only tested.
-  In a program, no line is read as G-code if it has such text after any CR.
-- **Rounding never adds up in a program.** Under G91, each line but a G28 adds exactly its X, Y and Z
-  to an unrounded position, and the job's last move ends at the micrometer that's nearest to that.
-  Reading the numbers, and knowing whether G91 and G20 are in force, is only tested.
-- **A program's moves join the job as plain moves,** in order, each from where the last one ended and
-  with the tool in use. So all of the above holds for them too. Which moves a line of G-code makes,
-  which tool it picks and which line a reply names are only tested.
-- **A job is never run with part of a program.** The program has to have had a move and its M2 or M30,
-  with no words after. Of the words that are read from a line, one with an unknown letter is refused,
-  and X, Y, Z, I, J or R makes a move or is refused. The other refusals are only tested.
-- **A line with G4 never makes a move, and rounding never joins an arc's ends.** That leaves out an
-  arc that ends on its own center, whose refusal is only tested.
 
-The proofs about crashes and the tolerance stop at these places:
-- They take on trust the geometry of one stroke at one cell or clamp: which cells it passes over, how
-  low it gets there, when its holder arrives, and whether it's beyond the sideways tolerance. That's
-  only tested, as is the splitting of an arc into chords.
+**Warnings and verdicts.** Here a move's warnings include any repeats that `quiet` keeps from being sent.
+- **Nothing unchecked is called clear.** A move is clear just when it was checked and got no warning,
+  and a run just when all its moves are. Once a run is canceled or has failed, nothing more of it is
+  counted as checked, and the reply about a later move is `move N unchecked`.
+- **A rapid move that removes any metal gets a warning.**
+- **A move gets one warning for each kind of crash that it has, and no others.** A rapid, holder or
+  gouge warning names the deepest cell. If a cutter or a holder hits several clamps in one move, only
+  one of them is named.
+- **A clear move's holder passes through no metal that its cutter left.**
+- **A clear run never goes beyond the tolerance** both downward and sideways at once, however its path
+  is split. Nor does a clear move, except within an earlier move's gouge. At tolerance 0, a clear run
+  leaves every cell at least as high as the intended shape.
+- **A clear run leaves a flat face within the tolerance,** whatever the tool's shape. By a wall or on a
+  slope, a cell may also lose the height of the biggest step to a cell beside it. At the block's edge,
+  that's its whole height.
+- **A gouge warning is never for a cut within the tolerance.** At the cell that it names, the move went
+  beyond it both downward and sideways, though perhaps not at the same moment.
+
+Those proofs about crashes and the tolerance stop at these places:
+- They look at the block only at its [cells' centers](#choosing-a-cell-size).
+- They trust the geometry, which is only tested: how an arc is split into straight pieces, which cells
+  and clamps the tool reaches on each piece, how low it gets there, when its holder arrives, and whether
+  it's beyond the sideways tolerance.
 - They mean the tolerance as [NOTES.md](NOTES.md) gives it, with its exceptions, such as a sharp point
   beside a wall.
 - They suppose that a run is given its own job's results. That's checked at each checkpoint, which
   includes the last move.
-- They end at a run's reports and verdicts. Putting those into words and sending them is only tested.
+
+**`quiet`**
+- **It drops just the repeats,** and a job without it has none. The first warning of each kind is kept.
+  For each one that's dropped, an earlier one of its kind that's at least as deep is kept. That the
+  running server compares a move with its own run's earlier moves is only tested, as are the order and
+  the count of the warnings that are sent.
+- **It changes no amount and no cross section.**
+
+**Reading a job**
+- **A job is never run once one of its lines has been refused.**
+- **Once a job has a move, no later line changes its tolerance,** or removes or alters that move. A
+  later `part` line still changes the shape that the move is compared with.
+- **A comment can't hide a move behind a CR.** A line is refused if its comment has a CR that's
+  followed by anything but spaces, tabs and CRs. In a program, no line is read as G-code if it has such
+  text after any CR.
+
+**G-code.** Which moves a line makes, which tool it picks, whether G91 and G20 are in force, and which
+line a reply names are only tested.
+- **Rounding never adds up.** Under G91, each line but a G28 adds exactly its X, Y and Z to an
+  unrounded position, and its move ends at the micrometer that's nearest to that.
+- **A program's moves join the job as plain moves,** in order, each from where the last one ended and
+  with the tool in use. So the rules above hold for them too, as they are once rounded.
+- **A job is never run with part of a program.** The program has to have a move, and M2 or M30 with no
+  words after. A word with an unknown letter is refused, and X, Y, Z, I, J or R makes a move or is
+  refused. The other refusals are only tested.
+- **A line with G4 never makes a move.**
+- **Rounding never joins an arc's ends,** unless the arc ends on its own center, whose refusal is only
+  tested. But rounding can still swap ends that almost meet. A sliver is then checked as a whole turn,
+  or nearly a whole turn as a sliver, and so [a crash can be called clear](REVIEWS.md).
 
 The rest is only tested:
 - Heights, rapids, holders and clamps are compared with a tool that's stepped along the true path. The
