@@ -1021,3 +1021,28 @@ test "a drawn job with a quiet line gets the answers that it would without, less
     }
   })
 }
+
+const bare_block = "block 60 40 20 0.25\ntool 1 flat 6 25 20\nuse 1\nstart 0 0 50"
+
+fn on_its_top(lines: Str) -> Text { "gcode 0 0 20\n{lines}\nM30\nend" }
+
+test "an arc is a bad line if rounding would make a sliver of nearly a whole turn, or the reverse" {
+  with_server(() => {
+    lines = each(
+      "G20 G1 X1.0001 Y1. Z-.1\nG3 X1.0002 Y1.0001 I-.3 J-.4",
+      "G20 G1 X1.0001 Y1. Z-.1\nG2 X1.0002 Y1.0001 I-.3 J-.4",
+      "G1 X30 Y10.0004 Z-2\nG3 X30.0004 Y10.0005 J5",
+    )
+    expect send("ann", "{bare_block}\n{on_its_top(lines)}\nrun\n")
+      == "error line 7: program line 2: rounding would confuse a tiny arc with a whole turn\n"
+  })
+}
+
+test "an arc whose ends almost meet is checked if rounding keeps their order" {
+  with_server(() => {
+    (code, removed) = each(("G3", "1129.7280625"), ("G2", "0"))
+    program = on_its_top("G20 G1 X1. Y1. Z-.1\n{code} X1.0001 Y1.0001 I-.3 J-.4")
+    _ = watch("{bare_block}\n{program}")
+    expect send("ann", "move last 2\n") == "move 2 clear removed {removed} line 2\n"
+  })
+}
