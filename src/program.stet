@@ -59,6 +59,31 @@ spec fn length_in(line: Line, letter: u8, is_inches: Bool) -> Int {
   if is_inches { 254 * millionths } else { 10 * millionths }
 }
 
+// A sliver is less than a quarter of a turn, and a whole one is more than three quarters.
+type Extent = sliver | whole | between
+
+// How far an arc goes round, given its ends as measured from its center.
+spec fn extent(ax: Int, ay: Int, bx: Int, by: Int, is_clockwise: Bool) -> Extent {
+  if ax * bx + ay * by <= 0 { return :between }
+  is_ahead = if is_clockwise { ax * by < ay * bx } else { ax * by > ay * bx }
+  if is_ahead { :sliver } else { :whole }
+}
+
+// Says that an arc is a sliver as it's written and a whole turn once it's rounded, or the reverse.
+spec fn is_confused(line: Line, is_inches: Bool, from: Place, to: Place, step: Step) -> Bool {
+  :arc(x, y, is_clockwise) = step.motion else return false
+  (i, j) = (length_in(line, 'I', is_inches), length_in(line, 'J', is_inches))
+  written: Extent = if line.numbers.get('R') is some(radius) {
+    if radius < 0 { :whole } else { :sliver }  // It may be less extreme, but is never the other.
+  } else {
+    extent(-i, -j, to.x - from.x - i, to.y - from.y - j, is_clockwise)
+  }
+
+  (from_x, from_y) = ((from.x + 5000).floor_div(10_000), (from.y + 5000).floor_div(10_000))
+  checked = extent(from_x - x, from_y - y, step.to.x - x, step.to.y - y, is_clockwise)
+  (written, checked) is (:sliver, :whole) | (:whole, :sliver)
+}
+
 pub fn Program.new(zero: Point, home: Point, position: Point, tool: Size) -> Program {
   claim result.is_at(position) and not result.has_ended
 
@@ -98,6 +123,11 @@ pub fn Program.follow(edit self, line: Line) -> List<Step> {
     if rounds_to(old @position.x, step.to.x) and rounds_to(old @position.y, step.to.y) {
       @position.x == old @position.x and @position.y == old @position.y
     }
+  }
+
+  // Nor does it make a whole turn of a sliver, or a sliver of a whole turn.
+  claim if succeeds and result.last() is some(step) {
+    not is_confused(line, @is_inches, old @position, @position, step)
   }
 
   // A program ends at M2 or M30 and nowhere else, and no words follow.

@@ -3,6 +3,7 @@ import math { pi }
 import random
 import ./move { Move }
 import ./samples { job_of }
+import ./units
 
 const setup = """
   block 60 40 20 1
@@ -169,6 +170,50 @@ test "it's a full circle if it ends exactly where it began, and an arc if its en
   expect_moves("G0 X1.0004\nG2 X1.0004 J5", "rapid 1 2 100\ncw 1 2 100 1 7")
   expect_moves("G3 X1.0005 Y2.0004 J5", "ccw 1.001 2 100 1 7")
   expect_moves("G2 X1.0004 Y2.0005 I5", "cw 1 2.001 100 6 2")
+}
+
+// How far an arc turns. Its ends are whole numbers, so those on one line from its center are seen.
+fn turn_of(from: [Int], to: [Int], center: [Int], is_clockwise: Bool) -> F64 {
+  (ax, ay, bx, by) =
+    (from[0] - center[0], from[1] - center[1], to[0] - center[0], to[1] - center[1])
+  angle = F64(if is_clockwise { ay * bx - ax * by } else { ax * by - ay * bx })
+    .atan2(F64(ax * bx + ay * by))
+  if angle > 0.0 { angle } else { angle + 2.0 * pi }
+}
+
+test "a drawn arc whose ends almost meet is refused just when rounding would spoil it" {
+  var rng = random.new(each(0..4)), spoiled = 0
+  for _ in 0..1000 {
+    // These are millionths of a millimeter. With a coarse grain, many ends line up exactly.
+    (grain, reach) = ([1, 100, 500][rng.below(3)], [20_000, 90_000_000][rng.below(2)])
+    from = List.filled_by(2, _ => grain * rng.below(4000 / grain) - 2000)
+    to = from.map(at => at + grain * rng.below(4000 / grain) - 2000)
+    var offset = [10_000 + rng.below(reach), [0, rng.below(reach)][rng.below(2)]]
+    rng.shuffle(edit offset)
+    center = List.filled_by(2, axis => from[axis] + offset[axis] * [1, -1][rng.below(2)])
+    is_clockwise = rng.below(2) == 0
+
+    [a, b, c] = [from, to, center].map(point => point.map(at => (at + 500).floor_div(1000)))
+      else panic("there are three")
+    change = turn_of(from, to, center, is_clockwise) - turn_of(a, b, c, is_clockwise)
+    [x1, y1, x2, y2, i, j] = (from + to + [center[0] - from[0], center[1] - from[1]]).map(
+      length => decimal.text(length, 6)
+    ) else panic("there are six")
+    program = "G0 X{x1} Y{y1}\nG{if is_clockwise { 2 } else { 3 }} X{x2} Y{y2} I{i} J{j}"
+    if a == b and from != to {
+      expect refusal(program) == "an arc's ends differ, but round to the same X and Y"
+    } else if change.abs() > pi {
+      expect refusal(program) == "rounding would confuse a tiny arc with a whole turn"
+      spoiled += 1
+    } else {
+      [start, end, axis] =
+        [a, b, c].map(point => point.map(units.mm).join(" ")) else panic("there are three")
+      way = if is_clockwise { "cw" } else { "ccw" }
+      expect_moves(program, "rapid {start} 100\n{way} {end} 100 {axis}")
+    }
+  }
+
+  expect spoiled > 50
 }
 
 test "a drawn arc with R has that radius, and turns as far as its sign says" (seed: Int) {
