@@ -4,9 +4,6 @@
 - Should a move whose warnings are all repeats get a verdict of its own? Under `quiet` a repeat is to be
   dropped as if it had never been found, which would make that move `clear`. Rule 5 forbids that, so
   `move` still calls it `warned`, and sends no warning with it.
-- Should a tiny arc with I or J also be refused if rounding keeps its ends apart, but lines them up with
-  its center, or swaps their order around it? From X30 Y10.0004, `G3 X30.0004 Y10.0005 J5` is checked as
-  its plain line would be, as a whole turn. A finer machine may hardly move.
 
 ## Rules that must always hold
 1. Metal never grows back: no move raises any cell of the block.
@@ -26,6 +23,7 @@
 13. A program with anything that the server doesn't follow never runs.
 14. With `quiet`, the first warning of each kind is still sent, and so is one as deep as the deepest.
 15. `quiet` changes no amount and no cross section.
+16. No program runs with a sliver of an arc and a whole turn confused.
 
 ## Other rules
 - A cell is the point at its center. So rules 5 and 7 only hold at the centers, and README.md says how
@@ -97,7 +95,10 @@
 - An arc's center is worked out from its unrounded ends, and then rounded. An arc with R is refused if
   its ends are so close that rounding would join them, or send it the other way round.
 - An arc with I or J is refused if its ends differ in X or Y, but round to the same X and Y. One whose X
-  and Y end exactly where they began is a full circle, whatever its Z does.
+  and Y end exactly where they began is a full circle, whatever its Z does. So is one whose ends are on
+  the same straight line out from its center.
+- It's also refused if it's less than a quarter turn as written and more than three quarters once it's
+  rounded, or the reverse.
 - G4 is refused on a line that would make a move, even one of no length, a hole or a G28.
 - G80 leaves no kind of move in force, so a bare `X5` is refused on its line or after it.
 - A hole's Z may not be above its R. In a cycle, R is unused on a line that drills no hole. Outside

@@ -123,7 +123,7 @@ follow `;`. A line may be blank, or just `%`. Points round to the nearest microm
 | G20, G21 | Inches or millimeters, until changed. A program begins with G21 |
 | G90, G91 | Absolute or incremental, until changed. A program begins with G90 |
 | G0, G1, G2, G3 | `rapid`, `line`, `cw` or `ccw`, until changed. A program begins with none. A line with X, Y, Z, I or J makes one move, and an omitted axis stays |
-| I, J | An arc's center, from its start. Each is 0 if omitted. It's a full circle if it ends at exactly the X and Y where it began, and a bad line if its ends only round to the same X and Y |
+| I, J | An arc's center, from its start. Each is 0 if omitted. It's a full circle if it ends at exactly the X and Y where it began, and a bad line if its ends only round to the same X and Y, or if rounding would make a sliver into a whole turn or nearly one, or the reverse |
 | R | Or its radius, negative for more than half a turn, and never a full circle. One that's up to 0.01 mm too short gives a half circle |
 | G81, G82, G83, G73 | Drill, under G90 only. Each line with X, Y or Z makes four moves: a level rapid to above the hole, a rapid to R, one cut down to Z, and a rapid out. Z and R last until G80 or G0 to G3 ends the cycle. P and Q change nothing |
 | G98, G99 | The rapid out is to R under G99. Under G98, the default, it's to the higher of R and the height before the first hole |
@@ -278,8 +278,10 @@ line a reply names are only tested.
   refused. The other refusals are only tested.
 - **A line with G4 never makes a move.**
 - **Rounding never joins an arc's ends,** unless the arc ends on its own center, whose refusal is only
-  tested. But rounding can still swap ends that almost meet. A sliver is then checked as a whole turn,
-  or nearly a whole turn as a sliver, and so [a crash can be called clear](REVIEWS.md).
+  tested.
+- **Rounding never confuses a sliver with a whole turn.** No arc that's written as less than a quarter
+  turn becomes a move of more than three quarters, or the reverse. That other arcs are accepted is only
+  tested.
 
 The rest is only tested:
 - Heights, rapids, holders and clamps are compared with a tool that's stepped along the true path. The

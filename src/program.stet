@@ -64,6 +64,8 @@ type Extent = sliver | whole | between
 
 // How far an arc goes round, given its ends as measured from its center.
 spec fn extent(ax: Int, ay: Int, bx: Int, by: Int, is_clockwise: Bool) -> Extent {
+  opaque
+
   if ax * bx + ay * by <= 0 { return :between }
   is_ahead = if is_clockwise { ax * by < ay * bx } else { ax * by > ay * bx }
   if is_ahead { :sliver } else { :whole }
@@ -274,23 +276,60 @@ fn Program.go_home(edit self, line: Line) -> List<Step> {
 }
 
 fn Program.turn(edit self, line: Line, is_clockwise: Bool) -> Step {
+  claim if succeeds {
+    not is_confused(line, @is_inches, old @position, @position, result)
+  }
+
   if not line.has_any_letter("IJR") { fail BadLine { why: "an arc needs I, J or R" } }
   (from, to) = (@position, @target(line))
   (x, y) = if @measure(line, 'R', 0) is some(radius) {
     center_for(radius, from, to, is_clockwise)
   } else {
-    // As a plain line this would be a full circle, where a finer machine might hardly move.
-    if (from.x, from.y) != (to.x, to.y) and rounded_xy(from) == rounded_xy(to) {
-      fail BadLine { why: "an arc's ends differ, but round to the same X and Y" }
+    center = Place {
+      ..from,
+      x: @measure(line, 'I', from.x) else from.x,
+      y: @measure(line, 'J', from.y) else from.y,
     }
 
-    (
-      rounded(@measure(line, 'I', from.x) else from.x),
-      rounded(@measure(line, 'J', from.y) else from.y),
-    )
+    check_rounding(from, to, center, is_clockwise)
+    rounded_xy(center)
   }
 
   @go(:arc(x, y, is_clockwise), to)
+}
+
+// Machines differ on an arc whose ends almost meet. One may hardly move, and another go right
+// round.
+fn check_rounding(from: Place, to: Place, center: Place, is_clockwise: Bool) {
+  (start, end, axis) = (rounded_xy(from), rounded_xy(to), rounded_xy(center))
+  if (from.x, from.y) != (to.x, to.y) and start == end {
+    fail BadLine { why: "an arc's ends differ, but round to the same X and Y" }
+  }
+
+  ahead = if is_clockwise { -1 } else { 1 }
+  if order_around((center.x, center.y), (from.x, from.y), (to.x, to.y)) is some(written)
+      and order_around(axis, start, end) is some(checked)
+      and (written == ahead) != (checked == ahead) {
+    fail BadLine { why: "rounding would confuse a tiny arc with a whole turn" }
+  }
+}
+
+// Returns 1 if `to` is counterclockwise of `from`, -1 if it's clockwise, and 0 if they line up.
+// It's none if they're a quarter turn apart or more.
+fn order_around(center: (Int, Int), from: (Int, Int), to: (Int, Int)) -> Int? {
+  claim every is_clockwise: Bool {
+    extent(from.0 - center.0, from.1 - center.1, to.0 - center.0, to.1 - center.1, is_clockwise)
+      == match result {
+        none => :between
+        some(order) => if order == (if is_clockwise { -1 } else { 1 }) { :sliver } else { :whole }
+      }
+  }
+
+  claim if from == to and from != center { result == 0 }
+
+  (ax, ay) = (i128(from.0 - center.0), i128(from.1 - center.1))
+  (bx, by) = (i128(to.0 - center.0), i128(to.1 - center.1))
+  if ax * bx + ay * by > 0 { Int((ax * by - ay * bx).sign()) } else { none }
 }
 
 // Two circles of this radius pass through both ends, and its sign picks one.
@@ -327,11 +366,10 @@ fn center_for(
 
   // Rounding can join ends that are a micrometer apart, or swap their order around the center. That
   // would make a whole turn of a tiny arc, or the reverse.
-  (ax, ay) = (rounded(from.x) - x, rounded(from.y) - y)
-  (bx, by) = (rounded(to.x) - x, rounded(to.y) - y)
-  prove if ax == bx and ay == by { ax * by - ay * bx == 0 }
-  prove if ax == bx and ay == by and (ax != 0 or ay != 0) { ax * bx + ay * by > 0 }
-  if ax * bx + ay * by > 0 and (ax * by - ay * bx).sign() != side { fail full_circle }
+  if order_around((x, y), rounded_xy(from), rounded_xy(to)) is some(order) and order != side {
+    fail full_circle
+  }
+
   (x, y)
 }
 
