@@ -1046,3 +1046,23 @@ test "an arc whose ends almost meet is checked if rounding keeps their order" {
     expect send("ann", "move last 2\n") == "move 2 clear removed {removed} line 2\n"
   })
 }
+
+test "a cut is a bad line while the spindle is stopped" {
+  with_server(() => {
+    lines = "M3 G0 X30 Y20 Z5\n{each("M5", "T1 M6")}\n{each("G1 Z-5", "G2 I5", "G81 Z-5 R2")}"
+    expect send("ann", "{bare_block}\n{on_its_top(lines)}\nrun\n")
+      == "error line 8: program line 3: the spindle is stopped, so a cut needs M3 or M4 first\n"
+  })
+}
+
+test "a cut is checked if the spindle was started again, or has never been mentioned" {
+  with_server(() => {
+    lines = each(
+      "M3 G0 X30 Y20 Z5\nM5\nM4 G1 Z-5\nM5 G0 Z5",
+      "M3 G0 X30 Y20 Z5\nM3 T1 M6\nG1 Z-5",
+      "G0 X30 Y20 Z5\nT1 M6\nG1 Z-5",
+    )
+    (_, status) = watch("{bare_block}\n{on_its_top(lines)}")
+    expect status.starts_with("status finished verdict clear ") and status.contains(" removed 140 ")
+  })
+}
