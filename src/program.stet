@@ -25,6 +25,9 @@ type Mode = rapid | line | arc(is_clockwise: Bool) | drilling
 // What a drilling cycle keeps from hole to hole. `initial` is the height before its first.
 data Cycle { initial: Ticks, r: Ticks, z: Ticks }
 
+// It's taken as running until a program's first M3, M4 or M5, even through a change of tool.
+type Spindle = unmentioned | running | stopped
+
 // One move, as a plain line would give it.
 pub data Step { motion: Motion, to: Point }
 
@@ -37,6 +40,7 @@ pub type Program {
   is_inches: Bool = false,
   is_incremental: Bool = false,
   retracts_to_r: Bool = false,
+  spindle: Spindle = :unmentioned,
   pub readonly tool: Size,    // The number of the tool in use.
   picked_tool: Size? = none,  // The one that M6 would change to.
   pub readonly has_ended: Bool = false,
@@ -87,7 +91,7 @@ spec fn is_confused(line: Line, is_inches: Bool, from: Place, to: Place, step: S
 }
 
 pub fn Program.new(zero: Point, home: Point, position: Point, tool: Size) -> Program {
-  claim result.is_at(position) and not result.has_ended
+  claim result.is_at(position) and not result.has_ended and result.spindle is :unmentioned
 
   Program { zero: place_of(zero), home: place_of(home), position: place_of(position), tool }
 }
@@ -111,6 +115,22 @@ pub fn Program.follow(edit self, line: Line) -> List<Step> {
       letter is 'N' | 'O' | 'F' | 'S' | 'T' | 'H' | 'P' | 'Q'
         or (letter is 'X' | 'Y' | 'Z' | 'I' | 'J' | 'R' and result.size > 0)
     }
+  }
+
+  // Nothing cuts after M5, or after a change of tool, until the spindle is started again.
+  claim if succeeds and @spindle is :stopped {
+    every step in result { step.motion is :rapid }
+  }
+
+  claim if succeeds {
+    (@spindle is :unmentioned)
+      == (old @spindle is :unmentioned and not (line.has(:m3) or line.has(:m4) or line.has(:m5)))
+  }
+
+  claim if succeeds and @spindle is not :unmentioned {
+    is_started = line.has(:m3) or line.has(:m4)
+    (@spindle is :stopped)
+      == (line.has(:m5) or (not is_started and (line.has(:m6) or old @spindle is :stopped)))
   }
 
   // A dwell is never checked as a move.

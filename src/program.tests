@@ -263,6 +263,48 @@ test "M6 needs a tool that's been picked and defined" {
   expect refusal(each("T1.5", "T-1")) == "T needs a whole number"
 }
 
+// Looks back through a program's words, in the order in which they take effect.
+fn is_stopped_after(words: [Str]) -> Bool {
+  first = words.find_where(word => word is "M3" | "M4" | "M5") else return false
+  words[first..].last_where(word => word is "M3" | "M4" | "M5" | "M6") is some("M5" | "M6")
+}
+
+test "a drawn program is refused just when it cuts with its spindle stopped" {
+  cuts = ["G1 X5", "G1 Z90", "G53 G1 Z0", "G2 I5", "G3 J5", "G73 Z-5 R2", "G81 Z-5 R2", "G83 Z0 R0"]
+  others = ["", "G1", "G81", "G0 X7", "G28 Z5", "G53 G0 Z0", "G4 P1", "T2", "S0"]
+  var rng = random.new(each(0..4)), refused = 0
+  for _ in 0..300 {
+    var program = "T1 G0 X9", so_far = List<Str>(), is_bad = false
+    for _ in 0..1 + rng.below(6) {
+      codes = [["", "", "M6"], ["", "", "", "M3", "M4", "M5"], ["", "M0", "M1"]].map(
+        choices => choices[rng.below(choices.size)]
+      )
+      so_far.extend(codes)
+      is_cut = rng.below(3) == 0
+      if is_cut and is_stopped_after(so_far) { is_bad = true }
+      var line = so_far.last_items(3).map(code => "{code}")
+      line.push(if is_cut { cuts[rng.below(cuts.size)] } else { others[rng.below(others.size)] })
+      rng.shuffle(edit line)
+      program.add("\n{line.join(" ")}")
+    }
+
+    expect refusal(program)
+      == if is_bad { "the spindle is stopped, so a cut needs M3 or M4 first" } else { "accepted" }
+    if is_bad { refused += 1 }
+  }
+
+  expect 50 < refused < 250
+}
+
+test "a cut is refused though its G1 or its cycle began before the spindle stopped" {
+  expect refusal("M3 {each("G1 Z-5", "G81 Z-5 R2")}\nM5\nX9")
+    == "the spindle is stopped, so a cut needs M3 or M4 first"
+}
+
+test "a stopped spindle doesn't stop G28 under G1, or the plain moves after the program" {
+  expect job_of("{job_with("M3 G1 X5\nM5 G28 Z90")}\nline 6 2 10").moves.size == 4
+}
+
 test "G43 needs the H of the tool in use" {
   expect_moves("T2 G43 H1\nG0 H02 G43 Z5 M6", "use 2\nrapid 1 2 25")
   expect refusal(each("G43", "G43 H2", "T2 G43 H2", "G43 H0"))
