@@ -24,6 +24,7 @@
 14. With `quiet`, the first warning of each kind is still sent, and so is one as deep as the deepest.
 15. `quiet` changes no amount and no cross section.
 16. No program runs with a sliver of an arc and a whole turn confused.
+17. No program runs with a cut while its spindle is stopped.
 
 ## Other rules
 - A cell is the point at its center. So rules 5 and 7 only hold at the centers, and README.md says how
@@ -100,6 +101,8 @@
 - It's also refused if it's less than a quarter turn as written and more than three quarters once it's
   rounded, or the reverse.
 - G4 is refused on a line that would make a move, even one of no length, a hole or a G28.
+- A stopped spindle refuses a cut even if it has no length. G28 makes rapids, so it's allowed whatever
+  kind of move is in force.
 - G80 leaves no kind of move in force, so a bare `X5` is refused on its line or after it.
 - A hole's Z may not be above its R. In a cycle, R is unused on a line that drills no hole. Outside
   one, Q is unused, and so is P without G4.

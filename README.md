@@ -108,11 +108,14 @@ G99 keeps the drill low between the holes, where a clamp stands. The server answ
 Each warning about a program's move, and its `move N VERDICT removed VOLUME`, ends with `line L`.
 That's the line of the file, where the one after `gcode` is 1.
 
-The server takes three things on trust, so check them against your machine:
+The server takes five things on trust, so check them against your machine:
 - **Rapids are taken as straight.** Many machines move each axis at its own top speed, and so take a
   bent path that isn't the one that was checked.
 - **`X10` is taken as `X10.`,** ten millimeters or inches. Some machines read it as 0.010.
 - **Length offsets are taken as right,** so Z is always where the tool's tip is.
+- **The spindle is taken as running until the program's first M3, M4 or M5,** even after an M6. So a
+  program that never starts it isn't refused.
+- **M0 and M1 never stop the spindle.** On many machines they do.
 
 A word is a letter, in either case, and a number with up to six decimals: `G01`, `X10.`, `z-.5`. A
 line's words may come in any order, with or without spaces between. Comments are in parentheses, or
@@ -130,10 +133,11 @@ follow `;`. A line may be blank, or just `%`. Points round to the nearest microm
 | G28 | Two rapids: to its line's point, and then home along just the axes that it names, at least one |
 | G53 | Under G90, measures its own line's G0 or G1 from home |
 | T, M6 | T picks a tool, and M6 changes to it, before its line's move |
+| M3, M4, M5 | M3 and M4 start the spindle, and M5 and M6 stop it. On one line, M6 comes first, then these, then the move. While it's stopped, a line that makes a G1, G2 or G3 move or drills a hole is bad, even in the air. Rapids are allowed, and so are plain moves after `end` |
 | G43 | Needs an H that's the number of the tool in use |
 | M2, M30 | One has to be on the last line with words, and no earlier, so a truncated file is refused |
 | G4 | Needs a P, and changes nothing. Its line may not make a move, since some machines take its X for a time |
-| N, O, F, S, G17, G40, G49, G54, G94, M0, M1, M3 to M5, M7 to M9 | These change nothing |
+| N, O, F, S, G17, G40, G49, G54, G94, M0, M1, M7 to M9 | These change nothing |
 
 Anything else is a bad line, such as G41, G18, G55, `/` or `#`, which begins no comment here. So are an
 unclosed comment, text after a CR, a repeated letter other than G or M, conflicting codes, a missing or
@@ -277,6 +281,8 @@ line a reply names are only tested.
   words after. A word with an unknown letter is refused, and X, Y, Z, I, J or R makes a move or is
   refused. The other refusals are only tested.
 - **A line with G4 never makes a move.**
+- **A program makes only rapids while its spindle is stopped,** and the spindle starts and stops just as
+  the table above says.
 - **Rounding never joins an arc's ends,** unless the arc ends on its own center, whose refusal is only
   tested.
 - **Rounding never confuses a sliver with a whole turn.** No arc that's written as less than a quarter

@@ -777,7 +777,7 @@ const slot_and_holes = """
   N70 G01 X70. F400. ; the slot (all of it
   N80 G28 G91 Z0.
   N90 G90 M06
-  N100 G00 X20. Y30.
+  N100 G00 X20. Y30. M03
   N110 G43 Z15. H02
   N120 G98 G83 Z-5. R2. Q1.
   N130 X40.

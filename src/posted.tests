@@ -170,7 +170,7 @@ fn Post.any_line(edit self) {
 
   if @rng.below(4) == 0 {
     tool = 1 + @rng.below(2)
-    @words.extend(["T{tool}", "M6", "G43", "H{tool}"])
+    @words.extend(["T{tool}", "M6", "G43", "H{tool}", "M3"])
     @plain.add("use {tool}\n")
   }
 

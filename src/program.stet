@@ -164,6 +164,7 @@ pub fn Program.follow(edit self, line: Line) -> List<Step> {
   @set_modes(line)
   @check_words(line)
   @change_tool(line)
+  @switch_spindle(line)
   @has_ended = line.has(:m2) or line.has(:m30)
 
   if not line.has_any_letter("XYZIJR") { return [] }
@@ -174,7 +175,12 @@ pub fn Program.follow(edit self, line: Line) -> List<Step> {
   }
 
   if line.has(:g28) { return @go_home(line) }
-  match @mode else fail BadLine { why: "a move needs a code such as G0 or G1" } {
+  mode = @mode else fail BadLine { why: "a move needs a code such as G0 or G1" }
+  if mode is not :rapid and @spindle is :stopped {
+    fail BadLine { why: "the spindle is stopped, so a cut needs M3 or M4 first" }
+  }
+
+  match mode {
     :rapid => [@go(:rapid, @target(line))]
     :line => [@go(:line, @target(line))]
     :arc(is_clockwise) => [@turn(line, is_clockwise)]
@@ -193,8 +199,10 @@ fn Program.set_modes(edit self, line: Line) {
       :g98 | :g99 => @retracts_to_r = code is :g99
       :g20 | :g21 => @is_inches = code is :g20
       :g90 | :g91 => @is_incremental = code is :g91
-      :g4 | :g28 | :g43 | :g53 | :g80 | :m2 | :m6 | :m30 => {}  // These are dealt with elsewhere.
-      :g17 | :g40 | :g49 | :g54 | :g94 | :m0 | :m1 | :m3 | :m4 | :m5 | :m7 | :m8 | :m9 => {}
+      :g17 | :g40 | :g49 | :g54 | :g94 | :m0 | :m1 | :m7 | :m8 | :m9 => {}
+
+      // These are dealt with elsewhere.
+      :g4 | :g28 | :g43 | :g53 | :g80 | :m2 | :m3 | :m4 | :m5 | :m6 | :m30 => {}
     }
   }
 
@@ -243,6 +251,13 @@ fn Program.change_tool(edit self, line: Line) {
   if line.has(:g43) and line.whole_number('H') != @tool {
     fail BadLine { why: "G43 needs H{@tool}, for the tool in use" }
   }
+}
+
+// On one line, M6 comes before M3 to M5.
+fn Program.switch_spindle(edit self, line: Line) {
+  if line.has(:m6) and @spindle is :running { @spindle = :stopped }
+  if line.has(:m3) or line.has(:m4) { @spindle = :running }
+  if line.has(:m5) { @spindle = :stopped }
 }
 
 // The place that a line's X, Y and Z name.

@@ -73,7 +73,7 @@ test "a move needs a code that says what kind it is" {
 }
 
 test "some words change nothing" {
-  code = each("G17", "G40", "G49", "G54", "G94", "M0", "M1", "M3", "M4", "M5", "M7", "M8", "M9")
+  code = each("G17", "G40", "G49", "G54", "G94", "M0", "M1", "M3", "M4", "M7", "M8", "M9")
   word = each("N10", "O1001", "F400.", "S5000")
   expect_moves("{word} {code}\nG1 {word} X5 {code}\nX6", "line 5 2 100\nline 6 2 100")
   expect_moves("G4 P1.5 {code}\nG1 G4 P1.5 {word}\nX5\nG4 P1\nX6", "line 5 2 100\nline 6 2 100")
