@@ -1066,3 +1066,33 @@ test "a cut is checked if the spindle was started again, or has never been menti
     expect status.starts_with("status finished verdict clear ") and status.contains(" removed 140 ")
   })
 }
+
+const two_clamps = "clamp 10 18 14 22 50\nclamp 40 18 44 22 50\nrapid -20 20 60\nrapid -20 20 22"
+
+test "a move gets a warning for each clamp that its cutter hits, and then for its holder" {
+  with_server(() => {
+    (warnings, status) = watch("{bare_block}\n{two_clamps}\nrapid 80 20 22")
+    expect warnings == [
+      "warning 3 clamp 1 cutter",
+      "warning 3 clamp 2 cutter",
+      "warning 3 clamp 1 holder",
+      "warning 3 clamp 2 holder",
+    ]
+    expect status.contains(" warnings 4 ")
+    expect ask("ann", "move last 3\n", "move") == warnings + ["move 3 warned removed 0"]
+  })
+}
+
+test "a clamp that's a repeat doesn't hide the next one that its move hits" {
+  with_server(() => {
+    (warnings, status) =
+      watch("{bare_block}\n{two_clamps}\nquiet 1\nrapid 12 20 22\nrapid 80 20 22")
+    expect warnings == [
+      "warning 3 clamp 1 cutter",
+      "warning 3 clamp 1 holder",
+      "warning 4 clamp 2 cutter",
+      "warning 4 clamp 2 holder",
+    ]
+    expect status.contains(" warnings 4 ")
+  })
+}
