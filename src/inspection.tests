@@ -272,27 +272,28 @@ fn clamps_named(warnings: [Warning], part: ToolPart) -> List<Int> {
   })
 }
 
-test "a move names a clamp just when a stepped tool hits one, and names one that it hits" {
+test "a move names just the clamps that a stepped tool hits, in order" {
   part: ToolPart = each(:cutter, :holder)
-  var hits = List<Move>(), misses = 0
+  var hits = List<Move>(), misses = 0, several = 0
   for job in List.filled_by(100, random_job) + List.filled_by(500, one_cell_job) {
     for number, report in reports_on(job) {
       move = job.moves[number]
-      steps = steps_of(move, step)
-      match clamps_named(report.warnings, part) {
-        [] => {
-          expect not job.clamps.any(clamp => enters(clamp, move.tool, part, steps, 1.0))
-          misses += 1
-        }
-        named => {
-          expect named.size == 1 and enters(job.clamps[named[0]], move.tool, part, steps, -margin)
-          hits.push(move)
+      (steps, named) = (steps_of(move, step), clamps_named(report.warnings, part))
+      expect every i in 1..named.size { named[i - 1] < named[i] }
+      for index, clamp in job.clamps {
+        if named.has(index) {
+          expect enters(clamp, move.tool, part, steps, -margin)
+        } else {
+          expect not enters(clamp, move.tool, part, steps, 1.0)
         }
       }
+
+      if named.is_empty() { misses += 1 } else { hits.push(move) }
+      if named.size > 1 { several += 1 }
     }
   }
 
-  expect misses > 500 and hits.count(move => move.motion is :arc(..)) > 200
+  expect misses > 500 and several > 50 and hits.count(move => move.motion is :arc(..)) > 200
   expect hits.count(move => move.motion is :rapid) > 50
 }
 

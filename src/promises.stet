@@ -1,10 +1,12 @@
-// What a machinist may conclude from a verdict: rules 5, 7 and 8 of NOTES.md. Nothing here is run.
+// What a machinist may conclude from a verdict: rules 5, 7, 8 and 18 of NOTES.md. Nothing here is
+// run.
 import ./block { height_after, height_partway }
 import ./crashes { are_right, depth, gouged_before, hits_clamp, overcut, overcut_at_once, told_by }
 import ./gouges
 import ./inspection { Findings }
 import ./job { Job }
 import ./move { crash_skin }
+import ./quiet
 import ./run { Run }
 import ./surface { lowered }
 import ./sweep { Sweep }
@@ -38,6 +40,23 @@ proof fn no_warning_means_harmless(warnings: [inspection.Warning], job: Job, don
   require are_right(warnings, job, done)
 
   claim warnings.is_empty() == is_harmless(job, done)
+}
+
+// With a `quiet` line or without one, a warning about the clamp is sent, and no later than this
+// move.
+pub proof fn every_clamp_that_is_hit_is_named(run: Run, done: Size, index: Size) {
+  require run.has_own_batches(), quiet.are_marked(run.reports(), run.job.quiet)
+  require done < run.checked, index < run.job.clamps.size
+
+  spec move = run.job.moves[done]
+  spec clamp = run.job.clamps[index]
+  claim if hits_clamp(move.tool.cutter(crash_skin), clamp, move, move.stroke_count()) {
+    any at in 0..=done { run.reports()[at].sends(:cutter_on_clamp(index)) }
+  }
+
+  claim if hits_clamp(move.tool.holder(crash_skin), clamp, move, move.stroke_count()) {
+    any at in 0..=done { run.reports()[at].sends(:holder_on_clamp(index)) }
+  }
 }
 
 // This doesn't ask when the holder gets to a cell, but only whether it goes through what's left.
