@@ -1,9 +1,7 @@
 # Notes
 
 ## Open questions about the spec
-- Should a move whose warnings are all repeats get a verdict of its own? Under `quiet` a repeat is to be
-  dropped as if it had never been found, which would make that move `clear`. Rule 5 forbids that, so
-  `move` still calls it `warned`, and sends no warning with it.
+None.
 
 ## Rules that must always hold
 1. Metal never grows back: no move raises any cell of the block.
@@ -25,6 +23,7 @@
 15. `quiet` changes no amount and no cross section.
 16. No program runs with a sliver of an arc and a whole turn confused.
 17. No program runs with a cut while its spindle is stopped.
+18. Every clamp that's hit is named at least once, with or without `quiet`.
 
 ## Other rules
 - A cell is the point at its center. So rules 5 and 7 only hold at the centers, and README.md says how
@@ -56,10 +55,7 @@
   mending one mistake can reveal the next.
 - A run goes on after a crash, so that one run finds every mistake. A rapid move through metal removes
   that metal. A holder removes none, and a clamp is never cut.
-- A move gets at most one warning of each kind, and names one clamp for its cutter and one for its
-  holder.
-- `quiet` only drops warnings, and never finds others. So if a move hits two clamps, and the one that
-  it names is a repeat, the other isn't named in its place.
+- A move gets at most one rapid, one holder and one gouge warning, in that order, before its clamps'.
 - The N moves of `quiet N` are the job's moves, whether or not they cut. An arc is one, and a drilled
   hole is four.
 - A tool cuts along its whole length. Its holder is wider than it, and goes up without end.

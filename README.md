@@ -200,7 +200,7 @@ clamps are numbered from 1, in the order they were sent.
 | `rapid x X y Y depth D` | It went through metal at rapid speed. X Y is where it was deepest |
 | `holder x X y Y depth D` | Its holder hit the block |
 | `gouge x X y Y depth D` | Its cutter went beyond the tolerance, to D below the intended shape, and deeper than any earlier gouge there. It may have removed nothing |
-| `clamp K cutter`, `clamp K holder` | That part of its tool hit clamp K |
+| `clamp K cutter`, `clamp K holder` | That part of its tool hit clamp K. There's one for every clamp that the cutter hit, in order of their numbers, and then likewise for the holder |
 
 A block can have 4,194,304 cells, with 8,192 on a side. A job can have a million moves, 1,000 tools
 and 256 clamps. Coordinates go to 10 m, and a line to 16 KB. [NOTES.md](NOTES.md) has the finer rules.
@@ -209,6 +209,7 @@ and 256 clamps. Coordinates go to 10 m, and a line to 16 KB. [NOTES.md](NOTES.md
 With `quiet N`, a warning is a repeat if one of the N moves just before had a warning of the same kind
 that was at least as deep, even if that was a repeat itself. The kinds are rapid, holder and gouge, and
 each clamp's cutter and holder warnings are two more, with no depth. The place and the tool don't matter.
+Each of a move's warnings is judged by itself.
 
 `watch` and `move` don't send a repeat, and `status` doesn't count it. Its move still crashed, so it's
 never called clear. If all of a move's warnings are repeats, `move` sends just
@@ -234,8 +235,8 @@ and wording and sending the replies, are only tested, except where a rule says m
   counted as checked, and the reply about a later move is `move N unchecked`.
 - **A rapid move that removes any metal gets a warning.**
 - **A move gets one warning for each kind of crash that it has, and no others.** A rapid, holder or
-  gouge warning names the deepest cell. If a cutter or a holder hits several clamps in one move, only
-  one of them is named.
+  gouge warning names the deepest cell. Each clamp is a kind of its own for the cutter, and another for
+  the holder. They're listed in the order of the table above.
 - **A clear move's holder passes through no metal that its cutter left.**
 - **A clear run never goes beyond the tolerance** both downward and sideways at once, however its path
   is split. Nor does a clear move, except within an earlier move's gouge. At tolerance 0, a clear run
@@ -258,9 +259,9 @@ Those proofs about crashes and the tolerance stop at these places:
 
 **`quiet`**
 - **It drops just the repeats,** and a job without it has none. The first warning of each kind is kept.
-  For each one that's dropped, an earlier one of its kind that's at least as deep is kept. That the
-  running server compares a move with its own run's earlier moves is only tested, as are the order and
-  the count of the warnings that are sent.
+  For each one that's dropped, an earlier one of its kind that's at least as deep is kept. So every clamp
+  that's hit is named at least once. That the running server compares a move with its own run's earlier
+  moves is only tested, as is the count of the warnings that are sent.
 - **It changes no amount and no cross section.**
 
 **Reading a job**

@@ -2,34 +2,18 @@
 import ./block { Block }
 import ./crashes { are_found, are_right, is_met_by }
 import ./gouges { Gouges }
-import ./inspection { Findings, Warning, max_per_move }
+import ./inspection { Findings }
 import ./job { Job }
 import ./quiet { are_marked }
-import ./repeats { Marks, Recent }
+import ./repeats { Recent }
+import ./report { Report }
 import ./surface
 
 // About how many cells a batch looks at. Each batch also copies the block, so it can't be small.
 const work_per_batch = 10_000_000
 
-// What checking one move found. Its repeats aren't sent, but they still keep it from being clear.
-pub data Report { removed: Int, warnings: List<Warning>, is_repeat: Marks = [false; max_per_move] }
-
-pub spec fn Report.sends(self, warning: Warning) -> Bool {
-  any index, found in @warnings { found == warning and @is_repeat.get(index) == false }
-}
-
-pub fn Report.to_send(self) -> List<Warning> {
-  claim every warning: Warning { result.has(warning) == @sends(warning) }
-
-  var kept = List<Warning>()
-  for index, warning in @warnings {
-    if not @is_repeat[index] { kept.push(warning) }
-  }
-
-  kept
-}
-
-pub fn Report.count_to_send(self) -> Int { @warnings.size - @is_repeat.count(mark => mark) }
+// What checking one move found, before its repeats are dropped.
+pub data Outcome { removed: Int, found: Findings }
 
 // The reports on some moves in a row, from index `first`, and the block's volume around them.
 pub type Batch {
@@ -41,7 +25,7 @@ pub type Batch {
   pub readonly volume_after: Int,
 }
   claim @reports.sum(report => report.removed) == @volume_before - @volume_after
-  claim every i, report in @reports { are_right(report.warnings, @job, @first + i) }
+  claim every i, report in @reports { are_right(report.found, @job, @first + i) }
   claim are_marked(@earlier + @reports, @job.quiet)
 
 pub fn Batch.end(self) -> Int { @first + @reports.size }
@@ -56,7 +40,7 @@ pub type Progress {
   claim @recent.window == @block.job.quiet
 
 pub fn Progress.new(job: Frozen<Job>) -> Progress {
-  claim result.block.job == job and result.recent.history == []
+  claim result.block.job == job and identical(result.recent.history, [])
 
   block = Block.uncut(job, job.grid.area())
   Progress {
@@ -69,8 +53,8 @@ pub fn Progress.new(job: Frozen<Job>) -> Progress {
 // Checks a batch on a copy, since this block may be a checkpoint.
 pub fn Progress.next_batch(self, limit: Size) -> (Progress, Frozen<Batch>) {
   claim result.0.block.job == @block.job and result.1.job == @block.job.value
-  claim result.1.earlier == @recent.history
-  claim result.0.recent.history == @recent.history + result.1.reports
+  claim identical(result.1.earlier, @recent.history)
+  claim identical(result.0.recent.history, @recent.history + result.1.reports)
 
   var block = copy @block.value, gouges = copy @gouges.value, recent = copy @recent
   batch = check_moves(edit block, edit gouges, edit recent, limit)
@@ -93,8 +77,8 @@ pub fn check_moves(
   claim old block.moves_done < block.moves_done <= limit
   claim result.volume_before == old block.surface.volume()
   claim result.volume_after == block.surface.volume()
-  claim recent.window == old recent.window and result.earlier == old recent.history
-  claim recent.history == result.earlier + result.reports
+  claim recent.window == old recent.window and identical(result.earlier, old recent.history)
+  claim identical(recent.history, result.earlier + result.reports)
 
   // No report is held back while a long move is checked.
   claim every later in result.first + 1..block.moves_done {
@@ -111,9 +95,8 @@ pub fn check_moves(
     next_work = block.job.moves[block.moves_done].work(block.job.grid)
     if next_work > work_per_batch and block.moves_done > first { break }
     work += next_work
-    var report = check_next(edit block, edit gouges)
-    recent.mark(edit report)
-    reports.push(report)
+    outcome = check_next(edit block, edit gouges)
+    reports.push(recent.report_on(outcome))
   }
 
   Batch {
@@ -126,20 +109,20 @@ pub fn check_moves(
   }
 }
 
-// Makes the block's next move, and reports on it. `gouges` has those of the moves before it.
-pub fn check_next(edit block: Block, edit gouges: Gouges) -> Report {
+// Makes the block's next move, and inspects it. `gouges` has those of the moves before it.
+pub fn check_next(edit block: Block, edit gouges: Gouges) -> Outcome {
   require block.moves_done < block.job.moves.size, block.surface.area == block.job.grid.area()
   proved require gouges.precede(block.job.value, block.moves_done, 0)
 
   claim block.job == old block.job and block.moves_done == old block.moves_done + 1
   claim result.removed == old block.surface.volume() - block.surface.volume()
-  claim are_right(result.warnings, block.job.value, old block.moves_done)
+  claim are_right(result.found, block.job.value, old block.moves_done)
   claim gouges.precede(block.job.value, block.moves_done, 0)
 
   // A rapid move that takes any metal at all gets a warning.
   claim if block.job.moves[old block.moves_done].motion is :rapid
       and block.surface.volume() != old block.surface.volume() {
-    result.warnings.any(warning => warning is :rapid(_))
+    result.found.rapid is not none
   }
 
   (job, done) = (block.job, block.moves_done)
@@ -165,5 +148,5 @@ pub fn check_next(edit block: Block, edit gouges: Gouges) -> Report {
     surface.same_heights_same_volume(block.surface, old block.surface)
   }
 
-  Report { removed, warnings: findings.warnings() }
+  Outcome { removed, found: findings }
 }

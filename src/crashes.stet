@@ -1,10 +1,11 @@
 // What it is for a move to crash, in terms of its job alone. These are only for claims. They share
 // the code's geometry for one stroke at one cell or clamp, which is only tested, but not its loops
 // or what it remembers. A move is named by `done`, the number of moves before it.
+import bitset { BitSet }
 import ./block { height_after, height_partway }
 import ./clamp { Clamp }
 import ./gouges { core_of, floor_while_inside }
-import ./inspection { Findings, Spot, Warning, deeper, holder_depth }
+import ./inspection { Findings, Spot, deeper, holder_depth }
 import ./job { Job }
 import ./move { Move, crash_skin }
 import ./surface { Surface }
@@ -17,12 +18,17 @@ pub spec fn hits_clamp(solid: Solid, clamp: Clamp, move: Move, strokes: Int) -> 
   any stroke in 0..min(strokes, move.stroke_count()) { clamp.is_hit_by(solid, move.stroke(stroke)) }
 }
 
-// Says that `found` is a clamp that the solid hits, or is none if it hits none.
-pub spec fn is_clamp_hit(found: Int?, solid: Solid, job: Job, move: Move, strokes: Int) -> Bool {
-  if found is some(index) {
-    job.clamps.get(index) is some(clamp) and hits_clamp(solid, clamp, move, strokes)
-  } else {
-    every clamp in job.clamps { not hits_clamp(solid, clamp, move, strokes) }
+// Says that `found` has just the clamps that the solid hits.
+pub spec fn are_clamps_hit(
+  found: BitSet,
+  solid: Solid,
+  job: Job,
+  move: Move,
+  strokes: Int,
+) -> Bool {
+  every index: Int {
+    found.has(index)
+      == (job.clamps.get(index) is some(clamp) and hits_clamp(solid, clamp, move, strokes))
   }
 }
 
@@ -165,35 +171,16 @@ pub spec fn are_found(found: Findings, job: Job, done: Int, strokes: Int) -> Boo
   is_deepest(found.rapid, :rapid, job, done, 0, strokes)
     and is_deepest(found.holder, :holder, job, done, 0, strokes)
     and is_deepest(found.gouge, :gouge, job, done, 0, strokes)
-    and is_clamp_hit(found.cutter_clamp, move.tool.cutter(crash_skin), job, move, strokes)
-    and is_clamp_hit(found.holder_clamp, move.tool.holder(crash_skin), job, move, strokes)
+    and are_clamps_hit(found.cutter_clamps, move.tool.cutter(crash_skin), job, move, strokes)
+    and are_clamps_hit(found.holder_clamps, move.tool.holder(crash_skin), job, move, strokes)
 }
 
-// What a list of warnings tells its reader.
-pub spec fn told_by(warnings: [Warning]) -> Findings {
-  last = warnings.last() else return Findings {}
-  told = told_by(warnings[..warnings.size - 1])
-  match last {
-    :rapid(spot) => Findings { ..told, rapid: spot }
-    :holder(spot) => Findings { ..told, holder: spot }
-    :gouge(spot) => Findings { ..told, gouge: spot }
-    :cutter_on_clamp(index) => Findings { ..told, cutter_clamp: index }
-    :holder_on_clamp(index) => Findings { ..told, holder_clamp: index }
-  }
-}
-
-pub spec fn kinds_in(found: Findings) -> Int {
-  [found.rapid, found.holder, found.gouge].count(spot => spot is not none)
-    + [found.cutter_clamp, found.holder_clamp].count(index => index is not none)
-}
-
-// Says that a move has one warning for each kind of crash in any of its strokes, and no other.
-pub spec fn are_right(warnings: [Warning], job: Job, done: Int) -> Bool {
+// Says that these are the findings on all of a move's strokes.
+pub spec fn are_right(found: Findings, job: Job, done: Int) -> Bool {
   opaque
 
   move = job.moves.get(done) else return false
-  told = told_by(warnings)
-  are_found(told, job, done, move.stroke_count()) and warnings.size == kinds_in(told)
+  are_found(found, job, done, move.stroke_count())
 }
 
 // Says that `metal` is the whole block, as a stroke meets it.

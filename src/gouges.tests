@@ -1,6 +1,6 @@
 // Draws jobs whose cuts lie close to the tolerance, and says which of their moves are gouges.
 import random
-import ./batch { Report }
+import ./report { Report }
 import ./move { Point }
 import ./samples { any_tool, job_of, nearest, reports_on, xyz }
 import ./stepped { distance_to_cell, rise, steps_of }
@@ -19,7 +19,7 @@ const ledge = """
   """
 
 fn gouge_in(report: Report) -> Spot? {
-  for warning in report.warnings {
+  for warning in report.to_send() {
     if warning is :gouge(spot) { return spot }
   }
 

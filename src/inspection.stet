@@ -1,6 +1,7 @@
 // Looks for crashes. Each stroke is inspected just before it's cut, so that it meets the metal as
 // the strokes before it left it.
-import ./crashes { are_found, is_deepest, is_met_by, kinds_in, one_more_stroke, told_by }
+import bitset { BitSet }
+import ./crashes { are_found, is_deepest, is_met_by, one_more_stroke }
 import ./gouges { Gouges }
 import ./job { Job }
 import ./move { Move, crash_skin }
@@ -19,15 +20,31 @@ pub type Warning =
   | cutter_on_clamp(index: Int)
   | holder_on_clamp(index: Int)
 
-pub const max_per_move = 5  // A move gets at most one warning of each of those cases.
-
-// The worst of each kind of crash in the strokes of one move, and a clamp that each part hit.
+// The worst of each kind of crash in the strokes of one move, and the clamps that each part hit.
 pub data Findings {
   rapid: Spot? = none,
   holder: Spot? = none,
   gouge: Spot? = none,
-  cutter_clamp: Int? = none,
-  holder_clamp: Int? = none,
+  cutter_clamps: BitSet = BitSet(),
+  holder_clamps: BitSet = BitSet(),
+}
+
+pub spec fn Findings.has(self, warning: Warning) -> Bool {
+  match warning {
+    :rapid(spot) => @rapid == spot
+    :holder(spot) => @holder == spot
+    :gouge(spot) => @gouge == spot
+    :cutter_on_clamp(index) => @cutter_clamps.has(index)
+    :holder_on_clamp(index) => @holder_clamps.has(index)
+  }
+}
+
+pub fn Findings.is_empty(self) -> Bool {
+  @rapid is none
+    and @holder is none
+    and @gouge is none
+    and @cutter_clamps.is_empty()
+    and @holder_clamps.is_empty()
 }
 
 // Adds what's found on the stroke `index` of the move that comes after `done` others.
@@ -59,20 +76,8 @@ pub fn Findings.inspect(
   @gouge = deeper(@gouge, gouge)
 
   stroke = move.stroke(index)
-  @cutter_clamp = @cutter_clamp else clamp_hit(job, move.tool.cutter(crash_skin), stroke)
-  @holder_clamp = @holder_clamp else clamp_hit(job, move.tool.holder(crash_skin), stroke)
-}
-
-pub fn Findings.warnings(self) -> List<Warning> {
-  claim told_by(result) == self and result.size == kinds_in(self)
-
-  var warnings = List<Warning>()
-  if @rapid is some(spot) { warnings.push(:rapid(spot)) }
-  if @holder is some(spot) { warnings.push(:holder(spot)) }
-  if @gouge is some(spot) { warnings.push(:gouge(spot)) }
-  if @cutter_clamp is some(index) { warnings.push(:cutter_on_clamp(index)) }
-  if @holder_clamp is some(index) { warnings.push(:holder_on_clamp(index)) }
-  warnings
+  add_clamps_hit(edit @cutter_clamps, job, move.tool.cutter(crash_skin), stroke)
+  add_clamps_hit(edit @holder_clamps, job, move.tool.holder(crash_skin), stroke)
 }
 
 pub fn deeper(earlier: Spot?, later: Spot?) -> Spot? {
@@ -164,6 +169,19 @@ pub fn holder_depth(holder: Sweep, cutter: Sweep, column: Int, row: Int, height:
   max(height - min(arriving, holder.underside(pass, cut.enter)), left - leaving)
 }
 
-fn clamp_hit(job: Job, solid: Solid, stroke: Stroke) -> Int? {
-  job.clamps.find_where(clamp => clamp.is_hit_by(solid, stroke))
+fn add_clamps_hit(edit hit: BitSet, job: Job, solid: Solid, stroke: Stroke) {
+  claim every index: Int {
+    hit.has(index)
+      == ((old hit).has(index)
+        or (job.clamps.get(index) is some(clamp) and clamp.is_hit_by(solid, stroke)))
+  }
+
+  for index, clamp in job.clamps {
+    invariant every i: Int {
+      hit.has(i)
+        == ((old hit).has(i) or (0 <= i < index and job.clamps[i].is_hit_by(solid, stroke)))
+    }
+
+    if not hit.has(index) and clamp.is_hit_by(solid, stroke) { hit.add(index) }
+  }
 }

@@ -16,7 +16,7 @@ fn warnings_for(lines: Str) -> List<Text> {
   job = job_of("block 20 10 10 1\ntool 1 flat 2 4 6\nuse 1\n{lines}")
   var found = List<Text>()
   for index, report in reports_on(job) {
-    for warning in report.warnings { found.push(replies.warning(job, index + 1, warning).trim()) }
+    for warning in report.to_send() { found.push(replies.warning(job, index + 1, warning).trim()) }
   }
 
   found
@@ -48,7 +48,7 @@ test "a rapid may drop into any part of a curved groove" {
     rapid {point} 12
     rapid {point} 6
     """)
-  for report in reports_on(job) { expect report.warnings.is_empty() }
+  for report in reports_on(job) { expect report.to_send().is_empty() }
 }
 
 test "a holder hits the block once the cut is deeper than the tool is long" {
@@ -58,12 +58,12 @@ test "a holder hits the block once the cut is deeper than the tool is long" {
 
 test "a holder hits metal that its own cutter is about to remove" {
   job = job_of("block 4 1 10 1\ntool 1 flat 2 4 6\nuse 1\nstart -9 0.5 5\nline 13 0.5 5")
-  expect reports_on(job)[0].warnings == [:holder(Spot { column: 0, row: 0, depth: 1000 })]
+  expect reports_on(job)[0].to_send() == [:holder(Spot { column: 0, row: 0, depth: 1000 })]
 }
 
 test "a holder doesn't hit metal that its own cutter has removed" {
   job = job_of("block 1 1 10 1\ntool 1 flat 2 4 6\nuse 1\nstart 0.5 0.5 12\nline 0.5 0.5 1")
-  expect reports_on(job)[0].warnings.is_empty()
+  expect reports_on(job)[0].to_send().is_empty()
 }
 
 test "a tool may touch a clamp, but neither its cutter nor its holder may enter one" {
@@ -89,7 +89,7 @@ test "the longest rapid misses neither the smallest cell nor the smallest clamp"
   job = job_of(
     "{setup}\nclamp {x} 0.014 {x}.001 0.015 1\nstart -10000 0.005 0\nrapid 10000 0.005 0"
   )
-  expect reports_on(job)[0].warnings
+  expect reports_on(job)[0].to_send()
     == [:rapid(Spot { column: 0, row: 0, depth: 1000 }), :cutter_on_clamp(0)]
 }
 
@@ -162,7 +162,7 @@ test "a move is called a gouge just when it takes metal that the part needs" {
   var block = Block.uncut(Frozen.of(job), job.grid.area()), gouges = Gouges(job.grid)
   for _ in job.moves {
     before = block.surface
-    report = batch.check_next(edit block, edit gouges)
+    found = batch.check_next(edit block, edit gouges).found
     var has_gouged = false
     for row, heights in block.surface.rows {
       for column, height in heights {
@@ -172,7 +172,7 @@ test "a move is called a gouge just when it takes metal that the part needs" {
       }
     }
 
-    expect report.warnings.any(warning => warning is :gouge(_)) == has_gouged
+    expect (found.gouge is not none) == has_gouged
   }
 }
 
@@ -208,12 +208,7 @@ fn compare_with_stepped_tool(job: Job) -> List<Move> {
   var crashed = List<Move>()
   for move in job.moves {
     (before, steps) = (block.surface, steps_of(move, step))
-    var holder: Spot? = none, rapid: Spot? = none
-    for warning in batch.check_next(edit block, edit gouges).warnings {
-      if warning is :holder(spot) { holder = spot }
-      if warning is :rapid(spot) { rapid = spot }
-    }
-
+    Findings { holder, rapid, .. } = batch.check_next(edit block, edit gouges).found
     var deepest_cut = 0
     for row, heights in before.rows {
       for column, height in heights {
@@ -275,10 +270,10 @@ fn clamps_named(warnings: [Warning], part: ToolPart) -> List<Int> {
 test "a move names just the clamps that a stepped tool hits, in order" {
   part: ToolPart = each(:cutter, :holder)
   var hits = List<Move>(), misses = 0, several = 0
-  for job in List.filled_by(100, random_job) + List.filled_by(500, one_cell_job) {
+  for job in List.filled_by(200, random_job) + List.filled_by(500, one_cell_job) {
     for number, report in reports_on(job) {
       move = job.moves[number]
-      (steps, named) = (steps_of(move, step), clamps_named(report.warnings, part))
+      (steps, named) = (steps_of(move, step), clamps_named(report.to_send(), part))
       expect every i in 1..named.size { named[i - 1] < named[i] }
       for index, clamp in job.clamps {
         if named.has(index) {
@@ -306,7 +301,7 @@ fn are_clear(cell: Int, tool: Str, corner: (Int, Int), from: Point, to: Point) -
   part = "part box {mm(corner.0)} {mm(corner.1)} 5 5 5"
   setup = "block 5 5 5 {mm(cell)}\n{part}\ntool 1 {tool}\nuse 1\nstart {xyz(from)}"
   [rapid, cut] = ["rapid", "line"].map(motion => {
-    reports_on(job_of("{setup}\n{motion} {xyz(to)}"))[0].warnings.is_empty()
+    reports_on(job_of("{setup}\n{motion} {xyz(to)}"))[0].to_send().is_empty()
   }) else panic("there are two motions")
 
   (rapid, cut)

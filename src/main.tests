@@ -191,7 +191,7 @@ test "what clients are told of a drawn job adds up, and is what checking it in o
 
     var all_warnings = List<Text>()
     for done, report in reports_on(job) {
-      warnings = report.warnings.map(found => "{wording.warning(job, done + 1, found).trim()}")
+      warnings = report.to_send().map(found => "{wording.warning(job, done + 1, found).trim()}")
       all_warnings.extend(warnings)
       if done + 1 >= blocks.size { continue }
       (before, after) = (blocks[done], blocks[done + 1])

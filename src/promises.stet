@@ -1,7 +1,7 @@
 // What a machinist may conclude from a verdict: rules 5, 7, 8 and 18 of NOTES.md. Nothing here is
 // run.
 import ./block { height_after, height_partway }
-import ./crashes { are_right, depth, gouged_before, hits_clamp, overcut, overcut_at_once, told_by }
+import ./crashes { are_right, depth, gouged_before, hits_clamp, overcut, overcut_at_once }
 import ./gouges
 import ./inspection { Findings }
 import ./job { Job }
@@ -32,14 +32,20 @@ pub proof fn a_move_is_clear_just_when_it_was_checked_and_is_harmless(run: Run, 
   }
 
   if done < run.checked {
-    no_warning_means_harmless(run.reports()[done].warnings, run.job.value, done)
+    no_warning_means_harmless(run.reports()[done].found, run.job.value, done)
   }
 }
 
-proof fn no_warning_means_harmless(warnings: [inspection.Warning], job: Job, done: Int) {
-  require are_right(warnings, job, done)
+proof fn no_warning_means_harmless(found: Findings, job: Job, done: Int) {
+  require are_right(found, job, done)
 
-  claim warnings.is_empty() == is_harmless(job, done)
+  claim found.is_empty() == is_harmless(job, done)
+
+  prove if is_harmless(job, done) { found.cutter_clamps.first_from(0) is none }
+  prove if is_harmless(job, done) { found.holder_clamps.first_from(0) is none }
+  prove if is_harmless(job, done) {
+    found.cutter_clamps.is_empty() and found.holder_clamps.is_empty()
+  }
 }
 
 // With a `quiet` line or without one, a warning about the clamp is sent, and no later than this
@@ -57,6 +63,10 @@ pub proof fn every_clamp_that_is_hit_is_named(run: Run, done: Size, index: Size)
   claim if hits_clamp(move.tool.holder(crash_skin), clamp, move, move.stroke_count()) {
     any at in 0..=done { run.reports()[at].sends(:holder_on_clamp(index)) }
   }
+
+  prove are_right(run.reports()[done].found, run.job.value, done)
+  quiet.one_as_deep_is_sent_no_later(run.reports(), run.job.quiet, done, :cutter_on_clamp(index))
+  quiet.one_as_deep_is_sent_no_later(run.reports(), run.job.quiet, done, :holder_on_clamp(index))
 }
 
 // This doesn't ask when the holder gets to a cell, but only whether it goes through what's left.
@@ -145,7 +155,7 @@ proof fn a_clear_run_is_harmless(run: Run, done: Int, stroke: Int, column: Int, 
   claim gouged_before(run.job.value, done, stroke, column, row) == 0
   claim depth(:gouge, run.job.value, done, stroke, column, row) <= 0
 
-  no_warning_means_harmless(run.reports()[done].warnings, run.job.value, done)
+  no_warning_means_harmless(run.reports()[done].found, run.job.value, done)
   a_harmless_move_adds_no_gouge(run.job.value, done, stroke, column, row)
   if done > 0 {
     a_clear_run_is_harmless(run, done - 1, run.job.moves[done - 1].stroke_count(), column, row)
@@ -245,15 +255,15 @@ proof fn strokes_leave_a_face(
 pub proof fn a_gouge_warning_is_never_within_the_tolerance(run: Run, done: Size) {
   require run.has_own_batches(), done < run.checked
 
-  claim if told_by(run.reports()[done].warnings).gouge is some(spot) {
+  claim if run.reports()[done].found.gouge is some(spot) {
     spot.depth > run.job.tolerance and any stroke in 0..run.job.moves[done].stroke_count() {
       overcut(run.job.value, run.job.moves[done], stroke, spot.column, spot.row) == spot.depth
     }
   }
 
-  prove are_right(run.reports()[done].warnings, run.job.value, done)
+  prove are_right(run.reports()[done].found, run.job.value, done)
 
-  if told_by(run.reports()[done].warnings).gouge is some(spot) {
+  if run.reports()[done].found.gouge is some(spot) {
     prove crashes.is_deepest(
       spot,
       :gouge,

@@ -1,10 +1,10 @@
 // What a `quiet` line means, and what it can't do: rules 14 and 15 of NOTES.md. Nothing here is
 // run.
-import ./batch { Report }
 import ./block { Block, height_after }
-import ./inspection { Warning }
+import ./inspection { Findings, Warning }
 import ./job { Job }
 import ./repeats { Window }
+import ./report { Report }
 import ./surface
 
 type Kind = rapid | holder | gouge | cutter_on_clamp(Int) | holder_on_clamp(Int)
@@ -30,22 +30,36 @@ pub spec fn is_as_bad(one: Warning, other: Warning) -> Bool {
   kind_of(one) == kind_of(other) and depth_of(one) >= depth_of(other)
 }
 
+pub spec fn has_as_bad(found: Findings, warning: Warning) -> Bool {
+  claim result == any earlier: Warning { found.has(earlier) and is_as_bad(earlier, warning) }
+
+  found.has(counterpart(found, warning)) and is_as_bad(counterpart(found, warning), warning)
+}
+
+// The only warning of the same kind that these findings could have.
+spec fn counterpart(found: Findings, warning: Warning) -> Warning {
+  match warning {
+    :rapid(spot) => :rapid(found.rapid else spot)
+    :holder(spot) => :holder(found.holder else spot)
+    :gouge(spot) => :gouge(found.gouge else spot)
+    :cutter_on_clamp(_) | :holder_on_clamp(_) => warning
+  }
+}
+
 // `before` has the reports on all the moves before the warning's own.
 pub spec fn is_repeat(warning: Warning, before: [Report], window: Int) -> Bool {
-  any done in max(before.size - window, 0)..before.size {
-    any earlier in before[done].warnings { is_as_bad(earlier, warning) }
-  }
+  any done in max(before.size - window, 0)..before.size { has_as_bad(before[done].found, warning) }
 }
 
 pub spec fn is_marked(report: Report, before: [Report], window: Int) -> Bool {
   opaque
 
-  report.warnings.size <= report.is_repeat.size and every i, mark in report.is_repeat {
-    mark == (i < report.warnings.size and is_repeat(report.warnings[i], before, window))
+  every warning: Warning {
+    report.sends(warning) == (report.found.has(warning) and not is_repeat(warning, before, window))
   }
 }
 
-// Says that in the reports on a job's first moves, just the repeats are marked.
+// Says that the reports on a job's first moves send all their warnings but the repeats.
 pub spec fn are_marked(reports: [Report], window: Int) -> Bool {
   opaque
 
@@ -56,43 +70,54 @@ pub proof fn the_first_warning_of_each_kind_is_sent(
   reports: [Report],
   window: Int,
   done: Size,
-  index: Size,
+  warning: Warning,
 ) {
-  require are_marked(reports, window), done < reports.size, index < reports[done].warnings.size
+  require are_marked(reports, window), done < reports.size, reports[done].found.has(warning)
   require every report in reports[..done] {
-    every earlier in report.warnings { kind_of(earlier) != kind_of(reports[done].warnings[index]) }
+    every earlier: Warning {
+      if report.found.has(earlier) { kind_of(earlier) != kind_of(warning) }
+    }
   }
 
-  claim reports[done].sends(reports[done].warnings[index])
+  claim reports[done].sends(warning)
 }
 
 // This holds of any warning, and so of the deepest, however early the run ends.
-pub proof fn one_as_deep_is_sent_no_later(reports: [Report], window: Int, done: Size, index: Size) {
-  require are_marked(reports, window), done < reports.size, index < reports[done].warnings.size
+pub proof fn one_as_deep_is_sent_no_later(
+  reports: [Report],
+  window: Int,
+  done: Size,
+  warning: Warning,
+) {
+  require are_marked(reports, window), done < reports.size
   decreases done
 
-  claim any at in 0..=done {
-    any sent in reports[at].warnings {
-      reports[at].sends(sent) and is_as_bad(sent, reports[done].warnings[index])
+  claim if reports[done].found.has(warning) {
+    any at in 0..=done {
+      any sent: Warning { reports[at].sends(sent) and is_as_bad(sent, warning) }
     }
   }
 
   // A repeat is no worse than some earlier warning, and this already holds of all of those.
   prove every before in 0..done {
-    every i, earlier in reports[before].warnings {
-      any at in 0..=before {
-        any sent in reports[at].warnings { reports[at].sends(sent) and is_as_bad(sent, earlier) }
+    every earlier: Warning {
+      if reports[before].found.has(earlier) {
+        any at in 0..=before {
+          any sent: Warning { reports[at].sends(sent) and is_as_bad(sent, earlier) }
+        }
       }
     }
   } by {
-    one_as_deep_is_sent_no_later(reports, window, before, i)
+    one_as_deep_is_sent_no_later(reports, window, before, earlier)
   }
 }
 
 pub proof fn without_the_line_every_warning_is_sent(reports: [Report], done: Size) {
   require are_marked(reports, 0), done < reports.size
 
-  claim every warning in reports[done].warnings { reports[done].sends(warning) }
+  claim every warning: Warning {
+    reports[done].sends(warning) == reports[done].found.has(warning)
+  }
 }
 
 // A section has just these heights.

@@ -1,9 +1,10 @@
 // What the server knows about one dry run, and what it may say of it.
-import ./batch { Batch, Report }
+import ./batch { Batch }
 import ./block { Block }
 import ./crashes { are_right }
 import ./job { Job }
 import ./quiet { are_marked }
+import ./report { Report }
 
 pub type Phase = running | finished | canceled | failed
 pub type Verdict = clear | warned | unchecked
@@ -15,25 +16,25 @@ pub type Run {
   pub readonly checked: Size = 0,
   pub readonly left: Int,               // The block's volume after those moves.
   pub readonly count_to_send: Int = 0,  // How many of their warnings aren't repeats.
-  warning_count: Int = 0,
+  warned_moves: Int = 0,
   batches: List<Frozen<Batch>> = [],
   checkpoints: List<Frozen<Block>> = [],
 }
   claim @checked == @reports().size and @checked <= @job.moves.size
   claim (@phase is :finished) == (@checked == @job.moves.size)
-  claim @warning_count == @reports().sum(report => report.warnings.size)
+  claim @warned_moves == @reports().count(report => report.is_warned)
 
   // The moves' amounts and the metal that's left add up to the uncut block.
   claim @reports().sum(report => report.removed) + @left == @job.grid.uncut_volume()
   claim every batch in @batches {
     batch.first + batch.reports.size <= @checked
-      and every i, report in batch.reports { report == @reports()[batch.first + i] }
+      and every i, report in batch.reports { identical(report, @reports()[batch.first + i]) }
   }
   claim every saved in @checkpoints { saved.job == @job }
 
   // Each move's warnings are just those of its crashes.
   claim if @has_own_batches() {
-    every done, report in @reports() { are_right(report.warnings, @job.value, done) }
+    every done, report in @reports() { are_right(report.found, @job.value, done) }
   }
 
   // What has been said of a move stands, and nothing more is checked once a run has ended.
@@ -67,27 +68,45 @@ pub fn Run.record(edit self, take batch: Frozen<Batch>) {
   require if @phase is :running { batch.first == @checked and batch.volume_before == @left }
 
   claim if old @phase is :running {
-    @reports() == old @reports() + (old batch).reports
+    identical(@reports(), old @reports() + (old batch).reports)
   } else {
-    self == old self
+    identical(self, old self)
   }
 
   claim if (old self).has_own_batches() and (old batch).job == @job.value { @has_own_batches() }
 
-  // Just the repeats are marked, if the batch goes on from this run's own reports.
+  // Just the repeats are dropped, if the batch goes on from this run's own reports.
   claim if old @phase is :running
       and (old batch).job == @job.value
-      and (old batch).earlier == old @reports() {
+      and identical((old batch).earlier, old @reports()) {
     are_marked(@reports(), @job.quiet)
   }
 
   if @phase is not :running { return }
   @checked = batch.end()
   @left = batch.volume_after
-  @warning_count += batch.reports.sum(report => report.warnings.size)
+  @warned_moves += batch.reports.count(report => report.is_warned)
   @count_to_send += batch.reports.sum(report => report.count_to_send())
   @batches.push(batch)
+  prove identical(@reports(), old @reports() + (old batch).reports)
+  prove if @has_own_batches() {
+    (old self).has_own_batches() and (old batch).job == @job.value
+  }
+
+  prove if @has_own_batches() {
+    every done, report in @reports() { are_right(report.found, @job.value, done) }
+  } by {
+    one_more_batch(old @reports(), (old batch).value, @job.value)
+  }
+
   if @checked == @job.moves.size { @phase = :finished }
+}
+
+proof fn one_more_batch(earlier: [Report], batch: Batch, job: Job) {
+  require batch.job == job, batch.first == earlier.size
+  require every done, report in earlier { are_right(report.found, job, done) }
+
+  claim every done, report in earlier + batch.reports { are_right(report.found, job, done) }
 }
 
 pub fn Run.save_checkpoint(edit self, take block: Frozen<Block>) {
@@ -111,7 +130,7 @@ pub fn Run.bytes_held(self) -> Int {
 }
 
 pub fn Run.cancel(edit self) {
-  claim @reports() == old @reports() and @phase is not :running
+  claim identical(@reports(), old @reports()) and @phase is not :running
 
   if @phase is :running { @phase = :canceled }
 }
@@ -128,7 +147,7 @@ pub fn Run.removed(self) -> Int {
 
 // Returns none for a move that hasn't been checked.
 pub fn Run.report(self, number: Int) -> Report? {
-  claim result == @reports().get(number - 1)
+  claim identical(result, @reports().get(number - 1))
 
   if not (1 <= number <= @checked) { return none }
   batch = @batches[@batches.partition_point(earlier => earlier.end() < number)]
@@ -140,20 +159,19 @@ pub fn Run.is_settled(self, number: Int) -> Bool { number <= @checked or @phase 
 
 pub fn Run.move_verdict(self, number: Int) -> Verdict {
   claim (result is :unchecked) == not (1 <= number <= @reports().size)
-  claim (result is :clear)
-    == (@reports().get(number - 1) is some(found) and found.warnings.is_empty())
+  claim (result is :clear) == (@reports().get(number - 1) is some(kept) and kept.found.is_empty())
 
   report = @report(number) else return :unchecked
-  if report.warnings.is_empty() { :clear } else { :warned }
+  if report.is_warned { :warned } else { :clear }
 }
 
 pub fn Run.verdict(self) -> Verdict {
   claim (result is :clear)
     == (@reports().size == @job.moves.size
-      and every report in @reports() { report.warnings.is_empty() })
-  claim (result is :warned) == any report in @reports() { not report.warnings.is_empty() }
+      and every report in @reports() { report.found.is_empty() })
+  claim (result is :warned) == any report in @reports() { not report.found.is_empty() }
 
-  if @warning_count > 0 { return :warned }
+  if @warned_moves > 0 { return :warned }
   if @phase is :finished { :clear } else { :unchecked }
 }
 

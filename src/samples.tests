@@ -1,11 +1,13 @@
 // Jobs for the other tests.
 import random
-import ./batch { Report }
+import ./batch
 import ./block { Block }
 import ./draft { Draft }
 import ./gouges { Gouges }
 import ./job { Job }
 import ./move { Point }
+import ./repeats { Recent }
+import ./report { Report }
 import ./units { mm }
 import ./words
 
@@ -27,7 +29,8 @@ pub fn job_of(text: Str) -> Job {
 // Checks all of a job's moves.
 pub fn reports_on(job: Job) -> List<Report> {
   var block = Block.uncut(Frozen.of(job), job.grid.area()), gouges = Gouges(job.grid)
-  job.moves.map(_ => batch.check_next(edit block, edit gouges))
+  var recent = Recent(job.quiet)
+  job.moves.map(_ => recent.report_on(batch.check_next(edit block, edit gouges)))
 }
 
 pub fn random_job(seed: Int) -> Job { job_of(random_job_text(seed, 8)) }
