@@ -311,7 +311,8 @@ The rest is only tested:
 - test/run.stet gives the built server the largest block and a million moves, with 50 clients asking
   for sections at once, a program of a million moves, and a million crashes under `quiet 100`. It
   checks that a huge move doesn't hold back an earlier warning. With little memory, it checks that new
-  runs replace old ones, and that runs which don't fit fail.
+  runs replace old ones, that runs which don't fit fail, and that half a million moves can each hit all
+  256 clamps.
 
 On the largest grid, a 6 mm ball makes about 12,000 short moves a second, and a section of a million
 such moves takes about 50 ms.

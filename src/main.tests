@@ -1096,3 +1096,14 @@ test "a clamp that's a repeat doesn't hide the next one that its move hits" {
     expect status.contains(" warnings 4 ")
   })
 }
+
+test "a watcher gets all the warnings of moves that each hit every clamp, in order" {
+  with_server(() => {
+    clamps = "clamp -1 -1 1 1 99\n".repeat(256)
+    (warnings, status) = watch("{bare_block}\n{clamps}{"line 0 0 50\n".repeat(400)}")
+    expect status.contains(" warnings 204800 ")
+    expect warnings == List.filled_by(204_800, i => {
+      "warning {i / 512 + 1} clamp {i % 256 + 1} {if i % 512 < 256 { "cutter" } else { "holder" }}"
+    })
+  })
+}

@@ -18,7 +18,7 @@ pub fn move(run: Run, number: Int) -> Text {
 
   line = "move {number} {run.move_verdict(number).name}"
   report = run.report(number) else return "{line}\n"
-  warnings(run, number, number).join("")
+  warnings(run, number).join("")
     + "{line} removed {run.job.grid.volume_text(report.removed)}{origin(run.job, number)}\n"
 }
 
@@ -28,15 +28,10 @@ pub fn section(number: Int, heights: [Height]) -> Text {
   "section {number} heights {heights.map(height => mm(height)).join(" ")}\n"
 }
 
-// A line for each warning about the checked moves from `first` to `last`, apart from the repeats.
-pub fn warnings(run: Run, first: Int, last: Int) -> List<Text> {
-  var lines = List<Text>()
-  for number in first..=last {
-    report = run.report(number) else panic("move {number} has been checked")
-    for found in report.to_send() { lines.push(warning(run.job, number, found)) }
-  }
-
-  lines
+// A line for each warning about a checked move, apart from the repeats.
+pub fn warnings(run: Run, number: Int) -> List<Text> {
+  report = run.report(number) else panic("move {number} has been checked")
+  report.to_send().map(found => warning(run.job, number, found))
 }
 
 pub fn warning(job: Job, number: Int, found: Warning) -> Text {

@@ -118,3 +118,6 @@ pub fn Report.count_to_send(self) -> Int {
     :cutter_clamps(clamps) | :holder_clamps(clamps) => clamps.count()
   })
 }
+
+// A low guess at the memory that it takes.
+pub fn Report.bytes_held(self) -> Int { 32 + 32 * @entries.size }

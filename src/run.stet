@@ -126,7 +126,8 @@ pub fn Run.checkpoint_for(self, count: Int) -> Frozen<Block>? {
 // checkpoints, its moves and their reports. A run that was stopped early holds far less than its
 // job's footprint.
 pub fn Run.bytes_held(self) -> Int {
-  (1 + @checkpoints.size) * 4 * @job.grid.cell_count() + 120 * @job.moves.size + 32 * @checked
+  reports = @batches.sum(batch => batch.reports.sum(report => report.bytes_held()))
+  (1 + @checkpoints.size) * 4 * @job.grid.cell_count() + 120 * @job.moves.size + reports
 }
 
 pub fn Run.cancel(edit self) {

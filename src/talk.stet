@@ -18,6 +18,7 @@ import ./words { BadLine }
 const max_line_size = 16 << 10
 const progress_interval = 2s
 const moves_per_page = 1000
+const lines_per_page = 5000
 
 // A job takes memory while it arrives, before it's charged to anyone.
 const uploads_per_address = slots.Limit { name: "uploads", max_per_key: 8 }
@@ -135,8 +136,7 @@ fn stream_warnings(edit connection: Connection, id: Uuid) {
     )
     (checked, phase) = state.look(id, run => (run.checked, run.phase))
     while moves_sent < checked {
-      last = min(moves_sent + moves_per_page, checked)
-      lines = state.look(id, run => replies.warnings(run, moves_sent + 1, last))
+      (lines, last) = state.look(id, run => next_page(run, moves_sent, checked))
       connection.send(lines.join(""))
       moves_sent = last
       warnings_sent += lines.size
@@ -145,6 +145,18 @@ fn stream_warnings(edit connection: Connection, id: Uuid) {
 
     if phase is not :running { return connection.send(state.look(id, replies.status)) }
   }
+}
+
+// Returns the warnings about some of the moves after `sent`, and the last of those moves. One move
+// can have hundreds, so a page also ends once it has enough lines.
+fn next_page(run: Run, sent: Int, checked: Int) -> (List<Text>, Int) {
+  var lines = List<Text>(), last = sent
+  while last < min(sent + moves_per_page, checked) and lines.size < lines_per_page {
+    last += 1
+    lines.append(replies.warnings(run, last))
+  }
+
+  (lines, last)
 }
 
 fn cancel(edit connection: Connection, id: Uuid) {

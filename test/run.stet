@@ -162,6 +162,27 @@ fn a_million_moves_with_the_longest_quiet(port: net.Port) {
   expect_line(client.ask("drop last"), "dropped")
 }
 
+// This job is charged most of the room that little memory has, and each move has 512 warnings.
+fn every_move_hits_every_clamp(port: net.Port) {
+  clamps = "clamp 49 0 51 2 30\n".repeat(256)
+  moves = "line 50 1 1\n".repeat(500_000)
+  var client = Client(port)
+  id = client.start("block 4 2 5 1\ntool 1 flat 2 9 8\nuse 1\nstart 50 1 1\n{clamps}{moves}")
+  expect_line(client.ask("section last 500000 y 1"), "section 500000 heights 5 5 5 5")
+  expect_line(
+    client.ask("status last"),
+    "status finished verdict warned checked 500000 of 500000 warnings 256000000 removed 0 left 40",
+  )
+
+  // None of these watchers reads on, so each is left holding a page.
+  var watchers = List.filled_by(10, _ => Client(port))
+  for edit watcher in watchers {
+    expect_line(watcher.ask("watch {id}"), "warning 1 clamp 1 cutter")
+  }
+
+  expect_line(client.ask("drop last"), "dropped")
+}
+
 // A run of this holds about 150 MB, once it has a checkpoint for each move.
 fn eight_plunges() -> Text {
   plunges = List.filled_by(8, i => "line 1 1 {49 - i}\n").join("")
@@ -262,6 +283,7 @@ fn main() {
   little_memory = exec.EnvVar { name: "STET_MEMORY", value: "480M" }
   with_server([], [little_memory], a_job_that_is_sent_again_and_again)
   with_server([], [little_memory], any_jobs_one_after_another)
+  with_server([], [little_memory], every_move_hits_every_clamp)
 
   // The pace lets every job arrive before the first has grown.
   with_server(["--pace", "1s"], [little_memory], runs_that_outgrow_the_memory)
