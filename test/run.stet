@@ -183,6 +183,54 @@ fn every_move_hits_every_clamp(port: net.Port) {
   expect_line(client.ask("drop last"), "dropped")
 }
 
+// Tool 1 is for roughing. Tool 2 is a 2 mm ball, which sticks out by `length`.
+fn finishing_job(length: Int, program: Str) -> Text {
+  "block 200 200 50 0.1\ntool 1 flat 50 40 60\ntool 2 ball 2 {length} 50\nuse 1\nstart -30 20 30\n"
+    + "gcode 0 0 30\n{program}M30\nend\n"
+}
+
+// Returns how long a job took, and all that `watch` said of it.
+fn time_job(port: net.Port, job: Str) -> (Duration, Text) {
+  var client = Client(port)
+  began = Clock.monotonic()
+  _ = client.start(job)
+  var said = client.ask("watch last")
+  while not said.contains("status ") { said.add("\n{client.line()}") }
+
+  took = Clock.monotonic() - began
+  expect_line(client.ask("drop last"), "dropped")
+  (took, said)
+}
+
+// A ball that sticks out 25 mm has its holder above the uncut block, and one of 15 mm doesn't.
+// Returns what was said of each. The best of three tries counts, since the machine may be busy.
+fn finish_with_a_short_tool(port: net.Port, program: Str) -> (Text, Text) {
+  var times = ""
+  for _ in 0..3 {
+    (short, said_of_short) = time_job(port, finishing_job(15, program))
+    (long, said_of_long) = time_job(port, finishing_job(25, program))
+    if short <= long * 3 { return (said_of_short, said_of_long) }
+    times.add(" {short} against {long}.")
+  }
+
+  panic("a short tool is slow:{times}")
+}
+
+// The back of the block still stands at its full height, and the last move gets too near it.
+fn a_short_tool_finishes_a_face(port: net.Port) {
+  facing = "G1 X230\nY60\nX-30\nY100\nX230\nY140\nX-30\n"
+  passes = "{"X.2\n".repeat(800)}Y.3\n{"X-.2\n".repeat(800)}Y.3\n".repeat(25)
+  (short, long) =
+    finish_with_a_short_tool(port, "{facing}T2 M6 G0 X20 Y20\nG91 G1 Z-.5\n{passes}G90 Y145\n")
+  amounts = "removed 661338.69727 left 1338661.30273"
+  expect_line(
+    short,
+    "warning 40060 holder x 5.15 y 165.05 depth 5.5 line 40060\n"
+      + "status finished verdict warned checked 40060 of 40060 warnings 1 {amounts}",
+  )
+  expect_line(long, "status finished verdict clear checked 40060 of 40060 warnings 0 {amounts}")
+}
+
 // A run of this holds about 150 MB, once it has a checkpoint for each move.
 fn eight_plunges() -> Text {
   plunges = List.filled_by(8, i => "line 1 1 {49 - i}\n").join("")
@@ -278,6 +326,7 @@ fn main() {
     one_move_too_many(port)
     a_program_of_a_million_moves(port)
     a_million_moves_with_the_longest_quiet(port)
+    a_short_tool_finishes_a_face(port)
   })
 
   little_memory = exec.EnvVar { name: "STET_MEMORY", value: "480M" }
