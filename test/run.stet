@@ -231,6 +231,24 @@ fn a_short_tool_finishes_a_face(port: net.Port) {
   expect_line(long, "status finished verdict clear checked 40060 of 40060 warnings 0 {amounts}")
 }
 
+// In each of these, metal stands higher than the holder, 3 mm or more away from it.
+fn a_short_tool_works_among_walls(port: net.Port) {
+  pocket = "G0 Z30\nX100 Y100\nG1 Z0\nX105\nG2 I-5\nT2 M6 G0 X102\nG91 G1 Z-.5\n"
+  channel = "G0 Y-30\nX95\nG1 Y230\nX105\nY-30\nT2 M6 G0 X100 Y20\nG91 G1 Z-.5\n"
+  slope = "G0 Y95 Z20\nG1 X175 Z-4\nX230\nY105\nX175\nX-30 Z20\nT2 M6 G0 X10 Y100\nG1 Z15\n"
+  programs = [
+    pocket + "{"X-.2\n".repeat(20)}{"X.2\n".repeat(20)}".repeat(1000),
+    pocket + "G2 I-2 Z-.001\n".repeat(300),
+    channel + "{"Y.2\n".repeat(800)}{"Y-.2\n".repeat(800)}".repeat(25),
+    slope + "X190 Z-4.5\nX10 Z15\n".repeat(500),
+  ]
+  for program in programs {
+    (short, long) = finish_with_a_short_tool(port, program)
+    if not long.starts_with("status finished verdict clear ") { panic("the job got {long}") }
+    expect_line(short, long)
+  }
+}
+
 // A run of this holds about 150 MB, once it has a checkpoint for each move.
 fn eight_plunges() -> Text {
   plunges = List.filled_by(8, i => "line 1 1 {49 - i}\n").join("")
@@ -327,6 +345,7 @@ fn main() {
     a_program_of_a_million_moves(port)
     a_million_moves_with_the_longest_quiet(port)
     a_short_tool_finishes_a_face(port)
+    a_short_tool_works_among_walls(port)
   })
 
   little_memory = exec.EnvVar { name: "STET_MEMORY", value: "480M" }
