@@ -250,8 +250,9 @@ and wording and sending the replies, are only tested, except where a rule says m
 Those proofs about crashes and the tolerance stop at these places:
 - They look at the block only at its [cells' centers](#choosing-a-cell-size).
 - They trust the geometry, which is only tested: how an arc is split into straight pieces, which cells
-  and clamps the tool reaches on each piece, how low it gets there, when its holder arrives, and whether
-  it's beyond the sideways tolerance.
+  and clamps the tool reaches on each piece, how low it gets there, how low its holder can get over a
+  whole tile of 16 by 16 cells, when the holder arrives, and whether the cutter is beyond the sideways
+  tolerance.
 - They mean the tolerance as [NOTES.md](NOTES.md) gives it, with its exceptions, such as a sharp point
   beside a wall.
 - They suppose that a run is given its own job's results. That's checked at each checkpoint, which
@@ -294,6 +295,8 @@ The rest is only tested:
 - Heights, rapids, holders and clamps are compared with a tool that's stepped along the true path. The
   drawn jobs have lines, arcs, helixes and clamps, and flat, ball and cone tools of many sizes and
   angles. An arc's chords are compared with the true curve too.
+- A holder is only compared with the tiles whose metal stands high enough. Its warnings are tested
+  against looking at every cell, including which of several equally deep cells is named.
 - Gouges are compared with the stepped tool on cuts close to the tolerance, along straight and round
   walls, slopes and corners. At tolerance 0, they're also compared with the grid before and after
   each move.
@@ -312,7 +315,8 @@ The rest is only tested:
   for sections at once, a program of a million moves, and a million crashes under `quiet 100`. It
   checks that a huge move doesn't hold back an earlier warning. With little memory, it checks that new
   runs replace old ones, that runs which don't fit fail, and that half a million moves can each hit all
-  256 clamps.
+  256 clamps. It also checks that a low holder which is clear of the metal takes at most three times as
+  long as a high one, on a face, in a pocket, in a channel and on a slope.
 
 On the largest grid, a 6 mm ball makes about 12,000 short moves a second, and a section of a million
 such moves takes about 50 ms.

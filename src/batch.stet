@@ -1,9 +1,12 @@
 // Checks a job's moves a few at a time, so that results reach clients while the run goes on.
 import ./block { Block }
+import ./ceilings { Ceilings }
 import ./crashes { are_found, are_right, is_met_by }
 import ./gouges { Gouges }
 import ./inspection { Findings }
+import ./grid { Grid }
 import ./job { Job }
+import ./move { Move }
 import ./quiet { are_marked }
 import ./repeats { Recent }
 import ./report { Report }
@@ -82,20 +85,21 @@ pub fn check_moves(
 
   // No report is held back while a long move is checked.
   claim every later in result.first + 1..block.moves_done {
-    block.job.moves[later].work(block.job.grid) <= work_per_batch
+    work_of(block.job.moves[later], block.job.grid, Ceilings(old block.surface)) <= work_per_batch
   }
 
   first = block.moves_done
   earlier = recent.history
   volume_before = block.surface.measure()
+  ceilings = Ceilings(block.surface)
   var reports = List<Report>(), work = 0
   while block.moves_done < limit and work < work_per_batch {
     invariant reports.sum(report => report.removed) == volume_before - block.surface.volume()
 
-    next_work = block.job.moves[block.moves_done].work(block.job.grid)
+    next_work = work_of(block.job.moves[block.moves_done], block.job.grid, ceilings)
     if next_work > work_per_batch and block.moves_done > first { break }
     work += next_work
-    outcome = check_next(edit block, edit gouges)
+    outcome = check_next(edit block, edit gouges, ceilings)
     reports.push(recent.report_on(outcome))
   }
 
@@ -109,15 +113,19 @@ pub fn check_moves(
   }
 }
 
+fn work_of(move: Move, grid: Grid, ceilings: Ceilings) -> Int {
+  move.work(grid) + ceilings.holder_work(grid, move, work_per_batch)
+}
+
 // Makes the block's next move, and inspects it. `gouges` has those of the moves before it.
-pub fn check_next(edit block: Block, edit gouges: Gouges) -> Outcome {
+pub fn check_next(edit block: Block, edit gouges: Gouges, ceilings: Ceilings) -> Outcome {
   require block.moves_done < block.job.moves.size, block.surface.area == block.job.grid.area()
-  proved require gouges.precede(block.job.value, block.moves_done, 0)
+  proved require gouges.precede(block.job.value, block.moves_done, 0), ceilings.cover(block.surface)
 
   claim block.job == old block.job and block.moves_done == old block.moves_done + 1
   claim result.removed == old block.surface.volume() - block.surface.volume()
   claim are_right(result.found, block.job.value, old block.moves_done)
-  claim gouges.precede(block.job.value, block.moves_done, 0)
+  claim gouges.precede(block.job.value, block.moves_done, 0) and ceilings.cover(block.surface)
 
   // A rapid move that takes any metal at all gets a warning.
   claim if block.job.moves[old block.moves_done].motion is :rapid
@@ -134,7 +142,7 @@ pub fn check_next(edit block: Block, edit gouges: Gouges) -> Outcome {
 
     prove index == strokes
     prove is_met_by(metal, job.value, done, index)
-    findings.inspect(edit gouges, job.value, done, index, metal)
+    findings.inspect(edit gouges, job.value, done, index, metal, ceilings)
     spec strokes += 1
   })
 

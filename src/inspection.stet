@@ -1,8 +1,10 @@
 // Looks for crashes. Each stroke is inspected just before it's cut, so that it meets the metal as
 // the strokes before it left it.
 import bitset { BitSet }
+import ./ceilings { Ceilings, holder_over_tiles, tile_of }
 import ./crashes { are_found, is_deepest, is_met_by, one_more_stroke }
 import ./gouges { Gouges }
+import ./grid { Area }
 import ./job { Job }
 import ./move { Move, crash_skin }
 import ./surface { Surface }
@@ -55,8 +57,10 @@ pub fn Findings.inspect(
   done: Int,
   index: Int,
   metal: Surface,
+  ceilings: Ceilings,
 ) {
   claim if are_found(old self, job, done, index)
+      and ceilings.cover(metal)
       and is_met_by(metal, job, done, index)
       and (old gouges).precede(job, done, index) {
     are_found(self, job, done, index + 1) and gouges.precede(job, done, index + 1)
@@ -67,7 +71,7 @@ pub fn Findings.inspect(
   proof one_more_stroke(@rapid, rapid, :rapid, job, done, index)
   @rapid = deeper(@rapid, rapid)
 
-  holder = holder_crash(job, done, index, metal)
+  holder = holder_crash(job, done, index, metal, ceilings)
   proof one_more_stroke(@holder, holder, :holder, job, done, index)
   @holder = deeper(@holder, holder)
 
@@ -92,11 +96,16 @@ fn rapid_crash(job: Job, done: Int, index: Int, metal: Surface) -> Spot? {
   move = job.moves[done]
   if move.motion is not :rapid { return none }
   cutter = move.sweep(job.grid, index)
-  deepest(cutter, metal, (column, row, height) => height - (try cutter.floor(column, row)))
+  deepest(
+    cutter,
+    metal,
+    cutter.area,
+    (column, row, height) => height - (try cutter.floor(column, row)),
+  )
 }
 
-fn holder_crash(job: Job, done: Int, index: Int, metal: Surface) -> Spot? {
-  claim if is_met_by(metal, job, done, index) {
+fn holder_crash(job: Job, done: Int, index: Int, metal: Surface, ceilings: Ceilings) -> Spot? {
+  claim if is_met_by(metal, job, done, index) and ceilings.cover(metal) {
     is_deepest(result, :holder, job, done, index, index + 1)
   }
 
@@ -104,13 +113,57 @@ fn holder_crash(job: Job, done: Int, index: Int, metal: Surface) -> Spot? {
   holder = Sweep(job.grid, move.stroke(index), move.tool.holder(crash_skin))
   if holder.lowest >= job.grid.top { return none }
   cutter = move.sweep(job.grid, index)
-  deepest(holder, metal, (column, row, height) => holder_depth(holder, cutter, column, row, height))
+  var worst: Spot? = none
+  over_tiles = holder_over_tiles(job.grid, move, index)
+  tiles = ceilings.in_reach(over_tiles)
+  spec is_in_step = is_met_by(metal, job, done, index)
+  for at, tile in tiles {
+    invariant if is_in_step and worst is some(spot) {
+      spot.depth > 0
+        and job.grid.area().has(spot.column, spot.row)
+        and crashes.depth(:holder, job, done, index, spot.column, spot.row) == spot.depth
+    }
+
+    invariant every i in 0..at {
+      every x: Int, y: Int {
+        if is_in_step and job.grid.area().has(x, y) and tile_of(x, y) == tiles[i] {
+          crashes.depth(:holder, job, done, index, x, y) <= (worst?.depth else 0)
+        }
+      }
+    }
+
+    lowest = over_tiles.cut_at(tile.column, tile.row) else panic("the holder passes over this tile")
+    found = deepest(holder, metal, tile.cells(), (column, row, height) => {
+      if height > lowest { holder_depth(holder, cutter, column, row, height) } else { none }
+    })
+
+    if found is some(spot) and spot.outranks(worst) { worst = spot }
+  }
+
+  worst
 }
 
-// Asks for the depth of a crash at each cell whose metal stands high enough for the sweep to reach.
-inline fn deepest(sweep: Sweep, metal: Surface, depth_at: fn(Int, Int, Height) -> Int?) -> Spot? {
+// Of cells that are equally deep, a warning names the one with the lowest row, and then column.
+fn Spot.outranks(self, other: Spot?) -> Bool {
+  rival = other else return true
+  if @depth != rival.depth {
+    @depth > rival.depth
+  } else {
+    (@row, @column) < (rival.row, rival.column)
+  }
+}
+
+// Asks for the depth of a crash at each cell of `area` whose metal stands high enough for the sweep
+// to reach.
+inline fn deepest(
+  sweep: Sweep,
+  metal: Surface,
+  area: Area,
+  depth_at: fn(Int, Int, Height) -> Int?,
+) -> Spot? {
   claim if result is some(spot) {
     spot.depth > 0
+      and area.has(spot.column, spot.row)
       and sweep.is_near(spot.column, spot.row)
       and metal.area.has(spot.column, spot.row)
       and metal.at(spot.column, spot.row) > sweep.lowest
@@ -119,6 +172,7 @@ inline fn deepest(sweep: Sweep, metal: Surface, depth_at: fn(Int, Int, Height) -
 
   claim every column: Int, row: Int {
     if metal.area.has(column, row)
+        and area.has(column, row)
         and sweep.is_near(column, row)
         and metal.at(column, row) > sweep.lowest {
       (depth_at(column, row, metal.at(column, row)) else 0) <= (result?.depth else 0)
@@ -126,21 +180,24 @@ inline fn deepest(sweep: Sweep, metal: Surface, depth_at: fn(Int, Int, Height) -
   }
 
   var worst: Spot? = none
-  for row in sweep.area.rows.first..sweep.area.rows.end {
+  rows = area.rows.overlap(sweep.area.rows)
+  for row in rows.first..rows.end {
     invariant every x: Int, y: Int {
       if y < row
           and metal.area.has(x, y)
+          and area.has(x, y)
           and sweep.is_near(x, y)
           and metal.at(x, y) > sweep.lowest {
         (depth_at(x, y, metal.at(x, y)) else 0) <= (worst?.depth else 0)
       }
     }
 
-    columns = sweep.columns_in(row)
+    columns = area.columns.overlap(sweep.columns_in(row))
     for column in columns.first..columns.end {
       invariant every x: Int, y: Int {
         if (y < row or (y == row and x < column))
             and metal.area.has(x, y)
+            and area.has(x, y)
             and sweep.is_near(x, y)
             and metal.at(x, y) > sweep.lowest {
           (depth_at(x, y, metal.at(x, y)) else 0) <= (worst?.depth else 0)

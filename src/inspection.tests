@@ -162,7 +162,7 @@ test "a move is called a gouge just when it takes metal that the part needs" {
   var block = Block.uncut(Frozen.of(job), job.grid.area()), gouges = Gouges(job.grid)
   for _ in job.moves {
     before = block.surface
-    found = batch.check_next(edit block, edit gouges).found
+    found = batch.check_next(edit block, edit gouges, Ceilings(before)).found
     var has_gouged = false
     for row, heights in block.surface.rows {
       for column, height in heights {
@@ -208,7 +208,8 @@ fn compare_with_stepped_tool(job: Job) -> List<Move> {
   var crashed = List<Move>()
   for move in job.moves {
     (before, steps) = (block.surface, steps_of(move, step))
-    Findings { holder, rapid, .. } = batch.check_next(edit block, edit gouges).found
+    Findings { holder, rapid, .. } =
+      batch.check_next(edit block, edit gouges, Ceilings(before)).found
     var deepest_cut = 0
     for row, heights in before.rows {
       for column, height in heights {

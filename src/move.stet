@@ -43,11 +43,10 @@ pub fn Move.sweep(self, grid: Grid, index: Int) -> Sweep {
   Sweep(grid, @stroke(index), @tool.cutter(@skin()))
 }
 
-// Roughly how many cells it takes to simulate the move.
+// Roughly how many cells it takes to simulate the move's cutter.
 pub fn Move.work(self, grid: Grid) -> Int {
   Stroke { from, to } = @stroke(0)
-  is_holder_low = min(@from.z, @to.z) + @tool.length < grid.top
-  width = F64(if is_holder_low { @tool.holder_diameter } else { @tool.diameter }) / F64(grid.cell)
+  width = F64(@tool.diameter) / F64(grid.cell)
   length = width + (to.x - from.x).hypot(to.y - from.y) / F64(grid.cell)
   @stroke_count() * (100 + (width * length).to_int_clamped(0, grid.cell_count()))
 }

@@ -2,6 +2,7 @@
 import random
 import ./batch
 import ./block { Block }
+import ./ceilings { Ceilings }
 import ./draft { Draft }
 import ./gouges { Gouges }
 import ./job { Job }
@@ -30,7 +31,9 @@ pub fn job_of(text: Str) -> Job {
 pub fn reports_on(job: Job) -> List<Report> {
   var block = Block.uncut(Frozen.of(job), job.grid.area()), gouges = Gouges(job.grid)
   var recent = Recent(job.quiet)
-  job.moves.map(_ => recent.report_on(batch.check_next(edit block, edit gouges)))
+  job.moves.map(
+    _ => recent.report_on(batch.check_next(edit block, edit gouges, Ceilings(block.surface)))
+  )
 }
 
 pub fn random_job(seed: Int) -> Job { job_of(random_job_text(seed, 8)) }

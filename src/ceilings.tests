@@ -1,0 +1,95 @@
+import random
+import ./batch
+import ./block { Block }
+import ./gouges { Gouges }
+import ./inspection { Spot, deeper, holder_depth }
+import ./job { Job }
+import ./move { Point, crash_skin }
+import ./samples { job_of, xyz }
+import ./units { mm }
+
+// A block of up to 70 by 70 cells of any size. A wide tool clears some of it, and then a short one
+// plunges, ramps and turns there. Its level moves give many cells the same depth.
+fn job_with_a_low_holder(seed: Int) -> Job {
+  var rng = random.new(seed)
+  cell = [10, 37, 500, 100_000, 700_000][rng.below(5)]
+  most = min(70, 4_200_000 / cell)
+  (width, length) = (cell * (1 + rng.below(most)), cell * (1 + rng.below(most)))
+  var at = Point { x: rng.below(width), y: rng.below(length), z: 3000 }
+  var text = """
+    block {mm(width)} {mm(length)} 9 {mm(cell)}
+    tool 0 flat {mm(2 * cell + rng.below(most * cell))} 9 9999
+    tool 1 flat {mm(2 * cell)} 2 {mm(cell * (3 + rng.below(most / 2)))}
+    start {xyz(at)}
+    """
+  for number in 0..12 {
+    text.add("\nuse {if number < 3 { 0 } else { 1 }}\n")
+    z = if number < 3 or rng.below(2) == 0 { at.z } else { 500 + rng.below(7000) }
+    kind = rng.below(4)
+    if kind > 1 { at = Point { x: rng.below(width), y: rng.below(length), z } } else { at.z = z }
+    text.add(
+      if kind == 0 and cell < 1000 {
+        "cw {xyz(at)} {mm(at.x + 1 + rng.below(200))} {mm(at.y)}"
+      } else {
+        "line {xyz(at)}"
+      }
+    )
+  }
+
+  job_of(text)
+}
+
+// Looks at every cell of the block in order, with no tiles.
+fn deepest_of_all_cells(holder: Sweep, cutter: Sweep, metal: Surface) -> Spot? {
+  var worst: Spot? = none
+  for row, heights in metal.rows {
+    for column, height in heights {
+      if holder_depth(holder, cutter, column, row, height) is some(depth) {
+        worst = deeper(worst, Spot { column, row, depth })
+      }
+    }
+  }
+
+  worst
+}
+
+test "a holder's crash is the one that looking at every cell finds, however old the ceilings are" {
+  is_fresh = each(true, false)
+  var crashes = 0, low_misses = 0
+  for job in List.filled_by(300, job_with_a_low_holder) {
+    var block = Block.uncut(Frozen.of(job), job.grid.area()), gouges = Gouges(job.grid)
+    var ceilings = Ceilings(block.surface)
+    for number, move in job.moves {
+      if is_fresh or number == 2 { ceilings = Ceilings(block.surface) }
+      var model = copy block, wanted: Spot? = none
+      _ = model.cut_next((index, metal) => {
+        holder = Sweep(job.grid, move.stroke(index), move.tool.holder(crash_skin))
+        wanted = deeper(wanted, deepest_of_all_cells(holder, move.sweep(job.grid, index), metal))
+      })
+
+      expect batch.check_next(edit block, edit gouges, ceilings).found.holder == wanted
+      if wanted is not none {
+        crashes += 1
+      } else if number >= 3 and move.to.z < 7000 {
+        low_misses += 1
+      }
+    }
+  }
+
+  expect crashes > 500 and low_misses > 500
+}
+
+test "a holder gets no lower over any cell than it's said to over the cell's tile" {
+  for job in List.filled_by(300, job_with_a_low_holder) {
+    for move in job.moves {
+      holder = Sweep(job.grid, move.stroke(0), move.tool.holder(crash_skin))
+      over_tiles = holder_over_tiles(job.grid, move, 0)
+      for row in 0..job.grid.rows {
+        for column in 0..job.grid.columns {
+          floor = holder.cut_at(column, row) else continue
+          expect over_tiles.cut_at(column / side, row / side) is some(lowest) and lowest <= floor
+        }
+      }
+    }
+  }
+}
