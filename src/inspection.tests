@@ -1,3 +1,4 @@
+import decimal
 import random
 import ./batch
 import ./block { Block }
@@ -49,6 +50,70 @@ test "a rapid may drop into any part of a curved groove" {
     rapid {point} 6
     """)
   for report in reports_on(job) { expect report.to_send().is_empty() }
+}
+
+// A point some tenths of the way along a line, in inches. Its ends have four decimals.
+fn tenths_along(ends: [Int], tenths: Int) -> Text {
+  at = [0, 1].map(axis => decimal.text(ends[axis] * (10 - tenths) + ends[axis + 2] * tenths, 5))
+  "X{at[0]} Y{at[1]}"
+}
+
+test "with a tolerance, a rapid may go along a drawn slot or down into it, however it's rounded" {
+  var rng = random.new(each(0..4))
+  for _ in 0..50 {
+    ends = List.filled_by(4, _ => rng.below(4000))
+    [back, down, on] =
+      List.filled_by(3, _ => tenths_along(ends, rng.below(11))) else panic("there are three")
+    job = job_of("""
+      block 10 10 10 0.05
+      tolerance {mm(2 + rng.below(50))}
+      tool 1 {samples.any_tool(edit rng)}
+      use 1
+      start 0 0 50
+      gcode 0 0 10
+      G20 G0 {tenths_along(ends, 0)}
+      G1 Z-.2
+      {tenths_along(ends, 10)}
+      G0 {back}
+      Z1
+      {down}
+      Z-.2
+      {on}
+      M30
+      end
+      """)
+    for report in reports_on(job)[3..] {
+      expect report.removed == 0 and not report.to_send().any(warning => warning is :rapid(_))
+    }
+  }
+}
+
+test "a rapid hits what it gets 5 micrometers into, or the sideways tolerance if that's less" {
+  (cell, tolerance, allowed) = each(
+    (500, 0, 0),
+    (500, 1, 1),
+    (500, 4, 4),
+    (500, 5, 5),
+    (500, 900, 5),
+    (20, 50, 4),
+    (10, 50, 2),
+  )
+  for depth in 0..=8 {
+    x = mm(cell / 2 - 1000 + depth)
+    job = job_of("""
+      block {mm(cell)} {mm(cell)} 5 {mm(cell)}
+      tolerance {mm(tolerance)}
+      tool 1 flat 2 9 9
+      use 1
+      start {x} -2 1
+      rapid {x} 2 1
+      line {x} -2 1
+      """)
+    [rapid, cut] = reports_on(job) else panic("there are two moves")
+    is_hit = depth > allowed
+    expect rapid.is_warned == is_hit and rapid.removed == if is_hit { 4000 } else { 0 }
+    expect rapid.removed + cut.removed == if depth > 0 { 4000 } else { 0 }
+  }
 }
 
 test "a holder hits the block once the cut is deeper than the tool is long" {
