@@ -24,6 +24,7 @@ None.
 16. No program runs with a sliver of an arc and a whole turn confused.
 17. No program runs with a cut while its spindle is stopped.
 18. Every clamp that's hit is named at least once, with or without `quiet`.
+19. A rapid that removes any metal gets a warning, so touches never add up unseen.
 
 ## Other rules
 - A cell is the point at its center. So rules 5 and 7 only hold at the centers, and README.md says how
@@ -33,6 +34,10 @@ None.
   crash could fall between cells and be called clear.
 - Touching isn't hitting. A cut has to get 0.25 µm sideways into something, and a rapid, a holder or
   a tool at a clamp 0.5 µm. Heights are rounded to the nearest micrometer.
+- In a job with a tolerance, a rapid hits the block once it's more than 5 µm in, or more than the
+  sideways tolerance if that's less. That layer follows a ball's or a cone's whole tip. It doesn't
+  excuse a gouge, so a rapid that takes no metal can still get a gouge warning, and its holder can hit
+  the metal that it left.
 - The tolerance is measured from the intended shape, downward and sideways, and never adds up along
   a curve or from move to move. Sideways it's at most a fifth of a cell.
 - Being off sideways can't excuse more depth than the shape rises or falls from a cell to one of the

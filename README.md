@@ -170,6 +170,12 @@ For example, to be sure of seeing a 30° cone rapid 0.2 deep into a flat face, u
   have no center in it, and can then be cut away unseen.
 - The depths are for a flat face, and are reached at a corner of four cells. Beside a wall, the face's
   nearest center can be twice as far away, so read the figure for cells of twice the size.
+- In a job with a tolerance, a rapid may also touch 0.005 mm of the block, or the sideways tolerance if
+  that's less, so that rounding doesn't make a crash of going back along a slot. That metal stays, and
+  a rapid's depth and amount may come out slightly smaller. So a rapid can go unseen 0.005 farther
+  sideways, however deep it is. Downward, add nothing for a flat tool, 0.007 for a ball, and
+  0.005 / tan(ANGLE / 2) for a cone. That's 0.003 at 118°, 0.005 at 90°, 0.009 at 60°, 0.019 at 30° and
+  0.573 at 1°. None of this is added for a gouge, a holder or a clamp.
 - Beside a wall or the block's edge, a point gets the sideways tolerance too. At `tolerance 0.05`, a
   30° cone can go 0.188 deep there, and not 0.05, even at a cell's center.
 - A clamp is checked exactly, whatever the cells' size.
@@ -197,7 +203,7 @@ clamps are numbered from 1, in the order they were sent.
 
 | `warning N …` | What move N did |
 |-|-|
-| `rapid x X y Y depth D` | It went through metal at rapid speed. X Y is where it was deepest |
+| `rapid x X y Y depth D` | It went through metal at rapid speed, by more than [it may touch](#choosing-a-cell-size). X Y is where it was deepest |
 | `holder x X y Y depth D` | Its holder hit the block |
 | `gouge x X y Y depth D` | Its cutter went beyond the tolerance, to D below the intended shape, and deeper than any earlier gouge there. It may have removed nothing |
 | `clamp K cutter`, `clamp K holder` | That part of its tool hit clamp K. There's one for every clamp that the cutter hit, in order of their numbers, and then likewise for the holder |
@@ -233,7 +239,8 @@ and wording and sending the replies, are only tested, except where a rule says m
 - **Nothing unchecked is called clear.** A move is clear just when it was checked and got no warning,
   and a run just when all its moves are. Once a run is canceled or has failed, nothing more of it is
   counted as checked, and the reply about a later move is `move N unchecked`.
-- **A rapid move that removes any metal gets a warning.**
+- **A rapid move that removes any metal gets a warning.** So what it only touches stays, and touches
+  never add up. How much it may touch is only tested.
 - **A move gets one warning for each kind of crash that it has, and no others.** A rapid, holder or
   gouge warning names the deepest cell. Each clamp is a kind of its own for the cutter, and another for
   the holder. They're listed in the order of the table above.
@@ -302,6 +309,7 @@ The rest is only tested:
   each move.
 - The table of what a tool can do unseen is tested at the worst place for each figure, and at drawn
   places. The formulas and the advice below it come from geometry.
+- Rapids go along drawn slots that were cut in inches, and into a wall a micrometer at a time.
 - Reading jobs is tested by garbling each word of each kind of line, and by mixing its line endings.
   The cells that a box or a disc covers are compared with exact arithmetic.
 - Drawn tool paths are written both as G-code and as plain lines, and have to give the same job. Every

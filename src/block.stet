@@ -3,6 +3,7 @@ import ./grid { Area }
 import ./job { Job }
 import ./move { Move }
 import ./surface { Surface, lowered }
+import ./units { Height }
 
 // A cell's height after a job's first `count` moves. It depends on nothing but the job.
 pub spec fn height_after(job: Job, count: Int, column: Int, row: Int) -> Int {
@@ -10,12 +11,13 @@ pub spec fn height_after(job: Job, count: Int, column: Int, row: Int) -> Int {
 
   move = job.moves.get(count - 1) else return job.grid.top
   before = height_after(job, count - 1, column, row)
-  height_after_strokes(before, job.grid, move, move.stroke_count(), column, row)
+  height_after_strokes(before, job.grid, job.tolerance, move, move.stroke_count(), column, row)
 }
 
 spec fn height_after_strokes(
   before: Int,
   grid: grid.Grid,
+  tolerance: Height,
   move: Move,
   count: Int,
   column: Int,
@@ -24,8 +26,8 @@ spec fn height_after_strokes(
   claim min(before, 0) <= result <= before
 
   if count <= 0 or count > move.stroke_count() { return before }
-  height = height_after_strokes(before, grid, move, count - 1, column, row)
-  lowered(height, move.sweep(grid, count - 1).cut_at(column, row))
+  height = height_after_strokes(before, grid, tolerance, move, count - 1, column, row)
+  lowered(height, move.cut(grid, tolerance, count - 1).cut_at(column, row))
 }
 
 // A cell's height after `done` moves, and the first `strokes` of the next.
@@ -34,7 +36,7 @@ pub spec fn height_partway(job: Job, done: Int, strokes: Int, column: Int, row: 
 
   before = height_after(job, done, column, row)
   move = job.moves.get(done) else return before
-  height_after_strokes(before, job.grid, move, strokes, column, row)
+  height_after_strokes(before, job.grid, job.tolerance, move, strokes, column, row)
 }
 
 // Says that a surface is just what the job's first `count` moves leave.
@@ -96,6 +98,7 @@ pub fn Block.cut_next(edit self, before_stroke: fn(Int, Surface) = ignore_stroke
         @surface.at(column, row) == height_after_strokes(
           (old @surface).at(column, row),
           @job.grid,
+          @job.tolerance,
           move,
           index,
           column,
@@ -105,7 +108,7 @@ pub fn Block.cut_next(edit self, before_stroke: fn(Int, Surface) = ignore_stroke
     }
 
     before_stroke(index, @surface)
-    removed += @surface.cut(move.sweep(@job.grid, index))
+    removed += @surface.cut(move.cut(@job.grid, @job.tolerance, index))
   }
 
   @moves_done += 1

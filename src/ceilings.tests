@@ -64,7 +64,10 @@ test "a holder's crash is the one that looking at every cell finds, however old 
       var model = copy block, wanted: Spot? = none
       _ = model.cut_next((index, metal) => {
         holder = Sweep(job.grid, move.stroke(index), move.tool.holder(crash_skin))
-        wanted = deeper(wanted, deepest_of_all_cells(holder, move.sweep(job.grid, index), metal))
+        wanted = deeper(
+          wanted,
+          deepest_of_all_cells(holder, move.cut(job.grid, job.tolerance, index), metal),
+        )
       })
 
       expect batch.check_next(edit block, edit gouges, ceilings).found.holder == wanted

@@ -43,7 +43,7 @@ pub spec fn depth(kind: Kind, job: Job, done: Int, stroke: Int, column: Int, row
   move = job.moves.get(done) else return 0
   if not (0 <= stroke < move.stroke_count()) { return 0 }
   height = height_partway(job, done, stroke, column, row)
-  cutter = move.sweep(job.grid, stroke)
+  cutter = move.cut(job.grid, job.tolerance, stroke)
   match kind {
     :rapid => if move.motion is :rapid {
       height - (cutter.cut_at(column, row) else height)
@@ -114,8 +114,10 @@ pub spec fn new_gouge(
   if not (0 <= stroke < move.stroke_count() and job.grid.area().has(column, row)) { return 0 }
   (whole, allowed) = (overcut(job, move, stroke, column, row), max(job.tolerance, earlier))
   if whole <= allowed { return 0 }
-  takes_metal =
-    job.intended.height(column, row) - whole < height_partway(job, done, stroke, column, row)
+  height = height_partway(job, done, stroke, column, row)
+  takes_metal = job.intended.height(column, row) - whole < height
+    and (move.motion is not :rapid
+      or (move.cut(job.grid, job.tolerance, stroke).floor(column, row) else height) < height)
   if takes_metal or overcut_at_once(job, move, stroke, column, row) > allowed { whole } else { 0 }
 }
 

@@ -4,7 +4,7 @@ import ./crashes { gouged_before, is_deepest, is_met_by, new_gouge }
 import ./grid { Grid }
 import ./inspection { Spot }
 import ./job { Job }
-import ./move { Move }
+import ./move { Move, sideways_tolerance }
 import ./surface { Surface }
 import ./sweep { Sweep }
 import ./units { Height }
@@ -44,9 +44,11 @@ pub fn Gouges.add_stroke(edit self, job: Job, done: Int, index: Int, metal: Surf
 
   spec is_in_step = is_met_by(metal, job, done, index) and @precede(job, done, index)
   move = job.moves[done]
+
+  // This is the whole cutter, since what a rapid may touch mustn't be added to the tolerance.
   cutter = move.sweep(job.grid, index)
   if cutter.lowest >= job.grid.top { return none }
-  core = core_of(job, move, index)
+  (core, cut) = (core_of(job, move, index), move.cut(job.grid, job.tolerance, index))
   var worst: Spot? = none
   for row in cutter.area.rows.first..cutter.area.rows.end {
     invariant if is_in_step { is_partway(self, old self, worst, job, done, index, 0, row) }
@@ -73,7 +75,9 @@ pub fn Gouges.add_stroke(edit self, job: Job, done: Int, index: Int, metal: Surf
 
       // On a ramp, the cutter may be lowest while it only shaves the cell. That part of the stroke
       // doesn't count unless it takes metal, or going back along a ramp could be a new gouge.
-      takes_metal = floor < metal.at(column, row)
+      height = metal.at(column, row)
+      takes_metal = floor < height
+        and (move.motion is not :rapid or (cut.floor(column, row) else height) < height)
       is_inside = (core.floor(column, row) else intended) < intended
         and (takes_metal or floor_while_inside(cutter, core, column, row, intended) < allowed)
 
@@ -124,24 +128,20 @@ spec fn is_partway(
   }
 }
 
-// What the cutter's core passes through on one of a move's strokes.
+// What the cutter's core passes through on one of a move's strokes. That's the cutter with the
+// sideways tolerance taken off.
 pub fn core_of(job: Job, move: Move, index: Int) -> Sweep {
   claim if job.tolerance == 0 { identical(result, move.sweep(job.grid, index)) }
 
   prove if job.tolerance == 0 {
-    identical(move.skin() + sideways_tolerance(job), move.skin())
+    identical(move.skin() + sideways_tolerance(job.grid, job.tolerance), move.skin())
   }
 
-  Sweep(job.grid, move.stroke(index), move.tool.cutter(move.skin() + sideways_tolerance(job)))
-}
-
-// The tolerance also applies sideways, or a wall that's shaved by a micrometer would be a gouge of
-// its whole height. A cutter's core is what's left with this taken off. It's kept to a part of a
-// cell, so that the core can't slip between cells.
-fn sideways_tolerance(job: Job) -> F64 {
-  claim 0.0 <= result <= F64(job.tolerance)
-
-  min(F64(job.tolerance), F64(job.grid.cell) / 5.0)
+  Sweep(
+    job.grid,
+    move.stroke(index),
+    move.tool.cutter(move.skin() + sideways_tolerance(job.grid, job.tolerance)),
+  )
 }
 
 // The lowest that the cutter gets over a cell while its core is below `intended` there. The caller

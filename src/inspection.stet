@@ -95,7 +95,7 @@ fn rapid_crash(job: Job, done: Int, index: Int, metal: Surface) -> Spot? {
 
   move = job.moves[done]
   if move.motion is not :rapid { return none }
-  cutter = move.sweep(job.grid, index)
+  cutter = move.cut(job.grid, job.tolerance, index)
   deepest(
     cutter,
     metal,
@@ -112,7 +112,7 @@ fn holder_crash(job: Job, done: Int, index: Int, metal: Surface, ceilings: Ceili
   move = job.moves[done]
   holder = Sweep(job.grid, move.stroke(index), move.tool.holder(crash_skin))
   if holder.lowest >= job.grid.top { return none }
-  cutter = move.sweep(job.grid, index)
+  cutter = move.cut(job.grid, job.tolerance, index)
   var worst: Spot? = none
   over_tiles = holder_over_tiles(job.grid, move, index)
   tiles = ceilings.in_reach(over_tiles)

@@ -116,6 +116,34 @@ test "a rapid hits what it gets 5 micrometers into, or the sideways tolerance if
   }
 }
 
+test "what a rapid may touch isn't added to the tolerance, sideways or downward" {
+  shaved = "{tall_wall}\nstart 9.5 5 7\nline 9.5 5.6 7"
+  expect warnings_for("{shaved}\nrapid 9.5 5.601 7") == ["warning 2 gouge x 9.5 y 6.5 depth 3"]
+
+  face = "tolerance 0.01\npart box 0 0 20 10 10\ntool 2 cone 2 9 6 30\nuse 2\nstart 9.5 5.5 12"
+  expect warnings_for("{face}\nrapid 9.5 5.5 9.99").is_empty()
+  expect warnings_for("{face}\nrapid 9.5 5.5 9.985") == ["warning 1 gouge x 9.5 y 5.5 depth 0.013"]
+}
+
+test "a tolerance doesn't let a holder touch the block, or a rapid touch a clamp" {
+  expect warnings_for("tolerance 0.1\nstart -2.5 5.5 5\nrapid -2.499 5.5 5")
+    == ["warning 1 holder x 0.5 y 5.5 depth 1"]
+  expect warnings_for("tolerance 0.1\nclamp 30 0 31 10 12\nstart 25 5 11\nrapid 29.001 5 11")
+    == ["warning 1 clamp 1 cutter"]
+}
+
+test "a holder hits the metal that its rapid only touched" {
+  job = job_of(
+    "block 1 1 10 1\ntolerance 0.1\ntool 1 flat 2 4 6\nuse 1\nstart 1.497 0.5 12\nrapid 1.497 0.5 1"
+  )
+  expect reports_on(job)[0].to_send() == [:holder(Spot { column: 0, row: 0, depth: 5000 })]
+}
+
+test "a rapid that takes no metal from a ramp isn't a gouge for being beyond each tolerance in turn" {
+  ramp = "start 9.5 5.65 10\nline 9.5 5.6 9.95\nline 9.5 5.45 9.8"
+  expect warnings_for("{tall_wall}\n{ramp}\nline 9.5 5.452 9.8\nrapid 9.5 5.652 10").is_empty()
+}
+
 test "a holder hits the block once the cut is deeper than the tool is long" {
   expect warnings_for("start 10 5 12\nline 10 5 6").is_empty()
   expect warnings_for("start 10 5 12\nline 10 5 5.5") == ["warning 1 holder x 8.5 y 2.5 depth 0.5"]
@@ -393,6 +421,31 @@ test "a ball or a cone goes unseen no deeper than README.md says" {
       to = Point { x: worst.x + dx, y: worst.y + dy, z: worst.z - 1 }
       expect are_clear(cell, tool, (0, 0), Point { ..to, z: 6000 }, to) == (false, false)
     }
+  }
+}
+
+// Says whether a rapid is clear when it goes straight down into the block's top, in a job with a
+// tolerance and no part.
+fn is_plunge_clear(cell: Int, tool: Str, x: Int, y: Int, depth: Int) -> Bool {
+  setup = "block 5 5 5 {mm(cell)}\ntolerance 0.05\ntool 1 {tool}\nuse 1"
+  job = job_of("{setup}\nstart {mm(x)} {mm(y)} 6\nrapid {mm(x)} {mm(y)} {mm(5000 - depth)}")
+  not reports_on(job)[0].is_warned
+}
+
+test "with a tolerance, a rapid goes unseen no deeper than README.md says" {
+  (tool, depths, more) = each(
+    ("flat 1 9 9", [0, 0, 0, 0], 0),
+    ("ball 6 9 9", [1, 1, 6, 21], 7),
+    ("ball 3 9 9", [1, 2, 11, 43], 7),
+    ("ball 1 9 9", [2, 6, 33, 147], 7),
+    ("cone 2 9 9 118", [22, 43, 107, 213], 3),
+    ("cone 2 9 9 90", [36, 71, 177, 354], 5),
+    ("cone 2 9 9 60", [62, 123, 307, 613], 9),
+    ("cone 2 9 9 30", [134, 266, 662, 1321], 19),
+  )
+  for column, cell in cell_sizes {
+    expect not is_plunge_clear(cell, tool, 2000, 2000, depths[column] + more + 1)
+    expect not is_plunge_clear(cell, tool, 2000 + cell / 2, 2000 + cell / 2, more + 1)
   }
 }
 

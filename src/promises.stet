@@ -87,7 +87,8 @@ pub proof fn a_clear_move_keeps_its_holder_above_the_metal(
   claim if run.move_verdict(done + 1) returns :clear
       and holder.cut_at(column, row) is some(floor)
       and crashes.lowest_in_tile(run.job.value, move, stroke, column, row) is some(lowest) {
-    lowered(height, move.sweep(run.job.grid, stroke).floor(column, row)) <= max(floor, lowest)
+    lowered(height, move.cut(run.job.grid, run.job.tolerance, stroke).floor(column, row))
+      <= max(floor, lowest)
   }
 
   a_move_is_clear_just_when_it_was_checked_and_is_harmless(run, done)
@@ -157,6 +158,7 @@ proof fn a_clear_run_is_harmless(run: Run, done: Int, stroke: Int, column: Int, 
 
   claim gouged_before(run.job.value, done, stroke, column, row) == 0
   claim depth(:gouge, run.job.value, done, stroke, column, row) <= 0
+  claim depth(:rapid, run.job.value, done, stroke, column, row) <= 0
 
   no_warning_means_harmless(run.reports()[done].found, run.job.value, done)
   a_harmless_move_adds_no_gouge(run.job.value, done, stroke, column, row)
