@@ -114,7 +114,7 @@ pub fn check_moves(
 }
 
 fn work_of(move: Move, grid: Grid, ceilings: Ceilings) -> Int {
-  move.work(grid) + ceilings.holder_work(grid, move, work_per_batch)
+  move.work(grid, move.tool.diameter) + ceilings.holder_work(grid, move, work_per_batch)
 }
 
 // Makes the block's next move, and inspects it. `gouges` has those of the moves before it.

@@ -121,13 +121,17 @@ pub fn Ceilings.in_reach(self, holder: Sweep) -> List<Tile> {
 // Roughly how many cells and tiles it takes to check a move's holder. It stops counting at `limit`.
 pub fn Ceilings.holder_work(self, grid: Grid, move: Move, limit: Int) -> Int {
   if min(move.from.z, move.to.z) + move.tool.length >= grid.top { return 0 }
+
+  // A thin holder covers only part of each tile.
+  most = move.work(grid, move.tool.holder_diameter)
+  if most <= side * side * move.stroke_count() { return most }
   var work = 0
   for index in 0..move.stroke_count() {
-    if work > limit { break }
+    if work > min(most, limit) { break }
     holder = holder_over_tiles(grid, move, index)
     work += holder.area.columns.size() * holder.area.rows.size()
     work += side * side * @in_reach(holder).size
   }
 
-  work
+  min(work, most)
 }

@@ -3,7 +3,7 @@ import ./arc { Arc }
 import ./grid { Grid }
 import ./sweep { Position, Stroke, Sweep }
 import ./tool { Tool }
-import ./units { Coordinate, Height }
+import ./units { Coordinate, Height, Length }
 
 // A tool has to get this many micrometers into something to count as cutting or hitting it.
 // Otherwise rounding would decide what happens to a wall that it only touches.
@@ -66,10 +66,10 @@ pub fn sideways_tolerance(grid: Grid, tolerance: Height) -> F64 {
   min(F64(tolerance), F64(grid.cell) / 5.0)
 }
 
-// Roughly how many cells it takes to simulate the move's cutter.
-pub fn Move.work(self, grid: Grid) -> Int {
+// Roughly how many cells it takes to simulate the move, for a part of its tool that's this wide.
+pub fn Move.work(self, grid: Grid, diameter: Length) -> Int {
   Stroke { from, to } = @stroke(0)
-  width = F64(@tool.diameter) / F64(grid.cell)
+  width = F64(diameter) / F64(grid.cell)
   length = width + (to.x - from.x).hypot(to.y - from.y) / F64(grid.cell)
   @stroke_count() * (100 + (width * length).to_int_clamped(0, grid.cell_count()))
 }

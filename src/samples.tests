@@ -31,9 +31,8 @@ pub fn job_of(text: Str) -> Job {
 pub fn reports_on(job: Job) -> List<Report> {
   var block = Block.uncut(Frozen.of(job), job.grid.area()), gouges = Gouges(job.grid)
   var recent = Recent(job.quiet)
-  job.moves.map(
-    _ => recent.report_on(batch.check_next(edit block, edit gouges, Ceilings(block.surface)))
-  )
+  ceilings = Ceilings(block.surface)
+  job.moves.map(_ => recent.report_on(batch.check_next(edit block, edit gouges, ceilings)))
 }
 
 pub fn random_job(seed: Int) -> Job { job_of(random_job_text(seed, 8)) }
