@@ -96,10 +96,6 @@ pub fn Ceilings.in_reach(self, holder: Sweep) -> List<Tile> {
 
   var tiles = List<Tile>()
   for row in holder.area.rows.first..holder.area.rows.end {
-    invariant every tile: Tile {
-      tiles.has(tile) == (tile.row < row and @is_in_reach(holder, tile))
-    }
-
     (columns, ceilings) = (holder.columns_in(row), @rows[row])
     for column in columns.first..columns.end {
       invariant every tile: Tile {

@@ -76,7 +76,7 @@ pub fn Findings.inspect(
   @holder = deeper(@holder, holder)
 
   gouge = gouges.add_stroke(job, done, index, metal)
-  proof one_more_stroke(@gouge, gouge, :gouge, job, done, index)
+  proof one_more_stroke(@gouge, gouge, :gouge, job, done, index)  // Just as for the other two.
   @gouge = deeper(@gouge, gouge)
 
   stroke = move.stroke(index)
@@ -234,11 +234,6 @@ fn add_clamps_hit(edit hit: BitSet, job: Job, solid: Solid, stroke: Stroke) {
   }
 
   for index, clamp in job.clamps {
-    invariant every i: Int {
-      hit.has(i)
-        == ((old hit).has(i) or (0 <= i < index and job.clamps[i].is_hit_by(solid, stroke)))
-    }
-
     if not hit.has(index) and clamp.is_hit_by(solid, stroke) { hit.add(index) }
   }
 }

@@ -64,7 +64,6 @@ pub proof fn every_clamp_that_is_hit_is_named(run: Run, done: Size, index: Size)
     any at in 0..=done { run.reports()[at].sends(:holder_on_clamp(index)) }
   }
 
-  prove are_right(run.reports()[done].found, run.job.value, done)
   quiet.one_as_deep_is_sent_no_later(run.reports(), run.job.quiet, done, :cutter_on_clamp(index))
   quiet.one_as_deep_is_sent_no_later(run.reports(), run.job.quiet, done, :holder_on_clamp(index))
 }

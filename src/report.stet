@@ -57,18 +57,7 @@ pub fn Report.to_send(self) -> List<Warning> {
   claim is_in_order(result)
 
   var warnings = List<Warning>()
-  for at, entry in @entries {
-    invariant every warning: Warning {
-      warnings.has(warning) == any i in 0..at { @entries[i].has(warning) }
-    }
-
-    invariant is_in_order(warnings)
-    invariant every warning in warnings {
-      every later in @entries[at..] { rank(warning).0 < later.rank() }
-    }
-
-    warnings.append(entry.warnings())
-  }
+  for entry in @entries { warnings.append(entry.warnings()) }
 
   warnings
 }

@@ -89,9 +89,6 @@ pub fn Run.record(edit self, take batch: Frozen<Batch>) {
   @count_to_send += batch.reports.sum(report => report.count_to_send())
   @batches.push(batch)
   prove identical(@reports(), old @reports() + (old batch).reports)
-  prove if @has_own_batches() {
-    (old self).has_own_batches() and (old batch).job == @job.value
-  }
 
   prove if @has_own_batches() {
     every done, report in @reports() { are_right(report.found, @job.value, done) }
