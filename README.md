@@ -291,7 +291,7 @@ line a reply names are only tested.
   refused. The other refusals are only tested.
 - **A line with G4 never makes a move.**
 - **A program makes only rapids while its spindle is stopped,** and the spindle starts and stops just as
-  the table above says.
+  the table above says. That its rapids are then accepted is only tested.
 - **Rounding never joins an arc's ends,** unless the arc ends on its own center, whose refusal is only
   tested.
 - **Rounding never confuses a sliver with a whole turn.** No arc that's written as less than a quarter
