@@ -37,7 +37,7 @@ It's lines of text over TCP, with no sign-in and no encryption. `#` begins a com
 millimeters with up to three decimals, and volumes are exact cubic millimeters. The lines of a
 [G-code program](#sending-a-g-code-program) have rules of their own.
 
-A line ends with LF or CR LF. Outside a comment, any other CR is a space. In a comment, only spaces,
+A line ends with LF or CR LF, and not with a form feed or one of Unicode's line separators. Outside a comment, any other CR is a space. In a comment, only spaces,
 tabs and more CRs may follow one. Anything else makes the line bad, even if it's a command, since an
 editor would show it as a line of its own.
 
@@ -126,7 +126,7 @@ follow `;`. A line may be blank, or just `%`. Points round to the nearest microm
 | G20, G21 | Inches or millimeters, until changed. A program begins with G21 |
 | G90, G91 | Absolute or incremental, until changed. A program begins with G90 |
 | G0, G1, G2, G3 | `rapid`, `line`, `cw` or `ccw`, until changed. A program begins with none. A line with X, Y, Z, I or J makes one move, and an omitted axis stays |
-| I, J | An arc's center, from its start. Each is 0 if omitted. It's a full circle if it ends at exactly the X and Y where it began, and a bad line if its ends only round to the same X and Y, or if rounding would make a sliver into a whole turn or nearly one, or the reverse |
+| I, J | An arc's center, from its start. Each is 0 if omitted. It's a full circle if it ends at exactly the X and Y where it began, and a bad line if its ends only round to the same X and Y, or if rounding would take it from less than a quarter turn to more than three quarters, or the reverse |
 | R | Or its radius, negative for more than half a turn, and never a full circle. One that's up to 0.01 mm too short gives a half circle |
 | G81, G82, G83, G73 | Drill, under G90 only. Each line with X, Y or Z makes four moves: a level rapid to above the hole, a rapid to R, one cut down to Z, and a rapid out. Z and R last until G80 or G0 to G3 ends the cycle. P and Q change nothing |
 | G98, G99 | The rapid out is to R under G99. Under G98, the default, it's to the higher of R and the height before the first hole |

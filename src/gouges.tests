@@ -279,7 +279,7 @@ test "on a slope, it may also go as far as the slope rises or falls in a cell" {
   expect not is_plunge_a_gouge(tool, 71, drop) and is_plunge_a_gouge(tool, 72, drop)
 }
 
-// This and the next are the exceptions that NOTES.md gives for a sharp point.
+// This and the next are the exceptions that README.md and NOTES.md give for a sharp point.
 test "beside a wall, it may go in until it's as wide there as the tolerance allows" {
   (angle, deepest) = each((60, 87), (30, 188), (10, 574), (1, 5758))
   tool = "cone 2 200 5 {angle}"

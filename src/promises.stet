@@ -1,5 +1,4 @@
-// What a machinist may conclude from a verdict: rules 5, 7, 8 and 18 of NOTES.md. Nothing here is
-// run.
+// What a machinist may conclude from a verdict: rules 5, 6 and 13 of NOTES.md. Nothing here is run.
 import ./block { height_after, height_partway }
 import ./crashes { are_right, depth, gouged_before, hits_clamp, overcut, overcut_at_once }
 import ./gouges

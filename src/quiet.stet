@@ -1,4 +1,4 @@
-// What a `quiet` line means, and what it can't do: rules 14 and 15 of NOTES.md. Nothing here is
+// What a `quiet` line means, and what it can't do: rules 13 and 14 of NOTES.md. Nothing here is
 // run.
 import ./block { Block, height_after }
 import ./inspection { Findings, Warning }
