@@ -82,7 +82,7 @@ None.
   its ends are so close that rounding would join them, or send it the other way round.
 - An arc with I or J is also a full circle if its ends are on the same straight line out from its
   center.
-- A line of no length still makes a move, so G4 or a stopped spindle can make it a bad line.
+- A move of no length is still a move, so G4 or a stopped spindle makes its line bad.
 - G28 makes rapids whatever kind of move is in force.
 - G80 leaves no kind of move in force, so a bare `X5` is refused on its line or after it.
 - A hole's Z may not be above its R. In a cycle, R is unused on a line that drills no hole. Outside

@@ -1134,3 +1134,95 @@ test "a rapid leaves the metal that it only touches, so its touches don't add up
     expect status.contains(" removed 1200 ")
   })
 }
+
+// A rapid plunges into the part with a short tool, among three clamps.
+fn every_kind_of_crash(more_lines: Str) -> Text {
+  setup = """
+    part box 0 0 60 40 18
+    clamp 32 19 33 21 22
+    clamp 36 19 38 21 45
+    clamp 27 19 28 21 45
+    tool 2 flat 6 4 20
+    use 2
+    """
+  "{bare_block}\n{setup}\n{on_its_top("G0 X30 Y20\nZ-5\n{more_lines}")}"
+}
+
+const every_kind_of_warning: List<Text> = [
+  "warning 2 rapid x 29.375 y 17.125 depth 5 line 2",
+  "warning 2 holder x 28.625 y 10.125 depth 1 line 2",
+  "warning 2 gouge x 29.375 y 17.125 depth 3 line 2",
+  "warning 2 clamp 1 cutter line 2",
+  "warning 2 clamp 3 cutter line 2",
+  "warning 2 clamp 1 holder line 2",
+  "warning 2 clamp 2 holder line 2",
+  "warning 2 clamp 3 holder line 2",
+]
+
+test "a move's warnings are in order: rapid, holder, gouge, the cutter's clamps, the holder's" {
+  with_server(() => {
+    (warnings, status) = watch(every_kind_of_crash(""))
+    expect warnings == every_kind_of_warning and status.contains(" removed 140 ")
+  })
+}
+
+test "each kind of warning is judged by itself, and by the moves just before" {
+  with_server(() => {
+    (warnings, status) = watch("{every_kind_of_crash("Z30\nZ-6")}\nquiet 1")
+    expect status.contains(" warnings 11 removed 168 ")
+    expect warnings[..8] == every_kind_of_warning
+    expect warnings[8..] == [
+      "warning 4 rapid x 29.375 y 17.125 depth 1 line 4",
+      "warning 4 holder x 28.625 y 10.125 depth 2 line 4",
+      "warning 4 gouge x 29.375 y 17.125 depth 4 line 4",
+    ]
+  })
+}
+
+test "the 64th, the 65th and the last of 256 clamps are each named once" {
+  with_server(() => {
+    clamps = List.filled_by(256, i => {
+      if i + 1 is 64 | 65 | 256 { "clamp -1 -1 1 1 50" } else { "clamp 100 100 101 101 1" }
+    })
+
+    (warnings, _) = watch("{bare_block}\n{clamps.join("\n")}\nquiet 1\nline 0 0 49\nline 0 0 48")
+    expect warnings
+      == ["warning 1 clamp 64 cutter", "warning 1 clamp 65 cutter", "warning 1 clamp 256 cutter"]
+    expect send("ann", "move last 2\n") == "move 2 warned removed 0\n"
+  })
+}
+
+test "a cut takes the metal that a rapid only touched" {
+  with_server(() => {
+    moves = "rapid -2.871 20.125 50\nrapid -2.871 20.125 15\nline -2.871 20.125 15"
+    (warnings, status) = watch("{bare_block}\ntolerance 0.05\n{moves}")
+    expect warnings.is_empty() and status.starts_with("status finished verdict clear ")
+    expect send("ann", "move last 2\nmove last 3\n")
+      == "move 2 clear removed 0\nmove 3 clear removed 0.3125\n"
+    expect send("ann", "section last 2 y 20.125\n").starts_with("section 2 heights 20 20 ")
+    expect send("ann", "section last 3 y 20.125\n").starts_with("section 3 heights 15 20 ")
+  })
+}
+
+test "a line that's bad for two reasons is told just one" {
+  with_server(() => {
+    (line, why) = each(
+      ("G1 G4 P1 X5", "G4 can't be on a line that makes a move"),
+      ("G1 X5 Q1", "nothing on this line uses Q"),
+      ("G2 X5", "the spindle is stopped, so a cut needs M3 or M4 first"),
+    )
+    expect last_reply("{bare_block}\n{on_its_top("M5\n{line}")}\nrun\n")
+      == "error line 7: program line 2: {why}\n"
+  })
+}
+
+test "an arc whose ends are on one straight line out from its center is a full circle" {
+  with_server(() => {
+    (moves, origin) = each(
+      (on_its_top("G1 X30 Y10 Z-1\nG2 Y10.005 J10"), " line 2"),
+      ("line 30 10 19\ncw 30 10.005 19 30 20", ""),
+    )
+    _ = watch("{bare_block}\n{moves}")
+    expect send("ann", "move last 2\n") == "move 2 clear removed 345.3666875{origin}\n"
+  })
+}
