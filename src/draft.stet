@@ -152,18 +152,14 @@ fn read_cone(angle: Str) -> Tip {
   :cone(degrees)
 }
 
-fn read_tool(tip: Tip, diameter: Str, length: Str, holder_diameter: Str) -> Tool {
-  tool = Tool {
-    tip,
-    diameter: words.length(diameter),
-    length: words.length(length),
-    holder_diameter: words.length(holder_diameter),
-  }
-
-  if tool.holder_diameter <= tool.diameter {
+fn read_tool(tip: Tip, diameter_word: Str, length_word: Str, holder_word: Str) -> Tool {
+  (diameter, length) = (words.length(diameter_word), words.length(length_word))
+  holder_diameter = words.length(holder_word)
+  if holder_diameter <= diameter {
     fail BadLine { why: "a holder has to be wider than its tool" }
   }
 
+  tool = Tool { tip, diameter, length, holder_diameter }
   if tool.tip_height().round() > F64(tool.length) {
     fail BadLine { why: "a tool's whole tip has to stick out of its holder" }
   }

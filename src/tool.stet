@@ -7,6 +7,7 @@ pub type Tip = flat | ball | cone(PointAngle)
 
 // A cutter that sticks out of its holder by `length`.
 pub data Tool { tip: Tip, diameter: Length, length: Length, holder_diameter: Length }
+  where diameter < holder_diameter
 
 // A cone's slope is how far it rises for each unit of radius.
 pub type Profile = flat | ball | cone(slope: F64)
