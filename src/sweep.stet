@@ -1,6 +1,9 @@
 // The space that a solid passes through on one straight stroke. It's worked out for each cell in
 // closed form, and not by stepping the tool along, so a stroke can't skip a cell or leave ridges.
+part bounds, bounds_lemmas
+
 import ./grid { Area, Grid, Span }
+import ./interval { Interval }
 import ./tool { Solid }
 import ./units { Height, max_length }
 

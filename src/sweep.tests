@@ -70,3 +70,24 @@ test "a sweep agrees with a tool that's stepped along" {
     }
   }
 }
+
+// The claims only say that a bound is safe. A loose one would make a short tool slow.
+test "a flat solid's bound over one cell is its floor there, near enough" {
+  var rng = random.new(each(0..15))
+  from = any_position(edit rng)
+  to = Position { ..any_position(edit rng), z: from.z + each(-200.0, 0.0, 200.0) }
+  diameter = 200 + rng.below(700)
+  stroke = Stroke { from, to }
+  (sweep, wider) = (sweep_of(:flat, diameter, stroke), sweep_of(:flat, diameter + 4, stroke))
+  for row in 0..12 {
+    for column in 0..12 {
+      cell = Area {
+        columns: Span { first: column, end: column + 1 },
+        rows: Span { first: row, end: row + 1 },
+      }
+
+      bound = sweep.lowest_over(cell) else 9999
+      expect (wider.floor(column, row) else 9999) <= bound <= (sweep.floor(column, row) else 9999)
+    }
+  }
+}
