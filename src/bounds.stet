@@ -115,6 +115,67 @@ fn widest(radius: F64, aside: F64) -> F64 {
   (radius * radius - aside * aside).sqrt() + 1.0
 }
 
+// Has every column that `columns_in` has for any of these rows.
+pub fn Sweep.columns_in_any(self, rows: Span) -> Span {
+  proved require @can_be_bounded(), rows.size() > 0
+
+  claim every column: Int, row: Int {
+    if rows.has(row) and @columns_in(row).has(column) { result.has(column) }
+  }
+
+  // A stroke that crosses so few rows passes over nearly all of its area.
+  if (@stroke.to.y - @stroke.from.y).abs() < F64(rows.size() * @grid.cell) { return @area.columns }
+  xs = @xs_at(offsets(@grid, rows, @stroke.from.y).widened(@solid.radius))
+  columns = columns_near(@grid, xs, @solid.radius)
+  prove @stroke.from.y != @stroke.to.y
+  prove every column: Int, row: Int {
+    if rows.has(row) and @columns_in(row).has(column) { columns.has(column) }
+  } by {
+    spec y = @grid.center(row) - @stroke.from.y
+    spec a = @x_at(y - @solid.radius)
+    spec b = @x_at(y + @solid.radius)
+    prove xs.has(a) and xs.has(b)
+    prove @grid.columns_between(min(a, b) - @solid.radius, max(a, b) + @solid.radius).has(column)
+  }
+
+  @area.columns.overlap(columns)
+}
+
+// Has all that `x_at` returns for any of `ys`.
+fn Sweep.xs_at(self, ys: Interval) -> Interval {
+  proved require @can_be_bounded(), (@stroke.to.y - @stroke.from.y).abs() >= 1.0, ys.is_within(1e24)
+
+  claim result.is_within(1e10) by { x_is_between(self, ys.low, ys.low, ys.high) }
+  claim every y: F64 {
+    if ys.has(y) { result.has(@x_at(y)) }
+  } by {
+    if ys.has(y) { x_is_between(self, ys.low, y, ys.high) }
+  }
+
+  (a, b) = (@x_at(ys.low), @x_at(ys.high))
+  Interval { low: min(a, b), high: max(a, b) }
+}
+
+// The columns whose centers are within `radius` of some of `xs`.
+fn columns_near(grid: Grid, xs: Interval, radius: F64) -> Span {
+  proved require xs.is_within(1e10), 0.0 <= radius <= 1e9
+
+  claim every a: F64, b: F64, column: Int {
+    inner = grid.columns_between(min(a, b) - radius, max(a, b) + radius)
+    if xs.has(a) and xs.has(b) and inner.has(column) { result.has(column) }
+  } by {
+    if xs.has(a) and xs.has(b) {
+      spec low = min(a, b) - radius
+      spec high = max(a, b) + radius
+      prove -1e11 <= xs.low - radius <= low <= 1e11
+      prove -1e11 <= high <= xs.high + radius <= 1e11
+      a_wider_range_has_more(grid, low, high, xs.low - radius, xs.high + radius)
+    }
+  }
+
+  grid.columns_between(xs.low - radius, xs.high + radius)
+}
+
 // How far some columns' or rows' centers are beyond `origin`.
 fn offsets(grid: Grid, cells: Span, origin: F64) -> Interval {
   proved require cells.size() > 0, is_modest(origin)

@@ -54,3 +54,41 @@ proof fn rounding_keeps_order(a: F64, b: F64, lift: F64) {
 
   claim if a <= b { to_height(a + lift) <= to_height(b + lift) }
 }
+
+proof fn x_is_between(sweep: Sweep, low: F64, y: F64, high: F64) {
+  spec whole = sweep.stroke.to.y - sweep.stroke.from.y
+
+  require sweep.can_be_bounded(), whole.abs() >= 1.0, -1e24 <= low <= y <= high <= 1e24
+
+  spec a = sweep.x_at(low)
+  spec b = sweep.x_at(high)
+  claim -1e10 <= min(a, b) <= sweep.x_at(y) <= max(a, b) <= 1e10
+
+  fractions_are_in_order(low, y, whole)
+  fractions_are_in_order(y, high, whole)
+  spec early = (if whole > 0.0 { low / whole } else { high / whole }).clamp(0.0, 1.0)
+  spec late = (if whole > 0.0 { high / whole } else { low / whole }).clamp(0.0, 1.0)
+  spec time = (y / whole).clamp(0.0, 1.0)
+  places_are_in_order(sweep.stroke.from.x, sweep.stroke.to.x, early, time)
+  places_are_in_order(sweep.stroke.from.x, sweep.stroke.to.x, time, late)
+}
+
+proof fn fractions_are_in_order(a: F64, b: F64, whole: F64) {
+  require -1e24 <= a <= b <= 1e24, 1.0 <= whole.abs() <= 1e10
+
+  spec first = (a / whole).clamp(0.0, 1.0)
+  spec last = (b / whole).clamp(0.0, 1.0)
+  claim if whole > 0.0 { 0.0 <= first <= last <= 1.0 } else { 0.0 <= last <= first <= 1.0 }
+}
+
+proof fn a_wider_range_has_more(grid: Grid, low: F64, high: F64, lower: F64, higher: F64) {
+  require -1e11 <= lower <= low <= 1e11, -1e11 <= high <= higher <= 1e11
+
+  spec inner = grid.columns_between(low, high)
+  spec outer = grid.columns_between(lower, higher)
+  claim inner.size() == 0 or outer.contains(inner)
+
+  prove (lower / F64(grid.cell) - 0.5).ceil() <= (low / F64(grid.cell) - 0.5).ceil()
+  prove (high / F64(grid.cell) + 0.5).floor() <= (higher / F64(grid.cell) + 0.5).floor()
+  prove outer.first <= inner.first
+}

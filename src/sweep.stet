@@ -61,9 +61,13 @@ pub fn Sweep.columns_in(self, row: Int) -> Span {
   Stroke { from, to } = @stroke
   if from.y == to.y { return @area.columns }
   (offset, radius) = (@grid.center(row) - from.y, @solid.radius)
-  a = @stroke.at(((offset - radius) / (to.y - from.y)).clamp(0.0, 1.0)).x
-  b = @stroke.at(((offset + radius) / (to.y - from.y)).clamp(0.0, 1.0)).x
+  (a, b) = (@x_at(offset - radius), @x_at(offset + radius))
   @area.columns.overlap(@grid.columns_between(min(a, b) - radius, max(a, b) + radius))
+}
+
+// The tip's x when it's nearest to being `y` beyond the stroke's start.
+fn Sweep.x_at(self, y: F64) -> F64 {
+  @stroke.at((y / (@stroke.to.y - @stroke.from.y)).clamp(0.0, 1.0)).x
 }
 
 // Returns none if the solid never passes over the cell.

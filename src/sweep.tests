@@ -91,3 +91,11 @@ test "a flat solid's bound over one cell is its floor there, near enough" {
     }
   }
 }
+
+test "on a long diagonal, a few rows have few of the area's columns" {
+  from = Position { x: 0.0, y: each(0.0, 1200.0), z: 0.0 }
+  sweep =
+    sweep_of(:flat, 200, Stroke { from, to: Position { x: 1200.0, y: 1200.0 - from.y, z: 0.0 } })
+  expect sweep.area.columns == Span { first: 0, end: 12 }
+  expect sweep.columns_in_any(Span { first: 5, end: 7 }) == Span { first: 4, end: 8 }
+}
