@@ -257,8 +257,7 @@ and wording and sending the replies, are only tested, except where a rule says m
 Those proofs about crashes and the tolerance stop at these places:
 - They look at the block only at its [cells' centers](#choosing-a-cell-size).
 - They trust the geometry, which is only tested: how an arc is split into straight pieces, which cells
-  and clamps the tool reaches on each piece, how low it gets there, how low its holder can get over a
-  whole tile of 16 by 16 cells, when the holder arrives, and whether the cutter is beyond the sideways
+  and clamps the tool reaches on each piece, how low it gets there, when the holder arrives, and whether the cutter is beyond the sideways
   tolerance.
 - They mean the tolerance as [NOTES.md](NOTES.md) gives it, with its exceptions, such as a sharp point
   beside a wall.
@@ -302,8 +301,7 @@ The rest is only tested:
 - Heights, rapids, holders and clamps are compared with a tool that's stepped along the true path. The
   drawn jobs have lines, arcs, helixes and clamps, and flat, ball and cone tools of many sizes and
   angles. An arc's chords are compared with the true curve too.
-- A holder is only compared with the tiles whose metal stands high enough. Its warnings are tested
-  against looking at every cell, including which of several equally deep cells is named.
+- Which of several equally deep cells a holder's warning names is compared with looking at every cell.
 - Gouges are compared with the stepped tool on cuts close to the tolerance, along straight and round
   walls, slopes and corners. At tolerance 0, they're also compared with the grid before and after
   each move.

@@ -33,7 +33,7 @@ pub fn Sweep.height_at(self, time: F64) -> Height { to_height(@stroke.at(time).z
 
 // The solid gets no lower than this over any cell of `area`. If it's none, it passes over none.
 pub fn Sweep.lowest_over(self, area: Area) -> Height? {
-  proved require @can_be_bounded(), area.columns.size() > 0, area.rows.size() > 0
+  proved require @can_be_bounded(), not area.is_empty()
 
   // It's no lower when it gets to a cell or leaves it, or when a cutter inside it does.
   claim every inner: Sweep, column: Int, row: Int {
@@ -67,7 +67,7 @@ pub fn Sweep.lowest_over(self, area: Area) -> Height? {
 
 // How far along the stroke's line the tip may be while the solid is over a cell of `area`.
 fn Sweep.stretch_over(self, area: Area) -> Interval? {
-  proved require @can_be_bounded(), area.columns.size() > 0, area.rows.size() > 0
+  proved require @can_be_bounded(), not area.is_empty()
 
   claim every inner: Sweep, column: Int, row: Int {
     if inner.is_inside(self) and area.has(column, row) and inner.pass(column, row) is some(pass) {

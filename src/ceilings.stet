@@ -1,10 +1,10 @@
 // How high the metal stands in each square tile of cells. A holder covers far more cells than its
 // cutter, so it's only compared with those in the tiles that stand high enough to meet it.
 import ./grid { Area, Grid, Span }
-import ./move { Move }
+import ./move { Move, crash_skin }
 import ./surface { Surface }
 import ./sweep { Sweep }
-import ./units { Height, max_length }
+import ./units { Height }
 
 const side = 16  // The cells along a tile's side.
 
@@ -19,28 +19,20 @@ pub fn Tile.cells(self) -> Area {
     if column >= 0 and row >= 0 { result.has(column, row) == (tile_of(column, row) == self) }
   }
 
-  Area {
-    columns: Span { first: @column * side, end: (@column + 1) * side },
-    rows: Span { first: @row * side, end: (@row + 1) * side },
-  }
+  Area { columns: cells_along(@column), rows: cells_along(@row) }
 }
 
-// The grid whose cells are another's tiles. No block is longer than max_length, so where that's the
-// limit, one tile still covers it.
-fn tiles_of(grid: Grid) -> Grid {
-  Grid {
-    columns: grid.columns.ceil_div(side),
-    rows: grid.rows.ceil_div(side),
-    cell: min(side * grid.cell, max_length),
-    top: grid.top,
-  }
-}
+// The columns or rows of cells in one column or row of tiles.
+fn cells_along(tile: Int) -> Span { Span { first: tile * side, end: (tile + 1) * side } }
 
-// The sweep of a holder that's wider by more than half a tile's diagonal. So over a tile's center,
-// it gets as low as the real one does over any of that tile's cells.
-pub fn holder_over_tiles(grid: Grid, move: Move, index: Int) -> Sweep {
-  tiles = tiles_of(grid)
-  Sweep(tiles, move.stroke(index), move.tool.holder(-0.71 * F64(tiles.cell)))
+// The columns or rows of the tiles that have some columns or rows of cells.
+fn tiles_along(cells: Span) -> Span {
+  claim every index: Int {
+    if cells.has(index) { result.has(index / side) }
+  }
+
+  first = cells.first / side
+  Span { first, end: if cells.size() > 0 { cells.end.ceil_div(side) } else { first } }
 }
 
 // Metal never grows back, so these hold however much is cut after they're measured.
@@ -86,28 +78,50 @@ fn highest_in_each_column(rows: [List<Height>], width: Size) -> List<Height> {
   highest
 }
 
-pub spec fn Ceilings.is_in_reach(self, holder: Sweep, tile: Tile) -> Bool {
-  holder.cut_at(tile.column, tile.row) is some(floor) and floor < @at(tile)
+// Says that a holder passes near a cell, and may get lower than the ceiling of its tile.
+pub spec fn Ceilings.is_in_reach(self, holder: Sweep, column: Int, row: Int) -> Bool {
+  opaque
+
+  tile = tile_of(column, row)
+  holder.can_be_bounded()
+    and holder.is_near(column, row)
+    and holder.lowest < @at(tile)
+    and holder.lowest_over(tile.cells()) is some(lowest)
+    and lowest < @at(tile)
 }
 
-// The tiles in which the holder might hit metal. `holder` is what holder_over_tiles returned.
+// The tiles in which a holder might hit metal.
 pub fn Ceilings.in_reach(self, holder: Sweep) -> List<Tile> {
-  claim every tile: Tile { result.has(tile) == @is_in_reach(holder, tile) }
+  require holder.can_be_bounded()
+
+  claim every x: Int, y: Int {
+    if @is_in_reach(holder, x, y) { result.has(tile_of(x, y)) }
+  }
 
   var tiles = List<Tile>()
-  for row in holder.area.rows.first..holder.area.rows.end {
-    (columns, ceilings) = (holder.columns_in(row), @rows[row])
-    for column in columns.first..columns.end {
-      invariant every tile: Tile {
-        is_done = tile.row < row or (tile.row == row and tile.column < column)
-        tiles.has(tile) == (is_done and @is_in_reach(holder, tile))
+  rows = tiles_along(holder.area.rows)
+  for row in rows.first..rows.end {
+    invariant every x: Int, y: Int {
+      if y / side < row and @is_in_reach(holder, x, y) { tiles.has(tile_of(x, y)) }
+    }
+
+    columns = tiles_along(holder.columns_in_any(cells_along(row)))
+    ceilings = @rows[row][..columns.end]
+    var column = columns.first
+    while column < columns.end {
+      invariant every x: Int, y: Int {
+        is_done = y / side < row or (y / side == row and x / side < column)
+        if is_done and @is_in_reach(holder, x, y) { tiles.has(tile_of(x, y)) }
       }
 
-      if ceilings[column] > holder.lowest
-          and holder.floor(column, row) is some(floor)
-          and floor < ceilings[column] {
-        tiles.push(Tile { column, row })
+      // Most tiles are too low, and a loop of their own skips them faster.
+      column += ceilings[column..].find_where(ceiling => ceiling > holder.lowest) else break
+      tile = Tile { column, row }
+      if holder.lowest_over(tile.cells()) is some(lowest) and lowest < ceilings[column] {
+        tiles.push(tile)
       }
+
+      column += 1
     }
   }
 
@@ -124,8 +138,8 @@ pub fn Ceilings.holder_work(self, grid: Grid, move: Move, limit: Int) -> Int {
   var work = 0
   for index in 0..move.stroke_count() {
     if work > min(most, limit) { break }
-    holder = holder_over_tiles(grid, move, index)
-    work += holder.area.columns.size() * holder.area.rows.size()
+    holder = Sweep(grid, move.stroke(index), move.tool.holder(crash_skin))
+    work += tiles_along(holder.area.columns).size() * tiles_along(holder.area.rows).size()
     work += side * side * @in_reach(holder).size
   }
 

@@ -86,13 +86,32 @@ test "a holder gets no lower over any cell than it's said to over the cell's til
   for job in List.filled_by(300, job_with_a_low_holder) {
     for move in job.moves {
       holder = Sweep(job.grid, move.stroke(0), move.tool.holder(crash_skin))
-      over_tiles = holder_over_tiles(job.grid, move, 0)
+      expect holder.can_be_bounded()
       for row in 0..job.grid.rows {
         for column in 0..job.grid.columns {
           floor = holder.cut_at(column, row) else continue
-          expect over_tiles.cut_at(column / side, row / side) is some(lowest) and lowest <= floor
+          tile = Tile { column: column / side, row: row / side }
+          expect holder.lowest_over(tile.cells()) is some(lowest) and lowest <= floor
+          expect holder.columns_in_any(tile.cells().rows).has(column)
         }
       }
     }
+  }
+}
+
+// `in_reach` requires this, so a run would fail without it.
+test "a holder can be bounded on the longest moves and the shortest" {
+  tool = each("flat 0.02 0.001 0.021", "flat 9999.999 10000 10000")
+  (start, line) = each(
+    ("-10000 -10000 -10000", "line 10000 10000 10000"),
+    ("10000 10000 10000", "cw 10000 10000 -10000 -10000 -10000"),
+    ("10000 10000 0", "ccw 10000 10000 0 9999.999 10000"),
+    ("0 0 0", "cw 0 0 0 0.001 0"),
+    ("0 0 0", "rapid 0 0 0"),
+  )
+  job = job_of("block 1 1 1 0.01\ntool 1 {tool}\nuse 1\nstart {start}\n{line}")
+  move = job.moves[0]
+  for index in 0..move.stroke_count() {
+    expect Sweep(job.grid, move.stroke(index), move.tool.holder(crash_skin)).can_be_bounded()
   }
 }

@@ -3,7 +3,6 @@
 // or what it remembers. A move is named by `done`, the number of moves before it.
 import bitset { BitSet }
 import ./block { height_after, height_partway }
-import ./ceilings { holder_over_tiles, tile_of }
 import ./clamp { Clamp }
 import ./gouges { core_of, floor_while_inside }
 import ./inspection { Findings, Spot, deeper, holder_depth }
@@ -53,18 +52,11 @@ pub spec fn depth(kind: Kind, job: Job, done: Int, stroke: Int, column: Int, row
     :holder => {
       holder = Sweep(job.grid, move.stroke(stroke), move.tool.holder(crash_skin))
       if not holder.is_near(column, row) or height <= holder.lowest { return 0 }
-      if height <= (lowest_in_tile(job, move, stroke, column, row) else height) { return 0 }
       holder_depth(holder, cutter, column, row, Height(height)) else 0
     }
     :gouge =>
       new_gouge(job, done, stroke, column, row, gouged_before(job, done, stroke, column, row))
   }
-}
-
-// A stroke's holder gets no lower than this over any cell in the same tile.
-pub spec fn lowest_in_tile(job: Job, move: Move, stroke: Int, column: Int, row: Int) -> Height? {
-  tile = tile_of(column, row)
-  holder_over_tiles(job.grid, move, stroke).cut_at(tile.column, tile.row)
 }
 
 // Says that a cut is beyond the tolerance by more than any wall or slope at its cell is high. Then

@@ -39,6 +39,8 @@ pub data Area { columns: Span, rows: Span }
 
 pub fn Area.has(self, column: Int, row: Int) -> Bool { @columns.has(column) and @rows.has(row) }
 
+pub spec fn Area.is_empty(self) -> Bool { @columns.size() == 0 or @rows.size() == 0 }
+
 pub fn Area.contains(self, other: Area) -> Bool {
   @columns.contains(other.columns) and @rows.contains(other.rows)
 }

@@ -1,7 +1,7 @@
 // Looks for crashes. Each stroke is inspected just before it's cut, so that it meets the metal as
 // the strokes before it left it.
 import bitset { BitSet }
-import ./ceilings { Ceilings, holder_over_tiles, tile_of }
+import ./ceilings { Ceilings, tile_of }
 import ./crashes { are_found, is_deepest, is_met_by, one_more_stroke }
 import ./gouges { Gouges }
 import ./grid { Area }
@@ -113,34 +113,108 @@ fn holder_crash(job: Job, done: Int, index: Int, metal: Surface, ceilings: Ceili
   holder = Sweep(job.grid, move.stroke(index), move.tool.holder(crash_skin))
   if holder.lowest >= job.grid.top { return none }
   cutter = move.cut(job.grid, job.tolerance, index)
+  prove if is_met_by(metal, job, done, index) {
+    every column: Int, row: Int {
+      if metal.area.has(column, row) {
+        crashes.depth(:holder, job, done, index, column, row)
+          == depth_in(metal, holder, cutter, column, row)
+      }
+    }
+  }
+
+  deepest_in_any_tile(metal, holder, cutter, ceilings)
+}
+
+// How deep a holder's crash is at one cell of the metal. It's 0 or less if there's none.
+spec fn depth_in(metal: Surface, holder: Sweep, cutter: Sweep, column: Int, row: Int) -> Int {
+  opaque
+
+  if not (metal.area.has(column, row) and holder.is_near(column, row)) { return 0 }
+  height = metal.at(column, row)
+  if height <= holder.lowest { 0 } else { holder_depth(holder, cutter, column, row, height) else 0 }
+}
+
+// Finds what looking at every cell would, but only looks in the tiles that stand high enough.
+fn deepest_in_any_tile(metal: Surface, holder: Sweep, cutter: Sweep, ceilings: Ceilings) -> Spot? {
+  proved require cutter.is_inside(holder)
+
+  claim if result is some(spot) {
+    spot.depth > 0
+      and metal.area.has(spot.column, spot.row)
+      and depth_in(metal, holder, cutter, spot.column, spot.row) == spot.depth
+  }
+
+  claim every column: Int, row: Int {
+    if ceilings.cover(metal) {
+      depth_in(metal, holder, cutter, column, row) <= (result?.depth else 0)
+    }
+  } by {
+    a_crash_is_in_reach(metal, holder, cutter, ceilings, column, row)
+  }
+
   var worst: Spot? = none
-  over_tiles = holder_over_tiles(job.grid, move, index)
-  tiles = ceilings.in_reach(over_tiles)
-  spec is_in_step = is_met_by(metal, job, done, index)
+  tiles = ceilings.in_reach(holder)
   for at, tile in tiles {
-    invariant if is_in_step and worst is some(spot) {
+    invariant if worst is some(spot) {
       spot.depth > 0
-        and job.grid.area().has(spot.column, spot.row)
-        and crashes.depth(:holder, job, done, index, spot.column, spot.row) == spot.depth
+        and metal.area.has(spot.column, spot.row)
+        and depth_in(metal, holder, cutter, spot.column, spot.row) == spot.depth
     }
 
     invariant every i in 0..at {
       every x: Int, y: Int {
-        if is_in_step and job.grid.area().has(x, y) and tile_of(x, y) == tiles[i] {
-          crashes.depth(:holder, job, done, index, x, y) <= (worst?.depth else 0)
+        if metal.area.has(x, y) and tile_of(x, y) == tiles[i] {
+          depth_in(metal, holder, cutter, x, y) <= (worst?.depth else 0)
         }
       }
     }
 
-    lowest = over_tiles.cut_at(tile.column, tile.row) else panic("the holder passes over this tile")
-    found = deepest(holder, metal, tile.cells(), (column, row, height) => {
-      if height > lowest { holder_depth(holder, cutter, column, row, height) } else { none }
-    })
-
+    found = deepest_in_tile(metal, holder, cutter, tile.cells())
     if found is some(spot) and spot.outranks(worst) { worst = spot }
   }
 
   worst
+}
+
+fn deepest_in_tile(metal: Surface, holder: Sweep, cutter: Sweep, cells: Area) -> Spot? {
+  proved require holder.can_be_bounded(), cutter.is_inside(holder), not cells.is_empty()
+
+  claim if result is some(spot) {
+    spot.depth > 0
+      and metal.area.has(spot.column, spot.row)
+      and depth_in(metal, holder, cutter, spot.column, spot.row) == spot.depth
+  }
+
+  claim every column: Int, row: Int {
+    if cells.has(column, row) {
+      depth_in(metal, holder, cutter, column, row) <= (result?.depth else 0)
+    }
+  }
+
+  proof no_crash_below_the_bound(holder, cutter, cells)
+  lowest = try holder.lowest_over(cells)
+  deepest(holder, metal, cells, (column, row, height) => {
+    if height > lowest { holder_depth(holder, cutter, column, row, height) } else { none }
+  })
+}
+
+proof fn a_crash_is_in_reach(
+  metal: Surface,
+  holder: Sweep,
+  cutter: Sweep,
+  ceilings: Ceilings,
+  column: Int,
+  row: Int,
+) {
+  require holder.can_be_bounded(), cutter.is_inside(holder)
+
+  claim if ceilings.cover(metal) and depth_in(metal, holder, cutter, column, row) > 0 {
+    metal.area.has(column, row) and ceilings.is_in_reach(holder, column, row)
+  }
+
+  if metal.area.has(column, row) {
+    no_crash_below_the_bound(holder, cutter, tile_of(column, row).cells())
+  }
 }
 
 // Of cells that are equally deep, a warning names the one with the lowest row, and then column.
@@ -224,6 +298,19 @@ pub fn holder_depth(holder: Sweep, cutter: Sweep, column: Int, row: Int, height:
   cut = cutter.pass(column, row) else return height - min(arriving, leaving)
   left = min(height, cutter.floor(column, row) else panic("the cutter passes over this cell"))
   max(height - min(arriving, holder.underside(pass, cut.enter)), left - leaving)
+}
+
+// This is why a tile can be skipped, or any cell of it whose metal is low enough.
+proof fn no_crash_below_the_bound(holder: Sweep, cutter: Sweep, area: Area) {
+  require holder.can_be_bounded(), cutter.is_inside(holder), not area.is_empty()
+
+  claim every column: Int, row: Int, height: Height {
+    if area.has(column, row) and height <= (holder.lowest_over(area) else height) {
+      (holder_depth(holder, cutter, column, row, height) else 0) <= 0
+    }
+  }
+
+  prove holder.is_inside(holder)
 }
 
 fn add_clamps_hit(edit hit: BitSet, job: Job, solid: Solid, stroke: Stroke) {

@@ -51,10 +51,23 @@ pub fn Move.sweep(self, grid: Grid, index: Int) -> Sweep {
 // that a rapid only touches.
 pub fn Move.cut(self, grid: Grid, tolerance: Height, index: Int) -> Sweep {
   claim if @motion is not :rapid { identical(result, @sweep(grid, index)) }
+  claim result.is_inside(Sweep(grid, @stroke(index), @tool.holder(crash_skin)))
 
+  proof a_cutter_is_inside_its_holder(grid, @stroke(index), @tool, cutting_skin)
   if @motion is not :rapid { return @sweep(grid, index) }
   skin = sideways_tolerance(grid, tolerance).clamp(crash_skin, max_rapid_skin)
+  proof a_cutter_is_inside_its_holder(grid, @stroke(index), @tool, skin)
   Sweep(grid, @stroke(index), @tool.cutter(skin))
+}
+
+proof fn a_cutter_is_inside_its_holder(grid: Grid, stroke: Stroke, tool: Tool, skin: F64) {
+  require cutting_skin <= skin <= max_rapid_skin
+
+  claim Sweep(grid, stroke, tool.cutter(skin))
+    .is_inside(Sweep(grid, stroke, tool.holder(crash_skin)))
+
+  prove F64(tool.diameter) + 0.9 <= F64(tool.holder_diameter)
+  prove tool.cutter(skin).radius <= tool.holder(crash_skin).radius
 }
 
 // The tolerance also applies sideways, or a wall that's shaved by a micrometer would be a gouge of

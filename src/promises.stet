@@ -1,4 +1,5 @@
-// What a machinist may conclude from a verdict: rules 5, 6 and 13 of NOTES.md. Nothing here is run.
+// What a machinist may conclude from a verdict: rules 5, 7, 8 and 18 of NOTES.md. Nothing here is
+// run.
 import ./block { height_after, height_partway }
 import ./crashes { are_right, depth, gouged_before, hits_clamp, overcut, overcut_at_once }
 import ./gouges
@@ -68,7 +69,6 @@ pub proof fn every_clamp_that_is_hit_is_named(run: Run, done: Size, index: Size)
 }
 
 // This doesn't ask when the holder gets to a cell, but only whether it goes through what's left.
-// Wherever there's a `floor`, src/ceilings.tests finds a `lowest` that's no higher.
 pub proof fn a_clear_move_keeps_its_holder_above_the_metal(
   run: Run,
   done: Size,
@@ -82,11 +82,8 @@ pub proof fn a_clear_move_keeps_its_holder_above_the_metal(
   spec move = run.job.moves[done]
   spec holder = Sweep(run.job.grid, move.stroke(stroke), move.tool.holder(crash_skin))
   spec height = height_partway(run.job.value, done, stroke, column, row)
-  claim if run.move_verdict(done + 1) returns :clear
-      and holder.cut_at(column, row) is some(floor)
-      and crashes.lowest_in_tile(run.job.value, move, stroke, column, row) is some(lowest) {
-    lowered(height, move.cut(run.job.grid, run.job.tolerance, stroke).floor(column, row))
-      <= max(floor, lowest)
+  claim if run.move_verdict(done + 1) returns :clear and holder.cut_at(column, row) is some(floor) {
+    lowered(height, move.cut(run.job.grid, run.job.tolerance, stroke).floor(column, row)) <= floor
   }
 
   a_move_is_clear_just_when_it_was_checked_and_is_harmless(run, done)
