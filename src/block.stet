@@ -27,7 +27,7 @@ spec fn height_after_strokes(
 
   if count <= 0 or count > move.stroke_count() { return before }
   height = height_after_strokes(before, grid, tolerance, move, count - 1, column, row)
-  lowered(height, move.cut(grid, tolerance, count - 1).cut_at(column, row))
+  lowered(height, move.removing_sweep(grid, tolerance, count - 1).cut_at(column, row))
 }
 
 // A cell's height after `done` moves, and the first `strokes` of the next.
@@ -108,7 +108,7 @@ pub fn Block.cut_next(edit self, before_stroke: fn(Int, Surface) = ignore_stroke
     }
 
     before_stroke(index, @surface)
-    removed += @surface.cut(move.cut(@job.grid, @job.tolerance, index))
+    removed += @surface.cut(move.removing_sweep(@job.grid, @job.tolerance, index))
   }
 
   @moves_done += 1

@@ -1,7 +1,7 @@
 // How high the metal stands in each square tile of cells. A holder covers far more cells than its
 // cutter, so it's only compared with those in the tiles that stand high enough to meet it.
 import ./grid { Area, Grid, Span }
-import ./move { Move, crash_skin }
+import ./move { Move }
 import ./surface { Surface }
 import ./sweep { Sweep }
 import ./units { Height }
@@ -138,7 +138,7 @@ pub fn Ceilings.holder_work(self, grid: Grid, move: Move, limit: Int) -> Int {
   var work = 0
   for index in 0..move.stroke_count() {
     if work > min(most, limit) { break }
-    holder = Sweep(grid, move.stroke(index), move.tool.holder(crash_skin))
+    holder = move.holder_sweep(grid, index)
     work += tiles_along(holder.area.columns).size() * tiles_along(holder.area.rows).size()
     work += side * side * @in_reach(holder).size
   }

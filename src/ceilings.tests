@@ -66,7 +66,7 @@ test "a holder's crash is the one that looking at every cell finds, however old 
         holder = Sweep(job.grid, move.stroke(index), move.tool.holder(crash_skin))
         wanted = deeper(
           wanted,
-          deepest_of_all_cells(holder, move.cut(job.grid, job.tolerance, index), metal),
+          deepest_of_all_cells(holder, move.removing_sweep(job.grid, job.tolerance, index), metal),
         )
       })
 
@@ -111,7 +111,5 @@ test "a holder can be bounded on the longest moves and the shortest" {
   )
   job = job_of("block 1 1 1 0.01\ntool 1 {tool}\nuse 1\nstart {start}\n{line}")
   move = job.moves[0]
-  for index in 0..move.stroke_count() {
-    expect Sweep(job.grid, move.stroke(index), move.tool.holder(crash_skin)).can_be_bounded()
-  }
+  for index in 0..move.stroke_count() { expect move.holder_sweep(job.grid, index).can_be_bounded() }
 }

@@ -1,10 +1,11 @@
 // What it is for a move to crash, in terms of its job alone. These are only for claims. They share
 // the code's geometry for one stroke at one cell or clamp, which is only tested, but not its loops
-// or what it remembers. A move is named by `done`, the number of moves before it.
+// or what it remembers. They spell out the holder's solid, and the cutter's at a clamp, so the
+// code's are checked against them. A move is named by `done`, the number of moves before it.
 import bitset { BitSet }
 import ./block { height_after, height_partway }
 import ./clamp { Clamp }
-import ./gouges { core_of, floor_while_inside }
+import ./gouges { floor_while_inside }
 import ./inspection { Findings, Spot, deeper, holder_depth }
 import ./job { Job }
 import ./move { Move, crash_skin }
@@ -42,7 +43,7 @@ pub spec fn depth(kind: Kind, job: Job, done: Int, stroke: Int, column: Int, row
   move = job.moves.get(done) else return 0
   if not (0 <= stroke < move.stroke_count()) { return 0 }
   height = height_partway(job, done, stroke, column, row)
-  cutter = move.cut(job.grid, job.tolerance, stroke)
+  cutter = move.removing_sweep(job.grid, job.tolerance, stroke)
   match kind {
     :rapid => if move.motion is :rapid {
       height - (cutter.cut_at(column, row) else height)
@@ -68,10 +69,11 @@ pub spec fn has_no_wall(job: Job, cut_depth: Int, column: Int, row: Int) -> Bool
 // How far below the intended shape a stroke's cutter gets at a cell, if at some time it's beyond
 // the sideways tolerance there. Otherwise it's 0, as it is for a stroke that stays above the block.
 pub spec fn overcut(job: Job, move: Move, stroke: Int, column: Int, row: Int) -> Int {
-  cutter = move.sweep(job.grid, stroke)
+  cutter = move.whole_cutter_sweep(job.grid, stroke)
   floor = cutter.cut_at(column, row) else return 0
   intended = job.intended.height(column, row)
-  is_beyond = (core_of(job, move, stroke).floor(column, row) else intended) < intended
+  is_beyond = (move.core_sweep(job.grid, job.tolerance, stroke).floor(column, row) else intended)
+      < intended
     or has_no_wall(job, intended - floor, column, row)
   if cutter.lowest < job.grid.top and is_beyond { intended - floor } else { 0 }
 }
@@ -82,10 +84,16 @@ pub spec fn overcut_at_once(job: Job, move: Move, stroke: Int, column: Int, row:
   if whole <= 0 { return 0 }
   if has_no_wall(job, whole, column, row) { return whole }
   intended = job.intended.height(column, row)
-  cutter = move.sweep(job.grid, stroke)
+  cutter = move.whole_cutter_sweep(job.grid, stroke)
   min(
     whole,
-    intended - floor_while_inside(cutter, core_of(job, move, stroke), column, row, intended),
+    intended - floor_while_inside(
+      cutter,
+      move.core_sweep(job.grid, job.tolerance, stroke),
+      column,
+      row,
+      intended,
+    ),
   )
 }
 
@@ -106,10 +114,13 @@ pub spec fn new_gouge(
   if not (0 <= stroke < move.stroke_count() and job.grid.area().has(column, row)) { return 0 }
   (whole, allowed) = (overcut(job, move, stroke, column, row), max(job.tolerance, earlier))
   if whole <= allowed { return 0 }
+
+  // A rapid takes none of the metal that it only touches.
   height = height_partway(job, done, stroke, column, row)
   takes_metal = job.intended.height(column, row) - whole < height
     and (move.motion is not :rapid
-      or (move.cut(job.grid, job.tolerance, stroke).floor(column, row) else height) < height)
+      or (move.removing_sweep(job.grid, job.tolerance, stroke).floor(column, row) else height)
+        < height)
   if takes_metal or overcut_at_once(job, move, stroke, column, row) > allowed { whole } else { 0 }
 }
 

@@ -4,7 +4,7 @@ import ./crashes { gouged_before, is_deepest, is_met_by, new_gouge }
 import ./grid { Grid }
 import ./inspection { Spot }
 import ./job { Job }
-import ./move { Move, sideways_tolerance }
+import ./move { Move }
 import ./surface { Surface }
 import ./sweep { Sweep }
 import ./units { Height }
@@ -33,7 +33,8 @@ pub spec fn Gouges.precede(self, job: Job, done: Int, stroke: Int) -> Bool {
   }
 }
 
-// Records the cells that a stroke gouges deeper than before, and returns the worst.
+// Records the cells that a stroke gouges deeper than before, and returns the worst. It uses all
+// three of the cutter's widths, which solids.stet explains.
 pub fn Gouges.add_stroke(edit self, job: Job, done: Int, index: Int, metal: Surface) -> Spot? {
   // A stroke that gets no warning leaves nothing on record to excuse a later one.
   claim if result is none { self == old self }
@@ -44,11 +45,10 @@ pub fn Gouges.add_stroke(edit self, job: Job, done: Int, index: Int, metal: Surf
 
   spec is_in_step = is_met_by(metal, job, done, index) and @precede(job, done, index)
   move = job.moves[done]
-
-  // This is the whole cutter, since what a rapid may touch mustn't be added to the tolerance.
-  cutter = move.sweep(job.grid, index)
+  cutter = move.whole_cutter_sweep(job.grid, index)
   if cutter.lowest >= job.grid.top { return none }
-  (core, cut) = (core_of(job, move, index), move.cut(job.grid, job.tolerance, index))
+  core = move.core_sweep(job.grid, job.tolerance, index)
+  removing = move.removing_sweep(job.grid, job.tolerance, index)
   var worst: Spot? = none
   for row in cutter.area.rows.first..cutter.area.rows.end {
     invariant if is_in_step { is_partway(self, old self, worst, job, done, index, 0, row) }
@@ -76,10 +76,9 @@ pub fn Gouges.add_stroke(edit self, job: Job, done: Int, index: Int, metal: Surf
       // On a ramp, the cutter may be lowest while it only shaves the cell. That part of the stroke
       // doesn't count unless it takes metal, or going back along a ramp could be a new gouge.
       height = metal.at(column, row)
-      takes_metal = floor < height
-        and (move.motion is not :rapid or (cut.floor(column, row) else height) < height)
       is_inside = (core.floor(column, row) else intended) < intended
-        and (takes_metal or floor_while_inside(cutter, core, column, row, intended) < allowed)
+        and (takes_metal(move, removing, column, row, height, floor)
+          or floor_while_inside(cutter, core, column, row, intended) < allowed)
 
       // Being off sideways can only explain a cut as deep as the wall or the slope that's there.
       depth = intended - floor
@@ -128,20 +127,19 @@ spec fn is_partway(
   }
 }
 
-// What the cutter's core passes through on one of a move's strokes. That's the cutter with the
-// sideways tolerance taken off.
-pub fn core_of(job: Job, move: Move, index: Int) -> Sweep {
-  claim if job.tolerance == 0 { identical(result, move.sweep(job.grid, index)) }
-
-  prove if job.tolerance == 0 {
-    identical(move.skin() + sideways_tolerance(job.grid, job.tolerance), move.skin())
-  }
-
-  Sweep(
-    job.grid,
-    move.stroke(index),
-    move.tool.cutter(move.skin() + sideways_tolerance(job.grid, job.tolerance)),
-  )
+// Says whether a stroke lowers a cell that's `height` high, where its whole cutter gets down to
+// `floor`. A cut takes all that it reaches. A rapid may reach metal and only touch it, so its
+// thinner removing cutter has to get there too.
+fn takes_metal(
+  move: Move,
+  removing: Sweep,
+  column: Int,
+  row: Int,
+  height: Height,
+  floor: Height,
+) -> Bool {
+  floor < height
+    and (move.motion is not :rapid or (removing.floor(column, row) else height) < height)
 }
 
 // The lowest that the cutter gets over a cell while its core is below `intended` there. The caller

@@ -6,7 +6,6 @@ import ./crashes { are_found, is_deepest, is_met_by, one_more_stroke }
 import ./gouges { Gouges }
 import ./grid { Area }
 import ./job { Job }
-import ./move { Move, crash_skin }
 import ./surface { Surface }
 import ./sweep { Stroke, Sweep }
 import ./tool { Solid }
@@ -80,8 +79,8 @@ pub fn Findings.inspect(
   @gouge = deeper(@gouge, gouge)
 
   stroke = move.stroke(index)
-  add_clamps_hit(edit @cutter_clamps, job, move.tool.cutter(crash_skin), stroke)
-  add_clamps_hit(edit @holder_clamps, job, move.tool.holder(crash_skin), stroke)
+  add_clamps_hit(edit @cutter_clamps, job, move.cutter_at_clamps(), stroke)
+  add_clamps_hit(edit @holder_clamps, job, move.holder(), stroke)
 }
 
 pub fn deeper(earlier: Spot?, later: Spot?) -> Spot? {
@@ -95,7 +94,7 @@ fn rapid_crash(job: Job, done: Int, index: Int, metal: Surface) -> Spot? {
 
   move = job.moves[done]
   if move.motion is not :rapid { return none }
-  cutter = move.cut(job.grid, job.tolerance, index)
+  cutter = move.removing_sweep(job.grid, job.tolerance, index)
   deepest(
     cutter,
     metal,
@@ -110,9 +109,9 @@ fn holder_crash(job: Job, done: Int, index: Int, metal: Surface, ceilings: Ceili
   }
 
   move = job.moves[done]
-  holder = Sweep(job.grid, move.stroke(index), move.tool.holder(crash_skin))
+  holder = move.holder_sweep(job.grid, index)
   if holder.lowest >= job.grid.top { return none }
-  cutter = move.cut(job.grid, job.tolerance, index)
+  cutter = move.removing_sweep(job.grid, job.tolerance, index)
   prove if is_met_by(metal, job, done, index) {
     every column: Int, row: Int {
       if metal.area.has(column, row) {

@@ -3,7 +3,7 @@ import random
 import ./batch
 import ./block { Block }
 import ./clamp { Clamp }
-import ./move { Point }
+import ./move { Move, Point }
 import ./replies
 import ./samples { job_of, nearest, one_cell_job, random_job, reports_on, xyz }
 import ./stepped { distance_to_cell, holder_rise, rise, steps_of }

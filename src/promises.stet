@@ -2,7 +2,6 @@
 // run.
 import ./block { height_after, height_partway }
 import ./crashes { are_right, depth, gouged_before, hits_clamp, overcut, overcut_at_once }
-import ./gouges
 import ./inspection { Findings }
 import ./job { Job }
 import ./move { crash_skin }
@@ -83,7 +82,8 @@ pub proof fn a_clear_move_keeps_its_holder_above_the_metal(
   spec holder = Sweep(run.job.grid, move.stroke(stroke), move.tool.holder(crash_skin))
   spec height = height_partway(run.job.value, done, stroke, column, row)
   claim if run.move_verdict(done + 1) returns :clear and holder.cut_at(column, row) is some(floor) {
-    lowered(height, move.cut(run.job.grid, run.job.tolerance, stroke).floor(column, row)) <= floor
+    lowered(height, move.removing_sweep(run.job.grid, run.job.tolerance, stroke).floor(column, row))
+      <= floor
   }
 
   a_move_is_clear_just_when_it_was_checked_and_is_harmless(run, done)
@@ -196,8 +196,8 @@ proof fn strokes_leave_the_part(run: Run, done: Int, strokes: Int, column: Int, 
     strokes_leave_the_part(run, done, strokes - 1, column, row)
     a_clear_run_is_harmless(run, done, strokes - 1, column, row)
     prove identical(
-      gouges.core_of(run.job.value, run.job.moves[done], strokes - 1),
-      run.job.moves[done].sweep(run.job.grid, strokes - 1),
+      run.job.moves[done].core_sweep(run.job.grid, run.job.tolerance, strokes - 1),
+      run.job.moves[done].whole_cutter_sweep(run.job.grid, strokes - 1),
     )
   }
 }
