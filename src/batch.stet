@@ -2,9 +2,10 @@
 import ./block { Block }
 import ./ceilings { Ceilings }
 import ./crashes { are_found, are_right, is_met_by }
+import ./findings { Findings }
 import ./gouges { Gouges }
-import ./inspection { Findings }
 import ./grid { Grid }
+import ./inspection { inspect_stroke }
 import ./job { Job }
 import ./move { Move }
 import ./quiet { are_marked }
@@ -14,9 +15,6 @@ import ./surface
 
 // About how many cells a batch looks at. Each batch also copies the block, so it can't be small.
 const work_per_batch = 10_000_000
-
-// What checking one move found, before its repeats are dropped.
-pub data Outcome { removed: Int, found: Findings }
 
 // The reports on some moves in a row, from index `first`, and the block's volume around them.
 pub type Batch {
@@ -99,8 +97,8 @@ pub fn check_moves(
     next_work = work_of(block.job.moves[block.moves_done], block.job.grid, ceilings)
     if next_work > work_per_batch and block.moves_done > first { break }
     work += next_work
-    outcome = check_next(edit block, edit gouges, ceilings)
-    reports.push(recent.report_on(outcome))
+    (removed, found) = check_next(edit block, edit gouges, ceilings)
+    reports.push(recent.report_on(removed, found))
   }
 
   Batch {
@@ -117,36 +115,37 @@ fn work_of(move: Move, grid: Grid, ceilings: Ceilings) -> Int {
   move.work(grid, move.tool.diameter) + ceilings.holder_work(grid, move, work_per_batch)
 }
 
-// Makes the block's next move, and inspects it. `gouges` has those of the moves before it.
-pub fn check_next(edit block: Block, edit gouges: Gouges, ceilings: Ceilings) -> Outcome {
+// Makes the block's next move, and returns the volume that it removed and its crashes. `gouges` has
+// those of the moves before it.
+pub fn check_next(edit block: Block, edit gouges: Gouges, ceilings: Ceilings) -> (Int, Findings) {
   require block.moves_done < block.job.moves.size, block.surface.area == block.job.grid.area()
   proved require gouges.precede(block.job.value, block.moves_done, 0), ceilings.cover(block.surface)
 
   claim block.job == old block.job and block.moves_done == old block.moves_done + 1
-  claim result.removed == old block.surface.volume() - block.surface.volume()
-  claim are_right(result.found, block.job.value, old block.moves_done)
+  claim result.0 == old block.surface.volume() - block.surface.volume()
+  claim are_right(result.1, block.job.value, old block.moves_done)
   claim gouges.precede(block.job.value, block.moves_done, 0) and ceilings.cover(block.surface)
 
   // A rapid move that takes any metal at all gets a warning.
   claim if block.job.moves[old block.moves_done].motion is :rapid
       and block.surface.volume() != old block.surface.volume() {
-    result.found.rapid is not none
+    result.1.rapid is not none
   }
 
   (job, done) = (block.job, block.moves_done)
-  var findings = Findings {}
+  var found = Findings {}
   spec var strokes = 0
   removed = block.cut_next((index, metal) => {
-    invariant are_found(findings, job.value, done, strokes)
+    invariant are_found(found, job.value, done, strokes)
     invariant gouges.precede(job.value, done, strokes)
 
     prove index == strokes
     prove is_met_by(metal, job.value, done, index)
-    findings.inspect(edit gouges, job.value, done, index, metal, ceilings)
+    inspect_stroke(edit found, edit gouges, job.value, done, index, metal, ceilings)
     spec strokes += 1
   })
 
-  prove if job.moves[done].motion is :rapid and findings.rapid is none { removed == 0 } by {
+  prove if job.moves[done].motion is :rapid and found.rapid is none { removed == 0 } by {
     prove every column: Int, row: Int {
       surface.agree_at(block.surface, old block.surface, column, row)
     } by {
@@ -156,5 +155,5 @@ pub fn check_next(edit block: Block, edit gouges: Gouges, ceilings: Ceilings) ->
     surface.same_heights_same_volume(block.surface, old block.surface)
   }
 
-  Outcome { removed, found: findings }
+  (removed, found)
 }

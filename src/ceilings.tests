@@ -1,8 +1,9 @@
 import random
 import ./batch
 import ./block { Block }
+import ./findings { Spot, deeper }
 import ./gouges { Gouges }
-import ./inspection { Spot, deeper, holder_depth }
+import ./inspection { holder_depth }
 import ./job { Job }
 import ./move { Point, crash_skin }
 import ./samples { job_of, xyz }
@@ -70,7 +71,7 @@ test "a holder's crash is the one that looking at every cell finds, however old 
         )
       })
 
-      expect batch.check_next(edit block, edit gouges, ceilings).found.holder == wanted
+      expect batch.check_next(edit block, edit gouges, ceilings).1.holder == wanted
       if wanted is not none {
         crashes += 1
       } else if number >= 3 and move.to.z < 7000 {

@@ -5,8 +5,9 @@
 import bitset { BitSet }
 import ./block { height_after, height_partway }
 import ./clamp { Clamp }
+import ./findings { Findings, Spot, deeper }
 import ./gouges { floor_while_inside }
-import ./inspection { Findings, Spot, deeper, holder_depth }
+import ./inspection { holder_depth }
 import ./job { Job }
 import ./move { Move, crash_skin }
 import ./surface { Surface }

@@ -1,8 +1,8 @@
 // Finds cuts that go into the intended shape by more than the tolerance. The metal can't show which
 // cells are gouged already, since shaving a wall within the tolerance lowers a cell just as far.
 import ./crashes { gouged_before, is_deepest, is_met_by, new_gouge }
+import ./findings { Spot }
 import ./grid { Grid }
-import ./inspection { Spot }
 import ./job { Job }
 import ./move { Move }
 import ./surface { Surface }

@@ -3,6 +3,7 @@
 import bitset { BitSet }
 import ./ceilings { Ceilings, tile_of }
 import ./crashes { are_found, is_deepest, is_met_by, one_more_stroke }
+import ./findings { Findings, Spot, deeper }
 import ./gouges { Gouges }
 import ./grid { Area }
 import ./job { Job }
@@ -11,46 +12,9 @@ import ./sweep { Stroke, Sweep }
 import ./tool { Solid }
 import ./units { Height }
 
-// The cell where a crash is worst, and how many micrometers deep it is there.
-pub data Spot { column: Int, row: Int, depth: Int }
-
-pub type Warning =
-  | rapid(Spot)   // A rapid move went through metal.
-  | holder(Spot)  // The holder hit the block.
-  | gouge(Spot)   // The cutter went below the intended shape.
-  | cutter_on_clamp(index: Int)
-  | holder_on_clamp(index: Int)
-
-// The worst of each kind of crash in the strokes of one move, and the clamps that each part hit.
-pub data Findings {
-  rapid: Spot? = none,
-  holder: Spot? = none,
-  gouge: Spot? = none,
-  cutter_clamps: BitSet = BitSet(),
-  holder_clamps: BitSet = BitSet(),
-}
-
-pub spec fn Findings.has(self, warning: Warning) -> Bool {
-  match warning {
-    :rapid(spot) => @rapid == spot
-    :holder(spot) => @holder == spot
-    :gouge(spot) => @gouge == spot
-    :cutter_on_clamp(index) => @cutter_clamps.has(index)
-    :holder_on_clamp(index) => @holder_clamps.has(index)
-  }
-}
-
-pub fn Findings.is_empty(self) -> Bool {
-  @rapid is none
-    and @holder is none
-    and @gouge is none
-    and @cutter_clamps.is_empty()
-    and @holder_clamps.is_empty()
-}
-
 // Adds what's found on the stroke `index` of the move that comes after `done` others.
-pub fn Findings.inspect(
-  edit self,
+pub fn inspect_stroke(
+  edit found: Findings,
   edit gouges: Gouges,
   job: Job,
   done: Int,
@@ -58,33 +22,29 @@ pub fn Findings.inspect(
   metal: Surface,
   ceilings: Ceilings,
 ) {
-  claim if are_found(old self, job, done, index)
+  claim if are_found(old found, job, done, index)
       and ceilings.cover(metal)
       and is_met_by(metal, job, done, index)
       and (old gouges).precede(job, done, index) {
-    are_found(self, job, done, index + 1) and gouges.precede(job, done, index + 1)
+    are_found(found, job, done, index + 1) and gouges.precede(job, done, index + 1)
   }
 
   move = job.moves[done]
   rapid = rapid_crash(job, done, index, metal)
-  proof one_more_stroke(@rapid, rapid, :rapid, job, done, index)
-  @rapid = deeper(@rapid, rapid)
+  proof one_more_stroke(found.rapid, rapid, :rapid, job, done, index)
+  found.rapid = deeper(found.rapid, rapid)
 
   holder = holder_crash(job, done, index, metal, ceilings)
-  proof one_more_stroke(@holder, holder, :holder, job, done, index)
-  @holder = deeper(@holder, holder)
+  proof one_more_stroke(found.holder, holder, :holder, job, done, index)
+  found.holder = deeper(found.holder, holder)
 
   gouge = gouges.add_stroke(job, done, index, metal)
-  proof one_more_stroke(@gouge, gouge, :gouge, job, done, index)  // Just as for the other two.
-  @gouge = deeper(@gouge, gouge)
+  proof one_more_stroke(found.gouge, gouge, :gouge, job, done, index)  // Just as for the other two.
+  found.gouge = deeper(found.gouge, gouge)
 
   stroke = move.stroke(index)
-  add_clamps_hit(edit @cutter_clamps, job, move.cutter_at_clamps(), stroke)
-  add_clamps_hit(edit @holder_clamps, job, move.holder(), stroke)
-}
-
-pub fn deeper(earlier: Spot?, later: Spot?) -> Spot? {
-  if (later?.depth else 0) > (earlier?.depth else 0) { later } else { earlier }
+  add_clamps_hit(edit found.cutter_clamps, job, move.cutter_at_clamps(), stroke)
+  add_clamps_hit(edit found.holder_clamps, job, move.holder(), stroke)
 }
 
 fn rapid_crash(job: Job, done: Int, index: Int, metal: Surface) -> Spot? {
@@ -213,16 +173,6 @@ proof fn a_crash_is_in_reach(
 
   if metal.area.has(column, row) {
     no_crash_below_the_bound(holder, cutter, tile_of(column, row).cells())
-  }
-}
-
-// Of cells that are equally deep, a warning names the one with the lowest row, and then column.
-fn Spot.outranks(self, other: Spot?) -> Bool {
-  rival = other else return true
-  if @depth != rival.depth {
-    @depth > rival.depth
-  } else {
-    (@row, @column) < (rival.row, rival.column)
   }
 }
 

@@ -3,6 +3,7 @@ import random
 import ./batch
 import ./block { Block }
 import ./clamp { Clamp }
+import ./findings { Warning }
 import ./move { Move, Point }
 import ./replies
 import ./samples { job_of, nearest, one_cell_job, random_job, reports_on, xyz }
@@ -255,7 +256,7 @@ test "a move is called a gouge just when it takes metal that the part needs" {
   var block = Block.uncut(Frozen.of(job), job.grid.area()), gouges = Gouges(job.grid)
   for _ in job.moves {
     before = block.surface
-    found = batch.check_next(edit block, edit gouges, Ceilings(before)).found
+    found = batch.check_next(edit block, edit gouges, Ceilings(before)).1
     var has_gouged = false
     for row, heights in block.surface.rows {
       for column, height in heights {
@@ -301,8 +302,7 @@ fn compare_with_stepped_tool(job: Job) -> List<Move> {
   var crashed = List<Move>()
   for move in job.moves {
     (before, steps) = (block.surface, steps_of(move, step))
-    Findings { holder, rapid, .. } =
-      batch.check_next(edit block, edit gouges, Ceilings(before)).found
+    Findings { holder, rapid, .. } = batch.check_next(edit block, edit gouges, Ceilings(before)).1
     var deepest_cut = 0
     for row, heights in before.rows {
       for column, height in heights {

@@ -2,7 +2,7 @@
 // run.
 import ./block { height_after, height_partway }
 import ./crashes { are_right, depth, gouged_before, hits_clamp, overcut, overcut_at_once }
-import ./inspection { Findings }
+import ./findings { Findings }
 import ./job { Job }
 import ./move { crash_skin }
 import ./quiet

@@ -1,7 +1,7 @@
 // What a `quiet` line means, and what it can't do: rules 13 and 14 of NOTES.md. Nothing here is
 // run.
 import ./block { Block, height_after }
-import ./inspection { Findings, Warning }
+import ./findings { Findings, Warning }
 import ./job { Job }
 import ./repeats { Window }
 import ./report { Report }

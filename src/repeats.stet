@@ -1,6 +1,5 @@
 // Finds the warnings that a job's `quiet` line keeps from being sent.
-import ./batch { Outcome }
-import ./inspection { Findings, Spot, Warning }
+import ./findings { Findings, Spot, Warning }
 import ./quiet { are_marked, has_as_bad, is_marked, is_repeat }
 import ./report { Report }
 
@@ -29,15 +28,15 @@ pub fn Recent.new(window: Window) -> Recent {
 }
 
 // Makes the next move's report, which doesn't send its repeats.
-pub fn Recent.report_on(edit self, outcome: Outcome) -> Report {
+pub fn Recent.report_on(edit self, removed: Int, found: Findings) -> Report {
   claim @window == old @window and identical(@history, old @history + [result])
-  claim result.removed == outcome.removed and identical(result.found, outcome.found)
+  claim result.removed == removed and identical(result.found, found)
 
-  report = Report(outcome.removed, outcome.found, @without_repeats(outcome.found))
+  report = Report(removed, found, @without_repeats(found))
   @history = proof_only(@history + [report])
   if @window > 0 {
     if @moves.size == @window { _ = @moves.remove(0) }
-    @moves.push(outcome.found)
+    @moves.push(found)
   }
 
   report

@@ -1,6 +1,6 @@
 // The lines that describe a run to a client.
+import ./findings { Spot, Warning }
 import ./grid { Grid }
-import ./inspection { Spot, Warning }
 import ./job { Job }
 import ./run { Run }
 import ./units { Height, mm }

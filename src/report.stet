@@ -1,7 +1,7 @@
 // What a run keeps about a move that it has checked. There may be a million of these, so a report
 // holds only the warnings that are sent, and takes one bit for a clamp's.
 import bitset { BitSet }
-import ./inspection { Findings, Spot, Warning }
+import ./findings { Findings, Spot, Warning }
 
 // One of the fields of a Findings that has something in it.
 type Entry =

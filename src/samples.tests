@@ -32,7 +32,10 @@ pub fn reports_on(job: Job) -> List<Report> {
   var block = Block.uncut(Frozen.of(job), job.grid.area()), gouges = Gouges(job.grid)
   var recent = Recent(job.quiet)
   ceilings = Ceilings(block.surface)
-  job.moves.map(_ => recent.report_on(batch.check_next(edit block, edit gouges, ceilings)))
+  job.moves.map(_ => {
+    (removed, found) = batch.check_next(edit block, edit gouges, ceilings)
+    recent.report_on(removed, found)
+  })
 }
 
 pub fn random_job(seed: Int) -> Job { job_of(random_job_text(seed, 8)) }
