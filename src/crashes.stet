@@ -35,10 +35,17 @@ pub spec fn are_clamps_hit(
 }
 
 // The crashes that happen at a cell, and have a depth.
-pub type Kind = rapid | holder | gouge
+pub type BlockCrash = rapid | holder | gouge
 
 // How deep a crash is at one cell on one stroke. It's 0 or less if there's none.
-pub spec fn depth(kind: Kind, job: Job, done: Int, stroke: Int, column: Int, row: Int) -> Int {
+pub spec fn depth(
+  kind: BlockCrash,
+  job: Job,
+  done: Int,
+  stroke: Int,
+  column: Int,
+  row: Int,
+) -> Int {
   opaque
 
   move = job.moves.get(done) else return 0
@@ -143,7 +150,7 @@ pub spec fn gouged_before(job: Job, done: Int, stroke: Int, column: Int, row: In
 // none if they have none.
 pub spec fn is_deepest(
   found: Spot?,
-  kind: Kind,
+  kind: BlockCrash,
   job: Job,
   done: Int,
   first: Int,
@@ -167,7 +174,7 @@ pub spec fn is_deepest(
 pub proof fn one_more_stroke(
   so_far: Spot?,
   next: Spot?,
-  kind: Kind,
+  kind: BlockCrash,
   job: Job,
   done: Int,
   stroke: Int,

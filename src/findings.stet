@@ -27,6 +27,30 @@ pub type Warning =
   | cutter_on_clamp(index: Int)
   | holder_on_clamp(index: Int)
 
+// A warning without its place and depth. A move has at most one of each.
+pub type Kind = rapid | holder | gouge | cutter_on_clamp(Int) | holder_on_clamp(Int)
+
+pub spec fn Warning.kind(self) -> Kind {
+  match self {
+    :rapid(_) => :rapid
+    :holder(_) => :holder
+    :gouge(_) => :gouge
+    :cutter_on_clamp(index) => :cutter_on_clamp(index)
+    :holder_on_clamp(index) => :holder_on_clamp(index)
+  }
+}
+
+// A move's warnings are sent in this order.
+pub spec fn Warning.rank(self) -> (Int, Int) {
+  match self {
+    :rapid(_) => (0, 0)
+    :holder(_) => (1, 0)
+    :gouge(_) => (2, 0)
+    :cutter_on_clamp(index) => (3, index)
+    :holder_on_clamp(index) => (4, index)
+  }
+}
+
 // The worst of each kind of crash in the strokes of one move, and the clamps that each part hit.
 pub data Findings {
   rapid: Spot? = none,

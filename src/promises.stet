@@ -18,7 +18,7 @@ pub spec fn is_harmless(job: Job, done: Int) -> Bool {
       and not hits_clamp(move.tool.holder(crash_skin), clamp, move, move.stroke_count())
   }
 
-  misses_clamps and every kind: crashes.Kind, stroke: Int, column: Int, row: Int {
+  misses_clamps and every kind: crashes.BlockCrash, stroke: Int, column: Int, row: Int {
     if job.grid.area().has(column, row) { depth(kind, job, done, stroke, column, row) <= 0 }
   }
 }

@@ -7,18 +7,6 @@ import ./repeats { Window }
 import ./report { Report }
 import ./surface
 
-type Kind = rapid | holder | gouge | cutter_on_clamp(Int) | holder_on_clamp(Int)
-
-spec fn kind_of(warning: Warning) -> Kind {
-  match warning {
-    :rapid(_) => :rapid
-    :holder(_) => :holder
-    :gouge(_) => :gouge
-    :cutter_on_clamp(index) => :cutter_on_clamp(index)
-    :holder_on_clamp(index) => :holder_on_clamp(index)
-  }
-}
-
 spec fn depth_of(warning: Warning) -> Int {
   match warning {
     :rapid(spot) | :holder(spot) | :gouge(spot) => spot.depth
@@ -27,7 +15,7 @@ spec fn depth_of(warning: Warning) -> Int {
 }
 
 pub spec fn is_as_bad(one: Warning, other: Warning) -> Bool {
-  kind_of(one) == kind_of(other) and depth_of(one) >= depth_of(other)
+  one.kind() == other.kind() and depth_of(one) >= depth_of(other)
 }
 
 pub spec fn has_as_bad(found: Findings, warning: Warning) -> Bool {
@@ -75,7 +63,7 @@ pub proof fn the_first_warning_of_each_kind_is_sent(
   require are_marked(reports, window), done < reports.size, reports[done].found.has(warning)
   require every report in reports[..done] {
     every earlier: Warning {
-      if report.found.has(earlier) { kind_of(earlier) != kind_of(warning) }
+      if report.found.has(earlier) { earlier.kind() != warning.kind() }
     }
   }
 

@@ -3,8 +3,9 @@
 import bitset { BitSet }
 import ./findings { Findings, Spot, Warning }
 
-// One of the fields of a Findings that has something in it.
-type Entry =
+// One of the fields of a Findings that has something in it. Most moves have none or one, and a
+// whole Findings takes several times the room.
+type Packed =
   | rapid(Spot)
   | holder(Spot)
   | gouge(Spot)
@@ -16,31 +17,31 @@ pub type Report {
   pub readonly removed: Int,
   pub readonly found: ProofOnly<Findings>,
   pub readonly is_warned: Bool,
-  entries: List<Entry>,
+  fields: List<Packed>,
 }
   claim @is_warned == not @found.is_empty()
-  claim every j in 0..@entries.size {
-    every i in 0..j { @entries[i].rank() < @entries[j].rank() }
+  claim every j in 0..@fields.size {
+    every i in 0..j { @fields[i].is_sent_before(@fields[j]) }
   }
 
 pub fn Report.new(removed: Int, found: Findings, take sent: Findings) -> Report {
   claim result.removed == removed and identical(result.found, found)
   claim every warning: Warning { result.sends(warning) == (old sent).has(warning) }
 
-  var entries = List<Entry>()
-  if sent.rapid is some(spot) { entries.push(:rapid(spot)) }
-  if sent.holder is some(spot) { entries.push(:holder(spot)) }
-  if sent.gouge is some(spot) { entries.push(:gouge(spot)) }
-  if not sent.cutter_clamps.is_empty() { entries.push(:cutter_clamps(sent.cutter_clamps)) }
-  if not sent.holder_clamps.is_empty() { entries.push(:holder_clamps(sent.holder_clamps)) }
-  Report { removed, found: proof_only(found), is_warned: not found.is_empty(), entries }
+  var fields = List<Packed>()
+  if sent.rapid is some(spot) { fields.push(:rapid(spot)) }
+  if sent.holder is some(spot) { fields.push(:holder(spot)) }
+  if sent.gouge is some(spot) { fields.push(:gouge(spot)) }
+  if not sent.cutter_clamps.is_empty() { fields.push(:cutter_clamps(sent.cutter_clamps)) }
+  if not sent.holder_clamps.is_empty() { fields.push(:holder_clamps(sent.holder_clamps)) }
+  Report { removed, found: proof_only(found), is_warned: not found.is_empty(), fields }
 }
 
 pub spec fn Report.sends(self, warning: Warning) -> Bool {
-  any entry in @entries { entry.has(warning) }
+  any field in @fields { field.has(warning) }
 }
 
-spec fn Entry.has(self, warning: Warning) -> Bool {
+spec fn Packed.has(self, warning: Warning) -> Bool {
   match self {
     :rapid(spot) => warning == :rapid(spot)
     :holder(spot) => warning == :holder(spot)
@@ -57,12 +58,12 @@ pub fn Report.to_send(self) -> List<Warning> {
   claim is_in_order(result)
 
   var warnings = List<Warning>()
-  for entry in @entries { warnings.append(entry.warnings()) }
+  for field in @fields { warnings.append(field.warnings()) }
 
   warnings
 }
 
-fn Entry.warnings(self) -> List<Warning> {
+fn Packed.warnings(self) -> List<Warning> {
   claim every warning: Warning { result.has(warning) == @has(warning) }
   claim is_in_order(result)
 
@@ -75,38 +76,24 @@ fn Entry.warnings(self) -> List<Warning> {
   }
 }
 
-spec fn Entry.rank(self) -> Int {
-  match self {
-    :rapid(_) => 0
-    :holder(_) => 1
-    :gouge(_) => 2
-    :cutter_clamps(_) => 3
-    :holder_clamps(_) => 4
-  }
-}
-
-spec fn rank(warning: Warning) -> (Int, Int) {
-  match warning {
-    :rapid(_) => (0, 0)
-    :holder(_) => (1, 0)
-    :gouge(_) => (2, 0)
-    :cutter_on_clamp(index) => (3, index)
-    :holder_on_clamp(index) => (4, index)
+spec fn Packed.is_sent_before(self, other: Packed) -> Bool {
+  every one: Warning, another: Warning {
+    if @has(one) and other.has(another) { one.rank() < another.rank() }
   }
 }
 
 spec fn is_in_order(warnings: [Warning]) -> Bool {
   every j in 0..warnings.size {
-    every i in 0..j { rank(warnings[i]) < rank(warnings[j]) }
+    every i in 0..j { warnings[i].rank() < warnings[j].rank() }
   }
 }
 
 pub fn Report.count_to_send(self) -> Int {
-  @entries.sum(entry => match entry {
+  @fields.sum(field => match field {
     :rapid(_) | :holder(_) | :gouge(_) => 1
     :cutter_clamps(clamps) | :holder_clamps(clamps) => clamps.count()
   })
 }
 
 // A low guess at the memory that it takes.
-pub fn Report.bytes_held(self) -> Int { 32 + 32 * @entries.size }
+pub fn Report.bytes_held(self) -> Int { 32 + 32 * @fields.size }
