@@ -1,14 +1,14 @@
 // Checks a job's moves a few at a time, so that results reach clients while the run goes on.
 import ./block { Block }
 import ./ceilings { Ceilings }
-import ./crashes { are_found, are_right, is_met_by }
+import ./crashes { are_findings_of_strokes, are_findings_of_move, is_met_by }
 import ./findings { Findings }
 import ./gouges { Gouges }
 import ./grid { Grid }
 import ./inspection { inspect_stroke }
 import ./job { Job }
 import ./move { Move }
-import ./quiet { are_marked }
+import ./quiet { each_sends_all_but_repeats }
 import ./repeats { Recent }
 import ./report { Report }
 import ./surface
@@ -26,8 +26,8 @@ pub type Batch {
   pub readonly volume_after: Int,
 }
   claim @reports.sum(report => report.removed) == @volume_before - @volume_after
-  claim every i, report in @reports { are_right(report.found, @job, @first + i) }
-  claim are_marked(@earlier + @reports, @job.quiet)
+  claim every i, report in @reports { are_findings_of_move(report.found, @job, @first + i) }
+  claim each_sends_all_but_repeats(@earlier + @reports, @job.quiet)
 
 pub fn Batch.end(self) -> Int { @first + @reports.size }
 
@@ -123,7 +123,7 @@ pub fn check_next(edit block: Block, edit gouges: Gouges, ceilings: Ceilings) ->
 
   claim block.job == old block.job and block.moves_done == old block.moves_done + 1
   claim result.0 == old block.surface.volume() - block.surface.volume()
-  claim are_right(result.1, block.job.value, old block.moves_done)
+  claim are_findings_of_move(result.1, block.job.value, old block.moves_done)
   claim gouges.precede(block.job.value, block.moves_done, 0) and ceilings.cover(block.surface)
 
   // A rapid move that takes any metal at all gets a warning.
@@ -136,7 +136,7 @@ pub fn check_next(edit block: Block, edit gouges: Gouges, ceilings: Ceilings) ->
   var found = Findings {}
   spec var strokes = 0
   removed = block.cut_next((index, metal) => {
-    invariant are_found(found, job.value, done, strokes)
+    invariant are_findings_of_strokes(found, job.value, done, strokes)
     invariant gouges.precede(job.value, done, strokes)
 
     prove index == strokes

@@ -187,7 +187,7 @@ pub proof fn one_more_stroke(
 }
 
 // Says that these are the findings on a move's first `strokes`.
-pub spec fn are_found(found: Findings, job: Job, done: Int, strokes: Int) -> Bool {
+pub spec fn are_findings_of_strokes(found: Findings, job: Job, done: Int, strokes: Int) -> Bool {
   move = job.moves.get(done) else return false
   is_deepest(found.rapid, :rapid, job, done, 0, strokes)
     and is_deepest(found.holder, :holder, job, done, 0, strokes)
@@ -197,11 +197,11 @@ pub spec fn are_found(found: Findings, job: Job, done: Int, strokes: Int) -> Boo
 }
 
 // Says that these are the findings on all of a move's strokes.
-pub spec fn are_right(found: Findings, job: Job, done: Int) -> Bool {
+pub spec fn are_findings_of_move(found: Findings, job: Job, done: Int) -> Bool {
   opaque
 
   move = job.moves.get(done) else return false
-  are_found(found, job, done, move.stroke_count())
+  are_findings_of_strokes(found, job, done, move.stroke_count())
 }
 
 // Says that `metal` is the whole block, as a stroke meets it.

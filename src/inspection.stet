@@ -2,7 +2,7 @@
 // the strokes before it left it.
 import bitset { BitSet }
 import ./ceilings { Ceilings, tile_of }
-import ./crashes { are_found, is_deepest, is_met_by, one_more_stroke }
+import ./crashes { are_findings_of_strokes, is_deepest, is_met_by, one_more_stroke }
 import ./findings { Findings, Spot, deeper }
 import ./gouges { Gouges }
 import ./grid { Area }
@@ -22,11 +22,11 @@ pub fn inspect_stroke(
   metal: Surface,
   ceilings: Ceilings,
 ) {
-  claim if are_found(old found, job, done, index)
+  claim if are_findings_of_strokes(old found, job, done, index)
       and ceilings.cover(metal)
       and is_met_by(metal, job, done, index)
       and (old gouges).precede(job, done, index) {
-    are_found(found, job, done, index + 1) and gouges.precede(job, done, index + 1)
+    are_findings_of_strokes(found, job, done, index + 1) and gouges.precede(job, done, index + 1)
   }
 
   move = job.moves[done]

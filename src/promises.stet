@@ -1,7 +1,9 @@
 // What a machinist may conclude from a verdict: rules 5, 7, 8 and 18 of NOTES.md. Nothing here is
 // run.
 import ./block { height_after, height_partway }
-import ./crashes { are_right, depth, gouged_before, hits_clamp, overcut, overcut_at_once }
+import ./crashes {
+  are_findings_of_move, depth, gouged_before, hits_clamp, overcut, overcut_at_once,
+}
 import ./findings { Findings }
 import ./job { Job }
 import ./move { crash_skin }
@@ -36,7 +38,7 @@ pub proof fn a_move_is_clear_just_when_it_was_checked_and_is_harmless(run: Run, 
 }
 
 proof fn no_warning_means_harmless(found: Findings, job: Job, done: Int) {
-  require are_right(found, job, done)
+  require are_findings_of_move(found, job, done)
 
   claim found.is_empty() == is_harmless(job, done)
 
@@ -50,7 +52,7 @@ proof fn no_warning_means_harmless(found: Findings, job: Job, done: Int) {
 // With a `quiet` line or without one, a warning about the clamp is sent, and no later than this
 // move.
 pub proof fn every_clamp_that_is_hit_is_named(run: Run, done: Size, index: Size) {
-  require run.has_own_batches(), quiet.are_marked(run.reports(), run.job.quiet)
+  require run.has_own_batches(), quiet.each_sends_all_but_repeats(run.reports(), run.job.quiet)
   require done < run.checked, index < run.job.clamps.size
 
   spec move = run.job.moves[done]
@@ -261,7 +263,7 @@ pub proof fn a_gouge_warning_is_never_within_the_tolerance(run: Run, done: Size)
     }
   }
 
-  prove are_right(run.reports()[done].found, run.job.value, done)
+  prove are_findings_of_move(run.reports()[done].found, run.job.value, done)
 
   if run.reports()[done].found.gouge is some(spot) {
     prove crashes.is_deepest(

@@ -39,7 +39,8 @@ pub spec fn is_repeat(warning: Warning, before: [Report], window: Int) -> Bool {
   any done in max(before.size - window, 0)..before.size { has_as_bad(before[done].found, warning) }
 }
 
-pub spec fn is_marked(report: Report, before: [Report], window: Int) -> Bool {
+// Says that a report sends each of its move's warnings, unless it's a repeat.
+pub spec fn sends_all_but_repeats(report: Report, before: [Report], window: Int) -> Bool {
   opaque
 
   every warning: Warning {
@@ -47,11 +48,11 @@ pub spec fn is_marked(report: Report, before: [Report], window: Int) -> Bool {
   }
 }
 
-// Says that the reports on a job's first moves send all their warnings but the repeats.
-pub spec fn are_marked(reports: [Report], window: Int) -> Bool {
+// Says that of each of the reports on a job's first moves.
+pub spec fn each_sends_all_but_repeats(reports: [Report], window: Int) -> Bool {
   opaque
 
-  every done, report in reports { is_marked(report, reports[..done], window) }
+  every done, report in reports { sends_all_but_repeats(report, reports[..done], window) }
 }
 
 pub proof fn the_first_warning_of_each_kind_is_sent(
@@ -60,7 +61,9 @@ pub proof fn the_first_warning_of_each_kind_is_sent(
   done: Size,
   warning: Warning,
 ) {
-  require are_marked(reports, window), done < reports.size, reports[done].found.has(warning)
+  require each_sends_all_but_repeats(reports, window),
+    done < reports.size,
+    reports[done].found.has(warning)
   require every report in reports[..done] {
     every earlier: Warning {
       if report.found.has(earlier) { earlier.kind() != warning.kind() }
@@ -77,7 +80,7 @@ pub proof fn one_as_deep_is_sent_no_later(
   done: Size,
   warning: Warning,
 ) {
-  require are_marked(reports, window), done < reports.size
+  require each_sends_all_but_repeats(reports, window), done < reports.size
   decreases done
 
   claim if reports[done].found.has(warning) {
@@ -101,7 +104,7 @@ pub proof fn one_as_deep_is_sent_no_later(
 }
 
 pub proof fn without_the_line_every_warning_is_sent(reports: [Report], done: Size) {
-  require are_marked(reports, 0), done < reports.size
+  require each_sends_all_but_repeats(reports, 0), done < reports.size
 
   claim every warning: Warning {
     reports[done].sends(warning) == reports[done].found.has(warning)

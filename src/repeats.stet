@@ -1,6 +1,6 @@
 // Finds the warnings that a job's `quiet` line keeps from being sent.
 import ./findings { Findings, Spot, Warning }
-import ./quiet { are_marked, has_as_bad, is_marked, is_repeat }
+import ./quiet { each_sends_all_but_repeats, has_as_bad, sends_all_but_repeats, is_repeat }
 import ./report { Report }
 
 pub const max_window = 100
@@ -15,7 +15,7 @@ pub type Recent {
   // The reports on all moves so far.
   pub readonly history: ProofOnly<List<Report>> = proof_only([]),
 }
-  claim are_marked(@history, @window)
+  claim each_sends_all_but_repeats(@history, @window)
   claim @moves.size == min(@window, @history.size)
   claim every i, found in @moves {
     identical(found, @history[@history.size - @moves.size + i].found)

@@ -1,9 +1,9 @@
 // What the server knows about one dry run, and what it may say of it.
 import ./batch { Batch }
 import ./block { Block }
-import ./crashes { are_right }
+import ./crashes { are_findings_of_move }
 import ./job { Job }
-import ./quiet { are_marked }
+import ./quiet { each_sends_all_but_repeats }
 import ./report { Report }
 
 pub type Phase = running | finished | canceled | failed
@@ -34,7 +34,7 @@ pub type Run {
 
   // Each move's warnings are just those of its crashes.
   claim if @has_own_batches() {
-    every done, report in @reports() { are_right(report.found, @job.value, done) }
+    every done, report in @reports() { are_findings_of_move(report.found, @job.value, done) }
   }
 
   // What has been said of a move stands, and nothing more is checked once a run has ended.
@@ -79,7 +79,7 @@ pub fn Run.record(edit self, take batch: Frozen<Batch>) {
   claim if old @phase is :running
       and (old batch).job == @job.value
       and identical((old batch).earlier, old @reports()) {
-    are_marked(@reports(), @job.quiet)
+    each_sends_all_but_repeats(@reports(), @job.quiet)
   }
 
   if @phase is not :running { return }
@@ -91,7 +91,7 @@ pub fn Run.record(edit self, take batch: Frozen<Batch>) {
   prove identical(@reports(), old @reports() + (old batch).reports)
 
   prove if @has_own_batches() {
-    every done, report in @reports() { are_right(report.found, @job.value, done) }
+    every done, report in @reports() { are_findings_of_move(report.found, @job.value, done) }
   } by {
     one_more_batch(old @reports(), (old batch).value, @job.value)
   }
@@ -101,9 +101,11 @@ pub fn Run.record(edit self, take batch: Frozen<Batch>) {
 
 proof fn one_more_batch(earlier: [Report], batch: Batch, job: Job) {
   require batch.job == job, batch.first == earlier.size
-  require every done, report in earlier { are_right(report.found, job, done) }
+  require every done, report in earlier { are_findings_of_move(report.found, job, done) }
 
-  claim every done, report in earlier + batch.reports { are_right(report.found, job, done) }
+  claim every done, report in earlier + batch.reports {
+    are_findings_of_move(report.found, job, done)
+  }
 }
 
 pub fn Run.save_checkpoint(edit self, take block: Frozen<Block>) {
