@@ -1,6 +1,7 @@
 // All that a machinist sends for one dry run.
 import ./clamp { Clamp }
 import ./grid { Grid }
+import ./memory
 import ./move { Move }
 import ./repeats { Window }
 import ./shape { Shape }
@@ -38,5 +39,6 @@ pub fn Job.checkpoint_interval(self) -> Int { max(@moves.size.ceil_div(@checkpoi
 // last checkpoint is one of those blocks.
 pub fn Job.footprint(self) -> Int {
   grids = min(@checkpoint_count(), @moves.size) + 4
-  grids * (4 * @grid.cell_count() + 64 * @grid.rows) + 500 * @moves.size
+  grids * (memory.per_cell * @grid.cell_count() + memory.per_row * @grid.rows)
+    + memory.most_per_move * @moves.size
 }

@@ -2,6 +2,7 @@
 // holds only the warnings that are sent, and takes one bit for a clamp's.
 import bitset { BitSet }
 import ./findings { Findings, Spot, Warning }
+import ./memory
 
 // One of the fields of a Findings that has something in it. Most moves have none or one, and a
 // whole Findings takes several times the room.
@@ -96,4 +97,4 @@ pub fn Report.count_to_send(self) -> Int {
 }
 
 // A low guess at the memory that it takes.
-pub fn Report.bytes_held(self) -> Int { 32 + 32 * @fields.size }
+pub fn Report.bytes_held(self) -> Int { memory.per_report + memory.per_packed * @fields.size }

@@ -3,6 +3,7 @@ import ./batch { Batch }
 import ./block { Block }
 import ./crashes { are_findings_of_move }
 import ./job { Job }
+import ./memory
 import ./quiet { each_sends_all_but_repeats }
 import ./report { Report }
 
@@ -126,7 +127,8 @@ pub fn Run.checkpoint_for(self, count: Int) -> Frozen<Block>? {
 // job's footprint.
 pub fn Run.bytes_held(self) -> Int {
   reports = @batches.sum(batch => batch.reports.sum(report => report.bytes_held()))
-  (1 + @checkpoints.size) * 4 * @job.grid.cell_count() + 120 * @job.moves.size + reports
+  grids = (1 + @checkpoints.size) * memory.per_cell * @job.grid.cell_count()
+  grids + memory.per_move * @job.moves.size + reports
 }
 
 pub fn Run.cancel(edit self) {
