@@ -1,23 +1,15 @@
 // Follows a G-code program as a machine would, and turns each line into the moves that it makes.
 import ./gcode { Line }
 import ./move { Motion, Point }
-import ./units { Coordinate, max_length }
+import ./ticks {
+  Place, Ticks, rounded, rounds_to, ticks_per_micrometer, ticks_per_millionth_inch,
+  ticks_per_millionth_mm,
+}
+import ./units { Coordinate }
 import ./words { BadLine }
-
-// A program's lengths are counted in ticks of 0.1 nm, in which a millionth of an inch is a whole
-// number. So they add up exactly, and only the points that are handed on are rounded.
-const ticks_per_micrometer = 10_000
-
-// No length beyond this could lead from one coordinate to another.
-const max_ticks = 4 * max_length * ticks_per_micrometer
 
 // An arc's R may be this much less than half the distance between its ends.
 const max_shortfall = 10 * ticks_per_micrometer
-
-type Ticks = Int where -max_ticks <= it <= max_ticks
-
-// A point of the block, before it's rounded.
-data Place { x: Ticks, y: Ticks, z: Ticks }
 
 // What a line with an axis does.
 type Mode = rapid | line | arc(is_clockwise: Bool) | drilling
@@ -53,11 +45,8 @@ pub spec fn Program.is_at(self, point: Point) -> Bool {
     and rounds_to(@position.z, point.z)
 }
 
-spec fn rounds_to(ticks: Int, micrometers: Int) -> Bool {
-  -5000 <= ticks - 10_000 * micrometers < 5000
-}
-
-// The ticks in a line's word, or 0 if it has none.
+// The ticks in a line's word, or 0 if it has none. A millionth of an inch is 25.4 nm, and one of a
+// millimeter is 1 nm.
 spec fn length_in(line: Line, letter: u8, is_inches: Bool) -> Int {
   millionths = line.numbers.get(letter) else 0
   if is_inches { 254 * millionths } else { 10 * millionths }
@@ -93,7 +82,7 @@ spec fn is_confused(line: Line, is_inches: Bool, from: Place, to: Place, step: S
 pub fn Program.new(zero: Point, home: Point, position: Point, tool: Size) -> Program {
   claim result.is_at(position) and not result.has_ended and result.spindle is :unmentioned
 
-  Program { zero: place_of(zero), home: place_of(home), position: place_of(position), tool }
+  Program { zero: Place.at(zero), home: Place.at(home), position: Place.at(position), tool }
 }
 
 pub fn Program.follow(edit self, line: Line) -> List<Step> {
@@ -273,13 +262,13 @@ fn Program.target(self, line: Line) -> Place {
 // Adds a word's length to `origin`. Returns none if the line doesn't have the word.
 fn Program.measure(self, line: Line, letter: u8, origin: Ticks) -> Ticks? {
   millionths = try line.numbers.get(letter)
-  Ticks.of(origin + i128(millionths) * if @is_inches { 254 } else { 10 })
-    else fail words.bad_coordinate()
+  scale = if @is_inches { ticks_per_millionth_inch } else { ticks_per_millionth_mm }
+  Ticks.of(origin + i128(millionths) * scale) else fail words.bad_coordinate()
 }
 
 fn Program.go(edit self, motion: Motion, to: Place) -> Step {
   @position = to
-  Step { motion, to: Point { x: rounded(to.x), y: rounded(to.y), z: rounded(to.z) } }
+  Step { motion, to: to.rounded() }
 }
 
 fn Program.drill(edit self, line: Line) -> List<Step> {
@@ -327,7 +316,7 @@ fn Program.turn(edit self, line: Line, is_clockwise: Bool) -> Step {
     }
 
     check_rounding(from, to, center, is_clockwise)
-    rounded_xy(center)
+    center.rounded_xy()
   }
 
   @go(:arc(x, y, is_clockwise), to)
@@ -336,7 +325,7 @@ fn Program.turn(edit self, line: Line, is_clockwise: Bool) -> Step {
 // Machines differ on an arc whose ends almost meet. One may hardly move, and another go right
 // round.
 fn check_rounding(from: Place, to: Place, center: Place, is_clockwise: Bool) {
-  (start, end, axis) = (rounded_xy(from), rounded_xy(to), rounded_xy(center))
+  (start, end, axis) = (from.rounded_xy(), to.rounded_xy(), center.rounded_xy())
   if (from.x, from.y) != (to.x, to.y) and start == end {
     fail BadLine { why: "an arc's ends differ, but round to the same X and Y" }
   }
@@ -401,7 +390,7 @@ fn center_for(
 
   // Rounding can join ends that are a micrometer apart, or swap their order around the center. That
   // would make a whole turn of a tiny arc, or the reverse.
-  if order_around((x, y), rounded_xy(from), rounded_xy(to)) is some(order) and order != side {
+  if order_around((x, y), from.rounded_xy(), to.rounded_xy()) is some(order) and order != side {
     fail full_circle
   }
 
@@ -412,20 +401,4 @@ fn squared(length: i128) -> i128 { length * length }
 
 fn nearest(ticks: F64) -> Int {
   ticks.round().to_int() else panic("it's no more than a diameter")
-}
-
-// Returns the nearest micrometer. A half goes upward, even below 0.
-fn rounded(ticks: Int) -> Coordinate {
-  Coordinate.of((ticks + ticks_per_micrometer / 2).floor_div(ticks_per_micrometer))
-    else fail words.bad_coordinate()
-}
-
-fn rounded_xy(place: Place) -> (Coordinate, Coordinate) { (rounded(place.x), rounded(place.y)) }
-
-fn place_of(point: Point) -> Place {
-  Place {
-    x: point.x * ticks_per_micrometer,
-    y: point.y * ticks_per_micrometer,
-    z: point.z * ticks_per_micrometer,
-  }
 }
