@@ -1,15 +1,9 @@
 // Follows a G-code program as a machine would, and turns each line into the moves that it makes.
+import ./centers { Center, ExactArc, Extent, extent }
 import ./gcode { Line }
 import ./move { Motion, Point }
-import ./ticks {
-  Place, Ticks, rounded, rounds_to, ticks_per_micrometer, ticks_per_millionth_inch,
-  ticks_per_millionth_mm,
-}
-import ./units { Coordinate }
+import ./ticks { Place, Ticks, rounds_to, ticks_per_millionth_inch, ticks_per_millionth_mm }
 import ./words { BadLine }
-
-// An arc's R may be this much less than half the distance between its ends.
-const max_shortfall = 10 * ticks_per_micrometer
 
 // What a line with an axis does.
 type Mode = rapid | line | arc(is_clockwise: Bool) | drilling
@@ -50,18 +44,6 @@ pub spec fn Program.is_at(self, point: Point) -> Bool {
 spec fn length_in(line: Line, letter: u8, is_inches: Bool) -> Int {
   millionths = line.numbers.get(letter) else 0
   if is_inches { 254 * millionths } else { 10 * millionths }
-}
-
-// A sliver is less than a quarter of a turn, and a whole one is more than three quarters.
-type Extent = sliver | whole | between
-
-// How far an arc goes round, given its ends as measured from its center.
-spec fn extent(ax: Int, ay: Int, bx: Int, by: Int, is_clockwise: Bool) -> Extent {
-  opaque
-
-  if ax * bx + ay * by <= 0 { return :between }
-  is_ahead = if is_clockwise { ax * by < ay * bx } else { ax * by > ay * bx }
-  if is_ahead { :sliver } else { :whole }
 }
 
 // Says that an arc is a sliver as it's written and a whole turn once it's rounded, or the reverse.
@@ -306,99 +288,16 @@ fn Program.turn(edit self, line: Line, is_clockwise: Bool) -> Step {
 
   if not line.has_any_letter("IJR") { fail BadLine { why: "an arc needs I, J or R" } }
   (from, to) = (@position, @target(line))
-  (x, y) = if @measure(line, 'R', 0) is some(radius) {
-    center_for(radius, from, to, is_clockwise)
+  center: Center = if @measure(line, 'R', 0) is some(radius) {
+    :radius(radius)
   } else {
-    center = Place {
+    :at(Place {
       ..from,
       x: @measure(line, 'I', from.x) else from.x,
       y: @measure(line, 'J', from.y) else from.y,
-    }
-
-    check_rounding(from, to, center, is_clockwise)
-    center.rounded_xy()
+    })
   }
 
+  (x, y) = ExactArc { from, to, center, is_clockwise }.rounded_center()
   @go(:arc(x, y, is_clockwise), to)
-}
-
-// Machines differ on an arc whose ends almost meet. One may hardly move, and another go right
-// round.
-fn check_rounding(from: Place, to: Place, center: Place, is_clockwise: Bool) {
-  (start, end, axis) = (from.rounded_xy(), to.rounded_xy(), center.rounded_xy())
-  if (from.x, from.y) != (to.x, to.y) and start == end {
-    fail BadLine { why: "an arc's ends differ, but round to the same X and Y" }
-  }
-
-  ahead = if is_clockwise { -1 } else { 1 }
-  if order_around((center.x, center.y), (from.x, from.y), (to.x, to.y)) is some(written)
-      and order_around(axis, start, end) is some(checked)
-      and (written == ahead) != (checked == ahead) {
-    fail BadLine { why: "rounding would confuse a tiny arc with a whole turn" }
-  }
-}
-
-// Returns 1 if `to` is counterclockwise of `from`, -1 if it's clockwise, and 0 if they line up.
-// It's none if they're a quarter turn apart or more.
-fn order_around(center: (Int, Int), from: (Int, Int), to: (Int, Int)) -> Int? {
-  claim every is_clockwise: Bool {
-    extent(from.0 - center.0, from.1 - center.1, to.0 - center.0, to.1 - center.1, is_clockwise)
-      == match result {
-        none => :between
-        some(order) => if order == (if is_clockwise { -1 } else { 1 }) { :sliver } else { :whole }
-      }
-  }
-
-  claim if from == to and from != center { result == 0 }
-
-  (ax, ay) = (i128(from.0 - center.0), i128(from.1 - center.1))
-  (bx, by) = (i128(to.0 - center.0), i128(to.1 - center.1))
-  if ax * bx + ay * by > 0 { Int((ax * by - ay * bx).sign()) } else { none }
-}
-
-// Two circles of this radius pass through both ends, and its sign picks one.
-fn center_for(
-  radius: Ticks,
-  from: Place,
-  to: Place,
-  is_clockwise: Bool,
-) -> (Coordinate, Coordinate) {
-  claim if succeeds {
-    every x: Int, y: Int {
-      if rounds_to(from.x, x)
-          and rounds_to(from.y, y)
-          and rounds_to(to.x, x)
-          and rounds_to(to.y, y) {
-        result.0 == x and result.1 == y
-      }
-    }
-  }
-
-  full_circle = BadLine { why: "an arc with R can't end where it began" }
-  (dx, dy) = (to.x - from.x, to.y - from.y)
-  chord_squared = squared(dx) + squared(dy)
-  if chord_squared == 0 { fail full_circle }
-  if chord_squared > squared(2 * (radius.abs() + max_shortfall)) {
-    fail BadLine { why: "R is too short to reach the arc's end" }
-  }
-
-  // The center is `lean` half chords to the left of the chord's middle.
-  side = if is_clockwise == (radius < 0) { 1 } else { -1 }
-  lean = F64(side) * (F64(max(squared(2 * radius) - chord_squared, 0)) / F64(chord_squared)).sqrt()
-  x = rounded((from.x + to.x - nearest(lean * F64(dy))).floor_div(2))
-  y = rounded((from.y + to.y + nearest(lean * F64(dx))).floor_div(2))
-
-  // Rounding can join ends that are a micrometer apart, or swap their order around the center. That
-  // would make a whole turn of a tiny arc, or the reverse.
-  if order_around((x, y), from.rounded_xy(), to.rounded_xy()) is some(order) and order != side {
-    fail full_circle
-  }
-
-  (x, y)
-}
-
-fn squared(length: i128) -> i128 { length * length }
-
-fn nearest(ticks: F64) -> Int {
-  ticks.round().to_int() else panic("it's no more than a diameter")
 }
