@@ -1,4 +1,6 @@
 // Follows a G-code program as a machine would, and turns each line into the moves that it makes.
+part program_rules
+
 import ./centers { Center, ExactArc, Extent, extent }
 import ./gcode { Line }
 import ./move { Motion, Point }
@@ -39,91 +41,27 @@ pub spec fn Program.is_at(self, point: Point) -> Bool {
     and rounds_to(@position.z, point.z)
 }
 
-// The ticks in a line's word, or 0 if it has none. A millionth of an inch is 25.4 nm, and one of a
-// millimeter is 1 nm.
-spec fn length_in(line: Line, letter: u8, is_inches: Bool) -> Int {
-  millionths = line.numbers.get(letter) else 0
-  if is_inches { 254 * millionths } else { 10 * millionths }
-}
-
-// Says that an arc is a sliver as it's written and a whole turn once it's rounded, or the reverse.
-spec fn is_confused(line: Line, is_inches: Bool, from: Place, to: Place, step: Step) -> Bool {
-  :arc(x, y, is_clockwise) = step.motion else return false
-  (i, j) = (length_in(line, 'I', is_inches), length_in(line, 'J', is_inches))
-  written: Extent = if line.numbers.get('R') is some(radius) {
-    if radius < 0 { :whole } else { :sliver }  // It may be less extreme, but is never the other.
-  } else {
-    extent(-i, -j, to.x - from.x - i, to.y - from.y - j, is_clockwise)
-  }
-
-  (from_x, from_y) = ((from.x + 5000).floor_div(10_000), (from.y + 5000).floor_div(10_000))
-  checked = extent(from_x - x, from_y - y, step.to.x - x, step.to.y - y, is_clockwise)
-  (written, checked) is (:sliver, :whole) | (:whole, :sliver)
-}
-
 pub fn Program.new(zero: Point, home: Point, position: Point, tool: Size) -> Program {
   claim result.is_at(position) and not result.has_ended and result.spindle is :unmentioned
 
   Program { zero: Place.at(zero), home: Place.at(home), position: Place.at(position), tool }
 }
 
+// Returns the moves that a line makes. The terms in its claims are defined in program_rules.stet.
 pub fn Program.follow(edit self, line: Line) -> List<Step> {
-  // Rounding never adds up. An increment is added exactly, and a line's last move ends at that sum,
-  // rounded once.
-  claim if succeeds and @is_incremental and not line.has(:g28) {
-    @position.x == old @position.x + length_in(line, 'X', @is_inches)
-      and @position.y == old @position.y + length_in(line, 'Y', @is_inches)
-      and @position.z == old @position.z + length_in(line, 'Z', @is_inches)
-  }
-
-  claim if succeeds {
-    if result.last() is some(step) { @is_at(step.to) } else { @position == old @position }
-  }
-
-  // No line with an axis is passed over, and no word whose letter means nothing here.
-  claim if succeeds {
-    every letter, _ in line.numbers {
-      letter is 'N' | 'O' | 'F' | 'S' | 'T' | 'H' | 'P' | 'Q'
-        or (letter is 'X' | 'Y' | 'Z' | 'I' | 'J' | 'R' and result.size > 0)
-    }
-  }
-
-  // Nothing cuts after M5, or after a change of tool, until the spindle is started again.
+  claim if succeeds { rounds_only_once(old self, line, self, result) }
+  claim if succeeds { uses_every_word(line, result) }
+  claim if succeeds { follows_the_spindle(old self, line, self) }
   claim if succeeds and @spindle is :stopped {
     every step in result { step.motion is :rapid }
   }
 
-  claim if succeeds {
-    (@spindle is :unmentioned)
-      == (old @spindle is :unmentioned and not (line.has(:m3) or line.has(:m4) or line.has(:m5)))
-  }
-
-  claim if succeeds and @spindle is not :unmentioned {
-    is_started = line.has(:m3) or line.has(:m4)
-    (@spindle is :stopped)
-      == (line.has(:m5) or (not is_started and (line.has(:m6) or old @spindle is :stopped)))
-  }
-
-  // A dwell is never checked as a move.
   claim if succeeds and line.has(:g4) { result.is_empty() }
-
-  // Rounding never joins an arc's ends into a full circle. An arc that ends on its own center is
-  // left for the draft to refuse.
-  claim if succeeds
-      and result.last() is some(step)
-      and step.motion is :arc(x, y, _)
-      and (x != step.to.x or y != step.to.y) {
-    if rounds_to(old @position.x, step.to.x) and rounds_to(old @position.y, step.to.y) {
-      @position.x == old @position.x and @position.y == old @position.y
-    }
-  }
-
-  // Nor does it make a whole turn of a sliver, or a sliver of a whole turn.
   claim if succeeds and result.last() is some(step) {
-    not is_confused(line, @is_inches, old @position, @position, step)
+    not joins_ends(old @position, @position, step)
+      and not is_confused(line, @is_inches, old @position, @position, step)
   }
 
-  // A program ends at M2 or M30 and nowhere else, and no words follow.
   claim if succeeds {
     @has_ended == (old @has_ended or line.has(:m2) or line.has(:m30))
   }
