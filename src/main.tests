@@ -582,7 +582,7 @@ test "a move that follows a CR in a comment is a bad line" {
   })
 }
 
-test "so is a command that follows one" {
+test "a command that follows a CR in a comment is a bad line" {
   with_server(() => {
     expect last_reply("{each("", "status last ", "block 1 1 1 1 ")}# next\rcancel last\n")
       == "error line 1: a comment has text after a CR, so end each line with LF or CR LF\n"
@@ -612,7 +612,8 @@ const plate = """
   start 0 0 100
   """
 
-fn with_program(lines: Str) -> Text { "{plate}\ngcode 0 0 20\n{lines}\nend" }
+// Adds a program whose zero is 20 high, which is on top of each block that it's used with.
+fn with_program(setup: Str, program: Str) -> Text { "{setup}\ngcode 0 0 20\n{program}\nend" }
 
 test "a program with a line that the server doesn't follow is never run" {
   with_server(() => {
@@ -645,7 +646,7 @@ test "a program with a line that the server doesn't follow is never run" {
       "rapid 1 1 30",
       "gcode 0 0 0",
     ])
-    reply = last_reply("{with_program("G0 X10 Y20 Z5\n{bad}\nM30")}\nrun\n")
+    reply = last_reply("{with_program(plate, "G0 X10 Y20 Z5\n{bad}\nM30")}\nrun\n")
     expect reply.starts_with("error line 13: program line 2: ") and reply.lines().size == 1
   })
 }
@@ -657,13 +658,13 @@ test "a program has to be whole, and have a move" {
       ("M30", "13: program line 2: a program needs a move"),
       ("G0 X10\nM30\nG0 Z-9", "14: program line 3: no words may follow M2 or M30"),
     )
-    expect last_reply("{with_program(lines)}\nrun\n") == "error line {error}\n"
+    expect last_reply("{with_program(plate, lines)}\nrun\n") == "error line {error}\n"
   })
 }
 
 test "a program's line has the same limit as any other" {
   with_server(() => {
-    expect last_reply("{with_program("\nG0 X10 ;{"x".repeat(20_000)}\nM30")}\nrun\n")
+    expect last_reply("{with_program(plate, "\nG0 X10 ;{"x".repeat(20_000)}\nM30")}\nrun\n")
       == "error line 13: program line 2: a line can have at most 16384 bytes\n"
   })
 }
@@ -674,7 +675,8 @@ test "a second program, or a tolerance after one, is a bad line of the job" {
       ("gcode 0 0 20", "a job has only one program"),
       ("tolerance 0.5", "a `tolerance` line has to come before the first move"),
     )
-    expect last_reply("{with_program("G0 X10\nM30")}\n{line}\nrun\n") == "error line 15: {why}\n"
+    expect last_reply("{with_program(plate, "G0 X10\nM30")}\n{line}\nrun\n")
+      == "error line 15: {why}\n"
   })
 }
 
@@ -702,13 +704,13 @@ test "what's said of a program's move ends with its line, and nothing else does"
 
 test "a program's move that wasn't checked is answered as any other" {
   with_slow_server(() => {
-    _ = start("ann", with_program("G0 X10\nM30"))
+    _ = start("ann", with_program(plate, "G0 X10\nM30"))
     expect ask("ann", "cancel last\nmove last 1\n", "move")[1] == "move 1 unchecked"
   })
 }
 
 fn steps_down(count: Int) -> Text {
-  with_program("G0 X10 Y30 Z25.4\nG20 G91\n{"Z-.0001\n".repeat(count)}M30")
+  with_program(plate, "G0 X10 Y30 Z25.4\nG20 G91\n{"Z-.0001\n".repeat(count)}M30")
 }
 
 test "ten thousand steps of a ten-thousandth make exactly an inch" {
@@ -724,14 +726,16 @@ test "ten thousand steps of a ten-thousandth make exactly an inch" {
   })
 }
 
-// All that can be asked of a job's six moves, with a section each way after each.
-fn answers_about(connection: Str, job: Str) -> List<Text> {
-  _ = start(connection, job)
-  questions = List.filled_by(6, i => {
-    "move last {i + 1}\nsection last {i + 1} x 20\nsection last {i + 1} y 20\n"
-  })
+// Asks about the first `count` moves of the last job, and then for its status. After each move, it
+// asks for the sections along `lines`, such as "x 20".
+fn moves_and_sections(count: Int, lines: [Str]) -> List<Text> {
+  var questions = ""
+  for number in 1..=count {
+    questions.add("move last {number}\n")
+    for line in lines { questions.add("section last {number} {line}\n") }
+  }
 
-  ask(connection, "{questions.join("")}status last\n", "status")
+  ask("ann", "{questions}status last\n", "status")
 }
 
 test "a program of arcs gets the answers of its plain lines, each with its line" {
@@ -745,20 +749,22 @@ test "a program of arcs gets the answers of its plain lines, each with its line"
       cw 30 20 18 20 20
       cw 10 20 18 20 20
       """
-    wanted = answers_about("ann", "{plate}\n{plain}").map(answer => match answer.words().list() {
+    _ = start("ann", "{plate}\n{plain}")
+    wanted = moves_and_sections(6, ["x 20", "y 20"]).map(answer => match answer.words().list() {
       ["warning" | "move", number, ..] => "{answer} line {number}"
       else => answer
     })
 
     expect wanted.any(answer => answer.starts_with("warning 5 gouge "))
-    expect answers_about("bob", with_program(program)) == wanted
+    _ = start("ann", with_program(plate, program))
+    expect moves_and_sections(6, ["x 20", "y 20"]) == wanted
   })
 }
 
 test "a program may have plain moves around it, and its home is still the start" {
   with_server(() => {
-    program = "gcode 0 0 20\nT2 M6 G0 X20\nG28 Z-1\nM30\nend"
-    (warnings, status) = watch("{plate}\nrapid 10 30 25\n{program}\nrapid 40 30 100\nline 40 30 15")
+    job = with_program("{plate}\nrapid 10 30 25", "T2 M6 G0 X20\nG28 Z-1\nM30")
+    (warnings, status) = watch("{job}\nrapid 40 30 100\nline 40 30 15")
     expect status.starts_with("status finished verdict warned checked 6 of 6 warnings 1 ")
     expect warnings[0].starts_with("warning 3 rapid ") and warnings[0].ends_with(" depth 1 line 2")
     expect ask("ann", "move last 6\n", "move") == ["move 6 clear removed 65"]
@@ -787,14 +793,13 @@ const slot_and_holes = """
   %
   """
 
-// A clamp stands between the holes, and the program's lines end with CR LF.
-fn over_a_clamp(program: Str) -> Text {
-  "{plate}\nclamp 28 28 32 32 25\ngcode 0 0 20\n{program.replace("\n", "\r\n")}\r\nend"
-}
+const clamp_between_the_holes = "{plate}\nclamp 28 28 32 32 25"
+
+fn with_crlf(program: Str) -> Text { "{program.replace("\n", "\r\n")}\r" }
 
 test "a whole program is checked as it goes to the machine" {
   with_server(() => {
-    (_, status) = watch(over_a_clamp(slot_and_holes))
+    (_, status) = watch(with_program(clamp_between_the_holes, with_crlf(slot_and_holes)))
     expect status
       == "status finished verdict clear checked 18 of 18 warnings 0 removed 1570 left 46430"
     expect ask("ann", "move last 5\nmove last 16\n", "move 16")
@@ -802,9 +807,10 @@ test "a whole program is checked as it goes to the machine" {
   })
 }
 
-test "under G99, its drill hits the clamp between the holes" {
+test "under G99, a program's drill hits the clamp between the holes" {
   with_server(() => {
-    (warnings, _) = watch(over_a_clamp(slot_and_holes.replace("G98", "G99")))
+    program = with_crlf(slot_and_holes.replace("G98", "G99"))
+    (warnings, _) = watch(with_program(clamp_between_the_holes, program))
     expect warnings == ["warning 14 clamp 2 cutter line 15"]
   })
 }
@@ -813,7 +819,8 @@ test "a program that's cut short anywhere before its M30 is whole is never run" 
   with_server(() => {
     whole = (slot_and_holes.find_bytes("M30") else panic("it has an M30")) + 3
     for size in 0..whole {
-      reply = write_bytes("client-{size}", "{over_a_clamp(slot_and_holes[..size])}\nrun\n", 1s)
+      job = with_program(clamp_between_the_holes, with_crlf(slot_and_holes[..size]))
+      reply = write_bytes("client-{size}", "{job}\nrun\n", 1s)
       expect reply.bytes().starts_with("error line ") and reply.is_closed()
     }
   })
@@ -842,20 +849,22 @@ const too_deep = """
   start -5 10 17
   """
 
-fn after_a_rapid(line: Str) -> Text { "{too_deep}\ngcode 0 0 20\nG0 Z5\n{line}\nM30\nend\nrun\n" }
-
 test "a dwell is a bad line if it would move too" {
   with_server(() => {
-    expect send("bob", after_a_rapid("G4 P1")).ends_with(" moves 1\n")
-    expect last_reply(after_a_rapid("G4 P1 X5"))
+    good = with_program(too_deep, "G0 Z5\nG4 P1\nM30")
+    bad = with_program(too_deep, "G0 Z5\nG4 P1 X5\nM30")
+    expect send("bob", "{good}\nrun\n").ends_with(" moves 1\n")
+    expect last_reply("{bad}\nrun\n")
       == "error line 8: program line 2: G4 can't be on a line that makes a move\n"
   })
 }
 
 test "an arc is a bad line if only rounding would make it a full circle" {
   with_server(() => {
-    expect send("bob", after_a_rapid("G2 X-5 J-5")).ends_with(" moves 2\n")
-    expect last_reply(after_a_rapid("G2 X-5.0004 J-5"))
+    good = with_program(too_deep, "G0 Z5\nG2 X-5 J-5\nM30")
+    bad = with_program(too_deep, "G0 Z5\nG2 X-5.0004 J-5\nM30")
+    expect send("bob", "{good}\nrun\n").ends_with(" moves 2\n")
+    expect last_reply("{bad}\nrun\n")
       == "error line 8: program line 2: an arc's ends differ, but round to the same X and Y\n"
   })
 }
@@ -921,8 +930,8 @@ test "each clamp's warnings are of their own kind" {
 
 test "repeats run on into a program, and out of it" {
   with_server(() => {
-    program = "gcode 0 0 20\nG1 X20\nZ-4\nX30\nM30\nend"
-    expect watch("{too_deep}\nquiet 1\nline 10 10 17\n{program}\nline 40 10 16").0 == [
+    job = with_program("{too_deep}\nquiet 1\nline 10 10 17", "G1 X20\nZ-4\nX30\nM30")
+    expect watch("{job}\nline 40 10 16").0 == [
       "warning 1 gouge x 0.125 y 7.125 depth 1",
       "warning 3 gouge x 19.375 y 7.125 depth 2 line 2",
     ]
@@ -994,24 +1003,18 @@ fn without_repeats(lines: [Text], window: Int) -> List<Text> {
   })
 }
 
-// Each of a drawn job's moves, and a section after it.
-fn moves_and_sections(count: Int) -> List<Text> {
-  questions = List.filled_by(count, i => "move last {i + 1}\nsection last {i + 1} y 6\n")
-  ask("ann", "{questions.join("")}status last\n", "status")
-}
-
 // With 130 moves, a batch has five, so a window may lie within one batch or reach over many.
 test "a drawn job with a quiet line gets the answers that it would without, less its repeats" {
   with_server(() => {
     (job, window) = (random_job_text(each(0..4), 130), each(1, 3, 12, 100))
     (all, status) = watch(job)
-    answers = moves_and_sections(130)
+    answers = moves_and_sections(130, ["y 6"])
     kept = without_repeats(all, window)
     quiet_status = status.replace(" warnings {all.size} ", " warnings {kept.size} ")
     expect kept.size < all.size and watch("{job}\nquiet {window}") == (kept, quiet_status)
 
     left = answers.filter(line => line != status and (kept.has(line) or not all.has(line)))
-    expect moves_and_sections(130) == left + [quiet_status]
+    expect moves_and_sections(130, ["y 6"]) == left + [quiet_status]
 
     (found, sent) = (all.map(line => heard_in(line)), kept.map(line => heard_in(line)))
     for warning in found {
@@ -1024,8 +1027,6 @@ test "a drawn job with a quiet line gets the answers that it would without, less
 
 const bare_block = "block 60 40 20 0.25\ntool 1 flat 6 25 20\nuse 1\nstart 0 0 50"
 
-fn on_its_top(lines: Str) -> Text { "gcode 0 0 20\n{lines}\nM30\nend" }
-
 test "an arc is a bad line if rounding would make a sliver of nearly a whole turn, or the reverse" {
   with_server(() => {
     lines = each(
@@ -1033,7 +1034,7 @@ test "an arc is a bad line if rounding would make a sliver of nearly a whole tur
       "G20 G1 X1.0001 Y1. Z-.1\nG2 X1.0002 Y1.0001 I-.3 J-.4",
       "G1 X30 Y10.0004 Z-2\nG3 X30.0004 Y10.0005 J5",
     )
-    expect send("ann", "{bare_block}\n{on_its_top(lines)}\nrun\n")
+    expect send("ann", "{with_program(bare_block, "{lines}\nM30")}\nrun\n")
       == "error line 7: program line 2: rounding would confuse a tiny arc with a whole turn\n"
   })
 }
@@ -1041,8 +1042,8 @@ test "an arc is a bad line if rounding would make a sliver of nearly a whole tur
 test "an arc whose ends almost meet is checked if rounding keeps their order" {
   with_server(() => {
     (code, removed) = each(("G3", "1129.7280625"), ("G2", "0"))
-    program = on_its_top("G20 G1 X1. Y1. Z-.1\n{code} X1.0001 Y1.0001 I-.3 J-.4")
-    _ = watch("{bare_block}\n{program}")
+    program = "G20 G1 X1. Y1. Z-.1\n{code} X1.0001 Y1.0001 I-.3 J-.4\nM30"
+    _ = watch(with_program(bare_block, program))
     expect send("ann", "move last 2\n") == "move 2 clear removed {removed} line 2\n"
   })
 }
@@ -1050,7 +1051,7 @@ test "an arc whose ends almost meet is checked if rounding keeps their order" {
 test "a cut is a bad line while the spindle is stopped" {
   with_server(() => {
     lines = "M3 G0 X30 Y20 Z5\n{each("M5", "T1 M6")}\n{each("G1 Z-5", "G2 I5", "G81 Z-5 R2")}"
-    expect send("ann", "{bare_block}\n{on_its_top(lines)}\nrun\n")
+    expect send("ann", "{with_program(bare_block, "{lines}\nM30")}\nrun\n")
       == "error line 8: program line 3: the spindle is stopped, so a cut needs M3 or M4 first\n"
   })
 }
@@ -1062,7 +1063,7 @@ test "a cut is checked if the spindle was started again, or has never been menti
       "M3 G0 X30 Y20 Z5\nM3 T1 M6\nG1 Z-5",
       "G0 X30 Y20 Z5\nT1 M6\nG1 Z-5",
     )
-    (_, status) = watch("{bare_block}\n{on_its_top(lines)}")
+    (_, status) = watch(with_program(bare_block, "{lines}\nM30"))
     expect status.starts_with("status finished verdict clear ") and status.contains(" removed 140 ")
   })
 }
@@ -1111,7 +1112,7 @@ test "a watcher gets all the warnings of moves that each hit every clamp, in ord
 test "with a tolerance, a rapid may go back to the middle of a slot that was cut in inches" {
   with_server(() => {
     setup = "{bare_block}\ntolerance 0.05\ntool 2 {each("flat", "ball")} 6.35 40 20\nuse 2"
-    (_, status) = watch("{setup}\n{on_its_top("G20 G1 Z-.2\nX1.73 Y1.2294\nG0 X0.865 Y0.6147")}")
+    (_, status) = watch(with_program(setup, "G20 G1 Z-.2\nX1.73 Y1.2294\nG0 X0.865 Y0.6147\nM30"))
     expect status.starts_with("status finished verdict clear ")
     expect send("ann", "move last 3\n") == "move 3 clear removed 0 line 3\n"
   })
@@ -1145,7 +1146,7 @@ fn every_kind_of_crash(more_lines: Str) -> Text {
     tool 2 flat 6 4 20
     use 2
     """
-  "{bare_block}\n{setup}\n{on_its_top("G0 X30 Y20\nZ-5\n{more_lines}")}"
+  with_program("{bare_block}\n{setup}", "G0 X30 Y20\nZ-5\n{more_lines}\nM30")
 }
 
 const every_kind_of_warning: List<Text> = [
@@ -1211,18 +1212,18 @@ test "a line that's bad for two reasons is told just one" {
       ("G1 X5 Q1", "nothing on this line uses Q"),
       ("G2 X5", "the spindle is stopped, so a cut needs M3 or M4 first"),
     )
-    expect last_reply("{bare_block}\n{on_its_top("M5\n{line}")}\nrun\n")
+    expect last_reply("{with_program(bare_block, "M5\n{line}\nM30")}\nrun\n")
       == "error line 7: program line 2: {why}\n"
   })
 }
 
 test "an arc whose ends are on one straight line out from its center is a full circle" {
   with_server(() => {
-    (moves, origin) = each(
-      (on_its_top("G1 X30 Y10 Z-1\nG2 Y10.005 J10"), " line 2"),
-      ("line 30 10 19\ncw 30 10.005 19 30 20", ""),
+    (job, origin) = each(
+      (with_program(bare_block, "G1 X30 Y10 Z-1\nG2 Y10.005 J10\nM30"), " line 2"),
+      ("{bare_block}\nline 30 10 19\ncw 30 10.005 19 30 20", ""),
     )
-    _ = watch("{bare_block}\n{moves}")
+    _ = watch(job)
     expect send("ann", "move last 2\n") == "move 2 clear removed 345.3666875{origin}\n"
   })
 }
