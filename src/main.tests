@@ -6,60 +6,28 @@ import shared_state
 import sim
 import tasks
 import uuid { Uuid }
-import server/scenarios { checkpoint, send_sigterm, wait, write_bytes, write_bytes_until }
+import server/scenarios { checkpoint, send_sigterm, wait, write_bytes }
 import ./grid { Grid }
 import ./job { Job }
 import ./replies as wording
 import ./samples { job_of, random_job_text, reports_on }
 import ./shape { Shape }
 import ./units
+import ./scenes/client { ask, is_gouge, last_reply, moves_and_sections, send, start, watch }
+import ./scenes/jobs {
+  bare_block, every_kind_of_crash, every_kind_of_warning, finished_face, plate, slot, too_deep,
+  two_clamps, with_program,
+}
 
 with scenarios
 
-fn with_server(scenario: fn()) {
+pub fn with_server(scenario: fn()) {
   scenarios.run(main, settings: ["--listen", "127.0.0.1:8090"], scenario)
 }
 
 // Here each move takes ten seconds, so a test can act in the middle of a run.
-fn with_slow_server(scenario: fn()) {
+pub fn with_slow_server(scenario: fn()) {
   scenarios.run(main, settings: ["--listen", "127.0.0.1:8090", "--pace", "10s"], scenario)
-}
-
-// Sends text on the named connection, which stays open, and returns what arrives within a second.
-fn send(connection: Str, text: Str) -> Text {
-  write_bytes(connection, text, 1s).bytes().utf8_lossy()
-}
-
-// Sends text, and returns the lines up to one that begins with `last`, apart from progress lines.
-fn ask(connection: Str, text: Str, last: Str) -> List<Text> {
-  reply = write_bytes_until(connection, text, 100s, so_far => {
-    so_far.bytes().utf8_lossy().lines().any(line => line.starts_with(last))
-  })
-
-  reply.bytes()
-    .utf8_lossy()
-    .lines()
-    .filter(line => not line.starts_with("progress "))
-    .map(line => "{line}")
-}
-
-// Two passes through a block, and a step down between them. They remove 16, 0 and 32 cubic
-// millimeters.
-const slot = """
-  block 8 4 5 1
-  tool 1 flat 2 10 8
-  use 1
-  start -2 2 4
-  line 10 2 4
-  line 10 2 2
-  line -2 2 2
-  """
-
-// Sends a job, and returns the id of its run.
-fn start(connection: Str, job: Str) -> Text {
-  reply = send(connection, "{job}\nrun\n")
-  ["run", id, "moves", _] = reply.words().list() else panic("the job didn't start: {reply}")
-  id
 }
 
 test "a run is found by its id, or as a connection's last" {
@@ -253,7 +221,7 @@ test "whenever a cancel lands, every reply agrees on what was checked" {
   })
 }
 
-const doomed = Uuid { high: 0, low: 1 }
+pub const doomed = Uuid { high: 0, low: 1 }
 
 // No client can send a job that panics, so this server begins with one. Its intended shape lacks
 // the block's last row, which only the move after `moves` looks up.
@@ -274,7 +242,7 @@ fn serve_a_doomed_run(moves: Str) -> u8 {
   0
 }
 
-fn with_doomed_run(moves: Str, scenario: fn()) {
+pub fn with_doomed_run(moves: Str, scenario: fn()) {
   sim.allow_panics(1)
   scenarios.run(
     () => serve_a_doomed_run(moves),
@@ -426,18 +394,6 @@ test "the README's example finds the bracket's mistakes" {
   })
 }
 
-// Runs a job, and returns its warnings and its status.
-fn watch(job: Str) -> (List<Text>, Text) {
-  _ = start("ann", job)
-  var lines = ask("ann", "watch last\n", "status")
-  status = lines.pop() else panic("the run didn't end")
-  (lines, status)
-}
-
-fn is_gouge(warning: Str, depth: Str) -> Bool {
-  warning.contains(" gouge ") and warning.ends_with(" depth {depth}")
-}
-
 // A 10 mm tool has plunged into the middle of a 12 mm bore.
 const bore = """
   block 40 40 20 0.25
@@ -522,16 +478,7 @@ test "a scratch in a flat face is a gouge once it's deeper than the tolerance, w
   })
 }
 
-// A 4 mm tool, and a block whose top is a finished face.
-const finished_face = "block 20 20 10 0.25\npart box 0 0 20 20 10\ntool 1 flat 4 20 10\nuse 1"
 const plunge = "start 10 10 15\nline 10 10 9.6"
-
-// Sends text on a new connection, and returns all that it gets before the server closes it.
-fn last_reply(text: Str) -> Text {
-  reply = write_bytes("ann", text, 1s)
-  expect reply.is_closed()
-  reply.bytes().utf8_lossy()
-}
 
 test "a second tolerance is a bad line, even if it gives the same depth" {
   with_server(() => {
@@ -597,23 +544,6 @@ test "a CR that hides nothing is a space" {
       == ["status finished verdict clear checked 2 of 2 warnings 0 removed 0 left 4000"]
   })
 }
-
-// Ten lines: a slot and two holes, with a tool for each.
-const plate = """
-  block 60 40 20 0.25
-  part box 0 0 60 40 20
-  part box 0 7 60 13 16
-  part disc 20 30 4 15
-  part disc 40 30 4 15
-  clamp 28 36 32 45 25
-  tool 1 flat 6 25 20
-  tool 2 flat 4 25 20
-  use 1
-  start 0 0 100
-  """
-
-// Adds a program whose zero is 20 high, which is on top of each block that it's used with.
-fn with_program(setup: Str, program: Str) -> Text { "{setup}\ngcode 0 0 20\n{program}\nend" }
 
 test "a program with a line that the server doesn't follow is never run" {
   with_server(() => {
@@ -726,18 +656,6 @@ test "ten thousand steps of a ten-thousandth make exactly an inch" {
   })
 }
 
-// Asks about the first `count` moves of the last job, and then for its status. After each move, it
-// asks for the sections along `lines`, such as "x 20".
-fn moves_and_sections(count: Int, lines: [Str]) -> List<Text> {
-  var questions = ""
-  for number in 1..=count {
-    questions.add("move last {number}\n")
-    for line in lines { questions.add("section last {number} {line}\n") }
-  }
-
-  ask("ann", "{questions}status last\n", "status")
-}
-
 test "a program of arcs gets the answers of its plain lines, each with its line" {
   with_server(() => {
     program = "g0x10y20\nG1 Z-1\nG2 X20 Y30 R10\nG3 X30 Y20 R-10\nG2 I-10 Z-2\nX10 R9.995\nM2"
@@ -839,15 +757,6 @@ test "the README's program hits its clamp" {
       ]
   })
 }
-
-// The tool begins beside the block, a millimeter below the top of the part.
-const too_deep = """
-  block 60 40 20 0.25
-  part box 0 0 60 40 18
-  tool 1 flat 6 25 20
-  use 1
-  start -5 10 17
-  """
 
 test "a dwell is a bad line if it would move too" {
   with_server(() => {
@@ -1025,8 +934,6 @@ test "a drawn job with a quiet line gets the answers that it would without, less
   })
 }
 
-const bare_block = "block 60 40 20 0.25\ntool 1 flat 6 25 20\nuse 1\nstart 0 0 50"
-
 test "an arc is a bad line if rounding would make a sliver of nearly a whole turn, or the reverse" {
   with_server(() => {
     lines = each(
@@ -1067,8 +974,6 @@ test "a cut is checked if the spindle was started again, or has never been menti
     expect status.starts_with("status finished verdict clear ") and status.contains(" removed 140 ")
   })
 }
-
-const two_clamps = "clamp 10 18 14 22 50\nclamp 40 18 44 22 50\nrapid -20 20 60\nrapid -20 20 22"
 
 test "a move gets a warning for each clamp that its cutter hits, and then for its holder" {
   with_server(() => {
@@ -1135,30 +1040,6 @@ test "a rapid leaves the metal that it only touches, so its touches don't add up
     expect status.contains(" removed 1200 ")
   })
 }
-
-// A rapid plunges into the part with a short tool, among three clamps.
-fn every_kind_of_crash(more_lines: Str) -> Text {
-  setup = """
-    part box 0 0 60 40 18
-    clamp 32 19 33 21 22
-    clamp 36 19 38 21 45
-    clamp 27 19 28 21 45
-    tool 2 flat 6 4 20
-    use 2
-    """
-  with_program("{bare_block}\n{setup}", "G0 X30 Y20\nZ-5\n{more_lines}\nM30")
-}
-
-const every_kind_of_warning: List<Text> = [
-  "warning 2 rapid x 29.375 y 17.125 depth 5 line 2",
-  "warning 2 holder x 28.625 y 10.125 depth 1 line 2",
-  "warning 2 gouge x 29.375 y 17.125 depth 3 line 2",
-  "warning 2 clamp 1 cutter line 2",
-  "warning 2 clamp 3 cutter line 2",
-  "warning 2 clamp 1 holder line 2",
-  "warning 2 clamp 2 holder line 2",
-  "warning 2 clamp 3 holder line 2",
-]
 
 test "a move's warnings are in order: rapid, holder, gouge, the cutter's clamps, the holder's" {
   with_server(() => {
