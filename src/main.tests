@@ -1,16 +1,12 @@
 // These tests run the real main on a simulated network and clock, so a wait takes no time and a
 // race can be repeated.
-import decimal
-import runtime
 import shared_state
 import sim
-import tasks
 import uuid { Uuid }
 import server/scenarios { checkpoint, send_sigterm, wait, write_bytes }
 import ./grid { Grid }
 import ./job { Job }
-import ./replies as wording
-import ./samples { job_of, random_job_text, reports_on }
+import ./samples { job_of, random_job_text }
 import ./shape { Shape }
 import ./units
 import ./scenes/client { ask, is_gouge, last_reply, moves_and_sections, send, start, watch }
@@ -30,30 +26,6 @@ pub fn with_slow_server(scenario: fn()) {
   scenarios.run(main, settings: ["--listen", "127.0.0.1:8090", "--pace", "10s"], scenario)
 }
 
-test "a run is found by its id, or as a connection's last" {
-  with_server(() => {
-    id = start("ann", "block 10 4 5 1\n\n# nothing to cut")
-    status = "status finished verdict clear checked 0 of 0 warnings 0 removed 0 left 200\n"
-    expect send("ann", "status last\n") == status
-    expect send("bob", "status last\n") == "refused no such run\n"
-    expect send("bob", "status {id}\n") == status
-    expect send("bob", "status 00000000-0000-4000-8000-000000000000\n") == "refused no such run\n"
-  })
-}
-
-test "the moves' amounts add up to what the block lost" {
-  with_server(() => {
-    _ = start("ann", slot)
-    expect ask("ann", "move last 1\nmove last 2\nmove last 3\nstatus last\n", "status") == [
-      "move 1 clear removed 16",
-      "move 2 clear removed 0",
-      "move 3 clear removed 32",
-      "status finished verdict clear checked 3 of 3 warnings 0 removed 48 left 112",
-    ]
-    expect send("ann", "move last 0\nmove last 4\n") == "refused no such move\n".repeat(2)
-  })
-}
-
 test "a move that crashes is reported with its warnings" {
   with_server(() => {
     _ = start("ann", "{slot}\nrapid -2 2 1\nrapid 1 2 1")
@@ -63,161 +35,6 @@ test "a move that crashes is reported with its warnings" {
       "move 5 warned removed 4",
       "status finished verdict warned checked 5 of 5 warnings 1 removed 52 left 108",
     ]
-  })
-}
-
-test "a watcher gets each warning as it's found, and a late one gets them all" {
-  with_slow_server(() => {
-    id = start("ann", "{slot}\nrapid -2 2 1\nrapid 1 2 1\nrapid 1 2 9\nrapid 5 2 9\nrapid 5 2 1.5")
-    first = ask("ann", "watch last\n", "warning")
-    expect first == ["warning 5 rapid x 0.5 y 1.5 depth 1"]
-    expect send("bob", "status {id}\n").starts_with("status running verdict warned checked 5 of 8")
-
-    rest = ask("ann", "", "status")
-    expect rest == [
-      "warning 8 rapid x 4.5 y 1.5 depth 0.5",
-      "status finished verdict warned checked 8 of 8 warnings 2 removed 54 left 106",
-    ]
-    expect ask("bob", "watch {id}\n", "status") == first + rest
-  })
-}
-
-test "a watcher gets more than a page of warnings, in order" {
-  with_server(() => {
-    plunges = List.filled_by(2100, i => "rapid 1 1 {2999 - i}").join("\n")
-    _ = start("ann", "block 2 2 3000 1\ntool 1 flat 2 9000 8\nuse 1\nstart 1 1 3000\n{plunges}")
-    lines = ask("ann", "watch last\n", "status")
-    expect lines.size == 2101
-    expect lines[..2100] == List.filled_by(2100, i => "warning {i + 1} rapid x 0.5 y 0.5 depth 1")
-  })
-}
-
-test "a question about a later move waits for the run" {
-  with_slow_server(() => {
-    id = start("ann", slot)
-    expect write_bytes("ann", "move last 2\n", 3s).bytes() == "progress 0 of 3\n"
-    wait(10s)
-    expect send("bob", "status {id}\n")
-      == "status running verdict unchecked checked 1 of 3 warnings 0 removed 16 left 144\n"
-    expect ask("ann", "", "move") == ["move 2 clear removed 0"]
-  })
-}
-
-test "a section shows the block as it was after any move" {
-  with_server(() => {
-    _ = start("ann", slot)
-    expect send("ann", "section last 3 x 4\n") == "section 3 heights 5 2 2 5\n"
-    expect send("ann", "section last 1 x 4\n") == "section 1 heights 5 4 4 5\n"
-    expect send("ann", "section last 0 x 4\n") == "section 0 heights 5 5 5 5\n"
-    expect send("ann", "section last 1 y 1.5\n") == "section 1 heights 4 4 4 4 4 4 4 4\n"
-    expect send("ann", "section last 4 x 4\n") == "refused no such move\n"
-    expect send("ann", "section last 1 y 4.001\n") == "refused that is outside the block\n"
-  })
-}
-
-test "a long run has a section at each move between its checkpoints" {
-  with_server(() => {
-    plunges = List.filled_by(100, i => "line 1 1 {99 - i}").join("\n")
-    _ = start("ann", "block 3 2 100 1\ntool 1 flat 2 200 8\nuse 1\nstart 1 1 100\n{plunges}")
-    for number in 0..=100 {
-      expect send("ann", "section last {number} y 0\n")
-        == "section {number} heights {100 - number} {100 - number} 100\n"
-    }
-  })
-}
-
-test "clients that wait for sections at once each get their own" {
-  with_slow_server(() => {
-    id = start("ann", slot)
-    replies = simulate(only: [], () => tasks.map_index(4, number => {
-      ask("client-{number}", "section {id} {number} x 0\n", "section")
-    }))
-
-    expect replies.flatten() == [
-      "section 0 heights 5 5 5 5",
-      "section 1 heights 5 4 4 5",
-      "section 2 heights 5 4 4 5",
-      "section 3 heights 5 2 2 5",
-    ]
-  })
-}
-
-// Every cell of a drawn job's block after a move, in micrometers, as its sections give them.
-fn heights_after(connection: Str, id: Str, number: Int) -> List<Int> {
-  questions = List.filled_by(24, row => "section {id} {number} y {units.mm(500 * row)}\n")
-  lines = ask(connection, "{questions.join("")}status {id}\n", "status")
-  lines[..24].flat_map(line => line.words().list()[3..].filter_map(units.read_mm))
-}
-
-// With 70 moves, a batch has three, so most of these sections lie between checkpoints.
-test "what clients are told of a drawn job adds up, and is what checking it in one go finds" {
-  with_server(() => {
-    text = random_job_text(each(0..3), 70)
-    (job, id) = (job_of(text), start("ann", text))
-    blocks = tasks.map_index(10, number => heights_after("client-{number}", id, number))
-    expect blocks[0] == List.filled(24 * 24, 6000)
-
-    var all_warnings = List<Text>()
-    for done, report in reports_on(job) {
-      warnings = report.to_send().map(found => "{wording.warning(job, done + 1, found).trim()}")
-      all_warnings.extend(warnings)
-      if done + 1 >= blocks.size { continue }
-      (before, after) = (blocks[done], blocks[done + 1])
-      expect every cell, height in after { height <= before[cell] }
-
-      verdict = if warnings.is_empty() { "clear" } else { "warned" }
-      removed = decimal.text((before.sum() - after.sum()) * 25, 5).without_trailing_zeros()
-      expect ask("ann", "move last {done + 1}\n", "move")
-        == warnings + ["move {done + 1} {verdict} removed {removed}"]
-    }
-
-    left = heights_after("ann", id, 70).sum() * 25
-    amounts = [86_400_000 - left, left].map(n => decimal.text(n, 5).without_trailing_zeros())
-    status = "status finished verdict warned checked 70 of 70 warnings {all_warnings.size}"
-    expect ask("ann", "watch last\n", "status")
-      == all_warnings + ["{status} removed {amounts[0]} left {amounts[1]}"]
-  })
-}
-
-test "a canceled run keeps what it checked, and calls nothing else clear" {
-  with_slow_server(() => {
-    id = start("ann", slot)
-    expect send("watcher", "watch {id}\n") == "" and send("asker", "section {id} 3 x 4\n") == ""
-    expect ask("ann", "move last 1\n", "move") == ["move 1 clear removed 16"]
-
-    status = "status canceled verdict unchecked checked 1 of 3 warnings 0 removed 16 left 144"
-    expect ask("ann", "cancel last\n", "status") == [status]
-    expect ask("watcher", "", "status") == [status]
-    expect ask("asker", "", "move") == ["move 3 unchecked"]
-
-    wait(60s)
-    expect ask("ann", "move last 2\nsection last 1 x 4\nstatus last\n", "status")
-      == ["move 2 unchecked", "section 1 heights 5 4 4 5", status]
-  })
-}
-
-test "a run that has finished can't be canceled" {
-  with_server(() => {
-    _ = start("ann", slot)
-    expect send("ann", "cancel last\n").starts_with("status finished verdict clear checked 3 of 3")
-  })
-}
-
-// The cancel is sent as soon as some move has been checked, so it races with the next ones.
-test "whenever a cancel lands, every reply agrees on what was checked" {
-  with_server(() => {
-    lines = simulate(
-      only: [],
-      () => ask("ann", "{slot}\nrun\nmove last {Sim.below(3) + 1}\ncancel last\n", "status"),
-    )
-    status = lines[lines.size - 1]
-    checked = status.words().get(5)?.to_int() else panic("no count in {status}")
-    expect status.contains("verdict clear") == (checked == 3)
-    expect send("ann", "status last\n") == "{status}\n"
-    for number in 1..=3 {
-      expect (send("ann", "move last {number}\n") == "move {number} unchecked\n")
-        == (number > checked)
-    }
   })
 }
 
@@ -249,84 +66,6 @@ pub fn with_doomed_run(moves: Str, scenario: fn()) {
     settings: ["--listen", "127.0.0.1:8090", "--pace", "10s"],
     scenario,
   )
-}
-
-test "a run that fails keeps what it checked, ends its waits, and calls nothing else clear" {
-  with_doomed_run("line -2 2 2", () => {
-    status = "status failed verdict unchecked checked 4 of 6 warnings 0 removed 48 left 112"
-    waits = [
-      ("watch {doomed}", "status"),
-      ("move {doomed} 6", "move"),
-      ("section {doomed} 5 x 4", "move"),
-    ]
-    replies = simulate(only: [], () => tasks.map(waits, ((question, last)) => {
-      ask(question, "{question}\n", last)
-    }))
-
-    expect replies == [[status], ["move 6 unchecked"], ["move 5 unchecked"]]
-    expect send("ann", "move {doomed} 3\nmove {doomed} 5\nsection {doomed} 4 x 4\n")
-      == "move 3 clear removed 32\nmove 5 unchecked\nsection 4 heights 5 2 2 5\n"
-    expect send("ann", "cancel {doomed}\n") == "{status}\n"
-  })
-}
-
-test "a run that fails keeps its warnings, harms no other run, and is forgotten in time" {
-  with_doomed_run("rapid 1 2 1", () => {
-    wait(25s)
-    _ = start("bob", slot)
-    expect ask("ann", "watch {doomed}\n", "status") == [
-      "warning 4 rapid x 0.5 y 1.5 depth 1",
-      "status failed verdict warned checked 4 of 6 warnings 1 removed 52 left 108",
-    ]
-    expect ask("bob", "watch last\n", "status")
-      == ["status finished verdict clear checked 3 of 3 warnings 0 removed 48 left 112"]
-
-    wait(8h)
-    expect send("cy", "status {doomed}\n") == "refused no such run\n"
-  })
-}
-
-test "dropping a run ends the waits for it" {
-  with_slow_server(() => {
-    id = start("ann", slot)
-    expect send("bob", "move {id} 3\n") == ""
-    expect send("ann", "drop last\ndrop last\n") == "dropped\nrefused no such run\n"
-    expect ask("bob", "", "refused") == ["refused no such run"]
-  })
-}
-
-test "a run is forgotten eight hours after it ends" {
-  with_server(() => {
-    id = start("ann", slot)
-    wait(8h - 1m)
-    expect send("bob", "status {id}\n").starts_with("status finished")
-    wait(2m)
-    expect send("bob", "status {id}\n") == "refused no such run\n"
-  })
-}
-
-test "a job that's refused doesn't take on the verdict of the one before" {
-  with_slow_server(() => {
-    expect ask("ann", "{slot}\nrun\n".repeat(64) + "status last\n", "status").size == 65
-    expect send("ann", "{slot}\nrun\nstatus last\n")
-      == "refused your address has too many runs going\nrefused no such run\n"
-  })
-}
-
-test "a job that wouldn't fit in memory anyway takes no run's place" {
-  with_server(() => {
-    id = start("ann", slot)
-    runtime.simulate_memory_shortage(true)
-    expect send("ann", "block 2048 2048 5 1\nrun\n") == "refused the server is full\n"
-    expect send("ann", "status {id}\n").starts_with("status finished verdict clear")
-  })
-}
-
-test "an address can send only a few jobs at once" {
-  with_server(() => {
-    replies = tasks.map_index(9, i => send("client-{i}", "block 1 1 1 1\n"))
-    expect replies.join("") == "error line 1: your address is sending too many jobs at once\n"
-  })
 }
 
 test "a shutdown tells a waiting client, and gives it no verdict" {

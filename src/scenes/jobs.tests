@@ -45,7 +45,8 @@ pub const plate = """
   """
 
 // For the bare block. After these two moves, the tool is in line with both clamps.
-pub const two_clamps = "clamp 10 18 14 22 50\nclamp 40 18 44 22 50\nrapid -20 20 60\nrapid -20 20 22"
+pub const two_clamps =
+  "clamp 10 18 14 22 50\nclamp 40 18 44 22 50\nrapid -20 20 60\nrapid -20 20 22"
 
 // A rapid plunges into the part with a short tool, among three clamps.
 pub fn every_kind_of_crash(more_lines: Str) -> Text {
