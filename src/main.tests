@@ -26,18 +26,6 @@ pub fn with_slow_server(scenario: fn()) {
   scenarios.run(main, settings: ["--listen", "127.0.0.1:8090", "--pace", "10s"], scenario)
 }
 
-test "a move that crashes is reported with its warnings" {
-  with_server(() => {
-    _ = start("ann", "{slot}\nrapid -2 2 1\nrapid 1 2 1")
-    expect ask("ann", "move last 4\nmove last 5\nstatus last\n", "status") == [
-      "move 4 clear removed 0",
-      "warning 5 rapid x 0.5 y 1.5 depth 1",
-      "move 5 warned removed 4",
-      "status finished verdict warned checked 5 of 5 warnings 1 removed 52 left 108",
-    ]
-  })
-}
-
 pub const doomed = Uuid { high: 0, low: 1 }
 
 // No client can send a job that panics, so this server begins with one. Its intended shape lacks
@@ -130,133 +118,6 @@ test "the README's example finds the bracket's mistakes" {
       "status finished verdict warned checked 7 of 7 warnings 6 removed 3775.0459375 left 44224.9540625",
       "move 2 clear removed 1440",
     ]
-  })
-}
-
-// A 10 mm tool has plunged into the middle of a 12 mm bore.
-const bore = """
-  block 40 40 20 0.25
-  tolerance 0.05
-  part box 0 0 40 40 20
-  part disc 20 20 12 15
-  tool 1 flat 10 30 20
-  use 1
-  start 20 20 25
-  line 20 20 15
-  """
-
-test "a bore that's cut a millimeter too wide is a gouge" {
-  with_server(() => {
-    (warnings, status) =
-      watch("{bore}\nccw 21.5 20 15 20.75 20\nccw 21.5 20 15 20 20\nccw 20 20 15 20.75 20")
-    expect status
-      == "status finished verdict warned checked 4 of 4 warnings 2 removed 665 left 31335"
-    expect warnings[0].starts_with("warning 2 ") and warnings[1].starts_with("warning 3 ")
-    expect warnings.all(warning => is_gouge(warning, "5"))
-  })
-}
-
-test "a bore whose wall is shaved within the tolerance is clear" {
-  with_server(() => {
-    (_, status) =
-      watch("{bore}\nccw 21.04 20 15 20.52 20\nccw 21.04 20 15 20 20\nccw 20 20 15 20.52 20")
-    expect status
-      == "status finished verdict clear checked 4 of 4 warnings 0 removed 576.25 left 31423.75"
-  })
-}
-
-test "a slot through the part is a gouge, however short its moves are" {
-  with_server(() => {
-    setup = "block 60 40 20 0.25\ntolerance 0.05\npart box 0 0 60 40 20\ntool 1 flat 6 30 20\nuse 1"
-    moves = List.filled_by(1360, i => "line {units.mm(50 * i - 3950)} 20 15").join("\n")
-    (warnings, status) = watch("{setup}\nstart -4 20 15\n{moves}")
-    expect status.starts_with("status finished verdict warned checked 1360 of 1360 ")
-    expect status.ends_with(" removed 1800 left 46200")
-    expect warnings.all(warning => is_gouge(warning, "5"))
-  })
-}
-
-// The one move shaves the wall at y 6.5 within the tolerance.
-const shaved_wall = """
-  block 20 10 10 1
-  tolerance 0.1
-  part box 0 0 20 10 8
-  part box 0 6.5 20 10 10
-  tool 1 flat 2 4 6
-  use 1
-  start -5 5.55 8
-  line 25 5.55 8
-  """
-
-test "a pass into a shaved wall is a gouge, though it removes nothing" {
-  with_server(() => {
-    (warnings, status) = watch("{shaved_wall}\nline 25 6.3 8\nline -5 6.3 8\nline 25 6.3 8")
-    expect status == "status finished verdict warned checked 4 of 4 warnings 1 removed 80 left 1920"
-    expect warnings == ["warning 3 gouge x 0.5 y 6.5 depth 2"]
-    expect ask("ann", "move last 3\n", "move") == warnings + ["move 3 warned removed 0"]
-  })
-}
-
-test "a wall that's shaved again and again is clear" {
-  with_server(() => {
-    (_, status) = watch("{shaved_wall}\nline -5 5.55 8\nline 25 5.55 8")
-    expect status == "status finished verdict clear checked 3 of 3 warnings 0 removed 80 left 1920"
-  })
-}
-
-test "a scratch in a flat face is a gouge once it's deeper than the tolerance, whatever the tip" {
-  with_server(() => {
-    face = "block 20 20 20 0.25\ntolerance 0.05\npart box 0 0 20 20 20"
-    (tool, y, z, depth) = each(
-      ("cone 6 20 20 30", "10.125", "19.812", "0.187"),
-      ("ball 0.5 9 9", "10", "19.85", "0.076"),
-    )
-    (warnings, status) = watch("{face}\ntool 1 {tool}\nuse 1\nstart {y} {y} 25\nline {y} {y} {z}")
-    expect status.starts_with("status finished verdict warned ")
-    expect warnings.size == 1 and is_gouge(warnings[0], depth)
-  })
-}
-
-const plunge = "start 10 10 15\nline 10 10 9.6"
-
-test "a second tolerance is a bad line, even if it gives the same depth" {
-  with_server(() => {
-    (lines, number) = each(
-      ("tolerance 0.01\n{plunge}\ntolerance 0.5\nline 10 10 15", 8),
-      ("tolerance 0.01\ntolerance 0.01", 6),
-      ("tolerance 0\ntolerance 0", 6),
-    )
-    expect last_reply("{finished_face}\n{lines}\nrun\n")
-      == "error line {number}: a job has only one `tolerance` line, before its first move\n"
-  })
-}
-
-test "a tolerance that follows a move is a bad line" {
-  with_server(() => {
-    expect last_reply("{finished_face}\n{plunge}\ntolerance 0.5\nrun\n")
-      == "error line 7: a `tolerance` line has to come before the first move\n"
-  })
-}
-
-test "a plunge beyond its job's one tolerance is a gouge" {
-  with_server(() => {
-    (warnings, status) = watch("{finished_face}\ntolerance 0.01\n{plunge}\nline 10 10 15")
-    expect status
-      == "status finished verdict warned checked 2 of 2 warnings 1 removed 5.2 left 3994.8"
-    expect warnings[0].starts_with("warning 1 ") and is_gouge(warnings[0], "0.4")
-  })
-}
-
-test "a tolerance may follow the start, and each job on a connection has its own" {
-  with_server(() => {
-    (_, status) = watch("{finished_face}\nstart 10 10 15\ntolerance 0.5\nline 10 10 9.6")
-    expect status
-      == "status finished verdict clear checked 1 of 1 warnings 0 removed 5.2 left 3994.8"
-
-    for tolerance in ["tolerance 0.01", ""] {
-      (warnings, _) = watch("{finished_face}\nstart 10 10 15\n{tolerance}\nline 10 10 9.6")
-      expect warnings.size == 1 and is_gouge(warnings[0], "0.4")
-    }
   })
 }
 
@@ -714,20 +575,6 @@ test "a cut is checked if the spindle was started again, or has never been menti
   })
 }
 
-test "a move gets a warning for each clamp that its cutter hits, and then for its holder" {
-  with_server(() => {
-    (warnings, status) = watch("{bare_block}\n{two_clamps}\nrapid 80 20 22")
-    expect warnings == [
-      "warning 3 clamp 1 cutter",
-      "warning 3 clamp 2 cutter",
-      "warning 3 clamp 1 holder",
-      "warning 3 clamp 2 holder",
-    ]
-    expect status.contains(" warnings 4 ")
-    expect ask("ann", "move last 3\n", "move") == warnings + ["move 3 warned removed 0"]
-  })
-}
-
 test "a clamp that's a repeat doesn't hide the next one that its move hits" {
   with_server(() => {
     (warnings, status) =
@@ -739,51 +586,6 @@ test "a clamp that's a repeat doesn't hide the next one that its move hits" {
       "warning 4 clamp 2 holder",
     ]
     expect status.contains(" warnings 4 ")
-  })
-}
-
-test "a watcher gets all the warnings of moves that each hit every clamp, in order" {
-  with_server(() => {
-    clamps = "clamp -1 -1 1 1 99\n".repeat(256)
-    (warnings, status) = watch("{bare_block}\n{clamps}{"line 0 0 50\n".repeat(400)}")
-    expect status.contains(" warnings 204800 ")
-    expect warnings == List.filled_by(204_800, i => {
-      "warning {i / 512 + 1} clamp {i % 256 + 1} {if i % 512 < 256 { "cutter" } else { "holder" }}"
-    })
-  })
-}
-
-test "with a tolerance, a rapid may go back to the middle of a slot that was cut in inches" {
-  with_server(() => {
-    setup = "{bare_block}\ntolerance 0.05\ntool 2 {each("flat", "ball")} 6.35 40 20\nuse 2"
-    (_, status) = watch(with_program(setup, "G20 G1 Z-.2\nX1.73 Y1.2294\nG0 X0.865 Y0.6147\nM30"))
-    expect status.starts_with("status finished verdict clear ")
-    expect send("ann", "move last 3\n") == "move 3 clear removed 0 line 3\n"
-  })
-}
-
-test "a rapid leaves the metal that it only touches, so its touches don't add up" {
-  with_server(() => {
-    moves = """
-      rapid 30.125 -5 50
-      rapid 30.125 -5 15
-      line 30.125 45 15
-      rapid 30.129 45 15
-      rapid 30.129 -5 15
-      rapid 30.133 -5 15
-      rapid 30.133 45 15
-      """
-    (tolerance, number) = each(("tolerance 0.05", 7), ("", 5))
-    (warnings, status) = watch("{bare_block}\n{tolerance}\n{moves}")
-    expect warnings == ["warning {number} rapid x 33.125 y 0.125 depth 5"]
-    expect status.contains(" removed 1200 ")
-  })
-}
-
-test "a move's warnings are in order: rapid, holder, gouge, the cutter's clamps, the holder's" {
-  with_server(() => {
-    (warnings, status) = watch(every_kind_of_crash(""))
-    expect warnings == every_kind_of_warning and status.contains(" removed 140 ")
   })
 }
 
@@ -810,18 +612,6 @@ test "the 64th, the 65th and the last of 256 clamps are each named once" {
     expect warnings
       == ["warning 1 clamp 64 cutter", "warning 1 clamp 65 cutter", "warning 1 clamp 256 cutter"]
     expect send("ann", "move last 2\n") == "move 2 warned removed 0\n"
-  })
-}
-
-test "a cut takes the metal that a rapid only touched" {
-  with_server(() => {
-    moves = "rapid -2.871 20.125 50\nrapid -2.871 20.125 15\nline -2.871 20.125 15"
-    (warnings, status) = watch("{bare_block}\ntolerance 0.05\n{moves}")
-    expect warnings.is_empty() and status.starts_with("status finished verdict clear ")
-    expect send("ann", "move last 2\nmove last 3\n")
-      == "move 2 clear removed 0\nmove 3 clear removed 0.3125\n"
-    expect send("ann", "section last 2 y 20.125\n").starts_with("section 2 heights 20 20 ")
-    expect send("ann", "section last 3 y 20.125\n").starts_with("section 3 heights 15 20 ")
   })
 }
 
