@@ -1,15 +1,16 @@
-// These tests run the real main on a simulated network and clock, so a wait takes no time and a
-// race can be repeated.
+// A scene runs the real main on a simulated network and clock, so a wait takes no time and a race
+// can be repeated. This file starts the server for a scene, and tests how it stops. The other
+// scenes are in scenes/, with a file for each subject.
 import shared_state
 import sim
 import uuid { Uuid }
-import server/scenarios { checkpoint, send_sigterm, write_bytes }
+import server/scenarios { checkpoint, send_sigterm }
 import ./grid { Grid }
 import ./job { Job }
 import ./samples { job_of }
 import ./shape { Shape }
-import ./scenes/client { ask, last_reply, send, start }
-import ./scenes/jobs { finished_face, slot }
+import ./scenes/client { ask, send, start }
+import ./scenes/jobs { slot }
 
 with scenarios
 
@@ -61,33 +62,6 @@ test "a shutdown tells a waiting client, and gives it no verdict" {
   })
 }
 
-test "a job with a bad line is never run" {
-  with_server(() => {
-    reply = write_bytes("ann", "block 10 4 5 1\nG1 X5\nrun\n", 1s)
-    expect reply.bytes() == "error line 2: not a line of a job, or the wrong number of words\n"
-    expect reply.is_closed()
-
-    expect send("bob", "block 10 4 5 1\n{"x".repeat(20_000)}\nrun\n")
-      == "error line 2: a line can have at most 16384 bytes\n"
-  })
-}
-
-test "a bad line anywhere ends its connection, so neither its job nor the next is run" {
-  with_server(() => {
-    lines = "{slot}\nrun".lines()
-    bad: List<u8> =
-      each(copy "line 1 2".bytes, copy "run now".bytes, copy "block 1 1 1".bytes, [0xff])
-    for at in 0..lines.size {
-      before = lines[..at].map(line => "{line}\n").join("")
-      after = "\n{lines[at..].join("\n")}\n{slot}\nrun\nstatus last\n"
-      reply = write_bytes("client-{at}", concat([before.bytes, bad, after.bytes]), 1s)
-      text = reply.bytes().utf8_lossy()
-      expect text.starts_with("error line {at + 1}: ") and text.lines().size == 1
-      expect reply.is_closed()
-    }
-  })
-}
-
 test "a shutdown doesn't wait for an idle client" {
   with_server(() => {
     _ = start("ann", "block 10 4 5 1")
@@ -96,61 +70,5 @@ test "a shutdown doesn't wait for an idle client" {
     expect since.exit_codes() == [0]
     elapsed_ms = checkpoint().at - since.at
     expect elapsed_ms < 1000
-  })
-}
-
-const bracket: [u8] = embed "../bracket.job"
-
-test "the README's example finds the bracket's mistakes" {
-  with_server(() => {
-    lines = ask("ann", bracket.utf8_lossy(), "section")
-    expect lines[1..9] == [
-      "warning 3 rapid x 59.875 y 13.375 depth 3.389",
-      "warning 3 gouge x 59.875 y 13.375 depth 3.389",
-      "warning 3 clamp 1 holder",
-      "warning 5 holder x 33.625 y 17.125 depth 2",
-      "warning 6 holder x 33.625 y 17.125 depth 2",
-      "warning 7 clamp 1 cutter",
-      "status finished verdict warned checked 7 of 7 warnings 6 removed 3775.0459375 left 44224.9540625",
-      "move 2 clear removed 1440",
-    ]
-  })
-}
-
-test "a move that follows a CR in a comment is a bad line" {
-  with_server(() => {
-    moves = "start 10 10 15\nline 10 10 12 # approach\rrapid 10 10 2\nline 10 10 15"
-    expect last_reply("{finished_face}\n{moves}\nrun\n")
-      == "error line 6: a comment has text after a CR, so end each line with LF or CR LF\n"
-  })
-}
-
-test "a command that follows a CR in a comment is a bad line" {
-  with_server(() => {
-    expect last_reply("{each("", "status last ", "block 1 1 1 1 ")}# next\rcancel last\n")
-      == "error line 1: a comment has text after a CR, so end each line with LF or CR LF\n"
-  })
-}
-
-test "a CR that hides nothing is a space" {
-  with_server(() => {
-    ending = each("\r\r\n", "\n\r", "\r \t\r \n")
-    job = "{finished_face}\nstart 10 10 15\nline 10 10 12 # approach\nline\r10 10 15\nrun\n"
-    expect ask("ann", "{job}watch last\n".replace("\n", ending), "status")[1..]
-      == ["status finished verdict clear checked 2 of 2 warnings 0 removed 0 left 4000"]
-  })
-}
-
-const holes: [u8] = embed "../holes.job"
-
-test "the README's program hits its clamp" {
-  with_server(() => {
-    lines = ask("ann", holes.utf8_lossy(), "move")
-    expect lines[0].ends_with(" moves 12")
-      and lines[1..] == [
-        "warning 7 clamp 1 cutter line 7",
-        "status finished verdict warned checked 12 of 12 warnings 1 removed 130 left 47870",
-        "move 5 clear removed 65 line 6",
-      ]
   })
 }

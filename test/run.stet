@@ -1,5 +1,5 @@
 // Tries the built server over real sockets, at its largest sizes. Tests of behavior and races are
-// in src/main.tests.
+// in src/scenes.
 import decimal
 import exec
 import net
