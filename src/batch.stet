@@ -63,12 +63,7 @@ pub fn Progress.next_batch(self, limit: Size) -> (Progress, Frozen<Batch>) {
 }
 
 // Checks the block's next move, and more of them up to index `limit` while the work allows.
-pub fn check_moves(
-  edit block: Block,
-  edit gouges: Gouges,
-  edit recent: Recent,
-  limit: Size,
-) -> Batch {
+fn check_moves(edit block: Block, edit gouges: Gouges, edit recent: Recent, limit: Size) -> Batch {
   require block.moves_done < limit <= block.job.moves.size, recent.window == block.job.quiet
   proved require gouges.precede(block.job.value, block.moves_done, 0)
 
@@ -117,7 +112,7 @@ fn work_of(move: Move, grid: Grid, ceilings: Ceilings) -> Int {
 
 // Makes the block's next move, and returns the volume that it removed and its crashes. `gouges` has
 // those of the moves before it.
-pub fn check_next(edit block: Block, edit gouges: Gouges, ceilings: Ceilings) -> (Int, Findings) {
+fn check_next(edit block: Block, edit gouges: Gouges, ceilings: Ceilings) -> (Int, Findings) {
   require block.moves_done < block.job.moves.size, block.surface.area == block.job.grid.area()
   proved require gouges.precede(block.job.value, block.moves_done, 0), ceilings.cover(block.surface)
 

@@ -1,12 +1,11 @@
 import random
-import ./batch
+import ./batch { Progress }
 import ./block { Block }
 import ./findings { Spot, deeper }
-import ./gouges { Gouges }
 import ./inspection { holder_depth }
 import ./job { Job }
 import ./move { Point, crash_skin }
-import ./samples { job_of, xyz }
+import ./samples { job_of, spot_in, xyz }
 import ./units { mm }
 
 // A block of up to 70 by 70 cells of any size. A wide tool clears some of it, and then a short one
@@ -54,29 +53,40 @@ fn deepest_of_all_cells(holder: Sweep, cutter: Sweep, metal: Surface) -> Spot? {
   worst
 }
 
+// Makes a block's next move, and returns its holder's crash.
+fn cut_and_look_at_every_cell(edit model: Block) -> Spot? {
+  job = model.job
+  move = job.moves[model.moves_done]
+  var worst: Spot? = none
+  _ = model.cut_next((index, metal) => {
+    holder = Sweep(job.grid, move.stroke(index), move.tool.holder(crash_skin))
+    cutter = move.removing_sweep(job.grid, job.tolerance, index)
+    worst = deeper(worst, deepest_of_all_cells(holder, cutter, metal))
+  })
+
+  worst
+}
+
+// The ceilings are measured as each batch begins.
 test "a holder's crash is the one that looking at every cell finds, however old the ceilings are" {
-  is_fresh = each(true, false)
+  batch_ends: List<Size> = if each(true, false) { List.filled_by(12, i => i + 1) } else { [2, 12] }
   var crashes = 0, low_misses = 0
   for job in List.filled_by(300, job_with_a_low_holder) {
-    var block = Block.uncut(Frozen.of(job), job.grid.area()), gouges = Gouges(job.grid)
-    var ceilings = Ceilings(block.surface)
-    for number, move in job.moves {
-      if is_fresh or number == 2 { ceilings = Ceilings(block.surface) }
-      var model = copy block, wanted: Spot? = none
-      _ = model.cut_next((index, metal) => {
-        holder = Sweep(job.grid, move.stroke(index), move.tool.holder(crash_skin))
-        wanted = deeper(
-          wanted,
-          deepest_of_all_cells(holder, move.removing_sweep(job.grid, job.tolerance, index), metal),
-        )
-      })
-
-      expect batch.check_next(edit block, edit gouges, ceilings).1.holder == wanted
-      if wanted is not none {
-        crashes += 1
-      } else if number >= 3 and move.to.z < 7000 {
-        low_misses += 1
+    var progress = Progress(Frozen.of(job)), model = copy progress.block.value
+    for end in batch_ends {
+      (after, checked) = progress.next_batch(end)
+      expect checked.end() == end
+      for i, report in checked.reports {
+        (number, wanted) = (checked.first + i, cut_and_look_at_every_cell(edit model))
+        expect spot_in(report, :holder) == wanted
+        if wanted is not none {
+          crashes += 1
+        } else if number >= 3 and job.moves[number].to.z < 7000 {
+          low_misses += 1
+        }
       }
+
+      progress = after
     }
   }
 

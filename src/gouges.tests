@@ -1,8 +1,7 @@
 // Draws jobs whose cuts lie close to the tolerance, and says which of their moves are gouges.
 import random
-import ./report { Report }
 import ./move { Point }
-import ./samples { any_tool, job_of, nearest, reports_on, xyz }
+import ./samples { any_tool, job_of, nearest, reports_on, spot_in, xyz }
 import ./stepped { distance_to_cell, rise, steps_of }
 import ./sweep { Position, Stroke }
 import ./tool { Tool }
@@ -17,14 +16,6 @@ const ledge = """
   tool 1 ball 2 9 5
   tool 2 cone 2 9 5 90
   """
-
-fn gouge_in(report: Report) -> Spot? {
-  for warning in report.to_send() {
-    if warning is :gouge(spot) { return spot }
-  }
-
-  none
-}
 
 // Here a tool is near the wall, and near the ledge, the wall's top or some height between them.
 fn near_the_wall(edit rng: random.Rng, tolerance: Int) -> Point {
@@ -209,7 +200,7 @@ fn stepped_gouge(job: Job, tool: Tool, steps: [Position], column: Int, row: Int)
 fn compare_with_stepped_tool(job: Job) {
   var earlier = List.filled(job.grid.cell_count(), Depth {})
   for index, report in reports_on(job) {
-    (move, found) = (job.moves[index], gouge_in(report))
+    (move, found) = (job.moves[index], spot_in(report, :gouge))
     steps = steps_of(move, step)
     for cell, edit before in earlier {
       (column, row) = (cell % job.grid.columns, cell / job.grid.columns)
@@ -241,7 +232,9 @@ test "that holds for any tool at a round wall, and on slopes and corners" {
   expect 10 < jobs.count(has_gouge) < 100
 }
 
-fn has_gouge(job: Job) -> Bool { reports_on(job).any(report => gouge_in(report) is not none) }
+fn has_gouge(job: Job) -> Bool {
+  reports_on(job).any(report => spot_in(report, :gouge) is not none)
+}
 
 // This doesn't ask how a gouge is defined, but only how far the tool is from its proper path.
 test "passes that are off by less than the tolerance, downward or sideways, are no gouge" {
@@ -307,7 +300,7 @@ test "going back along a ramp is no gouge, however each way is split into moves"
 
   for i in reverse 0..back { text.add("\nline {xyz(points[i * 60 / back])}") }
 
-  expect reports_on(job_of(text))[there..].filter_map(gouge_in) == []
+  expect reports_on(job_of(text))[there..].filter_map(report => spot_in(report, :gouge)) == []
 }
 
 // This ball's core grazes the cell at 2733, and is rising again before the ball is at its lowest.

@@ -1,12 +1,12 @@
 import decimal
 import random
-import ./batch
-import ./block { Block }
 import ./clamp { Clamp }
 import ./findings { Warning }
 import ./move { Move, Point }
 import ./replies
-import ./samples { job_of, nearest, one_cell_job, random_job, reports_on, xyz }
+import ./samples {
+  CheckedMove, checked_moves, job_of, nearest, one_cell_job, random_job, reports_on, spot_in, xyz,
+}
 import ./stepped { distance_to_cell, holder_rise, rise, steps_of }
 import ./sweep { Position }
 import ./tool { Tool }
@@ -253,12 +253,9 @@ test "one ramp that cuts a cell beyond each tolerance in turn is a gouge" {
 
 test "a move is called a gouge just when it takes metal that the part needs" {
   job = random_job(each(0..30))
-  var block = Block.uncut(Frozen.of(job), job.grid.area()), gouges = Gouges(job.grid)
-  for _ in job.moves {
-    before = block.surface
-    found = batch.check_next(edit block, edit gouges, Ceilings(before)).1
+  for CheckedMove { report, before, after, .. } in checked_moves(job) {
     var has_gouged = false
-    for row, heights in block.surface.rows {
+    for row, heights in after.rows {
       for column, height in heights {
         if height < before.at(column, row) and height < job.intended.at(column, row) {
           has_gouged = true
@@ -266,7 +263,7 @@ test "a move is called a gouge just when it takes metal that the part needs" {
       }
     }
 
-    expect (found.gouge is not none) == has_gouged
+    expect (spot_in(report, :gouge) is not none) == has_gouged
   }
 }
 
@@ -298,19 +295,18 @@ fn visit(
 
 // Returns the moves whose holders hit the block.
 fn compare_with_stepped_tool(job: Job) -> List<Move> {
-  var block = Block.uncut(Frozen.of(job), job.grid.area()), gouges = Gouges(job.grid)
   var crashed = List<Move>()
-  for move in job.moves {
-    (before, steps) = (block.surface, steps_of(move, step))
-    Findings { holder, rapid, .. } = batch.check_next(edit block, edit gouges, Ceilings(before)).1
+  for CheckedMove { move, report, before, after } in checked_moves(job) {
+    (holder, rapid) = (spot_in(report, :holder), spot_in(report, :rapid))
+    steps = steps_of(move, step)
     var deepest_cut = 0
     for row, heights in before.rows {
       for column, height in heights {
         least = visit(move.tool, steps, column, row, height, -margin)
         most = visit(move.tool, steps, column, row, height, margin)
-        after = block.surface.at(column, row)
-        expect least.height_after - margin <= F64(after) <= most.height_after + margin
-        deepest_cut = max(deepest_cut, height - after)
+        left = after.at(column, row)
+        expect least.height_after - margin <= F64(left) <= most.height_after + margin
+        deepest_cut = max(deepest_cut, height - left)
 
         expect least.holder_depth - margin <= F64(holder?.depth else 0)
         if holder is some(spot) and spot.column == column and spot.row == row {

@@ -1,14 +1,13 @@
-// Jobs for the other tests.
+// Jobs for the other tests, and ways to check them.
 import random
-import ./batch
-import ./block { Block }
-import ./ceilings { Ceilings }
+import ./batch { Progress }
+import ./crashes { BlockCrash }
 import ./draft { Draft }
-import ./gouges { Gouges }
+import ./findings { Spot }
 import ./job { Job }
-import ./move { Point }
-import ./repeats { Recent }
+import ./move { Move, Point }
 import ./report { Report }
+import ./surface { Surface }
 import ./units { mm }
 import ./words
 
@@ -27,15 +26,43 @@ pub fn job_of(text: Str) -> Job {
   draft.finish()
 }
 
-// Checks all of a job's moves.
+// Checks all of a job's moves, in as few batches as it can.
 pub fn reports_on(job: Job) -> List<Report> {
-  var block = Block.uncut(Frozen.of(job), job.grid.area()), gouges = Gouges(job.grid)
-  var recent = Recent(job.quiet)
-  ceilings = Ceilings(block.surface)
-  job.moves.map(_ => {
-    (removed, found) = batch.check_next(edit block, edit gouges, ceilings)
-    recent.report_on(removed, found)
-  })
+  var progress = Progress(Frozen.of(job)), reports = List<Report>()
+  while reports.size < job.moves.size {
+    (after, checked) = progress.next_batch(job.moves.size)
+    reports.extend(checked.reports)
+    progress = after
+  }
+
+  reports
+}
+
+pub data CheckedMove { move: Move, report: Report, before: Surface, after: Surface }
+
+// Checks a job's moves one at a time, and keeps the metal on each side of them.
+pub fn checked_moves(job: Job) -> List<CheckedMove> {
+  var progress = Progress(Frozen.of(job)), moves = List<CheckedMove>()
+  for done, move in job.moves {
+    (next, checked) = progress.next_batch(done + 1)
+    (before, after) = (progress.block.surface, next.block.surface)
+    moves.push(CheckedMove { move, report: checked.reports[0], before, after })
+    progress = next
+  }
+
+  moves
+}
+
+// The place and depth in a report's rapid, holder or gouge warning.
+pub fn spot_in(report: Report, crash: BlockCrash) -> Spot? {
+  for warning in report.to_send() {
+    match (crash, warning) {
+      (:rapid, :rapid(spot)) | (:holder, :holder(spot)) | (:gouge, :gouge(spot)) => return spot
+      else => {}
+    }
+  }
+
+  none
 }
 
 pub fn random_job(seed: Int) -> Job { job_of(random_job_text(seed, 8)) }
