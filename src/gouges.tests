@@ -1,11 +1,97 @@
-// Draws jobs whose cuts lie close to the tolerance, and says which of their moves are gouges.
+// Which moves are gouges. Cases that were worked out by hand come first, and then drawn jobs whose
+// cuts lie close to the tolerance.
 import random
 import ./move { Point }
-import ./samples { any_tool, job_of, nearest, reports_on, spot_in, xyz }
+import ./samples {
+  CheckedMove, any_tool, checked_moves, job_of, nearest, random_job, reports_on, spot_in,
+  warnings_for, xyz,
+}
 import ./stepped { distance_to_cell, rise, steps_of }
 import ./sweep { Position, Stroke }
 import ./tool { Tool }
 import ./units { mm }
+
+// A tool at y 5.5 touches this wall, which stands from 7 to 10.
+const tall_wall = "tolerance 0.1\npart box 0 0 20 10 7\npart box 0 6.5 20 10 10"
+
+test "a cut may reach the intended shape, but not go below it" {
+  pocket = "part box 0 0 20 10 10\npart box 4 4 16 6 8\nstart 5 5 12\nline 5 5 8"
+  expect warnings_for("{pocket}\nline 15 5 8").is_empty()
+  expect warnings_for("{pocket}\nline 16 5 8") == ["warning 2 gouge x 16.5 y 4.5 depth 2"]
+
+  // Leaving a gouge isn't another one.
+  expect warnings_for("{pocket}\nline 5 5 7.999\nrapid 5 5 12")
+    == ["warning 2 gouge x 4.5 y 4.5 depth 0.001"]
+}
+
+test "the tolerance applies downward and sideways" {
+  wall = "tolerance 0.01\npart box 0 0 20 10 8\npart box 0 6 20 10 10"
+  expect warnings_for("{wall}\nstart -5 5.51 7.99\nline 25 5.51 7.99").is_empty()
+  expect warnings_for("{wall}\nstart -5 5 7.989\nline 25 5 7.989")
+    == ["warning 1 gouge x 0.5 y 4.5 depth 0.011"]
+  expect warnings_for("{wall}\nstart -5 5.511 8\nline 25 5.511 8")
+    == ["warning 1 gouge x 0.5 y 6.5 depth 2"]
+}
+
+test "a gouge's depth stops at the block's bottom" {
+  drill = "tolerance 0.1\nstart 10 5 12\ntool 2 flat 2 30 6\nuse 2\nline 10 5 -5"
+  expect warnings_for("part box 0 0 20 10 0.1\n{drill}").is_empty()
+  expect warnings_for("part box 0 0 20 10 0.101\n{drill}")
+    == ["warning 1 gouge x 9.5 y 4.5 depth 0.101"]
+}
+
+test "passes that creep into a wall or a floor are a gouge once they're beyond the tolerance" {
+  expect warnings_for(
+    "{tall_wall}\nstart 9.5 5 7\nline 9.5 5.55 7\nline 9.5 5.6 7\nline 9.5 5.601 7"
+  ) == ["warning 3 gouge x 9.5 y 6.5 depth 3"]
+  expect warnings_for("{tall_wall}\nstart 9 3 7\nline 9 3 6.95\nline 9 3 6.9\nline 9 3 6.899")
+    == ["warning 3 gouge x 8.5 y 2.5 depth 0.101"]
+}
+
+test "a wall's top and its side may each be shaved" {
+  expect warnings_for("{tall_wall}\nstart 9.5 7 9.9\nline 9.5 5.6 9.9\nline 9.5 5.6 7").is_empty()
+}
+
+test "a gouge that goes deeper is another one, even above where the wall was shaved to" {
+  shave = "start 9.5 5.55 7\nline 9.5 5.55 9"
+  expect warnings_for("{tall_wall}\n{shave}\nline 9.5 5.7 9\nrapid 9.5 5.7 8\nrapid 9.5 5.7 12")
+    == ["warning 2 gouge x 9.5 y 6.5 depth 1", "warning 3 gouge x 9.5 y 6.5 depth 2"]
+}
+
+test "one ramp that cuts a cell beyond each tolerance in turn is a gouge" {
+  expect warnings_for("{tall_wall}\nstart 9.5 5.65 10\nline 9.5 5.45 9.8")
+    == ["warning 1 gouge x 9.5 y 6.5 depth 0.15"]
+}
+
+test "a rapid that takes no metal from a ramp isn't a gouge for being beyond each tolerance in turn" {
+  ramp = "start 9.5 5.65 10\nline 9.5 5.6 9.95\nline 9.5 5.45 9.8"
+  expect warnings_for("{tall_wall}\n{ramp}\nline 9.5 5.452 9.8\nrapid 9.5 5.652 10").is_empty()
+}
+
+test "what a rapid may touch isn't added to the tolerance, sideways or downward" {
+  shaved = "{tall_wall}\nstart 9.5 5 7\nline 9.5 5.6 7"
+  expect warnings_for("{shaved}\nrapid 9.5 5.601 7") == ["warning 2 gouge x 9.5 y 6.5 depth 3"]
+
+  face = "tolerance 0.01\npart box 0 0 20 10 10\ntool 2 cone 2 9 6 30\nuse 2\nstart 9.5 5.5 12"
+  expect warnings_for("{face}\nrapid 9.5 5.5 9.99").is_empty()
+  expect warnings_for("{face}\nrapid 9.5 5.5 9.985") == ["warning 1 gouge x 9.5 y 5.5 depth 0.013"]
+}
+
+test "a move is called a gouge just when it takes metal that the part needs" {
+  job = random_job(each(0..30))
+  for CheckedMove { report, before, after, .. } in checked_moves(job) {
+    var has_gouged = false
+    for row, heights in after.rows {
+      for column, height in heights {
+        if height < before.at(column, row) and height < job.intended.at(column, row) {
+          has_gouged = true
+        }
+      }
+    }
+
+    expect (spot_in(report, :gouge) is not none) == has_gouged
+  }
+}
 
 // A ledge that's 2 high, and behind it a wall that's 3.5 high. A tool at y 1.25 touches the wall.
 const ledge = """
@@ -197,7 +283,7 @@ fn stepped_gouge(job: Job, tool: Tool, steps: [Position], column: Int, row: Int)
   }
 }
 
-fn compare_with_stepped_tool(job: Job) {
+fn compare_gouges_with_stepped_tool(job: Job) {
   var earlier = List.filled(job.grid.cell_count(), Depth {})
   for index, report in reports_on(job) {
     (move, found) = (job.moves[index], spot_in(report, :gouge))
@@ -216,10 +302,10 @@ fn compare_with_stepped_tool(job: Job) {
 }
 
 test "a move is a gouge just when it's beyond the tolerance at a cell, and deeper than any before" {
-  compare_with_stepped_tool(passes_along_the_wall(each(0..150), each(0, 30, 100, 300)))
+  compare_gouges_with_stepped_tool(passes_along_the_wall(each(0..150), each(0, 30, 100, 300)))
 }
 
-test "that holds for any tool at a round wall, and on slopes and corners" {
+test "gouges agree with a stepped tool's at a round wall, and on slopes and corners, for any tool" {
   tolerance = each(0, 30, 100, 300)
   jobs = if each(true, false) {
     List.filled_by(100, seed => circles_along_a_round_wall(seed, tolerance))
@@ -227,7 +313,7 @@ test "that holds for any tool at a round wall, and on slopes and corners" {
     List.filled_by(100, seed => passes_over_a_carving(seed, tolerance))
   }
 
-  for job in jobs { compare_with_stepped_tool(job) }
+  for job in jobs { compare_gouges_with_stepped_tool(job) }
 
   expect 10 < jobs.count(has_gouge) < 100
 }
@@ -261,19 +347,19 @@ test "a blunt tool may go into a floor by just the tolerance" {
 }
 
 // A cone's own side is rounded off by a quarter of a micrometer, which lifts its point a little.
-test "so may a sharp point" {
+test "a sharp point may go into a floor by about the tolerance" {
   (angle, deepest) = each((60, 50), (30, 51), (10, 53), (1, 79))
   tool = "cone 2 200 5 {angle}"
   expect not is_plunge_a_gouge(tool, deepest) and is_plunge_a_gouge(tool, deepest + 1)
 }
 
-test "on a slope, it may also go as far as the slope rises or falls in a cell" {
+test "on a slope, a point may also go as far as the slope rises or falls in a cell" {
   (tool, drop) = ("cone 2 200 5 30", each(20, -20))
   expect not is_plunge_a_gouge(tool, 71, drop) and is_plunge_a_gouge(tool, 72, drop)
 }
 
 // This and the next are the exceptions that README.md and NOTES.md give for a sharp point.
-test "beside a wall, it may go in until it's as wide there as the tolerance allows" {
+test "beside a wall, a point may go in until it's as wide there as the tolerance allows" {
   (angle, deepest) = each((60, 87), (30, 188), (10, 574), (1, 5758))
   tool = "cone 2 200 5 {angle}"
   expect not is_plunge_a_gouge(tool, deepest, 9000) and is_plunge_a_gouge(tool, deepest + 1, 9000)

@@ -3,26 +3,14 @@ import random
 import ./clamp { Clamp }
 import ./findings { Warning }
 import ./move { Move, Point }
-import ./replies
 import ./samples {
-  CheckedMove, checked_moves, job_of, nearest, one_cell_job, random_job, reports_on, spot_in, xyz,
+  CheckedMove, checked_moves, job_of, nearest, one_cell_job, random_job, reports_on, spot_in,
+  warnings_for, xyz,
 }
 import ./stepped { distance_to_cell, holder_rise, rise, steps_of }
 import ./sweep { Position }
 import ./tool { Tool }
 import ./units { mm }
-
-// Returns the warnings for some moves in a block of 20 by 10 by 10, with a 2 mm tool that sticks
-// out 4 mm from a 6 mm holder.
-fn warnings_for(lines: Str) -> List<Text> {
-  job = job_of("block 20 10 10 1\ntool 1 flat 2 4 6\nuse 1\n{lines}")
-  var found = List<Text>()
-  for index, report in reports_on(job) {
-    for warning in report.to_send() { found.push(replies.warning(job, index + 1, warning).trim()) }
-  }
-
-  found
-}
 
 test "a rapid may skim the block, but not dip into it" {
   expect warnings_for("start -5 5 10\nrapid 25 5 10").is_empty()
@@ -117,15 +105,6 @@ test "a rapid hits what it gets 5 micrometers into, or the sideways tolerance if
   }
 }
 
-test "what a rapid may touch isn't added to the tolerance, sideways or downward" {
-  shaved = "{tall_wall}\nstart 9.5 5 7\nline 9.5 5.6 7"
-  expect warnings_for("{shaved}\nrapid 9.5 5.601 7") == ["warning 2 gouge x 9.5 y 6.5 depth 3"]
-
-  face = "tolerance 0.01\npart box 0 0 20 10 10\ntool 2 cone 2 9 6 30\nuse 2\nstart 9.5 5.5 12"
-  expect warnings_for("{face}\nrapid 9.5 5.5 9.99").is_empty()
-  expect warnings_for("{face}\nrapid 9.5 5.5 9.985") == ["warning 1 gouge x 9.5 y 5.5 depth 0.013"]
-}
-
 test "a tolerance doesn't let a holder touch the block, or a rapid touch a clamp" {
   expect warnings_for("tolerance 0.1\nstart -2.5 5.5 5\nrapid -2.499 5.5 5")
     == ["warning 1 holder x 0.5 y 5.5 depth 1"]
@@ -138,11 +117,6 @@ test "a holder hits the metal that its rapid only touched" {
     "block 1 1 10 1\ntolerance 0.1\ntool 1 flat 2 4 6\nuse 1\nstart 1.497 0.5 12\nrapid 1.497 0.5 1"
   )
   expect reports_on(job)[0].to_send() == [:holder(Spot { column: 0, row: 0, depth: 5000 })]
-}
-
-test "a rapid that takes no metal from a ramp isn't a gouge for being beyond each tolerance in turn" {
-  ramp = "start 9.5 5.65 10\nline 9.5 5.6 9.95\nline 9.5 5.45 9.8"
-  expect warnings_for("{tall_wall}\n{ramp}\nline 9.5 5.452 9.8\nrapid 9.5 5.652 10").is_empty()
 }
 
 test "a holder hits the block once the cut is deeper than the tool is long" {
@@ -199,74 +173,6 @@ test "a clamp at height 0 stands for the machine's table" {
   expect warnings_for("{bed}\nline -9 5 0\nline -9 5 -0.001") == ["warning 2 clamp 1 cutter"]
 }
 
-test "a cut may reach the intended shape, but not go below it" {
-  pocket = "part box 0 0 20 10 10\npart box 4 4 16 6 8\nstart 5 5 12\nline 5 5 8"
-  expect warnings_for("{pocket}\nline 15 5 8").is_empty()
-  expect warnings_for("{pocket}\nline 16 5 8") == ["warning 2 gouge x 16.5 y 4.5 depth 2"]
-
-  // Leaving a gouge isn't another one.
-  expect warnings_for("{pocket}\nline 5 5 7.999\nrapid 5 5 12")
-    == ["warning 2 gouge x 4.5 y 4.5 depth 0.001"]
-}
-
-test "the tolerance applies downward and sideways" {
-  wall = "tolerance 0.01\npart box 0 0 20 10 8\npart box 0 6 20 10 10"
-  expect warnings_for("{wall}\nstart -5 5.51 7.99\nline 25 5.51 7.99").is_empty()
-  expect warnings_for("{wall}\nstart -5 5 7.989\nline 25 5 7.989")
-    == ["warning 1 gouge x 0.5 y 4.5 depth 0.011"]
-  expect warnings_for("{wall}\nstart -5 5.511 8\nline 25 5.511 8")
-    == ["warning 1 gouge x 0.5 y 6.5 depth 2"]
-}
-
-test "a gouge's depth stops at the block's bottom" {
-  drill = "tolerance 0.1\nstart 10 5 12\ntool 2 flat 2 30 6\nuse 2\nline 10 5 -5"
-  expect warnings_for("part box 0 0 20 10 0.1\n{drill}").is_empty()
-  expect warnings_for("part box 0 0 20 10 0.101\n{drill}")
-    == ["warning 1 gouge x 9.5 y 4.5 depth 0.101"]
-}
-
-// A tool at y 5.5 touches this wall, which stands from 7 to 10.
-const tall_wall = "tolerance 0.1\npart box 0 0 20 10 7\npart box 0 6.5 20 10 10"
-
-test "passes that creep into a wall or a floor are a gouge once they're beyond the tolerance" {
-  expect warnings_for(
-    "{tall_wall}\nstart 9.5 5 7\nline 9.5 5.55 7\nline 9.5 5.6 7\nline 9.5 5.601 7"
-  ) == ["warning 3 gouge x 9.5 y 6.5 depth 3"]
-  expect warnings_for("{tall_wall}\nstart 9 3 7\nline 9 3 6.95\nline 9 3 6.9\nline 9 3 6.899")
-    == ["warning 3 gouge x 8.5 y 2.5 depth 0.101"]
-}
-
-test "a wall's top and its side may each be shaved" {
-  expect warnings_for("{tall_wall}\nstart 9.5 7 9.9\nline 9.5 5.6 9.9\nline 9.5 5.6 7").is_empty()
-}
-
-test "a gouge that goes deeper is another one, even above where the wall was shaved to" {
-  shave = "start 9.5 5.55 7\nline 9.5 5.55 9"
-  expect warnings_for("{tall_wall}\n{shave}\nline 9.5 5.7 9\nrapid 9.5 5.7 8\nrapid 9.5 5.7 12")
-    == ["warning 2 gouge x 9.5 y 6.5 depth 1", "warning 3 gouge x 9.5 y 6.5 depth 2"]
-}
-
-test "one ramp that cuts a cell beyond each tolerance in turn is a gouge" {
-  expect warnings_for("{tall_wall}\nstart 9.5 5.65 10\nline 9.5 5.45 9.8")
-    == ["warning 1 gouge x 9.5 y 6.5 depth 0.15"]
-}
-
-test "a move is called a gouge just when it takes metal that the part needs" {
-  job = random_job(each(0..30))
-  for CheckedMove { report, before, after, .. } in checked_moves(job) {
-    var has_gouged = false
-    for row, heights in after.rows {
-      for column, height in heights {
-        if height < before.at(column, row) and height < job.intended.at(column, row) {
-          has_gouged = true
-        }
-      }
-    }
-
-    expect (spot_in(report, :gouge) is not none) == has_gouged
-  }
-}
-
 // The model moves a tool by at most this many micrometers at a time. So the truth lies between what
 // it finds for two tools that are this much thinner and wider, give or take a step's height.
 const step = 8.0
@@ -294,7 +200,7 @@ fn visit(
 }
 
 // Returns the moves whose holders hit the block.
-fn compare_with_stepped_tool(job: Job) -> List<Move> {
+fn compare_cuts_with_stepped_tool(job: Job) -> List<Move> {
   var crashed = List<Move>()
   for CheckedMove { move, report, before, after } in checked_moves(job) {
     (holder, rapid) = (spot_in(report, :holder), spot_in(report, :rapid))
@@ -323,11 +229,11 @@ fn compare_with_stepped_tool(job: Job) -> List<Move> {
 }
 
 test "cuts, rapids and a holder's crashes agree with those of a tool that's stepped along" {
-  _ = compare_with_stepped_tool(random_job(each(0..12)))
+  _ = compare_cuts_with_stepped_tool(random_job(each(0..12)))
 }
 
-test "they agree at a single cell too, for any tool on any helix" {
-  crashed = List.filled_by(500, one_cell_job).flat_map(compare_with_stepped_tool)
+test "cuts and crashes agree with a stepped tool's at a single cell, for any tool on any helix" {
+  crashed = List.filled_by(500, one_cell_job).flat_map(compare_cuts_with_stepped_tool)
   expect 150 < crashed.count(move => move.motion is :arc(..)) < 750
   expect 150 < crashed.count(move => move.motion is not :arc(..)) < 750
 }

@@ -6,6 +6,7 @@ import ./draft { Draft }
 import ./findings { Spot }
 import ./job { Job }
 import ./move { Move, Point }
+import ./replies
 import ./report { Report }
 import ./surface { Surface }
 import ./units { mm }
@@ -36,6 +37,18 @@ pub fn reports_on(job: Job) -> List<Report> {
   }
 
   reports
+}
+
+// Returns the warnings for some moves in a block of 20 by 10 by 10, with a 2 mm tool that sticks
+// out 4 mm from a 6 mm holder.
+pub fn warnings_for(lines: Str) -> List<Text> {
+  job = job_of("block 20 10 10 1\ntool 1 flat 2 4 6\nuse 1\n{lines}")
+  var found = List<Text>()
+  for index, report in reports_on(job) {
+    for warning in report.to_send() { found.push(replies.warning(job, index + 1, warning).trim()) }
+  }
+
+  found
 }
 
 pub data CheckedMove { move: Move, report: Report, before: Surface, after: Surface }
