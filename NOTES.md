@@ -35,7 +35,8 @@ None.
 - A clamp fills everything below its top. Cutting through the block's bottom isn't a warning, unless
   a clamp is there, or the intended shape is there and is thicker than the tolerance.
 - `part` and `clamp` lines may come anywhere, and apply to all of a job's moves, even earlier ones.
-- An arc's ends may differ by 0.01 mm in their distance from its center.
+- An arc's ends may differ by 0.01 mm in their distance from its center. Unless it's given by R, it's
+  a full circle if they're on the same straight line out from there.
 - A section on the border of two cells shows the one with the larger coordinate.
 
 ### Crashes
@@ -80,8 +81,6 @@ None.
 - The 10 m limit is on a point or an arc's center as measured on the block, once it's rounded.
 - An arc's center is worked out from its unrounded ends, and then rounded. An arc with R is refused if
   its ends are so close that rounding would join them, or send it the other way round.
-- An arc with I or J is also a full circle if its ends are on the same straight line out from its
-  center.
 - A move of no length is still a move, so G4 or a stopped spindle makes its line bad.
 - G28 makes rapids whatever kind of move is in force.
 - G80 leaves no kind of move in force, so a bare `X5` is refused on its line or after it.

@@ -1,45 +1,135 @@
 # Milling Dry Run
 
-A server that cuts a virtual block along a three-axis tool path, to find mistakes before a real
-cutter does. It streams warnings while it cuts, and meanwhile answers questions about the block at
-any move.
+This server finds the mistakes in a three-axis milling program before a real cutter does. You send it
+your block, clamps, tools and finished part, along with the G-code, and it cuts a virtual block. It
+warns you of a rapid through metal, a holder that hits the block, a tool that hits a clamp, and a cut
+into the finished part, which is called a gouge.
+
+## Checking a G-code file
+**First, start the server** from this folder. It prints `listening on` when it's ready.
 
     stet build
     tmp/main --listen 127.0.0.1:9000 &
 
-Then send it a job with any TCP client. In bash:
+**Second, describe the setup.** Lengths are in millimeters, from the block's lower front left corner.
+This is [holes.setup](holes.setup), and [Sending a job](#sending-a-job) explains every line.
 
-    exec 3<>/dev/tcp/127.0.0.1/9000; cat bracket.job >&3; head -n 10 <&3
+    block 60 40 20 0.25      # 60 by 40 by 20 mm, looked at in cells of 0.25 mm
+    tolerance 0.01           # a cut may go this far into the part
+    part box 0 0 60 40 20    # the finished part is the whole block,
+    part disc 20 30 4 15     # but for two 4 mm holes whose floors are 15 high
+    part disc 40 30 4 15
+    clamp 28 28 32 32 25     # two opposite corners, and its top
+    tool 2 flat 4 25 20      # T2 is 4 wide, and sticks out 25 from a holder that's 20 wide
+    use 2                    # the tool in the spindle
+    start 0 0 100            # where its tip is, at the machine's home
+    gcode 0 0 20             # the program's zero, here on top of the block
 
-[bracket.job](bracket.job) is a small job with mistakes in it. The server answers:
+The G-code stays just as it goes to the machine. This is [holes.nc](holes.nc), which drills the holes.
 
-    run 1cb4d054-58e9-409c-a7c5-990fd4793492 moves 7
-    warning 3 rapid x 59.875 y 13.375 depth 3.389
-    warning 3 gouge x 59.875 y 13.375 depth 3.389
-    warning 3 clamp 1 holder
-    warning 5 holder x 33.625 y 17.125 depth 2
-    warning 6 holder x 33.625 y 17.125 depth 2
-    warning 7 clamp 1 cutter
-    status finished verdict warned checked 7 of 7 warnings 6 removed 3775.0459375 left 44224.9540625
-    move 2 clear removed 1440
-    section 5 heights 20 20 20 …
+    %
+    O1001 (TWO HOLES)
+    G90 G17 G21 T2 M06
+    G54 G00 X20. Y30. S5000 M03
+    G43 Z15. H02
+    G99 G83 Z-5. R2. Q1. F200.
+    X40.
+    G80
+    G28 G91 Z0.
+    M30
+    %
 
-To watch a run slowly, add `--pace 1s`, which makes each move take that long.
+**Third, send them both,** followed by the lines `end`, `run` and `watch last`. Any TCP client will do,
+and this uses bash.
 
-The server is for a shop's own network. Each address has a quota of runs, but a few addresses can
-fill the server, and CPU time has no limit.
+    exec 3<>/dev/tcp/127.0.0.1/9000
+    { cat holes.setup holes.nc; printf '\nend\nrun\nwatch last\n'; } >&3
+    sed -e '/^status /q' -e '/^refused /q' <&3
 
-Old runs are kept while a job arrives. So if a large job's connection is reset, `drop` some old runs
-to make room, and send it again.
+**Fourth, read the answer.** Your run's id will be different.
+
+    run 5f0c2a9e-7b1d-4c3a-9e52-0d8a6b41c7f3 moves 12
+    warning 7 clamp 1 cutter line 7
+    status finished verdict warned checked 12 of 12 warnings 1 removed 130 left 47870
+
+- The `run` line says that the job was accepted, and has 12 moves. If you get an `error` line instead,
+  nothing was checked, and it names the line to mend.
+- Each `warning` is a crash. Here move 7 drove the cutter into clamp 1, and came from line 7 of
+  holes.nc, which is `X40.`. A `rapid`, `holder` or `gouge` warning also says where on the block the
+  crash was deepest, and how deep.
+- The `status` line has the verdict, and the cubic millimeters that were removed and left. Only
+  `verdict clear` means that every move was checked and none crashed.
+
+The mistake here is G99, which keeps the drill low between the holes. Change it to G98 and send the job
+again, and the verdict is `clear`. Always check again after a change, since one gouge can hide a later
+one that goes no deeper.
+
+Before you rely on `clear`, compare your machine with the five things that the server
+[takes on trust](#sending-a-g-code-program), and [choose a cell size](#choosing-a-cell-size) that's
+fine enough.
+
+## A real job needs a tolerance
+Without a `tolerance` line, a cut that goes a thousandth of a millimeter into the part is a gouge. A
+program's numbers are rounded, so that alone can give a sound job gouge warnings. For example, 5 mm is
+written as .1969 inch, which is 0.001 mm too deep.
+
+So give every real job a tolerance, such as `tolerance 0.01`. Make it no more than you could accept on
+the part, and less than the thickness of its thinnest floor. A floor that's no thicker than the
+tolerance can be cut right through with no warning.
+
+## What's proved, and what's only tested
+A rule that's proved has been shown by mathematics to hold for every job, unless the server stops on
+an internal error. One that's tested has been tried on many jobs, and could still fail on another. The
+proofs only look at the block at the center of each cell.
+
+**These are proved about the cutting:**
+- Metal never grows back, and the amounts that the moves remove add up exactly to what the block lost.
+  A cross section shows the block as it was after its move, whichever saved copy it's worked out from.
+- A move is called clear just when it was checked and has no crash, and a run just when all its moves
+  are. A run that's canceled or fails never calls the rest of its moves clear.
+- A move gets one warning for each kind of crash that it has, and no others. It names the deepest place,
+  or each clamp that's hit.
+- A rapid that removes any metal gets a warning.
+- A clear move's holder passes through no metal that its cutter left.
+- A clear run never goes beyond the tolerance both downward and sideways at once, however its path is
+  split into moves. It leaves a flat face within the tolerance, whatever the tool's shape. By a wall or
+  on a slope, a cell may also lose the height of the biggest step to a cell beside it, which at the
+  block's edge is its whole height. At tolerance 0, it leaves all of the part.
+- A gouge warning is never for a cut within the tolerance.
+- The [`quiet`](#hearing-of-a-long-mistake-once) line drops only repeated warnings. It keeps the first
+  of each kind and one as deep as the deepest, and it changes no amount or cross section.
+
+**These are proved about reading a job:**
+- A job never runs once one of its lines has been refused, or with only part of its program. A comment
+  can't hide a move behind a carriage return.
+- No later line changes a move, or the tolerance that it's checked against.
+- A program's moves are checked in order, each from where the last one ended. A word with an unknown
+  letter is refused, and X, Y, Z, I, J or R either makes a move or is refused. A line with G4 never
+  makes one.
+- After M5 or M6 has stopped the spindle, a program makes only rapids until M3 or M4.
+- Rounding never adds up under G91. It never turns a sliver of an arc into nearly a whole turn, or the
+  reverse, and it never joins an arc's ends into a full circle.
+
+**These are only tested:**
+- The proofs rely on the tool's geometry, which is only tested. That's how an arc is split into straight
+  pieces, which cells and clamps the tool reaches, how low it gets there and when, how much a rapid may
+  touch, and whether a cutter is beyond the sideways tolerance.
+- The meaning of a job's text is only tested. That's its numbers, which moves a line of G-code makes,
+  with which tool and units, whether G91 is in force, the other refusals, and that a sound program is
+  accepted.
+- The replies are only tested. That's their wording, line numbers and counts of warnings, which line of
+  cells a section shows, and waiting, streaming and quotas.
+
+[The last section](#more-on-the-proofs-and-tests) has the fine points, for programmers.
 
 ## The protocol
-It's lines of text over TCP, with no sign-in and no encryption. `#` begins a comment. Lengths are
-millimeters with up to three decimals, and volumes are exact cubic millimeters. The lines of a
+A client sends lines of text over TCP, with no sign-in and no encryption. `#` begins a comment. Lengths
+are millimeters with up to three decimals, and volumes are exact cubic millimeters. The lines of a
 [G-code program](#sending-a-g-code-program) have rules of their own.
 
-A line ends with LF or CR LF, and not with a form feed or one of Unicode's line separators. Outside a comment, any other CR is a space. In a comment, only spaces,
-tabs and more CRs may follow one. Anything else makes the line bad, even if it's a command, since an
-editor would show it as a line of its own.
+A line ends with LF or CR LF, and not with a form feed or one of Unicode's line separators. Outside a
+comment, any other CR is a space. In a comment, only spaces, tabs and more CRs may follow one. Anything
+else makes the line bad, even if it's a command, since an editor would show it as a line of its own.
 
 ### Sending a job
 A job begins with `block` and ends with `run`, whose reply is `run ID moves COUNT`.
@@ -64,46 +154,12 @@ A job begins with `block` and ends with `run`, whose reply is `run ID moves COUN
 | `gcode X Y Z` | A G-code program follows, with its zero at that point, and then a line `end` |
 
 The intended shape begins at height 0, and each `part` line replaces what it covers.
-
-Set the tolerance below the thickness of the part's thinnest floor. A floor that's no thicker than the
-tolerance can be cut right through with no warning.
+[bracket.job](bracket.job) is a whole job of such lines, with mistakes in it, and some questions after.
 
 ### Sending a G-code program
 A job may hold one program, after `use` and `start`. Send the file just as it goes to the machine,
 between `gcode X Y Z` and `end`. `start` is the machine's home. Plain lines, including moves, may come
-before and after. This is [holes.job](holes.job), whose program has its zero on top of the block:
-
-    block 60 40 20 0.25
-    part box 0 0 60 40 20
-    part disc 20 30 4 15
-    part disc 40 30 4 15
-    clamp 28 28 32 32 25
-    tool 2 flat 4 25 20
-    use 2
-    start 0 0 100
-    gcode 0 0 20
-    %
-    O1001 (TWO HOLES)
-    G90 G17 G21 T2 M06
-    G54 G00 X20. Y30. S5000 M03
-    G43 Z15. H02
-    G99 G83 Z-5. R2. Q1. F200.
-    X40.
-    G80
-    G28 G91 Z0.
-    M30
-    %
-    end
-    run
-    watch last
-    move last 5
-
-G99 keeps the drill low between the holes, where a clamp stands. The server answers:
-
-    run 5f0c2a9e-7b1d-4c3a-9e52-0d8a6b41c7f3 moves 12
-    warning 7 clamp 1 cutter line 7
-    status finished verdict warned checked 12 of 12 warnings 1 removed 130 left 47870
-    move 5 clear removed 65 line 6
+before and after.
 
 Each warning about a program's move, and its `move N VERDICT removed VOLUME`, ends with `line L`.
 That's the line of the file, where the one after `gcode` is 1.
@@ -208,8 +264,7 @@ clamps are numbered from 1, in the order they were sent.
 | `gouge x X y Y depth D` | Its cutter went beyond the tolerance, to D below the intended shape, and deeper than any earlier gouge there. It may have removed nothing |
 | `clamp K cutter`, `clamp K holder` | That part of its tool hit clamp K. There's one for every clamp that the cutter hit, in order of their numbers, and then likewise for the holder |
 
-A block can have 4,194,304 cells, with 8,192 on a side. A job can have a million moves, 1,000 tools
-and 256 clamps. Coordinates go to 10 m, and a line to 16 KB. [NOTES.md](NOTES.md) has the finer rules.
+A move gets at most one rapid, one holder and one gouge warning, in that order, before its clamps'.
 
 ### Hearing of a long mistake once
 With `quiet N`, a warning is a repeat if one of the N moves just before had a warning of the same kind
@@ -221,108 +276,39 @@ Each of a move's warnings is judged by itself.
 never called clear. If all of a move's warnings are repeats, `move` sends just
 `move N warned removed VOLUME`.
 
-## What's proved, and what's tested
-The rules below are proved for every job, unless the code stops with a panic. The proofs are about a
-job as the server has read it, and about the results that it keeps. Reading a job's lines and numbers,
-and wording and sending the replies, are only tested, except where a rule says more.
+### Limits
+A block can have 4,194,304 cells, with 8,192 on a side. A job can have a million moves, 1,000 tools
+and 256 clamps. Coordinates go to 10 m, and a line to 16 KB. [NOTES.md](NOTES.md) has the finer rules.
 
-**The block**
-- **Metal never grows back.** No move raises any cell.
-- **The amounts add up.** Each move's amount is exactly what the grid lost, and a run's amounts and
-  what's left add up to the uncut block. Results are stored a few moves at a time, and that they follow
-  on from the last ones is checked each time.
-- **A cross section is the same from any checkpoint** of its job, or from none, and has the heights
-  that the whole block had after that move. That a checkpoint belongs to its run's job is checked as
-  it's saved. Which line of cells a position picks is only tested.
+The server is for a shop's own network. Each address has a quota of runs, but a few addresses can
+fill the server, and CPU time has no limit.
 
-**Warnings and verdicts.** Here a move's warnings include any repeats that `quiet` keeps from being sent.
-- **Nothing unchecked is called clear.** A move is clear just when it was checked and got no warning,
-  and a run just when all its moves are. Once a run is canceled or has failed, nothing more of it is
-  counted as checked, and the reply about a later move is `move N unchecked`.
-- **A rapid move that removes any metal gets a warning.** So what it only touches stays, and touches
-  never add up. How much it may touch is only tested.
-- **A move gets one warning for each kind of crash that it has, and no others.** A rapid, holder or
-  gouge warning names the deepest cell. Each clamp is a kind of its own for the cutter, and another for
-  the holder. They're listed in the order of the table above.
-- **A clear move's holder passes through no metal that its cutter left.**
-- **A clear run never goes beyond the tolerance** both downward and sideways at once, however its path
-  is split. Nor does a clear move, except within an earlier move's gouge. At tolerance 0, a clear run
-  leaves every cell at least as high as the intended shape.
-- **A clear run leaves a flat face within the tolerance,** whatever the tool's shape. By a wall or on a
-  slope, a cell may also lose the height of the biggest step to a cell beside it. At the block's edge,
-  that's its whole height.
-- **A gouge warning is never for a cut within the tolerance.** At the cell that it names, the move went
-  beyond it both downward and sideways, though perhaps not at the same moment.
-
-Those proofs about crashes and the tolerance stop at these places:
-- They look at the block only at its [cells' centers](#choosing-a-cell-size).
-- They trust the geometry, which is only tested: how an arc is split into straight pieces, which cells
-  and clamps the tool reaches on each piece, how low it gets there, when the holder arrives, and whether the cutter is beyond the sideways
-  tolerance.
-- They mean the tolerance as [NOTES.md](NOTES.md) gives it, with its exceptions, such as a sharp point
-  beside a wall.
-- They suppose that a run is given its own job's results. That's checked at each checkpoint, which
-  includes the last move.
-
-**`quiet`**
-- **It drops just the repeats,** and a job without it has none. The first warning of each kind is kept.
-  For each one that's dropped, an earlier one of its kind that's at least as deep is kept. So every clamp
-  that's hit is named at least once. That the running server compares a move with its own run's earlier
-  moves is only tested, as is the count of the warnings that are sent.
-- **It changes no amount and no cross section.**
-
-**Reading a job**
-- **A job is never run once one of its lines has been refused.**
-- **Once a job has a move, no later line changes its tolerance,** or removes or alters that move. A
-  later `part` line still changes the shape that the move is compared with.
-- **A comment can't hide a move behind a CR.** A line is refused if its comment has a CR that's
-  followed by anything but spaces, tabs and CRs. In a program, no line is read as G-code if it has such
-  text after any CR.
-
-**G-code.** Which moves a line makes, which tool it picks, whether G91 and G20 are in force, and which
-line a reply names are only tested.
-- **Rounding never adds up.** Under G91, each line but a G28 adds exactly its X, Y and Z to an
-  unrounded position, and its move ends at the micrometer that's nearest to that.
-- **A program's moves join the job as plain moves,** in order, each from where the last one ended and
-  with the tool in use. So the rules above hold for them too, as they are once rounded.
-- **A job is never run with part of a program.** The program has to have a move, and M2 or M30 with no
-  words after. A word with an unknown letter is refused, and X, Y, Z, I, J or R makes a move or is
-  refused. The other refusals are only tested.
-- **A line with G4 never makes a move.**
-- **A program makes only rapids while its spindle is stopped,** and the spindle starts and stops just as
-  the table above says. That its rapids are then accepted is only tested.
-- **Rounding never joins an arc's ends,** unless the arc ends on its own center, whose refusal is only
-  tested.
-- **Rounding never confuses a sliver with a whole turn.** No arc that's written as less than a quarter
-  turn becomes a move of more than three quarters, or the reverse. That other arcs are accepted is only
-  tested.
-
-The rest is only tested:
-- Heights, rapids, holders and clamps are compared with a tool that's stepped along the true path. The
-  drawn jobs have lines, arcs, helixes and clamps, and flat, ball and cone tools of many sizes and
-  angles. An arc's chords are compared with the true curve too.
-- Which of several equally deep cells a holder's warning names is compared with looking at every cell.
-- Gouges are compared with the stepped tool on cuts close to the tolerance, along straight and round
-  walls, slopes and corners. At tolerance 0, they're also compared with the grid before and after
-  each move.
-- The table of what a tool can do unseen is tested at the worst place for each figure, and at drawn
-  places. The formulas and the advice below it come from geometry.
-- Rapids go along drawn slots that were cut in inches, and into a wall a micrometer at a time.
-- Reading jobs is tested by garbling each word of each kind of line, and by mixing its line endings.
-  The cells that a box or a disc covers are compared with exact arithmetic.
-- Drawn tool paths are written both as G-code and as plain lines, and have to give the same job. Every
-  G and M code below 1000 is tried, as is every pair of the known ones, and a program is cut short at
-  each byte.
-- Drawn jobs are run with and without `quiet`, and have to get the same replies, less the repeats that a
-  plain model picks out.
-- Wording replies, waiting, streaming, quotas, shutting down and a run that fails by a panic are
-  tested on a simulated network, with clients that race.
-- test/run.stet gives the built server the largest block and a million moves, with 50 clients asking
-  for sections at once, a program of a million moves, and a million crashes under `quiet 100`. It
-  checks that a huge move doesn't hold back an earlier warning. With little memory, it checks that new
-  runs replace old ones, that runs which don't fit fail, and that half a million moves can each hit all
-  256 clamps. It also checks that a low holder which is clear of the metal takes at most three times as
-  long as a high one, on a face, in a pocket, in a channel and on a slope.
+Old runs are kept while a job arrives. So if a large job's connection is reset, `drop` some old runs
+to make room, and send it again.
 
 On the largest grid, a 6 mm ball makes about 12,000 short moves a second, and a section of a million
-such moves takes about 50 ms.
+such moves takes about 50 ms. To watch a run slowly, start the server with `--pace 1s`, which makes
+each move take that long.
+
+## More on the proofs and tests
+The proofs are about a job as the server has read it, and about the results that it keeps. There, a
+move's warnings include any repeats that `quiet` keeps from being sent.
+
+- They mean the tolerance as [NOTES.md](NOTES.md) gives it, with its exceptions for a sharp point. A
+  clear move in a run with warnings may go beyond it within an earlier move's gouge. A move with a gouge
+  warning went beyond it both downward and sideways, though perhaps not at the same moment.
+- For speed, a holder is only compared with the tiles of 16 by 16 cells whose metal stands high enough.
+  That this finds as deep a crash as looking at every cell is proved, with rounding, so nothing is
+  assumed of the tiles. That no number is near overflow is checked on every call. Which of several
+  equally deep cells is named is only tested.
+- They suppose that a run is given its own job's results. That's checked at each checkpoint, which
+  includes the last move. That each batch of results follows on from the last is checked every time.
+  That `quiet` compares a move with its own run's earlier moves is only tested.
+- An arc whose ends round to its own center is left out of the proof about joined ends. Its refusal is
+  only tested.
+
+The tests compare drawn jobs with a tool that's stepped along the true path, G-code with the same moves
+as plain lines, and `quiet` with a plain model. They garble each kind of line, and race clients on a
+simulated network. They try the table of what a tool can do unseen, but its formulas and the advice below
+it come from geometry. test/run.stet gives the built server the largest jobs, with many clients or little
+memory, and checks that a low holder takes at most three times as long as a high one.
