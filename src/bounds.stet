@@ -1,6 +1,6 @@
-// Bounds on what a holder's sweep does at many cells at once. They take the same steps as the
-// code for one cell, but on intervals. So they're proved to hold of just what that code works out,
-// with its rounding.
+// Bounds on what a holder's sweep does at many cells at once, so that ceilings.stet can skip tiles.
+// They take the same steps as the code for one cell, but on intervals. So they're proved to hold of
+// just what that code works out, with its rounding.
 part of sweep
 
 // Says that the solid is flat, and that no number is near overflow. A job's are far smaller.
@@ -55,13 +55,6 @@ pub fn Sweep.lowest_over(self, area: Area) -> Height? {
     heights_are_in_order(self, distance, stretch.high)
   }
 
-  prove every inner: Sweep, column: Int, row: Int {
-    if inner.is_inside(self) and area.has(column, row) and inner.pass(column, row) is some(pass) {
-      identical(pass.enter, @time_at(pass.along - pass.half_width))
-        and identical(pass.leave, @time_at(pass.along + pass.half_width))
-    }
-  }
-
   lowest
 }
 
@@ -103,7 +96,7 @@ fn Sweep.stretch_over(self, area: Area) -> Interval? {
 fn widest(radius: F64, aside: F64) -> F64 {
   proved require 0.0 <= aside < radius <= 1e9
 
-  claim 0.0 <= result <= 1e10 by { is_no_wider(radius, aside, radius, aside) }
+  claim 0.0 <= result <= 1e10
   claim every smaller: F64, farther: F64 {
     if aside <= farther < smaller <= radius {
       0.0 <= (smaller * smaller - farther * farther).sqrt() <= result

@@ -90,5 +90,4 @@ proof fn a_wider_range_has_more(grid: Grid, low: F64, high: F64, lower: F64, hig
 
   prove (lower / F64(grid.cell) - 0.5).ceil() <= (low / F64(grid.cell) - 0.5).ceil()
   prove (high / F64(grid.cell) + 0.5).floor() <= (higher / F64(grid.cell) + 0.5).floor()
-  prove outer.first <= inner.first
 }

@@ -150,7 +150,7 @@ fn deepest_in_tile(metal: Surface, holder: Sweep, cutter: Sweep, cells: Area) ->
     }
   }
 
-  proof no_crash_below_the_bound(holder, cutter, cells)
+  proof no_crash_below_the_bound(holder, cutter, cells)  // So lower metal needs no closer look.
   lowest = try holder.lowest_over(cells)
   deepest(holder, metal, cells, (column, row, height) => {
     if height > lowest { holder_depth(holder, cutter, column, row, height) } else { none }
@@ -169,10 +169,6 @@ proof fn a_crash_is_in_reach(
 
   claim if ceilings.cover(metal) and depth_in(metal, holder, cutter, column, row) > 0 {
     metal.area.has(column, row) and ceilings.is_in_reach(holder, column, row)
-  }
-
-  if metal.area.has(column, row) {
-    no_crash_below_the_bound(holder, cutter, tile_of(column, row).cells())
   }
 }
 

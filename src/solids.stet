@@ -78,7 +78,4 @@ proof fn a_cutter_is_inside_its_holder(grid: Grid, stroke: Stroke, tool: Tool, s
 
   spec holder = Sweep(grid, stroke, tool.holder(crash_skin))
   claim Sweep(grid, stroke, tool.cutter(skin)).is_inside(holder)
-
-  prove F64(tool.diameter) + 0.9 <= F64(tool.holder_diameter)
-  prove tool.cutter(skin).radius <= tool.holder(crash_skin).radius
 }
